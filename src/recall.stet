@@ -1,0 +1,118 @@
+// What a recall does to a console's channels.
+import json { Json }
+import ./mix { Channel, Channels, Label, Range }
+
+pub type Group = fader | mute | gain | eq | sends
+
+pub type Labels = List<Label> where it.size <= mix.max_channels
+pub type Groups = List<Group> where it.size <= 64
+
+pub data Scope { channels: Labels, groups: Groups }
+pub Scope is Json { is_saved = true }
+
+pub type Reason = unknown_channel | not_in_snapshot | out_of_range
+pub data Refusal { reason: Reason, channel: Text }
+
+// Returns the channels that the console should load. The recall is made exactly or not at all.
+pub fn apply(
+  live: Channels,
+  range: Range,
+  snapshot: Channels,
+  scope: Scope,
+  safe: Labels,
+) -> Channels {
+  claim if succeeds { is_recalled(live, result, snapshot, scope, safe) }
+  claim if succeeds { keeps_safe(live, result, safe) }
+  claim if succeeds { mix.is_within(result, range) }
+  claim if mix.is_within(live, range) {
+    succeeds == is_possible(live, range, snapshot, scope, safe)
+  }
+
+  // A mistyped safe channel would leave the one that was meant unprotected.
+  for label in safe {
+    if not live.has(label) { fail Refusal { reason: :unknown_channel, channel: label } }
+  }
+
+  var next = copy live
+  for at, label in scope.channels {
+    invariant every done in scope.channels[..at] {
+      safe.has(done) or (live.has(done) and snapshot.has(done))
+    }
+
+    if safe.has(label) { continue }
+    current = live.get(label) else fail Refusal { reason: :unknown_channel, channel: label }
+    saved = snapshot.get(label) else fail Refusal { reason: :not_in_snapshot, channel: label }
+    next[label] = merge(current, saved, scope.groups)
+  }
+
+  // The snapshot may come from a console that has a wider range.
+  if range.first_outside(next) is some(channel) { fail Refusal { reason: :out_of_range, channel } }
+
+  next
+}
+
+fn merge(current: Channel, saved: Channel, groups: Groups) -> Channel {
+  Channel {
+    fader: if groups.has(:fader) { saved.fader } else { current.fader },
+    mute: if groups.has(:mute) { saved.mute } else { current.mute },
+    gain: if groups.has(:gain) { saved.gain } else { current.gain },
+    eq: if groups.has(:eq) { saved.eq } else { current.eq },
+    sends: if groups.has(:sends) { saved.sends } else { current.sends },
+  }
+}
+
+// ## What the claims mean
+
+// Every safe channel is there, and nothing on it has changed.
+pub spec fn keeps_safe(before: Channels, after: Channels, safe: Labels) -> Bool {
+  every label in safe {
+    before.has(label) and identical(after.get(label), before.get(label))
+  }
+}
+
+// No channel comes or goes. A parameter is the snapshot's if it's in scope and its channel isn't
+// safe, and is otherwise unchanged.
+pub spec fn is_recalled(
+  before: Channels,
+  after: Channels,
+  snapshot: Channels,
+  scope: Scope,
+  safe: Labels,
+) -> Bool {
+  (every label, _ in after { before.has(label) }) and every label, was in before {
+    after.get(label) is some(now) and every group: Group {
+      if scope.channels.has(label) and scope.groups.has(group) and not safe.has(label) {
+        snapshot.get(label) is some(saved) and agree_on(group, now, saved)
+      } else {
+        agree_on(group, now, was)
+      }
+    }
+  }
+}
+
+spec fn agree_on(group: Group, a: Channel, b: Channel) -> Bool {
+  match group {
+    :fader => a.fader == b.fader
+    :mute => a.mute == b.mute
+    :gain => a.gain == b.gain
+    :eq => identical(a.eq, b.eq)
+    :sends => identical(a.sends, b.sends)
+  }
+}
+
+// The console has every channel that's named, and the snapshot has values for it that fit.
+pub spec fn is_possible(
+  live: Channels,
+  range: Range,
+  snapshot: Channels,
+  scope: Scope,
+  safe: Labels,
+) -> Bool {
+  (every label in safe { live.has(label) }) and every label in scope.channels {
+    safe.has(label)
+      or (live.has(label)
+        and snapshot.get(label) is some(saved)
+        and (not scope.groups.has(:fader) or range.fader.min <= saved.fader <= range.fader.max)
+        and (not scope.groups.has(:gain) or range.gain.min <= saved.gain <= range.gain.max))
+  }
+}
