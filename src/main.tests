@@ -27,9 +27,39 @@ fn login_body(name: Str, password: Str) -> Text {
   json.object().put("name", name).put("password", password).finish()
 }
 
+fn log_in(name: Str) -> TestClient {
+  as_user(name).with_login(anonymous().post("/login", login_body(name, password_of(name))))
+}
+
+fn add_engineer(name: Str) -> TestClient {
+  expect log_in("admin").post("/engineers", login_body(name, password_of(name))).status() == 201
+  log_in(name)
+}
+
 test "the admin logs in with the password from the settings" {
   with_server(() => {
     expect anonymous().post("/login", login_body("admin", password_of("admin"))).status() == 200
     expect anonymous().post("/login", login_body("admin", "a wrong guess")).status() == 401
+  })
+}
+
+test "only an admin adds engineers" {
+  with_server(() => {
+    (ann, bo) = (add_engineer("ann"), login_body("bo", password_of("bo")))
+    expect ann.post("/engineers", bo).status() == 403
+    expect anonymous().post("/engineers", bo).status() == 401
+    expect log_in("admin").post("/engineers", login_body("ann", password_of("bo"))).status() == 409
+  })
+}
+
+test "a new password ends the old one and its logins, and logging out ends a login" {
+  with_server(() => {
+    ann = add_engineer("ann")
+    body = json.object().put("password", password_of("ann")).put("new_password", "ann's own secret")
+    renewed = as_user("ann").with_login(ann.post("/password", body.finish()))
+    expect anonymous().post("/login", login_body("ann", password_of("ann"))).status() == 401
+    expect ann.post("/logout", "").status() == 401
+    expect renewed.post("/logout", "").status() == 204
+    expect renewed.post("/logout", "").status() == 401
   })
 }
