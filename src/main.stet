@@ -14,9 +14,11 @@ import server/session
 import server/session_sql
 import ./database
 import ./engineers
+import ./sessions
 
 fn add_routes(edit router: http.Router<Text>) {
   engineers.add_routes(edit router)
+  sessions.add_routes(edit router)
   router.health("/healthz", () => true)
 }
 
