@@ -1,7 +1,12 @@
 // Who is calling, and which rows they may reach. Each mixing session is a tenant. A statement takes
 // each table from one of these functions, so it only reaches the rows of the caller's session.
 
-import sql
+import error
+import json { AsText }
+import sql { Row }
+import client/new_token
+import server/api_keys_sql
+import server/auth
 import server/db { Tx }
 import server/http { SignedIn }
 import server/members_sql
@@ -9,19 +14,49 @@ import server/owned
 import server/row_ids
 import server/tables { Admits, OfTenant }
 import server/verbs
+import ./engineers
+import ./mix { Range }
 
 // ## Callers
+
+// Both kinds of caller send a bearer token: an engineer's from a login, or a console's key.
+pub fn sign_in(request: http.SignInRequest) -> auth.SignIn<Text> {
+  engineer = members_sql.identify_caller(request, engineers.accounts)
+  if engineer is not :unknown { return engineer }
+  api_keys_sql.by_api_key(request.bearer(), members_sql.account_of)
+}
+
+// A console's key gets 401 from any route that isn't under these options.
+pub const for_consoles = http.Options { caller_kinds: ["device"] }
 
 data InSession { session: Text }
 
 // An engineer on the crew of the session in the path. Anyone else gets 404.
-pub check Engineer { session: owned.Tenant }
+pub check Engineer { session: owned.Tenant, pub readonly caller: SignedIn<Text> }
 
 pub Engineer is verbs.Caller<Text> {
   checks = ["crew"]
   fn admit(take by: SignedIn<Text>, given: InSession, edit tx: Tx) -> Engineer {
     (session, _) = Crew.admit_in(edit tx, by.owner(), given.session)
-    Engineer { session }
+    Engineer { session, caller: by }
+  }
+}
+
+pub data ConsoleRow is Row { id: Int, name: Text, range: AsText<Range> }
+
+// A console of the session in the path. Another session's gets 404.
+pub check Device { session: owned.Tenant, pub readonly console: ConsoleRow }
+
+pub Device is verbs.Caller<Text> {
+  checks = ["console"]
+  fn admit(take by: SignedIn<Text>, given: InSession, edit tx: Tx) -> Device {
+    key_id = api_keys_sql.caller_key_id(by) else fail error.forbidden()
+    session = error.found(owned.owner_by_row_in(edit tx, Consoles.whole(), "key_id", key_id))
+    if session.id != given.session { fail error.not_found() }
+
+    console =
+      tx.one<ConsoleRow>("select * from {Consoles.readable(session)} where key_id = {key_id}")
+    Device { session, console: error.found(console) }
   }
 }
 
@@ -72,4 +107,41 @@ pub fn add_to_crew(edit tx: Tx, engineer: Engineer, name: Str) -> Bool {
 
 pub fn remove_from_crew(edit tx: Tx, engineer: Engineer, id: Str) {
   tx.must_change("delete from {Crew.writable(engineer.session)} where who = {id}")
+}
+
+// ## Consoles and their keys
+
+pub type Consoles {}
+
+Consoles is tables.OfTenant {
+  name = "console"
+  tenant_column = "session_id"
+  fixed = ["range"]
+}
+
+pub Consoles is row_ids.Table {
+  Key = Int
+  fn column() -> row_ids.Column { Consoles.whole().ids_in("id") }
+}
+
+pub fn consoles(engineer: Engineer) -> sql.Writable<Consoles> {
+  Consoles.writable(engineer.session)
+}
+
+pub fn consoles_beside(device: Device) -> sql.Rows<Consoles> { Consoles.readable(device.session) }
+
+// Fails with 404 unless the console is in the engineer's session.
+pub fn revoke_key(edit tx: Tx, engineer: Engineer, console_id: Int) {
+  // Without the lock, two replacements at once could each leave a key.
+  tx.lock(engineer.session)
+  _ = error.found(tx.find<ConsoleRow>(consoles(engineer), console_id))
+  api_keys_sql.revoke_device_keys(edit tx, "{console_id}")
+}
+
+pub fn replace_key(edit tx: Tx, engineer: Engineer, console_id: Int, token: new_token.NewToken) {
+  revoke_key(edit tx, engineer, console_id)
+  options = api_keys_sql.Options { sessions: engineers.accounts.sessions() }
+  rights = api_keys_sql.device_key_rights("{console_id}")
+  key = api_keys_sql.add(edit tx, engineer.caller, "console", token, options, rights)
+  tx.must_change("update {consoles(engineer)} set key_id = {key.id} where id = {console_id}")
 }

@@ -1,4 +1,5 @@
 // The tables.
+import server/api_keys_sql
 import server/db
 import server/idempotency_sql
 import server/members_sql
@@ -19,6 +20,20 @@ pub Migrations is db.Schema {
     db.step(
       "create_mix_session",
       "create table mix_session (id text primary key, name text not null)",
+    ),
+    api_keys_sql.create_table,
+    db.step(
+      "create_console",
+      """
+        create table console (
+          id bigserial primary key,
+          session_id text not null references mix_session,
+          name text not null,
+          range jsonb not null,
+          key_id text unique,
+          unique (session_id, id),
+          unique (session_id, name))
+        """,
     ),
   ]
 }

@@ -9,9 +9,10 @@ import server/config
 import server/db { Db }
 import server/http
 import server/members
-import server/members_sql
 import server/session
 import server/session_sql
+import ./access
+import ./consoles
 import ./database
 import ./engineers
 import ./sessions
@@ -19,6 +20,7 @@ import ./sessions
 fn add_routes(edit router: http.Router<Text>) {
   engineers.add_routes(edit router)
   sessions.add_routes(edit router)
+  consoles.add_routes(edit router)
   router.health("/healthz", () => true)
 }
 
@@ -50,14 +52,7 @@ fn main() {
 
   cores.each(config.core_count(port), _ => {
     with Db = opened, session.Sessions = session_sql.in_db() {
-      http.serve(
-        host,
-        port,
-        http_config,
-        request => members_sql.identify_caller(request, engineers.accounts),
-        http.json_errors,
-        add_routes,
-      )
+      http.serve(host, port, http_config, access.sign_in, http.json_errors, add_routes)
     }
   })
 }

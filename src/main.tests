@@ -105,3 +105,62 @@ test "when the last two engineers leave at once, one stays" {
     expect statuses.sorted() == [204, 409]
   })
 }
+
+// ## Consoles
+
+// Returns the console's path.
+fn register(engineer: TestClient, path: Str, name: Str, max_fader: Int = 100) -> Text {
+  range = json
+    .object()
+    .object("fader", json.object().put("min", -900).put("max", max_fader))
+    .object("gain", json.object().put("min", 0).put("max", 600))
+  body = json.object().put("name", name).object("range", range).finish()
+  "{path}/consoles/{engineer.post("{path}/consoles", body).int_at("id")}"
+}
+
+fn ask_for_key(engineer: TestClient, console_path: Str) -> Reply {
+  engineer.post(
+    "{console_path}/key",
+    json.object().put("password", password_of(engineer.name)).finish(),
+  )
+}
+
+fn with_key(name: Str, reply: Reply) -> TestClient {
+  as_user(name).with_header("authorization", "Bearer {reply.text_at("key")}")
+}
+
+fn add_console(engineer: TestClient, path: Str, name: Str, max_fader: Int = 100) -> TestClient {
+  with_key(name, ask_for_key(engineer, register(engineer, path, name, max_fader)))
+}
+
+test "a console's key works in its own session, and gives it no engineer's rights" {
+  with_server(() => {
+    ann = add_engineer("ann")
+    (path, other) = (add_session(ann), add_session(ann))
+    desk = add_console(ann, path, "main")
+    expect desk.get("{path}/console").int_at("range.fader.max") == 100
+    expect ann.get("{path}/consoles").json_at("items.0") == desk.get("{path}/console").body
+    expect desk.get("{other}/console").status() == 404
+    expect desk.get("{path}/consoles").status() == 401
+    expect desk.post("/sessions", named("Its own")).status() == 401
+  })
+}
+
+test "a key takes the engineer's password, and ends when it's replaced or revoked" {
+  with_server(() => {
+    ann = add_engineer("ann")
+    path = add_session(ann)
+    console_path = register(ann, path, "main")
+    first = with_key("first", ask_for_key(ann, console_path))
+    expect ann.post("{console_path}/key", `{"password":"a wrong guess"}`).status() == 403
+    expect ask_for_key(ann, console_path.replace(path, add_session(ann))).status() == 404
+    expect first.get("{path}/console").status() == 200
+
+    newer = tasks.map_index(2, _ => with_key("newer", ask_for_key(ann, console_path)))
+    expect first.get("{path}/console").status() == 401
+    expect newer.map(desk => desk.get("{path}/console").status()).sorted() == [200, 401]
+
+    expect ann.delete("{console_path}/key").status() == 204
+    expect newer.all(desk => desk.get("{path}/console").status() == 401)
+  })
+}
