@@ -8,6 +8,7 @@ import client/new_token
 import server/api_keys_sql
 import server/auth
 import server/db { Tx }
+import server/db_group
 import server/http { SignedIn }
 import server/members_sql
 import server/owned
@@ -26,8 +27,10 @@ pub fn sign_in(request: http.SignInRequest) -> auth.SignIn<Text> {
   api_keys_sql.by_api_key(request.bearer(), members_sql.account_of)
 }
 
-// A console's key gets 401 from any route that isn't under these options.
-pub const for_consoles = http.Options { caller_kinds: ["device"] }
+// A console's key gets 401 from any route that isn't under one of these. Their routes carry whole
+// states, and the largest that mix.stet allows is about 5 MB of JSON.
+pub const for_consoles = http.Options { caller_kinds: ["device"], max_body: 8 << 20, cpu: 1s }
+pub const for_operators = http.Options { ..for_consoles, caller_kinds: ["_", "device"] }
 
 data InSession { session: Text }
 
@@ -44,20 +47,41 @@ pub Engineer is verbs.Caller<Text> {
 
 pub data ConsoleRow is Row { id: Int, name: Text, range: AsText<Range> }
 
-// A console of the session in the path. Another session's gets 404.
-pub check Device { session: owned.Tenant, pub readonly console: ConsoleRow }
+pub type Who = engineer(id: Text) | console(ConsoleRow)
+
+// One of the crew or the consoles of the session in the path. Anyone else gets 404.
+pub check Operator { session: owned.Tenant, pub readonly who: Who }
+
+pub Operator is verbs.Caller<Text> {
+  checks = ["crew or console"]
+  fn admit(take by: SignedIn<Text>, given: InSession, edit tx: Tx) -> Operator {
+    admit_operator(edit tx, by, given.session)
+  }
+}
+
+// An Operator that's a console.
+pub check Device { pub readonly operator: Operator, pub readonly console: ConsoleRow }
 
 pub Device is verbs.Caller<Text> {
   checks = ["console"]
   fn admit(take by: SignedIn<Text>, given: InSession, edit tx: Tx) -> Device {
-    key_id = api_keys_sql.caller_key_id(by) else fail error.forbidden()
-    session = error.found(owned.owner_by_row_in(edit tx, Consoles.whole(), "key_id", key_id))
-    if session.id != given.session { fail error.not_found() }
-
-    console =
-      tx.one<ConsoleRow>("select * from {Consoles.readable(session)} where key_id = {key_id}")
-    Device { session, console: error.found(console) }
+    operator = admit_operator(edit tx, by, given.session)
+    :console(console) = operator.who else fail error.forbidden()
+    Device { operator, console }
   }
+}
+
+fn admit_operator(edit tx: Tx, by: SignedIn<Text>, session_id: Str) -> Operator {
+  key_id = api_keys_sql.caller_key_id(by) else {
+    (joined, _) = Crew.admit_in(edit tx, by.owner(), session_id)
+    return Operator { session: joined, who: :engineer(by.id) }
+  }
+
+  session = error.found(owned.owner_by_row_in(edit tx, Consoles.whole(), "key_id", key_id))
+  if session.id != session_id { fail error.not_found() }
+
+  console = tx.one<ConsoleRow>("select * from {Consoles.readable(session)} where key_id = {key_id}")
+  Operator { session, who: :console(error.found(console)) }
 }
 
 // ## Sessions and their crews
@@ -128,7 +152,9 @@ pub fn consoles(engineer: Engineer) -> sql.Writable<Consoles> {
   Consoles.writable(engineer.session)
 }
 
-pub fn consoles_beside(device: Device) -> sql.Rows<Consoles> { Consoles.readable(device.session) }
+pub fn consoles_beside(device: Device) -> sql.Rows<Consoles> {
+  Consoles.readable(device.operator.session)
+}
 
 // Fails with 404 unless the console is in the engineer's session.
 pub fn revoke_key(edit tx: Tx, engineer: Engineer, console_id: Int) {
@@ -144,4 +170,22 @@ pub fn replace_key(edit tx: Tx, engineer: Engineer, console_id: Int, token: new_
   rights = api_keys_sql.device_key_rights("{console_id}")
   key = api_keys_sql.add(edit tx, engineer.caller, "console", token, options, rights)
   tx.must_change("update {consoles(engineer)} set key_id = {key.id} where id = {console_id}")
+}
+
+// ## The live state
+// Other modules can only read it, apart from store.stet, which package.stet lets take the key.
+
+pub type LiveStates {}
+
+LiveStates is tables.OfTenant {
+  name = "live_state"
+  tenant_column = "session_id"
+}
+
+pub fn live_state(operator: Operator) -> sql.Rows<LiveStates> {
+  LiveStates.readable(operator.session)
+}
+
+pub fn desk_key(operator: Operator) -> db_group.Key {
+  db_group.owned_tables(LiveStates.writable(operator.session)).key([])
 }

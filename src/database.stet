@@ -1,6 +1,7 @@
 // The tables.
 import server/api_keys_sql
 import server/db
+import server/db_group
 import server/idempotency_sql
 import server/members_sql
 import server/owned
@@ -33,6 +34,19 @@ pub Migrations is db.Schema {
           key_id text unique,
           unique (session_id, id),
           unique (session_id, name))
+        """,
+    ),
+    db_group.create_table,
+    // Channels are JSON in a text column, which keeps them in the console's own order.
+    db.step(
+      "create_live_state",
+      """
+        create table live_state (
+          session_id text primary key references mix_session,
+          console_id bigint not null,
+          range jsonb not null,
+          channels text not null,
+          foreign key (session_id, console_id) references console (session_id, id))
         """,
     ),
   ]

@@ -15,12 +15,15 @@ import ./access
 import ./consoles
 import ./database
 import ./engineers
+import ./refusals
 import ./sessions
+import ./state
 
 fn add_routes(edit router: http.Router<Text>) {
   engineers.add_routes(edit router)
   sessions.add_routes(edit router)
   consoles.add_routes(edit router)
+  state.add_routes(edit router)
   router.health("/healthz", () => true)
 }
 
@@ -52,7 +55,7 @@ fn main() {
 
   cores.each(config.core_count(port), _ => {
     with Db = opened, session.Sessions = session_sql.in_db() {
-      http.serve(host, port, http_config, access.sign_in, http.json_errors, add_routes)
+      http.serve(host, port, http_config, access.sign_in, refusals.respond, add_routes)
     }
   })
 }

@@ -5,6 +5,7 @@ import tasks
 import server/db { Schema }
 import server/scenarios { Reply, TestClient, anonymous, as_user }
 import server/test_db
+import ./mix { Band, Channel, Channels, Level, Send }
 
 with scenarios
 
@@ -162,5 +163,79 @@ test "a key takes the engineer's password, and ends when it's replaced or revoke
 
     expect ann.delete("{console_path}/key").status() == 204
     expect newer.all(desk => desk.get("{path}/console").status() == 401)
+  })
+}
+
+// ## The live state
+
+// Two of these differ in every group if one level is odd and the other even.
+fn channel(level: Level) -> Channel {
+  Channel {
+    fader: level,
+    mute: level % 2 == 1,
+    gain: level,
+    eq: [Band { shape: :bell, hz: 1_000, gain: level, q: 71, on: true }],
+    sends: Map.of_pairs([("wedge", Send { level, on: true })]),
+  }
+}
+
+fn channels(mic: Level, band: Level) -> Channels {
+  Map.of_pairs([("mic", channel(mic)), ("band", channel(band))])
+}
+
+fn state_body(pushed: Channels) -> Text { json.object().put("channels", pushed).finish() }
+
+fn channels_in(reply: Reply, field: Str = "channels") -> Channels {
+  json.decode<Channels>(reply.json_at(field))
+}
+
+// A session with one engineer and one console, whose faders go up to 100.
+data Show { ann: TestClient, desk: TestClient, path: Text }
+
+fn Show.new(name: Str = "ann") -> Show {
+  ann = add_engineer(name)
+  path = add_session(ann, "{name}'s tour")
+  Show { desk: add_console(ann, path, "{name}'s desk"), ann, path }
+}
+
+fn Show.push(self, pushed: Channels) -> Reply { @desk.put("{@path}/state", state_body(pushed)) }
+fn Show.live(self) -> Channels { channels_in(@ann.get("{@path}/state")) }
+
+test "a console's push replaces the live state, which only a console can push" {
+  with_server(() => {
+    show = Show()
+    expect show.desk.get("{show.path}/state").status() == 404
+    expect show.push(channels(1, 3)).status() == 204 and show.live() == channels(1, 3)
+
+    fewer: Channels = Map.of_pairs([("band", channel(100))])
+    expect show.push(fewer).status() == 204
+    expect show.ann.put("{show.path}/state", state_body(channels(2, 4))).status() == 401
+    expect channels_in(show.desk.get("{show.path}/state")) == fewer
+  })
+}
+
+test "a push that's out of range or malformed changes nothing" {
+  with_server(() => {
+    show = Show()
+    _ = show.push(channels(1, 3))
+    for level in [101, -1] {
+      refused = show.push(channels(2, level))
+      expect refused.status() == 422 and refused.text_at("code") == "out_of_range"
+      expect refused.text_at("channel") == "band"
+    }
+
+    good = state_body(channels(2, 4))
+    for bad in [
+      state_body(Map()),
+      good.replace(`"band"`, `"mic"`),
+      good.replace(`"band"`, `""`),
+      good.replace(`"mute":false,`, ""),
+      good.replace(`"mute"`, `"pan":0,"mute"`),
+      good.replace(`"fader":2`, `"fader":2.5`),
+    ] {
+      expect show.desk.put("{show.path}/state", bad).status() == 400
+    }
+
+    expect show.live() == channels(1, 3)
   })
 }

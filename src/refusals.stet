@@ -1,0 +1,24 @@
+// How a refused push or recall is told to the caller.
+import error
+import json
+import server/http
+import ./recall { Reason, Refusal }
+
+table explain(reason: Reason) -> Literal {
+  :unknown_channel => "The live state has no such channel."
+  :not_in_snapshot => "The snapshot has no such channel."
+  :out_of_range    => "A fader or a gain is outside the console's range."
+}
+
+pub fn to_error(refusal: Refusal) -> error.Error {
+  refused = error.new(422, code: "{refusal.reason}")
+  error.with_sentence(refused, explain(refusal.reason), [("channel", refusal.channel)])
+}
+
+// Like `http.json_errors`, but also names the channel that was at fault.
+pub fn respond(request: http.Request, failure: error.Error) -> http.Response {
+  (sentence, values) = failure.sentence() else return http.json_errors(request, failure)
+  var body = json.object().put("error", sentence).put("code", failure.client_code())
+  for (name, value) in values { body = body.put(name, value) }
+  http.json(failure.status, body.finish())
+}

@@ -1,0 +1,30 @@
+// The routes for a session's live state.
+import error
+import json { Json }
+import server/db { Tx }
+import server/http
+import server/verbs { Verbs }
+import ./access { Device, Operator }
+import ./desk { Live }
+import ./mix { Channels }
+import ./recall
+import ./refusals
+import ./store
+
+pub fn add_routes(edit router: http.Router<Text>) {
+  router.with(access.for_consoles, group => group.change("PUT /sessions/:session/state", push))
+  router.with(access.for_operators, group => group.query("GET /sessions/:session/state", show))
+}
+
+type FullState = Channels where 1 <= it.size <= mix.max_channels, "must have 1 to 512 channels"
+pub data Push is Json { channels: FullState }
+
+fn push(device: Device, edit tx: Tx, sent: Push) {
+  store.push_state(edit tx, device, sent.channels) catch recall.Refusal(refusal) {
+    fail refusals.to_error(refusal)
+  }
+}
+
+fn show(operator: Operator, edit tx: Tx) -> Live {
+  error.found(tx.one<Live>("select * from {access.live_state(operator)}"))
+}
