@@ -172,8 +172,8 @@ pub fn replace_key(edit tx: Tx, engineer: Engineer, console_id: Int, token: new_
   tx.must_change("update {consoles(engineer)} set key_id = {key.id} where id = {console_id}")
 }
 
-// ## The live state
-// Other modules can only read it, apart from store.stet, which package.stet lets take the key.
+// ## The live state and the snapshots
+// Other modules can only read these, apart from store.stet, which package.stet lets take the keys.
 
 pub type LiveStates {}
 
@@ -188,4 +188,17 @@ pub fn live_state(operator: Operator) -> sql.Rows<LiveStates> {
 
 pub fn desk_key(operator: Operator) -> db_group.Key {
   db_group.owned_tables(LiveStates.writable(operator.session)).key([])
+}
+
+pub type Snapshots {}
+
+Snapshots is tables.OfTenant {
+  name = "snapshot"
+  tenant_column = "session_id"
+}
+
+pub fn snapshots(operator: Operator) -> sql.Rows<Snapshots> { Snapshots.readable(operator.session) }
+
+pub fn snapshot_key(operator: Operator, scene: Str) -> db_group.Key {
+  db_group.owned_tables(Snapshots.writable(operator.session)).key([scene])
 }

@@ -49,5 +49,16 @@ pub Migrations is db.Schema {
           foreign key (session_id, console_id) references console (session_id, id))
         """,
     ),
+    db.step(
+      "create_snapshot",
+      """
+        create table snapshot (
+          session_id text not null references mix_session,
+          scene text not null,
+          saved_at timestamptz not null,
+          channels text not null,
+          primary key (session_id, scene))
+        """,
+    ),
   ]
 }

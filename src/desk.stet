@@ -1,4 +1,5 @@
 // A session's live state, and the ways that it changes. store.stet loads and saves it.
+import error
 import json { AsText, Json }
 import sql { Row }
 import ./mix { Channels, Range }
@@ -6,6 +7,8 @@ import ./recall { Refusal }
 
 // What the console that pushed last should have loaded now. `range` is that console's.
 pub data Live is Json, Row { console_id: Int, range: AsText<Range>, channels: AsText<Channels> }
+
+pub data Snapshot is Json, Row { saved_at: Moment, channels: AsText<Channels> }
 
 pub data Desk { live: Live? = none }
 
@@ -30,4 +33,8 @@ pub fn check_range(channels: Channels, range: Range) {
   if range.first_outside(channels) is some(channel) {
     fail Refusal { reason: :out_of_range, channel }
   }
+}
+
+pub fn no_live_state() -> error.Error {
+  error.conflict("No console has pushed its state yet.", code: "no_live_state")
 }

@@ -17,6 +17,7 @@ import ./database
 import ./engineers
 import ./refusals
 import ./sessions
+import ./snapshots
 import ./state
 
 fn add_routes(edit router: http.Router<Text>) {
@@ -24,6 +25,7 @@ fn add_routes(edit router: http.Router<Text>) {
   sessions.add_routes(edit router)
   consoles.add_routes(edit router)
   state.add_routes(edit router)
+  snapshots.add_routes(edit router)
   router.health("/healthz", () => true)
 }
 

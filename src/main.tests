@@ -239,3 +239,43 @@ test "a push that's out of range or malformed changes nothing" {
     expect show.live() == channels(1, 3)
   })
 }
+
+// ## Snapshots
+
+fn Show.scene_path(self, scene: Str) -> Text { "{@path}/snapshots/{scene.percent_encode()}" }
+
+fn Show.save(self, scene: Str, saved: Channels) -> Reply {
+  @desk.put(@scene_path(scene), state_body(saved))
+}
+
+test "a snapshot is saved, replaced and deleted without touching the live state" {
+  with_server(() => {
+    (show, scene) = (Show(), "Act 1/2: Café")
+    _ = show.push(channels(1, 3))
+    expect show.save(scene, channels(2, 4)).status() == 204
+    expect show.save("Encore", channels(7, 7)).status() == 204
+    expect show.save(scene, channels(6, 8)).status() == 204
+    expect show.save(scene, channels(101, 8)).text_at("code") == "out_of_range"
+    expect show.save("x".repeat(201), channels(6, 8)).status() == 400
+    expect channels_in(show.ann.get(show.scene_path(scene))) == channels(6, 8)
+    expect show.desk.get("{show.path}/snapshots").text_at("items.0.scene") == scene
+
+    expect show.ann.delete(show.scene_path(scene)).status() == 204
+    expect show.ann.delete(show.scene_path(scene)).status() == 404
+    expect show.ann.get(show.scene_path(scene)).status() == 404
+    expect show.ann.get("{show.path}/snapshots").int_at("items.size") == 1
+    expect show.live() == channels(1, 3)
+  })
+}
+
+test "an engineer captures the live state as a snapshot" {
+  with_server(() => {
+    show = Show()
+    capture = "{show.scene_path("Opening")}/capture"
+    expect show.ann.post(capture, "").text_at("code") == "no_live_state"
+    _ = show.push(channels(1, 3))
+    expect show.ann.post(capture, "").status() == 204
+    _ = show.push(channels(2, 4))
+    expect channels_in(show.ann.get(show.scene_path("Opening"))) == channels(1, 3)
+  })
+}

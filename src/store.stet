@@ -1,14 +1,39 @@
-// Every change to a session's live state. Each locks the session, loads its rows, edits them as
-// plain values and saves the difference.
+// Every change to a session's live state and snapshots. Each locks the session, loads its rows,
+// edits them as plain values and saves the difference.
+import error
 import json { AsText }
 import server/db { Tx }
 import server/db_group
-import ./access { Device }
-import ./desk { Desk, Live }
+import ./access { Device, Operator }
+import ./desk { Desk, Live, Snapshot }
 import ./mix { Channels }
 
 fn desk_tables(edit loaded: Desk, edit tables: db_group.Tables) {
   tables.row("live_state (session_id)", edit loaded.live)
+}
+
+fn snapshot_tables(edit snapshot: Snapshot?, edit tables: db_group.Tables) {
+  tables.lock_by(["session_id"])
+  tables.row("snapshot (session_id, scene)", edit snapshot)
+}
+
+// The live state and one scene's snapshot. A show has too many snapshots to load them all for a
+// cue.
+data Scene { desk: Desk = Desk {}, snapshot: Snapshot? = none }
+
+fn update_scene<T: Owned, E>(
+  edit tx: Tx,
+  operator: Operator,
+  name: Str,
+  change: pure fn(edit Scene) -> T fails E | error.Error,
+) -> T {
+  (desk_key, snapshot_key) = (access.desk_key(operator), access.snapshot_key(operator, name))
+  (outcome, _) = db_group.update_several(edit tx, Scene {}, (scene, groups) => {
+    groups.add(desk_key, edit scene.desk, desk_tables, Desk.is_in_range)
+    groups.add(snapshot_key, edit scene.snapshot, snapshot_tables, _ => true)
+  }, change)
+
+  outcome
 }
 
 pub fn push_state(edit tx: Tx, device: Device, channels: Channels) {
@@ -27,4 +52,23 @@ pub fn push_state(edit tx: Tx, device: Device, channels: Channels) {
     Desk.is_in_range,
     loaded => loaded.push(pushed),
   )
+}
+
+pub fn push_snapshot(edit tx: Tx, device: Device, name: Str, channels: Channels) {
+  desk.check_range(channels, device.console.range.value)
+  pushed = Snapshot { saved_at: Clock.now(), channels: AsText(channels) }
+  update_scene(edit tx, device.operator, name, scene => scene.snapshot = pushed)
+}
+
+// Saves the live state as a scene's snapshot.
+pub fn capture_snapshot(edit tx: Tx, operator: Operator, name: Str) {
+  saved_at = Clock.now()
+  update_scene(edit tx, operator, name, scene => {
+    live = scene.desk.live else fail desk.no_live_state()
+    scene.snapshot = Snapshot { saved_at, channels: live.channels }
+  })
+}
+
+pub fn remove_snapshot(edit tx: Tx, operator: Operator, name: Str) {
+  update_scene(edit tx, operator, name, scene => { _ = error.found(scene.snapshot.take()) })
 }
