@@ -2,7 +2,7 @@
 // each table from one of these functions, so it only reaches the rows of the caller's session.
 
 import error
-import json { AsText }
+import json { AsText, Json }
 import sql { Row }
 import client/new_token
 import server/api_keys_sql
@@ -12,6 +12,7 @@ import server/db_group
 import server/http { SignedIn }
 import server/members_sql
 import server/owned
+import server/row
 import server/row_ids
 import server/tables { Admits, OfTenant }
 import server/verbs
@@ -82,6 +83,23 @@ fn admit_operator(edit tx: Tx, by: SignedIn<Text>, session_id: Str) -> Operator 
 
   console = tx.one<ConsoleRow>("select * from {Consoles.readable(session)} where key_id = {key_id}")
   Operator { session, who: :console(error.found(console)) }
+}
+
+pub type Kind = engineer | console
+pub Kind is Json
+pub Kind is Row
+
+// Returns what the history calls this operator.
+pub fn signature(edit tx: Tx, operator: Operator) -> (Kind, Text) {
+  match operator.who {
+    :console(console) => (:console, console.name)
+    :engineer(id) => (
+      :engineer,
+      row.required(
+        tx.one<Text>("select name from {members_sql.member_names()} named where id = {id}")
+      ),
+    )
+  }
 }
 
 // ## Sessions and their crews
@@ -172,8 +190,8 @@ pub fn replace_key(edit tx: Tx, engineer: Engineer, console_id: Int, token: new_
   tx.must_change("update {consoles(engineer)} set key_id = {key.id} where id = {console_id}")
 }
 
-// ## The live state and the snapshots
-// Other modules can only read these, apart from store.stet, which package.stet lets take the keys.
+// ## The live state, the snapshots and the history
+// Other modules can only read these, apart from store.stet, which package.stet lets call the rest.
 
 pub type LiveStates {}
 
@@ -187,7 +205,9 @@ pub fn live_state(operator: Operator) -> sql.Rows<LiveStates> {
 }
 
 pub fn desk_key(operator: Operator) -> db_group.Key {
-  db_group.owned_tables(LiveStates.writable(operator.session)).key([])
+  db_group.owned_tables(Sessions.writable(operator.session))
+    .with_table(LiveStates.writable(operator.session))
+    .key([])
 }
 
 pub type Snapshots {}
@@ -201,4 +221,17 @@ pub fn snapshots(operator: Operator) -> sql.Rows<Snapshots> { Snapshots.readable
 
 pub fn snapshot_key(operator: Operator, scene: Str) -> db_group.Key {
   db_group.owned_tables(Snapshots.writable(operator.session)).key([scene])
+}
+
+pub type History {}
+
+History is tables.OfTenant {
+  name = "recall"
+  tenant_column = "session_id"
+}
+
+pub fn history(operator: Operator) -> sql.Rows<History> { History.readable(operator.session) }
+
+pub fn history_to_add(operator: Operator) -> sql.Writable<History> {
+  History.writable(operator.session)
 }

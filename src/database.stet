@@ -60,5 +60,25 @@ pub Migrations is db.Schema {
           primary key (session_id, scene))
         """,
     ),
+    db.step(
+      "create_recall",
+      """
+        alter table mix_session add column recalls bigint not null default 0;
+        create table recall (
+          session_id text not null references mix_session,
+          number bigint not null,
+          scene text not null,
+          scope jsonb not null,
+          safe text[] not null,
+          by_kind text not null,
+          by_name text not null,
+          applied_at timestamptz not null,
+          console_id bigint not null,
+          before text not null,
+          after text not null,
+          primary key (session_id, number),
+          foreign key (session_id, console_id) references console (session_id, id))
+        """,
+    ),
   ]
 }

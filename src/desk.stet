@@ -3,14 +3,17 @@ import error
 import json { AsText, Json }
 import sql { Row }
 import ./mix { Channels, Range }
-import ./recall { Refusal }
+import ./recall { Labels, Refusal, Scope }
+import ./sessions { Name }
 
 // What the console that pushed last should have loaded now. `range` is that console's.
 pub data Live is Json, Row { console_id: Int, range: AsText<Range>, channels: AsText<Channels> }
 
 pub data Snapshot is Json, Row { saved_at: Moment, channels: AsText<Channels> }
 
-pub data Desk { live: Live? = none }
+pub data Counter is Row { recalls: Int = 0 }
+
+pub data Desk { counter: Counter = Counter {}, live: Live? = none }
 
 pub fn Desk.is_in_range(self) -> Bool {
   claim result
@@ -27,6 +30,62 @@ pub fn Desk.push(edit self, pushed: Live) {
 
   check_range(pushed.channels.value, pushed.range.value)
   @live = pushed
+}
+
+// A request for a recall. `safe` has no default, so that leaving it out can't unprotect a channel.
+pub data Cue is Json { scene: Name, scope: Scope, safe: Labels }
+
+// What the history keeps of a recall's effect.
+pub data Applied is Row {
+  number: Int,
+  console_id: Int,
+  before: AsText<Channels>,
+  after: AsText<Channels>,
+}
+
+// `asker` is the console that wants the recall, or none if an engineer does.
+pub fn Desk.recall(edit self, snapshot: Channels, cue: Cue, asker: Int?) -> Applied {
+  claim if fails { identical(self, old self) }
+  claim succeeds
+      == (old @live is some(was)
+        and (asker is none or asker == was.console_id)
+        and recall.is_possible(was.channels.value, was.range.value, snapshot, cue.scope, cue.safe))
+    or not (old self).is_in_range()
+
+  // The history's entry has the next number, and the live state on each side of the recall.
+  claim if succeeds {
+    result.number == old @counter.recalls + 1 and @counter.recalls == result.number
+  }
+
+  claim if succeeds {
+    old @live is some(was)
+      and identical(result.before, was.channels)
+      and identical(@live, some(Live { ..was, channels: result.after }))
+      and result.console_id == was.console_id
+  }
+
+  claim if succeeds {
+    recall.keeps_safe(result.before.value, result.after.value, cue.safe)
+  }
+
+  claim if succeeds {
+    recall.is_recalled(result.before.value, result.after.value, snapshot, cue.scope, cue.safe)
+  }
+
+  claim if succeeds { @is_in_range() }
+
+  edit live = @live else fail no_live_state()
+
+  // Another console would be sent this one's settings for its safe channels, and in this one's
+  // range.
+  if asker is some(id) and id != live.console_id {
+    fail error.conflict("Another console is live. Push your state first.", code: "not_live_console")
+  }
+
+  after = recall.apply(live.channels.value, live.range.value, snapshot, cue.scope, cue.safe)
+  before = replace(edit live.channels, AsText(after))
+  @counter.recalls += 1
+  Applied { number: @counter.recalls, console_id: live.console_id, before, after: live.channels }
 }
 
 pub fn check_range(channels: Channels, range: Range) {

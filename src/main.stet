@@ -15,6 +15,7 @@ import ./access
 import ./consoles
 import ./database
 import ./engineers
+import ./recalls
 import ./refusals
 import ./sessions
 import ./snapshots
@@ -26,6 +27,7 @@ fn add_routes(edit router: http.Router<Text>) {
   consoles.add_routes(edit router)
   state.add_routes(edit router)
   snapshots.add_routes(edit router)
+  recalls.add_routes(edit router)
   router.health("/healthz", () => true)
 }
 

@@ -6,6 +6,8 @@ import server/db { Schema }
 import server/scenarios { Reply, TestClient, anonymous, as_user }
 import server/test_db
 import ./mix { Band, Channel, Channels, Level, Send }
+import ./desk { Cue }
+import ./recall { Group, Labels, Scope }
 
 with scenarios
 
@@ -277,5 +279,84 @@ test "an engineer captures the live state as a snapshot" {
     expect show.ann.post(capture, "").status() == 204
     _ = show.push(channels(2, 4))
     expect channels_in(show.ann.get(show.scene_path("Opening"))) == channels(1, 3)
+  })
+}
+
+// ## Recalls
+
+// Recalls every group of both channels.
+fn cue_body(scene: Str, safe: Labels = []) -> Text {
+  json.encode(Cue {
+    scene,
+    scope: Scope { channels: ["mic", "band"], groups: copy Group.all },
+    safe,
+  })
+}
+
+fn Show.recall(self, client: TestClient, scene: Str, safe: Labels = []) -> Reply {
+  client.post("{@path}/recalls", cue_body(scene, safe))
+}
+
+// The live state is `channels(1, 3)`, and the scene "Opening" is `channels(2, 4)`.
+fn ready_show(name: Str = "ann") -> Show {
+  show = Show(name)
+  expect show.push(channels(1, 3)).status() == 204
+  expect show.save("Opening", channels(2, 4)).status() == 204
+  show
+}
+
+test "a recall returns the state to load, and a safe channel keeps what was last pushed" {
+  with_server(() => {
+    show = ready_show()
+    first = show.recall(show.desk, "Opening", safe: ["mic"])
+    expect first.status() == 201 and first.int_at("number") == 1
+    expect channels_in(first) == channels(1, 4) and show.live() == channels(1, 4)
+
+    _ = show.push(channels(9, 5))
+    body =
+      `{"scene":"Opening","scope":{"channels":["mic","band"],"groups":["mute"]},"safe":["mic"]}`
+    second = show.ann.post("{show.path}/recalls", body)
+    expect second.int_at("number") == 2 and channels_in(second) == show.live()
+    expect show.live()["mic"] == channel(9)
+    expect show.live()["band"] == Channel { ..channel(5), mute: false }
+    expect channels_in(show.ann.get(show.scene_path("Opening"))) == channels(2, 4)
+  })
+}
+
+test "a refused recall changes nothing, and takes no number" {
+  with_server(() => {
+    show = Show()
+    _ = show.save("Opening", channels(2, 4))
+    expect show.recall(show.desk, "Opening").text_at("code") == "no_live_state"
+
+    _ = show.push(channels(1, 3))
+    _ = show.save("Solo", Map.of_pairs([("mic", channel(2))]))
+    expect show.recall(show.desk, "opening").text_at("code") == "unknown_scene"
+    expect show.recall(show.desk, "Solo").text_at("code") == "not_in_snapshot"
+
+    mistyped = show.recall(show.desk, "Opening", safe: ["mci"])
+    expect mistyped.text_at("code") == "unknown_channel" and mistyped.text_at("channel") == "mci"
+
+    without_safe = cue_body("Opening").replace(`,"safe":[]`, "")
+    expect show.desk.post("{show.path}/recalls", without_safe).status() == 400
+    expect show.live() == channels(1, 3)
+    expect show.recall(show.desk, "Opening").int_at("number") == 1
+  })
+}
+
+test "a spare console has to push before it recalls, and is held to its own range" {
+  with_server(() => {
+    show = ready_show()
+    spare = add_console(show.ann, show.path, "spare", max_fader: 3)
+    expect show.recall(spare, "Opening").text_at("code") == "not_live_console"
+    expect spare.put("{show.path}/state", state_body(channels(0, 0))).status() == 204
+    expect show.recall(show.desk, "Opening").text_at("code") == "not_live_console"
+
+    for client in [spare, show.ann] {
+      refused = show.recall(client, "Opening")
+      expect refused.text_at("code") == "out_of_range" and refused.text_at("channel") == "band"
+    }
+
+    expect channels_in(show.recall(spare, "Opening", safe: ["band"])) == channels(2, 0)
   })
 }

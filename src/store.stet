@@ -1,14 +1,17 @@
-// Every change to a session's live state and snapshots. Each locks the session, loads its rows,
-// edits them as plain values and saves the difference.
+// Every change to a session's live state, snapshots and history. Each locks the session, loads its
+// rows, edits them as plain values and saves the difference.
 import error
 import json { AsText }
+import sql { Row }
 import server/db { Tx }
 import server/db_group
 import ./access { Device, Operator }
-import ./desk { Desk, Live, Snapshot }
+import ./desk { Applied, Cue, Desk, Live, Snapshot }
 import ./mix { Channels }
+import ./recall { Scope }
 
 fn desk_tables(edit loaded: Desk, edit tables: db_group.Tables) {
+  tables.required_row("mix_session (id)", edit loaded.counter)
   tables.row("live_state (session_id)", edit loaded.live)
 }
 
@@ -71,4 +74,40 @@ pub fn capture_snapshot(edit tx: Tx, operator: Operator, name: Str) {
 
 pub fn remove_snapshot(edit tx: Tx, operator: Operator, name: Str) {
   update_scene(edit tx, operator, name, scene => { _ = error.found(scene.snapshot.take()) })
+}
+
+data NewEntry is Row {
+  scene: Text,
+  scope: AsText<Scope>,
+  safe: List<Text>,
+  by_kind: access.Kind,
+  by_name: Text,
+  applied_at: Moment,
+  applied: Applied,
+}
+
+// Applies a recall, and returns its number in the history. The session stays locked until the
+// commit, so recalls are committed in the order of their numbers.
+pub fn apply_cue(edit tx: Tx, operator: Operator, cue: Cue) -> Int {
+  asker: Int? = if operator.who is :console(console) { console.id } else { none }
+  applied = update_scene(edit tx, operator, cue.scene, scene => {
+    snapshot =
+      scene.snapshot else fail error.new(422, "That scene has no snapshot.", code: "unknown_scene")
+    scene.desk.recall(snapshot.channels.value, cue, asker)
+  })
+
+  number = applied.number
+  (by_kind, by_name) = access.signature(edit tx, operator)
+  entry = NewEntry {
+    scene: cue.scene,
+    scope: AsText(cue.scope),
+    safe: cue.safe.map(label => Text(label)),
+    by_kind,
+    by_name,
+    applied_at: Clock.now(),
+    applied,
+  }
+
+  tx.insert(access.history_to_add(operator), entry)
+  number
 }
