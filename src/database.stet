@@ -2,6 +2,7 @@
 import server/api_keys_sql
 import server/db
 import server/db_group
+import server/db_rules
 import server/idempotency_sql
 import server/members_sql
 import server/owned
@@ -80,5 +81,7 @@ pub Migrations is db.Schema {
           foreign key (session_id, console_id) references console (session_id, id))
         """,
     ),
+    db_rules.on_update("recall_never_changes", "recall", "false"),
+    db_rules.on_delete("recall_is_never_deleted", "recall", "false"),
   ]
 }

@@ -1,9 +1,10 @@
 // These tests run the real server beside an empty database, on a simulated network and clock.
+import error
 import json
 import keys { FakeKeys }
 import tasks
 import server/db { Schema }
-import server/scenarios { Reply, TestClient, anonymous, as_user }
+import server/scenarios { Reply, TestClient, anonymous, as_user, wait }
 import server/test_db
 import ./mix { Band, Channel, Channels, Level, Send }
 import ./desk { Cue }
@@ -358,5 +359,50 @@ test "a spare console has to push before it recalls, and is held to its own rang
     }
 
     expect channels_in(show.recall(spare, "Opening", safe: ["band"])) == channels(2, 0)
+  })
+}
+
+// ## The history
+
+test "the history traces each recall, even after its snapshot has gone" {
+  with_server(() => {
+    show = ready_show()
+    _ = show.recall(show.desk, "Opening", safe: ["mic"])
+    _ = show.recall(show.desk, "Missing")
+    wait(1m)
+    _ = show.recall(show.ann, "Opening")
+    _ = show.ann.delete(show.scene_path("Opening"))
+
+    page = show.ann.get("{show.path}/recalls?limit=1")
+    expect page.int_at("items.0.number") == 1 and page.text_at("items.0.scene") == "Opening"
+    expect page.text_at("items.0.by_kind") == "console"
+    expect page.text_at("items.0.by_name") == "ann's desk"
+    expect page.json_at("items.0.safe") == `["mic"]`
+    expect page.json_at("items.0.scope.channels") == `["mic","band"]`
+
+    rest = show.desk.get("{show.path}/recalls?after={page.text_at("next")}")
+    expect rest.int_at("items.size") == 1 and rest.int_at("items.0.number") == 2
+    expect rest.text_at("items.0.by_kind") == "engineer"
+      and rest.text_at("items.0.by_name") == "ann"
+    expect rest.text_at("items.0.applied_at").starts_with("2027-03-01T09:01")
+
+    traced = show.ann.get("{show.path}/recalls/2")
+    expect traced.json_at("recall") == rest.json_at("items.0")
+    expect channels_in(traced, "before") == channels(1, 4)
+    expect channels_in(traced, "after") == channels(2, 4)
+    expect show.ann.get("{show.path}/recalls/3").status() == 404
+  })
+}
+
+test "the database refuses to rewrite the history" {
+  with_server(() => {
+    show = ready_show()
+    _ = show.recall(show.desk, "Opening")
+    with db.Pool = db.new_pool(), db.Db = test_db.of_scene() {
+      expect db.execute("update recall set scene = 'Encore'") fails error.Error { status: 500, .. }
+      expect db.execute("delete from recall") fails error.Error { status: 500, .. }
+    }
+
+    expect show.ann.get("{show.path}/recalls/1").text_at("recall.scene") == "Opening"
   })
 }
