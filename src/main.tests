@@ -406,3 +406,66 @@ test "the database refuses to rewrite the history" {
     expect show.ann.get("{show.path}/recalls/1").text_at("recall.scene") == "Opening"
   })
 }
+
+// ## Races and failures
+
+test "recalls that arrive at once are listed in the order that they were applied" {
+  with_server(() => {
+    (show, count) = (ready_show(), 6)
+    for i in 0..count { _ = show.save("Cue {i}", channels(10 + i, 20 + i)) }
+
+    replies = tasks.map_index(count, i => {
+      show.recall(if i % 3 == 0 { show.ann } else { show.desk }, "Cue {i}", safe: ["mic"])
+    })
+
+    // Each recall starts from the state that the one listed before it left.
+    listed = show.ann.get("{show.path}/recalls")
+    expect listed.int_at("items.size") == count
+    var previous = channels(1, 3)
+    for at in 0..count {
+      i = replies.find_where(reply => reply.int_at("number") == at + 1) else panic("no gaps")
+      expect listed.text_at("items.{at}.scene") == "Cue {i}"
+      expect channels_in(show.ann.get("{show.path}/recalls/{at + 1}"), "before") == previous
+      previous = channels_in(replies[i])
+      expect previous == channels(1, 20 + i)
+    }
+
+    expect show.live() == previous
+  })
+}
+
+test "a recall that races a push and a new snapshot loses neither" {
+  with_server(() => {
+    (show, first) = (ready_show(), each(0..3))
+    replies = tasks.map_index(3, i => match (first + i) % 3 {
+      0 => show.recall(show.ann, "Opening", safe: ["mic"])
+      1 => show.push(channels(9, 5))
+      else => show.save("Opening", channels(6, 8))
+    })
+
+    expect replies.map(reply => reply.status()).sorted() == [201, 204, 204]
+    expect channels_in(show.ann.get(show.scene_path("Opening"))) == channels(6, 8)
+
+    traced = show.ann.get("{show.path}/recalls/1")
+    (before, after) = (channels_in(traced, "before"), channels_in(traced, "after"))
+    expect after["mic"] == before["mic"] and [channel(4), channel(8)].has(after["band"])
+    expect show.live() == if before == channels(9, 5) { after } else { channels(9, 5) }
+  })
+}
+
+test "whatever fails, a recall that's retried under its key is applied once" {
+  set_time_limit(5m)
+  with_server(() => {
+    show = ready_show()
+    retrying = show.desk.with_header("idempotency-key", "cue-1")
+    _ = simulate(() => show.recall(retrying, "Opening", safe: ["mic"]))
+    expect channels_in(show.recall(retrying, "Opening", safe: ["mic"])) == channels(1, 4)
+    expect show.live() == channels(1, 4)
+
+    // A late retry doesn't undo what has happened since.
+    _ = show.push(channels(9, 5))
+    expect show.recall(retrying, "Opening", safe: ["mic"]).int_at("number") == 1
+    expect show.live() == channels(9, 5)
+    expect show.ann.get("{show.path}/recalls").int_at("items.size") == 1
+  })
+}
