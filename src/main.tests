@@ -3,6 +3,7 @@ import error
 import json
 import keys { FakeKeys }
 import tasks
+import server/access_test { Customer }
 import server/db { Schema }
 import server/scenarios { Reply, TestClient, anonymous, as_user, wait }
 import server/test_db
@@ -468,4 +469,41 @@ test "whatever fails, a recall that's retried under its key is applied once" {
     expect show.live() == channels(9, 5)
     expect show.ann.get("{show.path}/recalls").int_at("items.size") == 1
   })
+}
+
+// ## Who may do what
+
+fn set_up_show(name: Str) -> Customer {
+  show = ready_show(name)
+  for scene in ["{name}'s first", "{name}'s second"] {
+    _ = show.save(scene, Map.of_pairs([
+      ("mic", channel(2)),
+      ("band", channel(4)),
+      ("{name}", channel(6)),
+    ]))
+    _ = show.recall(show.desk, scene)
+  }
+
+  _ = show.ann.post("{show.scene_path("Opening")}/capture", "")
+  joined = add_engineer("{name}-spare")
+  same = password_of(joined.name)
+  renewal = json.object().put("password", same).put("new_password", same).finish()
+  spare = as_user(joined.name).with_login(joined.post("/password", renewal))
+  _ = show.ann.post("{show.path}/crew", named(spare.name))
+  spare_id = show.ann.get("{show.path}/crew").text_at("items.1.id")
+  Customer {
+    people: [show.ann, show.desk],
+    leavers: [(spare, show.ann.new_request("DELETE", "{show.path}/crew/{spare_id}", ""))],
+  }
+}
+
+// This finds each route by itself, and fails if one show can see or change another's data.
+test "each route keeps shows apart" {
+  set_time_limit(10m)
+
+  // Only an admin can call it.
+  access_test.run(with_server, set_up_show, [
+    :shared_input("POST /sessions/:session/crew", "name"),  // An engineer may be on several crews.
+    :untested("/engineers"),                                // Only an admin can call it.
+  ])
 }
