@@ -1,0 +1,162 @@
+#!/usr/bin/env python3
+# Runs two copies of the built server on one database, and compares their answers with a plain model
+# of the spec. PROGRAM is the server, PORT and the next port are free, and DATABASE_URL is empty.
+import copy
+import http.client
+import json
+import os
+import random
+import socket
+import subprocess
+import time
+from concurrent.futures import ThreadPoolExecutor
+
+PORTS = [int(os.environ["PORT"]), int(os.environ["PORT"]) + 1]
+ADMIN = {"name": "admin", "password": "admin mixes loud"}
+GROUPS = ["fader", "mute", "gain", "eq", "sends"]
+RANGE = {"fader": {"min": -1440, "max": 100}, "gain": {"min": -200, "max": 600}}
+rng = random.Random(1)
+servers = []
+
+
+def start(port):
+    settings = {"PORT": str(port), "ADMIN_NAME": ADMIN["name"], "ADMIN_PASSWORD": ADMIN["password"]}
+    server = subprocess.Popen([os.environ["PROGRAM"]], env={**os.environ, **settings})
+    servers.append(server)
+    while server.poll() is None:
+        try:
+            return socket.create_connection(("127.0.0.1", port)).close()
+        except ConnectionRefusedError:
+            time.sleep(0.05)
+    raise AssertionError("the server didn't start")
+
+
+def stop_all():
+    while servers:
+        server = servers.pop()
+        server.kill()
+        server.wait()
+
+
+def call(token, method, path, body=None, status=200, port=PORTS[0]):
+    headers = {"Content-Type": "application/json"}
+    if token:
+        headers["Authorization"] = f"Bearer {token}"
+    connection = http.client.HTTPConnection("127.0.0.1", port, timeout=60)
+    connection.request(method, path, None if body is None else json.dumps(body), headers)
+    response = connection.getresponse()
+    text = response.read()
+    connection.close()
+    assert response.status == status, (method, path, response.status, text[:300])
+    return json.loads(text) if text else None
+
+
+def new_show(engineer):
+    """Returns a new session's path, and the key of its console."""
+    path = "/sessions/" + call(engineer, "POST", "/sessions", {"name": "Tour"}, 201)["id"]
+    console = call(engineer, "POST", f"{path}/consoles", {"name": "FOH", "range": RANGE}, 201)
+    proof = {"password": ADMIN["password"]}
+    return path, call(engineer, "POST", f"{path}/consoles/{console['id']}/key", proof, 201)["key"]
+
+
+def random_state(labels, bands, buses):
+    def level():
+        return rng.randint(-10_000, 10_000)
+
+    def flag():
+        return rng.random() < 0.5
+
+    def band():
+        return {"shape": "high_shelf", "hz": 200_000, "gain": level(), "q": 100_000, "on": flag()}
+
+    return {
+        label: {
+            "fader": rng.randint(RANGE["fader"]["min"], RANGE["fader"]["max"]),
+            "mute": flag(),
+            "gain": rng.randint(RANGE["gain"]["min"], RANGE["gain"]["max"]),
+            "eq": [band() for _ in range(bands)],
+            "sends": {bus: {"level": level(), "on": flag()} for bus in buses},
+        }
+        for label in labels
+    }
+
+
+def recalled(live, snapshot, cue):
+    after = copy.copy(live)
+    for label in set(cue["scope"]["channels"]) - set(cue["safe"]):
+        after[label] = {**live[label], **{g: snapshot[label][g] for g in cue["scope"]["groups"]}}
+    return after
+
+
+def some(items):
+    return rng.sample(items, rng.randint(0, len(items)))
+
+
+def busy_show(engineer):
+    """Sends 240 random cues, 24 at a time, and replays the history on the model after a kill."""
+    path, key = new_show(engineer)
+    labels = [str(n) for n in range(1, 9)]
+    live = random_state(labels, 4, ["1", "2"])
+    scenes = {f"cue-{n}": random_state(labels, n, some(["1", "2", "3"])) for n in range(5)}
+    call(key, "PUT", f"{path}/state", {"channels": live}, 204)
+    for scene, channels in scenes.items():
+        call(key, "PUT", f"{path}/snapshots/{scene}", {"channels": channels}, 204)
+
+    def send(job):
+        token, port, cue = job
+        reply = call(token, "POST", f"{path}/recalls", cue, 201, port)
+        return reply["number"], (cue, reply["channels"])
+
+    def random_cue():
+        scope = {"channels": some(labels), "groups": some(GROUPS)}
+        return {"scene": rng.choice(list(scenes)), "scope": scope, "safe": some(labels)}
+
+    jobs = [(rng.choice([key, engineer]), rng.choice(PORTS), random_cue()) for _ in range(240)]
+    with ThreadPoolExecutor(24) as pool:
+        answered = dict(pool.map(send, jobs))
+
+    stop_all()
+    start(PORTS[0])
+    pages = [call(engineer, "GET", f"{path}/recalls")]
+    while pages[-1].get("next"):
+        pages.append(call(engineer, "GET", f"{path}/recalls?after={pages[-1]['next']}"))
+
+    history = [entry for page in pages for entry in page["items"]]
+    assert [entry["number"] for entry in history] == list(range(1, len(jobs) + 1))
+    for entry in history:
+        cue, answer = answered[entry["number"]]
+        assert cue == {field: entry[field] for field in cue}, entry
+        live = recalled(live, scenes[cue["scene"]], cue)
+        assert answer == live, entry
+    assert call(key, "GET", f"{path}/state")["channels"] == live
+
+
+def largest_show(engineer):
+    """Sends the largest state that's allowed through each route that carries one."""
+    path, key = new_show(engineer)
+    labels = [f"{n:032}" for n in range(512)]
+    live, snapshot = (random_state(labels, 16, labels[:128]) for _ in range(2))
+    call(key, "PUT", f"{path}/state", {"channels": live}, 204)
+    call(key, "PUT", f"{path}/snapshots/big", {"channels": snapshot}, 204)
+
+    cue = {"scene": "big", "scope": {"channels": labels, "groups": GROUPS}, "safe": labels[:1] * 512}
+    after = recalled(live, snapshot, cue)
+    assert call(key, "POST", f"{path}/recalls", cue, 201)["channels"] == after
+    assert call(key, "GET", f"{path}/state")["channels"] == after
+    traced = call(key, "GET", f"{path}/recalls/1")
+    assert traced["before"] == live and traced["after"] == after
+
+    call(engineer, "POST", f"{path}/snapshots/big/capture", None, 204)
+    assert call(key, "GET", f"{path}/snapshots/big")["channels"] == after
+    call(engineer, "DELETE", f"{path}/snapshots/big", None, 204)
+    call(key, "PUT", f"{path}/state", {"channels": random_state(labels + ["513"], 0, [])}, 400)
+
+
+try:
+    for port in PORTS:
+        start(port)
+    engineer = call(None, "POST", "/login", ADMIN)["token"]
+    busy_show(engineer)
+    largest_show(engineer)
+finally:
+    stop_all()
