@@ -21,3 +21,26 @@
 5. The history has every recall that was applied, once, in the order that they were applied.
 6. A recall that's refused changes nothing.
 7. Only a session's own crew and consoles can see or change it.
+
+## Other rules
+- A console's range is declared when it's added, and never changes. For another range, add another
+  console. Consoles and sessions can't be deleted, since the history refers to them.
+- The range is for a channel's fader and gain, and not for its sends or its equalizer. A fader that's
+  fully down is sent as the range's `min`.
+- A console can only recall while it's the live one, or it would be sent another console's settings
+  for its safe channels. An engineer's recall is for whichever console is live, and that console gets
+  the result by reading the live state.
+- The last push wins, even over a recall that the console hasn't loaded.
+- A recall replaces a channel's `eq` or `sends` as a whole. A snapshot's channels that are out of
+  scope are ignored.
+- A recall with an empty scope changes nothing, and is still listed. A refused one isn't listed.
+- Channel, scene and crew names are matched exactly, including their case.
+- Everyone on a crew has the same rights, and can add any engineer, but the last can't leave. An
+  admin has no special access to a session.
+- A console's key outlasts the engineer who made it, so replace it when someone who knew it leaves.
+  A retry under a new key counts as a new request.
+- A state has 1 to 512 channels, each with up to 16 bands and 128 sends. A channel's or a bus's name
+  has up to 32 bytes, and that of a session, a console or a scene up to 200 characters. A level is
+  within ±1,000 dB, `hz` is 1 to 200,000, and `q` is 1 to 100,000.
+- There's no quota on snapshots or recalls, and the history is kept for good. Only an admin can let
+  an engineer in, and a full quota would refuse a cue in the middle of a show.
