@@ -46,11 +46,12 @@ pub data Applied is Row {
 // `asker` is the console that wants the recall, or none if an engineer does.
 pub fn Desk.recall(edit self, snapshot: Channels, cue: Cue, asker: Int?) -> Applied {
   claim if fails { identical(self, old self) }
-  claim succeeds
+  claim if (old self).is_in_range() {
+    succeeds
       == (old @live is some(was)
         and (asker is none or asker == was.console_id)
         and recall.is_possible(was.channels.value, was.range.value, snapshot, cue.scope, cue.safe))
-    or not (old self).is_in_range()
+  }
 
   // The history's entry has the next number, and the live state on each side of the recall.
   claim if succeeds {
