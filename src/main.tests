@@ -471,6 +471,55 @@ test "whatever fails, a recall that's retried under its key is applied once" {
   })
 }
 
+test "whatever fails, a push that's retried under its key doesn't undo the cue after it" {
+  set_time_limit(5m)
+  with_server(() => {
+    show = ready_show()
+    retrying = show.desk.with_header("idempotency-key", "push-1")
+    (path, body) = ("{show.path}/state", state_body(channels(9, 5)))
+    _ = simulate(() => retrying.put(path, body))
+    expect retrying.put(path, body).status() == 204
+    expect channels_in(show.recall(show.ann, "Opening", safe: ["mic"])) == channels(9, 4)
+
+    expect retrying.put(path, body).status() == 204
+    expect show.live() == channels(9, 4)
+  })
+}
+
+test "for a day, a retry doesn't take the live state back from a spare, or restore a snapshot" {
+  with_server(() => {
+    show = ready_show()
+    spare = add_console(show.ann, show.path, "spare")
+    (path, body) =
+      (each("{show.path}/state", show.scene_path("Opening")), state_body(channels(9, 5)))
+    retrying = show.desk.with_header("idempotency-key", "push-1")
+    expect retrying.put(path, body).status() == 204
+
+    // The same engineer made both consoles' keys, but each console has its own idempotency keys.
+    from_spare = spare.with_header("idempotency-key", "push-1")
+    expect from_spare.put(path, state_body(channels(6, 8))).status() == 204
+    saved = spare.get(path)
+    expect channels_in(saved) == channels(6, 8)
+
+    wait(23h + 59m)
+    expect retrying.put(path, body).status() == 204
+    expect retrying.put(path, state_body(channels(7, 7))).text_at("code") == "key_reused"
+    expect spare.get(path).body == saved.body
+  })
+}
+
+test "a recall that races its own retries is applied once" {
+  with_server(() => {
+    show = ready_show()
+    retrying = show.desk.with_header("idempotency-key", "cue-1")
+    replies = tasks.map_index(3, _ => show.recall(retrying, "Opening", safe: ["mic"]))
+    expect replies.all(
+      reply => reply.int_at("number") == 1 and channels_in(reply) == channels(1, 4)
+    )
+    expect show.ann.get("{show.path}/recalls").int_at("items.size") == 1
+  })
+}
+
 // ## Who may do what
 
 fn set_up_show(name: Str) -> Customer {

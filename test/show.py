@@ -38,8 +38,10 @@ def stop_all():
         server.wait()
 
 
-def call(token, method, path, body=None, status=200, port=PORTS[0]):
+def call(token, method, path, body=None, status=200, port=PORTS[0], retry_key=None):
     headers = {"Content-Type": "application/json"}
+    if retry_key:
+        headers["Idempotency-Key"] = retry_key
     if token:
         headers["Authorization"] = f"Bearer {token}"
     connection = http.client.HTTPConnection("127.0.0.1", port, timeout=60)
@@ -136,12 +138,17 @@ def largest_show(engineer):
     path, key = new_show(engineer)
     labels = [f"{n:032}" for n in range(512)]
     live, snapshot = (random_state(labels, 16, labels[:128]) for _ in range(2))
-    call(key, "PUT", f"{path}/state", {"channels": live}, 204)
+    call(key, "PUT", f"{path}/state", {"channels": live}, 204, retry_key="push")
     call(key, "PUT", f"{path}/snapshots/big", {"channels": snapshot}, 204)
 
     cue = {"scene": "big", "scope": {"channels": labels, "groups": GROUPS}, "safe": labels[:1] * 512}
     after = recalled(live, snapshot, cue)
-    assert call(key, "POST", f"{path}/recalls", cue, 201)["channels"] == after
+    recall = call(key, "POST", f"{path}/recalls", cue, 201, retry_key="cue")
+    assert recall == {"number": 1, "channels": after}
+
+    # Neither is applied again, though both are larger than a reply that's kept for a retry.
+    assert call(key, "POST", f"{path}/recalls", cue, 201, retry_key="cue") == recall
+    call(key, "PUT", f"{path}/state", {"channels": live}, 204, retry_key="push")
     assert call(key, "GET", f"{path}/state")["channels"] == after
     traced = call(key, "GET", f"{path}/recalls/1")
     assert traced["before"] == live and traced["after"] == after
