@@ -113,14 +113,18 @@ test "when the last two engineers leave at once, one stays" {
 
 // ## Consoles
 
-// Returns the console's path.
-fn register(engineer: TestClient, path: Str, name: Str, max_fader: Int = 100) -> Text {
+fn console_body(name: Str, max_fader: Int = 100) -> Text {
   range = json
     .object()
     .object("fader", json.object().put("min", -900).put("max", max_fader))
     .object("gain", json.object().put("min", 0).put("max", 600))
-  body = json.object().put("name", name).object("range", range).finish()
-  "{path}/consoles/{engineer.post("{path}/consoles", body).int_at("id")}"
+  json.object().put("name", name).object("range", range).finish()
+}
+
+// Returns the console's path.
+fn register(engineer: TestClient, path: Str, name: Str, max_fader: Int = 100) -> Text {
+  added = engineer.post("{path}/consoles", console_body(name, max_fader))
+  "{path}/consoles/{added.int_at("id")}"
 }
 
 fn ask_for_key(engineer: TestClient, console_path: Str) -> Reply {
@@ -522,6 +526,69 @@ test "a recall that races its own retries is applied once" {
 
 // ## Who may do what
 
+test "a console's key outlasts its maker's login, password and place on the crew" {
+  with_server(() => {
+    (show, bo) = (ready_show(), add_engineer("bo"))
+    _ = show.ann.post("{show.path}/crew", named("bo"))
+    ann_id = bo.get("{show.path}/crew").text_at("items.0.id")
+    retrying = show.desk.with_header("idempotency-key", "cue-1")
+    expect show.recall(retrying, "Opening").int_at("number") == 1
+
+    renewal =
+      json.object().put("password", password_of("ann")).put("new_password", "a newer secret")
+    match each(0..3) {
+      0 => expect show.ann.post("/logout", "").status() == 204
+      1 => expect show.ann.post("/password", renewal.finish()).status() == 200
+      else => expect bo.delete("{show.path}/crew/{ann_id}").status() == 204
+    }
+
+    expect show.recall(retrying, "Opening").int_at("number") == 1
+    wait(24h * 400)
+    expect show.push(channels(9, 5)).status() == 204
+    expect show.save("Encore", channels(6, 8)).status() == 204
+    expect channels_in(show.recall(show.desk, "Encore", safe: ["mic"])) == channels(9, 8)
+  })
+}
+
+test "an admin is kept out of a session unless its crew lets them in" {
+  with_server(() => {
+    (show, admin) = (ready_show(), log_in("admin"))
+    _ = show.recall(show.desk, "Opening", safe: ["mic"])
+    (console, ann_id) = (
+      "consoles/{show.desk.get("{show.path}/console").int_at("id")}",
+      show.ann.get("{show.path}/crew").text_at("items.0.id"),
+    )
+
+    reads = ["crew", "consoles", "state", "snapshots", "snapshots/Opening", "recalls", "recalls/1"]
+    before = reads.map(read => show.ann.get("{show.path}/{read}").body)
+    for read in reads { expect admin.get("{show.path}/{read}").status() == 404 }
+    expect admin.get("/sessions").int_at("items.size") == 0
+
+    for write in [
+      admin.post("{show.path}/crew", named("admin")),
+      admin.delete("{show.path}/crew/{ann_id}"),
+      admin.post("{show.path}/consoles", console_body("spare")),
+      ask_for_key(admin, "{show.path}/{console}"),
+      admin.delete("{show.path}/{console}/key"),
+      admin.post("{show.scene_path("Opening")}/capture", ""),
+      admin.delete(show.scene_path("Opening")),
+      show.recall(admin, "Opening"),
+    ] {
+      expect write.status() == 404
+    }
+
+    for path in ["{show.path}/state", show.scene_path("Opening")] {
+      expect admin.put(path, state_body(channels(6, 8))).status() == 401
+    }
+
+    expect reads.map(read => show.ann.get("{show.path}/{read}").body) == before
+    expect show.desk.get("{show.path}/console").status() == 200
+
+    _ = show.ann.post("{show.path}/crew", named("admin"))
+    for read in reads { expect admin.get("{show.path}/{read}").status() == 200 }
+  })
+}
+
 fn set_up_show(name: Str) -> Customer {
   show = ready_show(name)
   for scene in ["{name}'s first", "{name}'s second"] {
@@ -550,7 +617,6 @@ fn set_up_show(name: Str) -> Customer {
 test "each route keeps shows apart" {
   set_time_limit(10m)
 
-  // Only an admin can call it.
   access_test.run(with_server, set_up_show, [
     :shared_input("POST /sessions/:session/crew", "name"),  // An engineer may be on several crews.
     :untested("/engineers"),                                // Only an admin can call it.
