@@ -25,6 +25,8 @@
 ## Other rules
 - A console's range is declared when it's added, and never changes. For another range, add another
   console. Consoles and sessions can't be deleted, since the history refers to them.
+- A console's id is a random number of up to 15 digits, so that it says nothing about other shows.
+  Consoles are listed by name.
 - The range is for a channel's fader and gain, and not for its sends or its equalizer. A fader that's
   fully down is sent as the range's `min`.
 - A console can only recall while it's the live one, or it would be sent another console's settings

@@ -33,15 +33,18 @@ data NewConsole is Json { name: Name, range: Range }
 data Listed is Json, Row { id: Id<Consoles>, name: Text, range: AsText<Range> }
 
 fn add_console(engineer: Engineer, edit tx: Tx, new: NewConsole) -> Created<Listed> {
+  // A serial id would count other shows' consoles. Any JSON reader keeps 15 digits exactly.
+  id = 1 + Random.below(999_999_999_999_999)
   added = tx.execute_one<Listed>("""
-    insert into {access.consoles(engineer)} (name, range) values ({new.name}, {AsText(new.range)})
+    insert into {access.consoles(engineer)} (id, name, range)
+    values ({id}, {new.name}, {AsText(new.range)})
     on conflict (session_id, name) do nothing returning *
     """)
   Created(added else fail error.conflict("The session has a console of that name.", code: "taken"))
 }
 
 fn list_consoles(engineer: Engineer, edit tx: Tx, paging: Paging) -> Page<Listed> {
-  tx.page<Listed>(access.consoles(engineer), "id", paging.page())
+  tx.page<Listed>(access.consoles(engineer), "name", paging.page())
 }
 
 data KeyRequest is Json { password: account.Password }

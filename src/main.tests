@@ -7,6 +7,7 @@ import server/access_test { Customer }
 import server/db { Schema }
 import server/scenarios { Reply, TestClient, anonymous, as_user, wait }
 import server/test_db
+import server/two_worlds
 import ./mix { Band, Channel, Channels, Level, Send }
 import ./desk { Cue }
 import ./recall { Group, Labels, Scope }
@@ -152,6 +153,20 @@ test "a console's key works in its own session, and gives it no engineer's right
     expect desk.get("{other}/console").status() == 404
     expect desk.get("{path}/consoles").status() == 401
     expect desk.post("/sessions", named("Its own")).status() == 401
+  })
+}
+
+test "a session's consoles are listed by name, and no two have the same one" {
+  with_server(() => {
+    ann = add_engineer("ann")
+    path = add_session(ann)
+    for name in ["spare", "main", "truck"] { _ = register(ann, path, name) }
+    expect ann.post("{path}/consoles", console_body("main", max_fader: 0)).text_at("code")
+      == "taken"
+
+    listed = ann.get("{path}/consoles")
+    expect [0, 1, 2].map(i => listed.text_at("items.{i}.name")) == ["main", "spare", "truck"]
+    expect listed.int_at("items.0.range.fader.max") == 100
   })
 }
 
@@ -586,6 +601,25 @@ test "an admin is kept out of a session unless its crew lets them in" {
 
     _ = show.ann.post("{show.path}/crew", named("admin"))
     for read in reads { expect admin.get("{show.path}/{read}").status() == 200 }
+  })
+}
+
+// This compares every reply to an outsider, on a server where the show did this and one where it
+// didn't. So it also notices a leak through a count, an id or a refusal.
+test "an admin with a show of their own can't tell what another show has done" {
+  set_time_limit(10m)
+  two_worlds.run(with_server, worlds => {
+    (show, admin) = (Show(), log_in("admin"))
+    (own, ann_id) = (add_session(admin), show.ann.get("{show.path}/crew").text_at("items.0.id"))
+    _ = worlds.secretly(owner: show.ann, outsiders: [admin], () => {
+      _ = register(show.ann, show.path, "spare")
+      _ = show.push(channels(9, 5))
+      _ = show.save("Encore", channels(6, 8))
+      show.recall(show.desk, "Encore")
+    })
+
+    _ = register(admin, own, "spare")
+    _ = admin.delete("{show.path}/crew/{ann_id}")
   })
 }
 
