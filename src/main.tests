@@ -8,7 +8,7 @@ import server/db { Schema }
 import server/scenarios { Reply, TestClient, anonymous, as_user, wait }
 import server/test_db
 import server/two_worlds
-import ./mix { Band, Channel, Channels, Level, Send }
+import ./mix { Band, Channel, Channels, Label, Level, Send }
 import ./desk { Cue }
 import ./recall { Group, Labels, Scope }
 
@@ -205,6 +205,8 @@ fn channel(level: Level) -> Channel {
 fn channels(mic: Level, band: Level) -> Channels {
   Map.of_pairs([("mic", channel(mic)), ("band", channel(band))])
 }
+
+fn only(label: Label, level: Level) -> Channels { Map.of_pairs([(copy label, channel(level))]) }
 
 fn state_body(pushed: Channels) -> Text { json.object().put("channels", pushed).finish() }
 
@@ -424,6 +426,118 @@ test "the database refuses to rewrite the history" {
     }
 
     expect show.ann.get("{show.path}/recalls/1").text_at("recall.scene") == "Opening"
+  })
+}
+
+// ## Limits
+
+// Describes a push without mix.stet's types, so that it can be past their limits.
+data RawPush {
+  channels: Size = 1,
+  bands: Size = 1,
+  sends: Size = 1,
+  channel_name: Text = "mic",
+  bus_name: Text = "wedge",
+  band_gain: Int = 0,
+  hz: Int = 1_000,
+  q: Int = 71,
+  send_level: Int = 0,
+}
+
+// Returns a JSON object with `count` members. The first is called `name`, and the rest are
+// numbered.
+fn object_of(count: Size, name: Str, value: Str) -> Text {
+  members =
+    List.filled_by(count, i => "{json.quote(if i == 0 { Text(name) } else { "{i}" })}:{value}")
+  "\{{members.join(",")}}"
+}
+
+fn RawPush.body(self) -> Text {
+  band = json.object().put("shape", "bell").put("hz", @hz).put("gain", @band_gain).put("q", @q)
+  eq = List.filled(@bands, band.put("on", true).finish()).join(",")
+  send = json.object().put("level", @send_level).put("on", true).finish()
+  sends = object_of(@sends, @bus_name, send)
+  strip = `{"fader":0,"mute":false,"gain":0,"eq":[EQ],"sends":SENDS}`
+    .replace("EQ", eq)
+    .replace("SENDS", sends)
+  object_of(1, "channels", object_of(@channels, @channel_name, strip))
+}
+
+test "a state or a snapshot is kept at each limit, and refused just past it" {
+  with_server(() => {
+    (show, bytes_32) = (Show(), "é".repeat(16))
+    path = each("{show.path}/state", show.scene_path("Opening"))
+    for (at, past) in [
+      (RawPush { channels: 1 }, RawPush { channels: 0 }),
+      (RawPush { channels: 512 }, RawPush { channels: 513 }),
+      (RawPush { bands: 16 }, RawPush { bands: 17 }),
+      (RawPush { sends: 128 }, RawPush { sends: 129 }),
+      (RawPush { channel_name: "x" }, RawPush { channel_name: "" }),
+      (RawPush { channel_name: bytes_32 }, RawPush { channel_name: bytes_32 + "x" }),
+      (RawPush { bus_name: "x" }, RawPush { bus_name: "" }),
+      (RawPush { bus_name: bytes_32 }, RawPush { bus_name: bytes_32 + "x" }),
+      (RawPush { band_gain: -10_000 }, RawPush { band_gain: -10_001 }),
+      (RawPush { band_gain: 10_000 }, RawPush { band_gain: 10_001 }),
+      (RawPush { hz: 1 }, RawPush { hz: 0 }),
+      (RawPush { hz: 200_000 }, RawPush { hz: 200_001 }),
+      (RawPush { q: 1 }, RawPush { q: 0 }),
+      (RawPush { q: 100_000 }, RawPush { q: 100_001 }),
+      (RawPush { send_level: -10_000 }, RawPush { send_level: -10_001 }),
+      (RawPush { send_level: 10_000 }, RawPush { send_level: 10_001 }),
+    ] {
+      expect show.desk.put(path, at.body()).status() == 204
+      expect show.desk.put(path, past.body()).status() == 400
+      expect state_body(channels_in(show.ann.get(path))) == at.body()
+    }
+  })
+}
+
+test "the name of a session, a console or a scene has 1 to 200 characters" {
+  with_server(() => {
+    (show, longest) = (ready_show(), "é".repeat(200))
+    expect show.save(longest, channels(2, 4)).status() == 204
+    expect show.save(longest + "x", channels(2, 4)).status() == 400
+    for (name, status) in [("", 400), (longest + "x", 400), (copy longest, 201)] {
+      expect show.ann.post("/sessions", named(name)).status() == status
+      expect show.ann.post("{show.path}/consoles", console_body(name)).status() == status
+      cue = cue_body("Opening").replace("Opening", name)
+      expect show.ann.post("{show.path}/recalls", cue).status() == status
+    }
+  })
+}
+
+test "a channel with an odd name can be recalled, or kept safe" {
+  with_server(() => {
+    show = Show()
+    for name in ["NULL", `a,"b"\{c}`, " ", "🎤", "a\nb"] {
+      (live, saved) = (only(name, 1), only(name, 2))
+      expect show.push(live).status() == 204 and show.save("Odd", saved).status() == 204
+
+      cue = Cue {
+        scene: "Odd",
+        scope: Scope { channels: [name], groups: copy Group.all },
+        safe: [],
+      }
+
+      kept = show.desk.post("{show.path}/recalls", json.encode(Cue { ..cue, safe: [name] }))
+      expect kept.status() == 201 and channels_in(kept) == live
+      expect channels_in(show.desk.post("{show.path}/recalls", json.encode(cue))) == saved
+      expect show.ann.get("{show.path}/recalls/{kept.int_at("number")}").text_at("recall.safe.0")
+        == name
+    }
+
+    // Postgres can't hold a NUL, so such a name is refused when it's pushed, and not at its cue.
+    expect show.push(only("a\u{0}b", 1)).status() == 400
+    expect show.save("Odd", only("a\u{0}b", 1)).status() == 400
+  })
+}
+
+test "a push that only reorders the channels is kept" {
+  with_server(() => {
+    show = ready_show()
+    reordered: Channels = Map.of_pairs([("band", channel(3)), ("mic", channel(1))])
+    expect show.push(reordered).status() == 204
+    expect show.live().keys() == ["band", "mic"]
   })
 }
 
