@@ -27,6 +27,10 @@ pub fn Desk.is_in_range(self) -> Bool {
 pub fn Desk.push(edit self, pushed: Live) {
   claim succeeds == mix.is_within(pushed.channels.value, pushed.range.value)
   claim identical(self, if succeeds { Desk { ..old self, live: pushed } } else { old self })
+  claim if fails Refusal(refusal) {
+    refusal.reason is :out_of_range
+      and mix.is_outside(pushed.channels.value, refusal.channel, pushed.range.value)
+  }
 
   check_range(pushed.channels.value, pushed.range.value)
   @live = pushed
@@ -51,6 +55,23 @@ pub fn Desk.recall(edit self, snapshot: Channels, cue: Cue, asker: Int?) -> Appl
       == (old @live is some(was)
         and (asker is none or asker == was.console_id)
         and recall.is_possible(was.channels.value, was.range.value, snapshot, cue.scope, cue.safe))
+  }
+
+  // A refusal says what's really wrong.
+  claim if (old self).is_in_range() and fails Refusal(refusal) {
+    old @live is some(was)
+      and recall.is_at_fault(
+        refusal, was.channels.value, was.range.value, snapshot, cue.scope, cue.safe,
+      )
+  }
+
+  claim if fails error.Error(failure) {
+    failure.status == 409
+      and if old @live is some(was) {
+        failure.code == "not_live_console" and asker is some(id) and id != was.console_id
+      } else {
+        failure.code == "no_live_state"
+      }
   }
 
   // The history's entry has the next number, and the live state on each side of the recall.

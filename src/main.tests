@@ -384,6 +384,35 @@ test "a spare console has to push before it recalls, and is held to its own rang
   })
 }
 
+// Returns a refusal's status and code, and the channel that it names, if any.
+fn refusal_in(reply: Reply) -> Text {
+  refusal = "{reply.status()} {reply.text_at("code")}"
+  if reply.contains(`"channel":`) { "{refusal} {reply.text_at("channel")}" } else { refusal }
+}
+
+test "a refusal has its status and its code, and names the channel at fault if there's one" {
+  with_server(() => {
+    show = Show()
+    spare = add_console(show.ann, show.path, "spare", max_fader: 200)
+    _ = spare.put(show.scene_path("Loud"), state_body(channels(2, 200)))
+    _ = show.save("Solo", only("mic", 2))
+    expect refusal_in(show.save("Loud", channels(2, 200))) == "422 out_of_range band"
+    expect refusal_in(show.push(channels(2, 200))) == "422 out_of_range band"
+    expect refusal_in(show.recall(show.desk, "Loud")) == "409 no_live_state"
+
+    _ = show.push(only("mic", 1))
+    expect refusal_in(show.recall(show.desk, "Loud")) == "422 unknown_channel band"
+
+    _ = show.push(channels(1, 3))
+    expect refusal_in(show.recall(show.desk, "Missing")) == "422 unknown_scene"
+    expect refusal_in(show.recall(spare, "Loud")) == "409 not_live_console"
+    expect refusal_in(show.recall(show.desk, "Solo")) == "422 not_in_snapshot band"
+    expect refusal_in(show.recall(show.desk, "Loud")) == "422 out_of_range band"
+    expect show.live() == channels(1, 3)
+    expect show.ann.get("{show.path}/recalls").int_at("items.size") == 0
+  })
+}
+
 // ## The history
 
 test "the history traces each recall, even after its snapshot has gone" {

@@ -38,6 +38,7 @@ pub fn Range.admits(self, channel: Channel) -> Bool {
 // Returns a channel whose fader or gain is outside the range, if there is one.
 pub fn Range.first_outside(self, channels: Channels) -> Label? {
   claim (result is none) == is_within(channels, self)
+  claim if result is some(label) { is_outside(channels, label, self) }
 
   for label, channel in channels {
     if not @admits(channel) { return label }
@@ -55,4 +56,14 @@ pub spec fn is_within(channels: Channels, range: Range) -> Bool {
       and channel.gain >= range.gain.min
       and channel.gain <= range.gain.max
   }
+}
+
+// There's a channel of that name, and its fader or its gain is past an end of the range.
+pub spec fn is_outside(channels: Channels, label: Label, range: Range) -> Bool {
+  channels.get(label) is some(channel)
+    and (is_past(channel.fader, range.fader) or is_past(channel.gain, range.gain))
+}
+
+pub spec fn is_past(level: Level, bounds: Bounds) -> Bool {
+  level < bounds.min or level > bounds.max
 }

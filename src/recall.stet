@@ -11,7 +11,7 @@ pub data Scope { channels: Labels, groups: Groups }
 pub Scope is Json { is_saved = true }
 
 pub type Reason = unknown_channel | not_in_snapshot | out_of_range
-pub data Refusal { reason: Reason, channel: Text }
+pub data Refusal { reason: Reason, channel: Label }
 
 // Returns the channels that the console should load. The recall is made exactly or not at all.
 pub fn apply(
@@ -26,6 +26,10 @@ pub fn apply(
   claim if succeeds { mix.is_within(result, range) }
   claim if mix.is_within(live, range) {
     succeeds == is_possible(live, range, snapshot, scope, safe)
+  }
+
+  claim if mix.is_within(live, range) and fails Refusal(refusal) {
+    is_at_fault(refusal, live, range, snapshot, scope, safe)
   }
 
   // A mistyped safe channel would leave the one that was meant unprotected.
@@ -114,5 +118,27 @@ pub spec fn is_possible(
         and snapshot.get(label) is some(saved)
         and (not scope.groups.has(:fader) or range.fader.min <= saved.fader <= range.fader.max)
         and (not scope.groups.has(:gain) or range.gain.min <= saved.gain <= range.gain.max))
+  }
+}
+
+// The request depends on the channel that the refusal names, and its reason is true of that
+// channel.
+pub spec fn is_at_fault(
+  refusal: Refusal,
+  live: Channels,
+  range: Range,
+  snapshot: Channels,
+  scope: Scope,
+  safe: Labels,
+) -> Bool {
+  label = refusal.channel
+  is_to_load = live.has(label) and scope.channels.has(label) and not safe.has(label)
+  match refusal.reason {
+    :unknown_channel => not live.has(label) and (scope.channels.has(label) or safe.has(label))
+    :not_in_snapshot => is_to_load and not snapshot.has(label)
+    :out_of_range => is_to_load
+      and snapshot.get(label) is some(saved)
+      and ((scope.groups.has(:fader) and mix.is_past(saved.fader, range.fader))
+        or (scope.groups.has(:gain) and mix.is_past(saved.gain, range.gain)))
   }
 }
