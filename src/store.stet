@@ -9,6 +9,7 @@ import ./access { Device, Operator }
 import ./desk { Applied, Cue, Desk, Live, Snapshot }
 import ./mix { Channels }
 import ./recall { Scope }
+import ./scenes { Scene }
 
 fn desk_tables(edit loaded: Desk, edit tables: db_group.Tables) {
   tables.required_row("mix_session (id)", edit loaded.counter)
@@ -19,10 +20,6 @@ fn snapshot_tables(edit snapshot: Snapshot?, edit tables: db_group.Tables) {
   tables.lock_by(["session_id"])
   tables.row("snapshot (session_id, scene)", edit snapshot)
 }
-
-// The live state and one scene's snapshot. A show has too many snapshots to load them all for a
-// cue.
-data Scene { desk: Desk = Desk {}, snapshot: Snapshot? = none }
 
 fn update_scene<T: Owned, E>(
   edit tx: Tx,
@@ -58,18 +55,16 @@ pub fn push_state(edit tx: Tx, device: Device, channels: Channels) {
 }
 
 pub fn push_snapshot(edit tx: Tx, device: Device, name: Str, channels: Channels) {
-  desk.check_range(channels, device.console.range.value)
   pushed = Snapshot { saved_at: Clock.now(), channels: AsText(channels) }
-  update_scene(edit tx, device.operator, name, scene => scene.snapshot = pushed)
+  update_scene(edit tx, device.operator, name, scene => {
+    scene.push_snapshot(pushed, device.console.range.value)
+  })
 }
 
 // Saves the live state as a scene's snapshot.
 pub fn capture_snapshot(edit tx: Tx, operator: Operator, name: Str) {
   saved_at = Clock.now()
-  update_scene(edit tx, operator, name, scene => {
-    live = scene.desk.live else fail desk.no_live_state()
-    scene.snapshot = Snapshot { saved_at, channels: live.channels }
-  })
+  update_scene(edit tx, operator, name, scene => scene.capture(saved_at))
 }
 
 pub fn remove_snapshot(edit tx: Tx, operator: Operator, name: Str) {
@@ -90,12 +85,7 @@ data NewEntry is Row {
 // commit, so recalls are committed in the order of their numbers.
 pub fn apply_cue(edit tx: Tx, operator: Operator, cue: Cue) -> Int {
   asker: Int? = if operator.who is :console(console) { console.id } else { none }
-  applied = update_scene(edit tx, operator, cue.scene, scene => {
-    snapshot =
-      scene.snapshot else fail error.new(422, "That scene has no snapshot.", code: "unknown_scene")
-    scene.desk.recall(snapshot.channels.value, cue, asker)
-  })
-
+  applied = update_scene(edit tx, operator, cue.scene, scene => scene.recall(cue, asker))
   number = applied.number
   (by_kind, by_name) = access.signature(edit tx, operator)
   entry = NewEntry {

@@ -1,0 +1,53 @@
+// The ways that a scene's snapshot is saved and recalled. store.stet loads and saves it.
+import error
+import ./desk { Applied, Cue, Desk, Snapshot }
+import ./mix { Channels, Range }
+import ./recall { Refusal }
+
+// The live state and one scene's snapshot. A show has too many snapshots to load them all for a
+// cue.
+pub data Scene { desk: Desk = Desk {}, snapshot: Snapshot? = none }
+
+// Keeps a snapshot from a console that has this range.
+pub fn Scene.push_snapshot(edit self, pushed: Snapshot, range: Range) {
+  claim succeeds == mix.is_within(pushed.channels.value, range)
+  claim identical(self, if succeeds { Scene { ..old self, snapshot: pushed } } else { old self })
+  claim if fails Refusal(refusal) {
+    refusal.reason is :out_of_range
+      and mix.is_outside(pushed.channels.value, refusal.channel, range)
+  }
+
+  desk.check_range(pushed.channels.value, range)
+  @snapshot = pushed
+}
+
+// Keeps the live state as the snapshot.
+pub fn Scene.capture(edit self, saved_at: Moment) {
+  claim if old @desk.live is some(live) {
+    succeeds and identical(self, Scene {
+      ..old self,
+      snapshot: Snapshot { saved_at, channels: live.channels },
+    })
+  } else {
+    fails error.Error(failure) and failure.code == "no_live_state" and identical(self, old self)
+  }
+
+  live = @desk.live else fail desk.no_live_state()
+  @snapshot = Snapshot { saved_at, channels: live.channels }
+}
+
+// Recalls the snapshot, as `Desk.recall` describes.
+pub fn Scene.recall(edit self, cue: Cue, asker: Int?) -> Applied {
+  claim identical(@snapshot, old @snapshot)
+  claim (fails error.Error(failure) and failure.code == "unknown_scene") == (old @snapshot is none)
+  claim if succeeds {
+    @snapshot is some(saved)
+      and recall.is_recalled(
+        result.before.value, result.after.value, saved.channels.value, cue.scope, cue.safe,
+      )
+  }
+
+  snapshot =
+    @snapshot else fail error.new(422, "That scene has no snapshot.", code: "unknown_scene")
+  @desk.recall(snapshot.channels.value, cue, asker)
+}
