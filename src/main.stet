@@ -20,6 +20,19 @@ import ./refusals
 import ./sessions
 import ./snapshots
 import ./state
+import ./store
+
+// Only these write the app's tables. The rules of `update_scene` would be no use if another wrote
+// the live state or a snapshot, so check that before you add one.
+claim never uses Db.write except [
+  store.update_scene,
+  store.apply_cue,
+  sessions.add_session,
+  access.add_to_crew,
+  access.remove_from_crew,
+  consoles.add_console,
+  access.replace_key,
+]
 
 fn add_routes(edit router: http.Router<Text>) {
   engineers.add_routes(edit router)

@@ -5,7 +5,7 @@ import json { AsText }
 import sql { Row }
 import server/db { Tx }
 import server/db_group
-import ./access { Device, Operator }
+import ./access { ConsoleRow, Device, Operator }
 import ./desk { Applied, Cue, Desk, Live, Snapshot }
 import ./mix { Channels }
 import ./recall { Scope }
@@ -21,54 +21,106 @@ fn snapshot_tables(edit snapshot: Snapshot?, edit tables: db_group.Tables) {
   tables.row("snapshot (session_id, scene)", edit snapshot)
 }
 
+// Every change is made through this, so its claims are proved for each one, including any that's
+// added later. `caller` is the console that asked for the change, or none if an engineer did.
+fn keep_rules<T: Owned, E>(
+  edit scene: Scene,
+  caller: ConsoleRow?,
+  change: pure fn(edit Scene, ConsoleRow?) -> T fails E | error.Error,
+) -> T {
+  claim if succeeds and (old scene).desk.is_in_range() { scene.desk.is_in_range() }
+
+  // The live state only changes by the caller's own push, or by a recall that takes the next
+  // number.
+  claim if succeeds {
+    identical(scene.desk, old scene.desk)
+      or is_push(old scene.desk, scene.desk, caller)
+      or is_numbered(old scene.desk, scene.desk, caller)
+  }
+
+  // A new snapshot is a copy of the live state, or is in the range of the console that pushed it.
+  claim if succeeds and scene.snapshot is some(saved) {
+    identical(scene.snapshot, old scene.snapshot)
+      or (old scene.desk.live is some(live) and identical(saved.channels, live.channels))
+      or (caller is some(console) and mix.is_within(saved.channels.value, console.range.value))
+  }
+
+  // A new table won't compile until it's listed here. Decide what its rules are then.
+  Scene { desk: Desk { counter: _, live: _ }, snapshot: _ } = scene
+  change(edit scene, caller)
+}
+
+// The caller is now the live console, with the range that was declared for it.
+spec fn is_push(before: Desk, after: Desk, caller: ConsoleRow?) -> Bool {
+  after.counter == before.counter
+    and caller is some(console)
+    and after.live is some(live)
+    and live.console_id == console.id
+    and live.range == console.range
+}
+
+// The count is up by one, and the same console is live. No other console asked for it.
+spec fn is_numbered(before: Desk, after: Desk, caller: ConsoleRow?) -> Bool {
+  after.counter.recalls == before.counter.recalls + 1
+    and before.live is some(was)
+    and after.live is some(live)
+    and live.console_id == was.console_id
+    and live.range == was.range
+    and if caller is some(console) { console.id == was.console_id } else { true }
+}
+
+// With no `name`, no snapshot is loaded, and none can be saved.
 fn update_scene<T: Owned, E>(
   edit tx: Tx,
   operator: Operator,
-  name: Str,
-  change: pure fn(edit Scene) -> T fails E | error.Error,
+  name: Str?,
+  change: pure fn(edit Scene, ConsoleRow?) -> T fails E | error.Error,
 ) -> T {
-  (desk_key, snapshot_key) = (access.desk_key(operator), access.snapshot_key(operator, name))
-  (outcome, _) = db_group.update_several(edit tx, Scene {}, (scene, groups) => {
-    groups.add(desk_key, edit scene.desk, desk_tables, Desk.is_in_range)
-    groups.add(snapshot_key, edit scene.snapshot, snapshot_tables, _ => true)
-  }, change)
+  caller: ConsoleRow? = if operator.who is :console(console) { console } else { none }
+  desk_key = access.desk_key(operator)
+  snapshot_key = name.map(scene => access.snapshot_key(operator, scene))
+  (outcome, _) = db_group.update_several(
+    edit tx,
+    Scene {},
+    (scene, groups) => {
+      groups.add(desk_key, edit scene.desk, desk_tables, Desk.is_in_range)
+      if snapshot_key is some(key) {
+        groups.add(key, edit scene.snapshot, snapshot_tables, _ => true)
+      }
+    },
+    scene => keep_rules(edit scene, caller, change),
+  )
 
   outcome
 }
 
 pub fn push_state(edit tx: Tx, device: Device, channels: Channels) {
-  pushed = Live {
-    console_id: device.console.id,
-    range: device.console.range,
-    channels: AsText(channels),
-  }
-
-  key = access.desk_key(device.operator)
-  _ = db_group.update(
-    edit tx,
-    key,
-    Desk {},
-    desk_tables,
-    Desk.is_in_range,
-    loaded => loaded.push(pushed),
-  )
+  update_scene(edit tx, device.operator, none, (scene, caller) => {
+    console = caller else fail error.forbidden()
+    scene.desk.push(Live {
+      console_id: console.id,
+      range: console.range,
+      channels: AsText(channels),
+    })
+  })
 }
 
 pub fn push_snapshot(edit tx: Tx, device: Device, name: Str, channels: Channels) {
   pushed = Snapshot { saved_at: Clock.now(), channels: AsText(channels) }
-  update_scene(edit tx, device.operator, name, scene => {
-    scene.push_snapshot(pushed, device.console.range.value)
+  update_scene(edit tx, device.operator, name, (scene, caller) => {
+    console = caller else fail error.forbidden()
+    scene.push_snapshot(pushed, console.range.value)
   })
 }
 
 // Saves the live state as a scene's snapshot.
 pub fn capture_snapshot(edit tx: Tx, operator: Operator, name: Str) {
   saved_at = Clock.now()
-  update_scene(edit tx, operator, name, scene => scene.capture(saved_at))
+  update_scene(edit tx, operator, name, (scene, _) => scene.capture(saved_at))
 }
 
 pub fn remove_snapshot(edit tx: Tx, operator: Operator, name: Str) {
-  update_scene(edit tx, operator, name, scene => { _ = error.found(scene.snapshot.take()) })
+  update_scene(edit tx, operator, name, (scene, _) => { _ = error.found(scene.snapshot.take()) })
 }
 
 data NewEntry is Row {
@@ -84,8 +136,8 @@ data NewEntry is Row {
 // Applies a recall, and returns its number in the history. The session stays locked until the
 // commit, so recalls are committed in the order of their numbers.
 pub fn apply_cue(edit tx: Tx, operator: Operator, cue: Cue) -> Int {
-  asker: Int? = if operator.who is :console(console) { console.id } else { none }
-  applied = update_scene(edit tx, operator, cue.scene, scene => scene.recall(cue, asker))
+  applied =
+    update_scene(edit tx, operator, cue.scene, (scene, caller) => scene.recall(cue, caller?.id))
   number = applied.number
   (by_kind, by_name) = access.signature(edit tx, operator)
   entry = NewEntry {
