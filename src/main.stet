@@ -14,6 +14,7 @@ import server/session_sql
 import ./access
 import ./consoles
 import ./database
+import ./desk
 import ./engineers
 import ./recalls
 import ./refusals
@@ -26,13 +27,17 @@ import ./store
 // the live state or a snapshot, so check that before you add one.
 claim never uses Db.write except [
   store.update_scene,
-  store.apply_cue,
+  store.add_to_history,
   sessions.add_session,
   access.add_to_crew,
   access.remove_from_crew,
   consoles.add_console,
   access.replace_key,
 ]
+
+// So the claims of `apply_cue` cover every recall, and every entry of the history.
+claim never uses desk.Desk.recall except [store.apply_cue]
+claim never uses store.add_to_history except [store.apply_cue]
 
 fn add_routes(edit router: http.Router<Text>) {
   engineers.add_routes(edit router)

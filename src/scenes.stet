@@ -40,6 +40,11 @@ pub fn Scene.capture(edit self, saved_at: Moment) {
 pub fn Scene.recall(edit self, cue: Cue, asker: Int?) -> Applied {
   claim identical(@snapshot, old @snapshot)
   claim (fails error.Error(failure) and failure.code == "unknown_scene") == (old @snapshot is none)
+  claim fails == (old @snapshot is none or Desk.recall failed)
+  claim if succeeds {
+    old @desk.live is some(was) and identical(result.before, was.channels)
+  }
+
   claim if succeeds {
     @snapshot is some(saved)
       and recall.is_recalled(

@@ -136,6 +136,29 @@ data NewEntry is Row {
 // Applies a recall, and returns its number in the history. The session stays locked until the
 // commit, so recalls are committed in the order of their numbers.
 pub fn apply_cue(edit tx: Tx, operator: Operator, cue: Cue) -> Int {
+  // The history's entry has what was asked for, and what the recall did.
+  claim before add_to_history(_, _, entry) {
+    entry.scene == cue.scene
+      and entry.scope.value == cue.scope
+      and entry.safe == cue.safe
+      and last Scene.recall returned applied
+      and identical(entry.applied, applied)
+  }
+
+  // It agrees with the rows that were handed back to be saved, and it keeps a recall's rules.
+  claim before add_to_history(_, _, entry) {
+    any keep_rules<Applied>(saved, _, _) returned _ { is_recall_in(saved, entry.applied, cue) }
+  }
+
+  // Those rows are of the scene that was asked for.
+  claim before update_scene(_, _, name, _) { name == cue.scene }
+
+  // There's one entry, and the caller is told its number.
+  claim add_to_history.calls.size <= 1
+  claim if succeeds {
+    any add_to_history(_, _, entry) returned _ { entry.applied.number == result }
+  }
+
   applied =
     update_scene(edit tx, operator, cue.scene, (scene, caller) => scene.recall(cue, caller?.id))
   number = applied.number
@@ -150,6 +173,22 @@ pub fn apply_cue(edit tx: Tx, operator: Operator, cue: Cue) -> Int {
     applied,
   }
 
-  tx.insert(access.history_to_add(operator), entry)
+  add_to_history(edit tx, operator, entry)
   number
+}
+
+fn add_to_history(edit tx: Tx, operator: Operator, entry: NewEntry) {
+  tx.insert(access.history_to_add(operator), entry)
+}
+
+spec fn is_recall_in(saved: Scene, applied: Applied, cue: Cue) -> Bool {
+  (before, after) = (applied.before.value, applied.after.value)
+  saved.desk.counter.recalls == applied.number
+    and saved.desk.live is some(live)
+    and live.console_id == applied.console_id
+    and identical(live.channels.value, after)
+    and mix.is_within(after, live.range.value)
+    and recall.keeps_safe(before, after, cue.safe)
+    and saved.snapshot is some(snapshot)
+    and recall.is_recalled(before, after, snapshot.channels.value, cue.scope, cue.safe)
 }
