@@ -83,5 +83,36 @@ pub Migrations is db.Schema {
     ),
     db_rules.on_update("recall_never_changes", "recall", "false"),
     db_rules.on_delete("recall_is_never_deleted", "recall", "false"),
+    // With those two, a session's history has each number from 1 to its count of recalls. Neither
+    // counts the entries, which would slow a cue down as the tour went on.
+    db_rules.always(
+      "history_ends_at_count",
+      "mix_session",
+      """
+        recalls = (select coalesce(max(number), 0) from recall where session_id = mix_session.id)
+        """,
+    ).ignorable(),
+    db_rules.on_insert(
+      "history_has_no_gap",
+      "recall",
+      """
+        new.number = 1
+        or exists (select 1 from recall where session_id = new.session_id and number = new.number - 1)
+        """,
+    ).ignorable(),
+    // The range that a recall is held to is the one that was declared for the live console.
+    db.step(
+      "index_console_range",
+      "alter table console add constraint console_range_key unique (session_id, id, range)",
+    ).ignorable(),
+    db.step(
+      "live_range_is_declared",
+      """
+        alter table live_state add constraint live_range_is_declared
+          foreign key (session_id, console_id, range) references console (session_id, id, range)
+        """,
+    ).ignorable(),
+    db_rules.on_update("console_range_never_changes", "console", "new.range = old.range")
+      .ignorable(),
   ]
 }

@@ -458,6 +458,85 @@ test "the database refuses to rewrite the history" {
   })
 }
 
+// Commits a count of recalls, and an entry that has this number if there's one, as a faulty route
+// might.
+fn write_history(count: Int, number: Int?) {
+  with db.Pool = db.new_pool(), db.Db = test_db.of_scene() {
+    db.transaction(tx => {
+      _ = tx.execute("update mix_session set recalls = {count}")
+      if number is some(n) {
+        _ = tx.execute("""
+          insert into recall
+          select session_id, {n}, scene, scope, safe, by_kind, by_name, applied_at, console_id,
+            before, after
+          from recall where number = 1
+          """)
+      }
+    })
+  }
+}
+
+test "the database keeps one history entry for each number up to the count, and no others" {
+  with_server(() => {
+    show = ready_show()
+    _ = show.recall(show.desk, "Opening")
+    for n in [0, 2] {
+      expect write_history(count: n, number: none) fails error.Error { status: 500, .. }
+      expect write_history(count: 1, number: n) fails error.Error { status: 500, .. }
+    }
+
+    expect write_history(count: 3, number: 3) fails error.Error { status: 500, .. }
+    expect write_history(count: 1, number: 1) fails error.Error { status: 409, .. }
+
+    write_history(count: 2, number: 2)
+    expect show.recall(show.desk, "Opening").int_at("number") == 3
+  })
+}
+
+test "the database holds the live state to the range that was declared for its console" {
+  with_server(() => {
+    show = ready_show()
+    _ = register(show.ann, show.path, "spare", max_fader: 3)
+    with db.Pool = db.new_pool(), db.Db = test_db.of_scene() {
+      expect db.execute("""
+        update live_state set range = (select range from console where name = 'spare')
+        """) fails error.Error { status: 409, .. }
+
+      expect db.execute("""
+        update live_state set console_id = (select id from console where name = 'spare')
+        """) fails error.Error { status: 409, .. }
+
+      expect db.execute("""
+        update console set range = (select range from live_state) where name = 'spare'
+        """) fails error.Error { status: 500, .. }
+    }
+
+    expect show.ann.get("{show.path}/state").int_at("range.fader.max") == 100
+  })
+}
+
+test "a database that was in use before those rules takes them" {
+  old_steps = database.Migrations.steps[..14]
+  test_db.run(
+    main,
+    old_steps,
+    inserts: [
+      "insert into mix_session (id, name, recalls) values ('old', 'Last tour', 1)",
+      "insert into console (session_id, name, range) values ('old', 'main', '1')",
+      "insert into live_state select session_id, id, range, '' from console",
+      """
+        insert into recall
+        select session_id, 1, 'Opening', '1', array['mic'], 'console', name, now(), id, '', ''
+        from console
+        """,
+    ],
+    () => {
+      expect anonymous().get("/healthz").status() == 200
+      expect write_history(count: 2, number: none) fails error.Error { status: 500, .. }
+    },
+  )
+}
+
 // ## Limits
 
 // Describes a push without mix.stet's types, so that it can be past their limits.
