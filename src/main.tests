@@ -695,6 +695,31 @@ test "a recall that races a push and a new snapshot loses neither" {
   })
 }
 
+test "a recall that races a spare's push is never sent past the spare's range" {
+  with_server(() => {
+    (show, first) = (ready_show(), each(0..2))
+    spare = add_console(show.ann, show.path, "spare", max_fader: 3)
+    asker = each(copy show.desk, copy show.ann)
+    replies = tasks.map_index(2, i => if i == first {
+      show.recall(asker, "Opening")
+    } else {
+      spare.put("{show.path}/state", state_body(channels(0, 0)))
+    })
+
+    // Either the recall came first, and was for the main console, or it was refused.
+    expect replies[1 - first].status() == 204 and show.live() == channels(0, 0)
+    traced = show.ann.get("{show.path}/recalls/1")
+    if replies[first].status() == 201 {
+      expect channels_in(traced, "before") == channels(1, 3)
+      expect traced.int_at("recall.console_id") == show.desk.get("{show.path}/console").int_at("id")
+    } else {
+      expect traced.status() == 404
+      expect refusal_in(replies[first])
+        == if asker.name == "ann" { "422 out_of_range band" } else { "409 not_live_console" }
+    }
+  })
+}
+
 test "whatever fails, a recall that's retried under its key is applied once" {
   set_time_limit(5m)
   with_server(() => {
@@ -758,6 +783,125 @@ test "a recall that races its own retries is applied once" {
       reply => reply.int_at("number") == 1 and channels_in(reply) == channels(1, 4)
     )
     expect show.ann.get("{show.path}/recalls").int_at("items.size") == 1
+  })
+}
+
+// ## A plain model
+
+// The spare's faders only go up to 50.
+type Sender = main_desk | spare_desk | engineer
+type SceneName = opening | encore
+type Loudness = quiet | loud | too_loud
+
+type Action =
+  | push(is_spare: Bool, loudness: Loudness)
+  | save(is_spare: Bool, scene: SceneName, loudness: Loudness)
+  | capture(SceneName)
+  | delete(SceneName)
+  | recall(sender: Sender, scene: SceneName, has_faders: Bool, is_band_safe: Bool)
+
+type Actions = List<Action> where it.size <= 24
+
+// It's written from the spec and NOTES.md, and calls none of the server's code.
+data Model {
+  live: Channels,
+  is_spare_live: Bool = false,
+  snapshots: Map<SceneName, Channels> = Map(),
+  history: List<(Channels, Channels)> = [],
+}
+
+fn fits(state: Channels, is_spare: Bool) -> Bool {
+  state.all((_, strip) => strip.fader <= if is_spare { 50 } else { 100 })
+}
+
+// No two steps send the same state, and only the band is ever out of range.
+fn sent_at(step: Int, loudness: Loudness) -> Channels {
+  channels(
+    step,
+    step + match loudness {
+      :quiet => 10
+      :loud => 60
+      :too_loud => 110
+    },
+  )
+}
+
+// Returns the status that the server should answer with.
+fn Model.apply(edit self, step: Int, action: Action) -> Int {
+  match action {
+    :push(is_spare, loudness) => {
+      if not fits(sent_at(step, loudness), is_spare) { return 422 }
+      @live = sent_at(step, loudness)
+      @is_spare_live = is_spare
+    }
+    :save(is_spare, scene, loudness) => {
+      if not fits(sent_at(step, loudness), is_spare) { return 422 }
+      @snapshots[scene] = sent_at(step, loudness)
+    }
+    :capture(scene) => @snapshots[scene] = @live
+    :delete(scene) => if @snapshots.swap_remove(scene) is none { return 404 }
+    :recall(sender, scene, has_faders, is_band_safe) => {
+      var next = copy (@snapshots.get(scene) else return 422)
+      if sender != :engineer and (sender == :spare_desk) != @is_spare_live { return 409 }
+      if is_band_safe { next["band"] = @live["band"] }
+      if not has_faders {
+        for label, strip in @live { next[label].fader = strip.fader }
+      }
+
+      if not fits(next, @is_spare_live) { return 422 }
+      @history.push((copy @live, copy next))
+      @live = next
+      return 201
+    }
+  }
+
+  204
+}
+
+fn send(show: Show, spare: TestClient, step: Int, action: Action) -> Reply {
+  clients = [copy show.desk, copy spare, copy show.ann]
+  match action {
+    :push(is_spare, loudness) =>
+      clients[Int(is_spare)].put("{show.path}/state", state_body(sent_at(step, loudness)))
+    :save(is_spare, scene, loudness) =>
+      clients[Int(is_spare)].put(show.scene_path(scene.name), state_body(sent_at(step, loudness)))
+    :capture(scene) => show.ann.post("{show.scene_path(scene.name)}/capture", "")
+    :delete(scene) => show.ann.delete(show.scene_path(scene.name))
+    :recall(sender, scene, has_faders, is_band_safe) => {
+      cue = cue_body(scene.name, if is_band_safe { ["band"] } else { [] })
+      body = if has_faders { cue } else { cue.replace(`"fader",`, "") }
+      clients[Int(sender)].post("{show.path}/recalls", body)
+    }
+  }
+}
+
+test "a main and a spare console agree with a plain model, refusals included" (actions: Actions) {
+  set_time_limit(5m)
+  with_server(() => {
+    show = Show()
+    spare = add_console(show.ann, show.path, "spare", max_fader: 50)
+    var model = Model { live: Map() }
+    opening: List<Action> = [:push(false, :quiet), :save(false, :opening, :loud)]
+    for step, action in opening + actions {
+      reply = send(show, spare, step, action)
+      expect reply.status() == model.apply(step, action)
+      expect show.live() == model.live
+      if reply.status() == 201 {
+        expect reply.int_at("number") == model.history.size and channels_in(reply) == model.live
+      }
+    }
+
+    for scene in SceneName.all {
+      saved = show.ann.get(show.scene_path(scene.name))
+      expect model.snapshots.get(scene)
+        == if saved.status() == 404 { none } else { channels_in(saved) }
+    }
+
+    expect show.ann.get("{show.path}/recalls").int_at("items.size") == model.history.size
+    for at, sides in model.history {
+      traced = show.ann.get("{show.path}/recalls/{at + 1}")
+      expect (channels_in(traced, "before"), channels_in(traced, "after")) == sides
+    }
   })
 }
 
