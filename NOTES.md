@@ -32,6 +32,8 @@
 - A console can only recall while it's the live one, or it would be sent another console's settings
   for its safe channels. An engineer's recall is for whichever console is live, and that console gets
   the result by reading the live state.
+- Any of a session's consoles can read its live state and its snapshots, even if they're outside its
+  own range. It should only load the live state if that has its own `console_id`.
 - The last push wins, even over a recall that the console hasn't loaded.
 - A recall replaces a channel's `eq` or `sends` as a whole. A snapshot's channels that are out of
   scope are ignored.
