@@ -77,41 +77,47 @@ refused push or recall has a `code`, and the `channel` at fault if there is one:
 - A safe channel is identical afterward, and no channel is added or lost.
 - A parameter that's in scope on a channel that isn't safe equals the snapshot's, and every other
   parameter is unchanged.
-- From a live state that's in range, it's refused only if the scene has no snapshot, nothing has been
-  pushed, it comes from another console, it names a channel that's missing, or it would load a value
-  that's out of range. The refusal's code is one that applies, and a channel that it names is at
-  fault in that way. A refusal changes nothing.
-- It takes the next number, and sends the database one history entry. That has the scene, scope and
-  safe channels that were asked for, and the live state from before it. Its `after` is the live state
-  that's handed back to be saved.
+- From a live state that's in range, it's refused only if the scene has no snapshot, nothing has
+  been pushed, it comes from another console, it names a channel that's missing, or it would load a
+  value that's out of range. The refusal's code is one that applies, and a channel that it names is
+  at fault in that way. A refusal changes nothing.
+- It takes the next number, and makes one history entry to be saved. That has the scene, scope and
+  safe channels that were asked for, and the live state from before it. Its `after` is the live
+  state that's handed back to be saved.
 
-**Proved of a push,** of a state or a snapshot: it's kept, as it was sent, exactly when each fader and
-gain is in range. Otherwise nothing changes, and the refusal names a channel that's out of range.
+**Proved of a push,** of a state or a snapshot: it's kept, as it was sent, exactly when each fader
+and gain is in range. Otherwise nothing changes, and the refusal names a channel that's out of
+range.
 
 **Proved of every change** to the live state or a snapshot, including those of routes added later:
 - A live state that's in range stays in range.
 - The live state only changes in two ways. Either the calling console becomes the live one, with its
-  own range, or the count of recalls goes up by one and the live console and its range stay the same.
+  own range, or the count of recalls goes up by one and the live console and its range stay the
+  same.
 - A new snapshot is in the range of the console that sent it, or is a copy of the live state.
 
 **Where the proofs stop.** They start from the rows that were loaded and the caller that was let in,
-and end at the rows that are handed back to be saved. They don't cover signing in, reading a request,
-locking, what a statement does, or writing the reply, so a request can also fail for those reasons.
-The compiler refuses a write from a function that isn't listed in src/main.stet, but doesn't check
-which tables the listed ones write.
+and end at the rows that are handed back to be saved. They don't cover signing in, reading a
+request, locking, what a statement does, or writing the reply, so a request can also fail for those
+reasons. When a push or a recall is refused, and why, is proved of src/desk.stet and
+src/scenes.stet. That the routes pass those refusals on, and refuse nothing that's valid, is only
+tested. The compiler refuses a write from a function that isn't listed in src/main.stet, but doesn't
+check which tables the listed ones write.
 
 **Checked at run time.** A value stays in range because that's checked on every push and recall, and
 it's the check that's proved. The database refuses any commit that would break one of these:
 - A session's history has one entry for each number from 1 to its count of recalls, and no others.
 - A history entry is never changed or deleted.
-- The live state's range is the one declared for the live console, and a declared range never changes.
+- The live state's range is the one declared for the live console, and a declared range never
+  changes.
 
 **Only tested:**
 - Loading the right rows, saving them and replying. A main and a spare console are checked against a
-  plain model, refusals included, and so are two real servers on one database.
-- That the history is in the order applied when recalls race, and that a retried push or recall isn't
-  applied again, even after a failure.
-- That only a session's crew and consoles can see or change it, which keeps out an admin too. One test
-  compares an outsider's replies with and without another show's data, but not how long they take.
+  plain model, refusals included. Another model checks the recalls of two real servers at once.
+- That the history is in the order applied when recalls race, and that a retried push or recall
+  isn't applied again, even after a failure.
+- That only a session's crew and consoles can see or change it, which keeps out an admin too. One
+  test compares an outsider's replies with and without another show's data, but not how long they
+  take.
 - When a console's key ends, and that it outlasts the engineer who made it.
 - The limits on a state and on names, from both sides, and that the largest state gets through.

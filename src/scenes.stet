@@ -41,6 +41,14 @@ pub fn Scene.recall(edit self, cue: Cue, asker: Int?) -> Applied {
   claim identical(@snapshot, old @snapshot)
   claim (fails error.Error(failure) and failure.code == "unknown_scene") == (old @snapshot is none)
   claim fails == (old @snapshot is none or Desk.recall failed)
+  claim if fails { identical(self, old self) }
+  claim before Desk.recall(_, channels, asked, by) {
+    old @snapshot is some(saved)
+      and identical(channels, saved.channels.value)
+      and asked == cue
+      and by == asker
+  }
+
   claim if succeeds {
     old @desk.live is some(was) and identical(result.before, was.channels)
   }

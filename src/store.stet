@@ -95,6 +95,12 @@ fn update_scene<T: Owned, E>(
 }
 
 pub fn push_state(edit tx: Tx, device: Device, channels: Channels) {
+  claim if succeeds {
+    any keep_rules<()>(saved, _, _) returned _ {
+      saved.desk.live is some(live) and identical(live.channels.value, channels)
+    }
+  }
+
   update_scene(edit tx, device.operator, none, (scene, caller) => {
     console = caller else fail error.forbidden()
     scene.desk.push(Live {
@@ -106,6 +112,12 @@ pub fn push_state(edit tx: Tx, device: Device, channels: Channels) {
 }
 
 pub fn push_snapshot(edit tx: Tx, device: Device, name: Str, channels: Channels) {
+  claim if succeeds {
+    any keep_rules<()>(saved, _, _) returned _ {
+      saved.snapshot is some(snapshot) and identical(snapshot.channels.value, channels)
+    }
+  }
+
   pushed = Snapshot { saved_at: Clock.now(), channels: AsText(channels) }
   update_scene(edit tx, device.operator, name, (scene, caller) => {
     console = caller else fail error.forbidden()
@@ -159,8 +171,15 @@ pub fn apply_cue(edit tx: Tx, operator: Operator, cue: Cue) -> Int {
     any add_to_history(_, _, entry) returned _ { entry.applied.number == result }
   }
 
-  applied =
-    update_scene(edit tx, operator, cue.scene, (scene, caller) => scene.recall(cue, caller?.id))
+  applied = update_scene(edit tx, operator, cue.scene, (scene, caller) => {
+    // A safe channel's "before" is the live state as it was loaded.
+    claim if succeeds {
+      old scene.desk.live is some(was) and identical(result.before, was.channels)
+    }
+
+    scene.recall(cue, caller?.id)
+  })
+
   number = applied.number
   (by_kind, by_name) = access.signature(edit tx, operator)
   entry = NewEntry {
