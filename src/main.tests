@@ -5,7 +5,7 @@ import keys { FakeKeys }
 import tasks
 import server/access_test { Customer }
 import server/db { Schema }
-import server/scenarios { Reply, TestClient, anonymous, as_user, wait }
+import server/scenarios { Reply, TestClient, anonymous, as_user, set_peer, wait }
 import server/test_db
 import server/two_worlds
 import ./mix { Band, Channel, Channels, Label, Level, Send }
@@ -783,6 +783,46 @@ test "a recall that races its own retries is applied once" {
       reply => reply.int_at("number") == 1 and channels_in(reply) == channels(1, 4)
     )
     expect show.ann.get("{show.path}/recalls").int_at("items.size") == 1
+  })
+}
+
+// ## A show that's held up
+
+// Locks a show's row for ten seconds, as a copy of the server that has frozen might. A transaction
+// can't sleep, so this passes the time in round trips.
+fn hold_up(show: Show) {
+  (id, started_at) = (show.path.trim_prefix("/sessions/"), Clock.monotonic())
+  set_peer("sql", :slow(20ms))
+  with db.Pool = db.new_pool(), db.Db = test_db.of_scene() {
+    db.transaction(tx => {
+      while Clock.monotonic() - started_at < 10s {
+        _ = tx.execute_one<Int>("update mix_session set name = name where id = {id} returning 1")
+      }
+    })
+  }
+}
+
+fn expect_prompt_cue(show: Show) {
+  asked_at = Clock.monotonic()
+  expect show.recall(show.desk, "Opening").status() == 201
+  expect Clock.monotonic() - asked_at < 2s
+}
+
+test "cues that pile up in one show don't delay another show's" {
+  with_server(() => {
+    (stuck, other) = (ready_show(), ready_show("bo"))
+    _ = tasks.all(
+      () => hold_up(stuck),
+      () => {
+        wait(1s)
+        statuses = tasks.map_index(20, _ => stuck.recall(stuck.desk, "Opening").status())
+        expect statuses.all(status => status == 201)
+      },
+      () => {
+        wait(3s)
+        expect_prompt_cue(other)
+      },
+    )
   })
 }
 
