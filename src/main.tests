@@ -5,7 +5,7 @@ import keys { FakeKeys }
 import tasks
 import server/access_test { Customer }
 import server/db { Schema }
-import server/scenarios { Reply, TestClient, anonymous, as_user, set_peer, wait }
+import server/scenarios { Call, Reply, TestClient, anonymous, as_user, set_peer, wait }
 import server/test_db
 import server/two_worlds
 import ./mix { Band, Channel, Channels, Label, Level, Send }
@@ -820,6 +820,54 @@ test "cues that pile up in one show don't delay another show's" {
       },
       () => {
         wait(3s)
+        expect_prompt_cue(other)
+      },
+    )
+  })
+}
+
+// Each kind of write under a session, with the status that it gets when its turn comes.
+fn writes_to(show: Show, console_path: Str, spare: TestClient, i: Int) -> List<(Call, Int)> {
+  (ann, path, state) = (show.ann, show.path, state_body(channels(1, 3)))
+  console = if i % 2 == 0 { show.desk } else { spare }
+  password = json.object().put("password", password_of("ann")).finish()
+  [
+    (console.new_request("PUT", "{path}/state", state), 204),
+    (console.new_request("PUT", "{path}/snapshots/{i}", state), 204),
+    (console.new_request("POST", "{path}/snapshots/{i}/capture", ""), 204),
+    (console.new_request("DELETE", "{path}/snapshots/{i}", ""), 404),
+    (ann.new_request("POST", "{path}/recalls", cue_body("Opening")), 201),
+    (ann.new_request("POST", "{path}/consoles", console_body("{i}")), 201),
+    (ann.new_request("POST", "{console_path}/key", password), 201),
+    (ann.new_request("DELETE", "{console_path}/key", ""), 204),
+    (ann.new_request("POST", "{path}/crew", named("bo")), 204),
+    (ann.new_request("DELETE", "{path}/crew/{i}", ""), 404),
+  ]
+}
+
+test "whatever writes pile up in one show, they all get their turn, and another show goes on" {
+  set_time_limit(2m)
+  with_server(() => {
+    (stuck, other) = (ready_show(), ready_show("bo"))
+    spare = add_console(stuck.ann, stuck.path, "spare")
+    (truck, kind) = (register(stuck.ann, stuck.path, "truck"), each(0..10))
+
+    // An engineer's cue takes all of the session's locks before it's held up.
+    _ = tasks.all(
+      () => hold_up(stuck),
+      () => {
+        wait(1s)
+        expect stuck.recall(stuck.ann, "Opening").status() == 201
+      },
+      () => {
+        wait(2s)
+        _ = tasks.map_index(16, i => {
+          (call, status) = writes_to(stuck, truck, spare, i)[kind]
+          expect call.send().status() == status
+        })
+      },
+      () => {
+        wait(4s)
         expect_prompt_cue(other)
       },
     )
