@@ -119,5 +119,6 @@ it's the check that's proved. The database refuses any commit that would break o
 - That only a session's crew and consoles can see or change it, which keeps out an admin too. One
   test compares an outsider's replies with and without another show's data, but not how long they
   take.
+- That writes which pile up in one show don't delay another show's cues.
 - When a console's key ends, and that it outlasts the engineer who made it.
 - The limits on a state and on names, from both sides, and that the largest state gets through.

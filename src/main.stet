@@ -11,6 +11,7 @@ import server/http
 import server/members
 import server/session
 import server/session_sql
+import server/slots
 import ./access
 import ./consoles
 import ./database
@@ -22,6 +23,7 @@ import ./sessions
 import ./snapshots
 import ./state
 import ./store
+import ./turns
 
 // Only these write the app's tables. The rules of `update_scene` would be no use if another wrote
 // the live state or a snapshot, so check that before you add one.
@@ -40,12 +42,15 @@ claim never uses desk.Desk.recall except [store.apply_cue]
 claim never uses store.add_to_history except [store.apply_cue]
 
 fn add_routes(edit router: http.Router<Text>) {
-  engineers.add_routes(edit router)
-  sessions.add_routes(edit router)
-  consoles.add_routes(edit router)
-  state.add_routes(edit router)
-  snapshots.add_routes(edit router)
-  recalls.add_routes(edit router)
+  router.with(http.Options { max_body: 65_536 }, group => {
+    engineers.add_routes(edit group)
+    sessions.add_routes(edit group)
+    consoles.add_routes(edit group)
+    state.add_routes(edit group)
+    snapshots.add_routes(edit group)
+    recalls.add_routes(edit group)
+  })
+
   router.health("/healthz", () => true)
 }
 
@@ -54,7 +59,10 @@ fn main() {
   system.private_file_modes()
   host = settings.host("HOST") else "127.0.0.1"
   port = settings.port("PORT") else 8080
-  http_config = http.Config { max_body: 65_536, staff_role: engineers.admin_role }
+
+  // turns.stet can only read a body ahead of its route if it's within this limit. `add_routes`
+  // lowers it again.
+  http_config = http.Config { max_body: access.max_body, staff_role: engineers.admin_role }
 
   // Check the settings first, since a migration can't be undone.
   http_config.validate(host)
@@ -75,9 +83,21 @@ fn main() {
     )
   }
 
-  cores.each(config.core_count(port), _ => {
-    with Db = opened, session.Sessions = session_sql.in_db() {
-      http.serve(host, port, http_config, access.sign_in, refusals.respond, add_routes)
-    }
-  })
+  // The cores share the database's connections, so they share the sessions' queues too.
+  with slots.Slots = slots.SlotTable.new() {
+    cores.each(config.core_count(port), _ => {
+      with Db = opened, session.Sessions = session_sql.in_db() {
+        order = turns.BySession {}
+        http.serve(
+          host,
+          port,
+          http_config,
+          access.sign_in,
+          refusals.respond,
+          add_routes,
+          order: order,
+        )
+      }
+    })
+  }
 }

@@ -5,7 +5,9 @@ import keys { FakeKeys }
 import tasks
 import server/access_test { Customer }
 import server/db { Schema }
-import server/scenarios { Call, Reply, TestClient, anonymous, as_user, set_peer, wait }
+import server/scenarios {
+  Call, Reply, TestClient, anonymous, as_user, connect_to, set_peer, wait, write,
+}
 import server/test_db
 import server/two_worlds
 import ./mix { Band, Channel, Channels, Label, Level, Send }
@@ -788,14 +790,14 @@ test "a recall that races its own retries is applied once" {
 
 // ## A show that's held up
 
-// Locks a show's row for ten seconds, as a copy of the server that has frozen might. A transaction
+// Locks a show's row, as a copy of the server that has frozen might. A transaction
 // can't sleep, so this passes the time in round trips.
-fn hold_up(show: Show) {
+fn hold_up(show: Show, span: Duration = 10s) {
   (id, started_at) = (show.path.trim_prefix("/sessions/"), Clock.monotonic())
   set_peer("sql", :slow(20ms))
   with db.Pool = db.new_pool(), db.Db = test_db.of_scene() {
     db.transaction(tx => {
-      while Clock.monotonic() - started_at < 10s {
+      while Clock.monotonic() - started_at < span {
         _ = tx.execute_one<Int>("update mix_session set name = name where id = {id} returning 1")
       }
     })
@@ -871,6 +873,63 @@ test "whatever writes pile up in one show, they all get their turn, and another 
         expect_prompt_cue(other)
       },
     )
+  })
+}
+
+// Starts a request whose body never comes, and returns any reply that it gets at once.
+fn stall(client: TestClient, connection: Str, route: Str, framing: Str) -> List<Reply> {
+  headers = client.headers.map(((name, value)) => "{name}: {value}\r\n").join("")
+  head = "{route} HTTP/1.1\r\nhost: 127.0.0.1\r\n{headers}{framing}\r\n\r\n"
+  connect_to(connection, scenarios.port)
+  write(connection, head, 100ms)
+}
+
+test "a request whose body has stalled doesn't hold a show's turn" {
+  with_server(() => {
+    show = ready_show()
+    client = each(copy show.desk, Show("bo").desk)
+    route = each("PUT {show.path}/state", "POST {show.path}/recalls")
+    framing = each("content-length: 99", "content-length: 1000000", "transfer-encoding: chunked")
+    for i in 0..4 { _ = stall(client, "stalled {i}", route, framing) }
+    expect_prompt_cue(show)
+  })
+}
+
+test "a push that takes 50 seconds to arrive is still kept" {
+  with_server(() => {
+    show = ready_show()
+    padded = state_body(channels(9, 5)) + " ".repeat(100_000)
+    expect show.desk.with_slow_body(50s).put("{show.path}/state", padded).status() == 204
+    expect show.live() == channels(9, 5)
+  })
+}
+
+test "a stranger's large body is refused before it's read" {
+  with_server(() => {
+    path = Show().path
+    for (route, status) in [("PUT {path}/state", 401), ("POST /login", 413)] {
+      expect stall(anonymous(), route, route, "content-length: 1000000")[0].status() == status
+    }
+  })
+}
+
+test "a write that gets no turn in 25 seconds is refused, and changes nothing" {
+  with_server(() => {
+    show = ready_show()
+    _ = tasks.all(
+      () => hold_up(show, 28s),
+      () => {
+        wait(1s)
+        _ = tasks.map_index(2, _ => { expect show.recall(show.desk, "Opening").status() == 201 })
+      },
+      () => {
+        wait(2s)
+        refused = show.push(channels(9, 5))
+        expect refusal_in(refused) == "503 busy" and refused.header("retry-after") == "1"
+      },
+    )
+
+    expect show.live() == channels(2, 4)
   })
 }
 
