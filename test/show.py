@@ -159,11 +159,31 @@ def largest_show(engineer):
     call(key, "PUT", f"{path}/state", {"channels": random_state(labels + ["513"], 0, [])}, 400)
 
 
+def escaped_label(n):
+    """Returns a name of 32 bytes, each of which takes six in JSON."""
+    return "".join(chr(0x10 + int(digit)) for digit in f"{n:032}")
+
+
+def merged_show(engineer):
+    """Recalls two halves into a live state that's twice the size of any push, and captures it."""
+    path, key = new_show(engineer)
+    labels, buses = [str(n) for n in range(512)], [escaped_label(n) for n in range(128)]
+    call(key, "PUT", f"{path}/state", {"channels": random_state(labels, 16, [])}, 204)
+    for half in labels[:256], labels[256:]:
+        call(key, "PUT", f"{path}/snapshots/half", {"channels": random_state(half, 16, buses)}, 204)
+        cue = {"scene": "half", "scope": {"channels": half, "groups": GROUPS}, "safe": []}
+        live = call(key, "POST", f"{path}/recalls", cue, 201)["channels"]
+
+    call(engineer, "POST", f"{path}/snapshots/half/capture", None, 204)
+    call(key, "PUT", f"{path}/state", {"channels": live}, 204)
+
+
 try:
     for port in PORTS:
         start(port)
     engineer = call(None, "POST", "/login", ADMIN)["token"]
     busy_show(engineer)
     largest_show(engineer)
+    merged_show(engineer)
 finally:
     stop_all()
