@@ -133,13 +133,19 @@ def busy_show(engineer):
     assert call(key, "GET", f"{path}/state")["channels"] == live
 
 
+def escaped_label(n):
+    """Returns a name of 32 bytes, each of which takes six in JSON."""
+    return "".join(chr(0x10 + int(digit)) for digit in f"{n:032}")
+
+
 def largest_show(engineer):
     """Sends the largest state that's allowed through each route that carries one."""
     path, key = new_show(engineer)
-    labels = [f"{n:032}" for n in range(512)]
+    labels = [escaped_label(n) for n in range(512)]
     live, snapshot = (random_state(labels, 16, labels[:128]) for _ in range(2))
     call(key, "PUT", f"{path}/state", {"channels": live}, 204, retry_key="push")
-    call(key, "PUT", f"{path}/snapshots/big", {"channels": snapshot}, 204)
+    for channels in live, snapshot:
+        call(key, "PUT", f"{path}/snapshots/big", {"channels": channels}, 204)
 
     cue = {"scene": "big", "scope": {"channels": labels, "groups": GROUPS}, "safe": labels[:1] * 512}
     after = recalled(live, snapshot, cue)
@@ -156,12 +162,8 @@ def largest_show(engineer):
     call(engineer, "POST", f"{path}/snapshots/big/capture", None, 204)
     assert call(key, "GET", f"{path}/snapshots/big")["channels"] == after
     call(engineer, "DELETE", f"{path}/snapshots/big", None, 204)
+    call(key, "PUT", f"{path}/state", {"channels": snapshot}, 204)
     call(key, "PUT", f"{path}/state", {"channels": random_state(labels + ["513"], 0, [])}, 400)
-
-
-def escaped_label(n):
-    """Returns a name of 32 bytes, each of which takes six in JSON."""
-    return "".join(chr(0x10 + int(digit)) for digit in f"{n:032}")
 
 
 def merged_show(engineer):
