@@ -46,7 +46,7 @@
 - A state has 1 to 512 channels, each with up to 16 bands and 128 sends. A channel's or a bus's name
   has up to 32 bytes, and that of a session, a console or a scene up to 200 characters. A level is
   within ±1,000 dB, `hz` is 1 to 200,000, and `q` is 1 to 100,000. No name can hold a NUL. A push
-  has up to 8 MiB of JSON, which is enough for the largest state unless it's padded or much escaped.
+  has up to 16 MiB of JSON, which is enough for the largest state unless it's indented or padded.
 - A session's writes take turns, so that a show that's busy or held up doesn't delay the others. One
   that gets no turn in 25 seconds is refused with 503 `busy`, and changes nothing.
 - There's no quota on snapshots or recalls, and the history is kept for good. Only an admin can let

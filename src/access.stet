@@ -28,12 +28,18 @@ pub fn sign_in(request: http.SignInRequest) -> auth.SignIn<Text> {
   api_keys_sql.by_api_key(request.bearer(), members_sql.account_of)
 }
 
-// The largest state that mix.stet allows is about 5 MB of JSON.
-pub const max_body = 8 << 20
+// The largest state that mix.stet allows is 5 MB of JSON, or 16 MB if its names are all escapes.
+pub const max_body = 16 << 20
 
 // A console's key gets 401 from any route that isn't under one of these. Their routes carry whole
 // states.
-pub const for_consoles = http.Options { caller_kinds: ["device"], max_body, cpu: 1s }
+pub const for_consoles = http.Options {
+  caller_kinds: ["device"],
+  max_body,
+  memory: 512 << 20,
+  cpu: 5s,
+}
+
 pub const for_operators = http.Options { ..for_consoles, caller_kinds: ["_", "device"] }
 
 data InSession { session: Text }
