@@ -225,6 +225,10 @@ fn Show.new(name: Str = "ann") -> Show {
   Show { desk: add_console(ann, path, "{name}'s desk"), ann, path }
 }
 
+fn Show.console_path(self) -> Text {
+  "{@path}/consoles/{@desk.get("{@path}/console").int_at("id")}"
+}
+
 fn Show.push(self, pushed: Channels) -> Reply { @desk.put("{@path}/state", state_body(pushed)) }
 fn Show.live(self) -> Channels { channels_in(@ann.get("{@path}/state")) }
 
@@ -773,6 +777,17 @@ test "for a day, a retry doesn't take the live state back from a spare, or resto
     expect retrying.put(path, body).status() == 204
     expect retrying.put(path, state_body(channels(7, 7))).text_at("code") == "key_reused"
     expect spare.get(path).body == saved.body
+  })
+}
+
+test "a recall that's retried after its console's key was replaced is applied once" {
+  with_server(() => {
+    show = ready_show()
+    first = show.recall(show.desk.with_header("idempotency-key", "cue-1"), "Opening")
+    renewed = with_key("renewed", ask_for_key(show.ann, show.console_path()))
+    expect show.recall(renewed.with_header("idempotency-key", "cue-1"), "Opening").body
+      == first.body
+    expect show.ann.get("{show.path}/recalls").int_at("items.size") == 1
   })
 }
 
