@@ -42,7 +42,8 @@
 - Everyone on a crew has the same rights, and can add any engineer, but the last can't leave. An
   admin has no special access to a session.
 - A console's key outlasts the engineer who made it, so replace it when someone who knew it leaves.
-  A retry under a new key counts as a new request.
+  A retry under the key that replaced it is still a retry. Once a key is revoked, a retry under the
+  console's next key counts as a new request.
 - A state has 1 to 512 channels, each with up to 16 bands and 128 sends. A channel's or a bus's name
   has up to 32 bytes, and that of a session, a console or a scene up to 200 characters. A level is
   within ±1,000 dB, `hz` is 1 to 200,000, and `q` is 1 to 100,000. No name can hold a NUL. A push

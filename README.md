@@ -115,7 +115,7 @@ it's the check that's proved. The database refuses any commit that would break o
 - Loading the right rows, saving them and replying. A main and a spare console are checked against a
   plain model, refusals included. Another model checks the recalls of two real servers at once.
 - That the history is in the order applied when recalls race, and that a retried push or recall
-  isn't applied again, even after a failure.
+  isn't applied again, even after a failure or under a key that replaced the first.
 - That only a session's crew and consoles can see or change it, which keeps out an admin too. One
   test compares an outsider's replies with and without another show's data, but not how long they
   take.

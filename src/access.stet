@@ -183,20 +183,45 @@ pub fn consoles_beside(device: Device) -> sql.Rows<Consoles> {
   Consoles.readable(device.operator.session)
 }
 
-// Fails with 404 unless the console is in the engineer's session.
-pub fn revoke_key(edit tx: Tx, engineer: Engineer, console_id: Int) {
+data LastKey is Row { key_id: Text? }
+
+// Returns the id of the console's last key, which may have been revoked. Fails with 404 unless the
+// console is in the engineer's session.
+fn lock_key(edit tx: Tx, engineer: Engineer, console_id: Int) -> Text? {
   // Without the lock, two replacements at once could each leave a key.
   tx.lock(engineer.session)
-  _ = error.found(tx.find<ConsoleRow>(consoles(engineer), console_id))
+  error.found(
+    tx.one<LastKey>("select key_id from {consoles(engineer)} where id = {console_id}")
+  ).key_id
+}
+
+pub fn revoke_key(edit tx: Tx, engineer: Engineer, console_id: Int) {
+  _ = lock_key(edit tx, engineer, console_id)
   api_keys_sql.revoke_device_keys(edit tx, "{console_id}")
 }
 
+// The new key takes over the old one's idempotency keys, so a retry under it isn't applied again.
 pub fn replace_key(edit tx: Tx, engineer: Engineer, console_id: Int, token: new_token.NewToken) {
-  revoke_key(edit tx, engineer, console_id)
+  replaces = lock_key(edit tx, engineer, console_id).map(id => auth.Replaces { id })
+  key = tx.savepoint(
+    same => add_key(edit same, engineer, console_id, token, replaces)
+  ) catch error.Error { status: 404, .. } {
+    add_key(edit tx, engineer, console_id, token, none)  // The old one was revoked.
+  }
+
+  tx.must_change("update {consoles(engineer)} set key_id = {key.id} where id = {console_id}")
+}
+
+fn add_key(
+  edit tx: Tx,
+  engineer: Engineer,
+  console_id: Int,
+  token: new_token.NewToken,
+  replaces: auth.Replaces?,
+) -> api_keys_sql.Key {
   options = api_keys_sql.Options { sessions: engineers.accounts.sessions() }
   rights = api_keys_sql.device_key_rights("{console_id}")
-  key = api_keys_sql.add(edit tx, engineer.caller, "console", token, options, rights)
-  tx.must_change("update {consoles(engineer)} set key_id = {key.id} where id = {console_id}")
+  api_keys_sql.add(edit tx, engineer.caller, "console", token, options, rights, replaces: replaces)
 }
 
 // ## The live state, the snapshots and the history

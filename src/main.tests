@@ -188,6 +188,9 @@ test "a key takes the engineer's password, and ends when it's replaced or revoke
 
     expect ann.delete("{console_path}/key").status() == 204
     expect newer.all(desk => desk.get("{path}/console").status() == 401)
+
+    expect with_key("last", ask_for_key(ann, console_path)).get("{path}/console").status() == 200
+    expect newer.all(desk => desk.get("{path}/console").status() == 401)
   })
 }
 
@@ -788,6 +791,26 @@ test "a recall that's retried after its console's key was replaced is applied on
     expect show.recall(renewed.with_header("idempotency-key", "cue-1"), "Opening").body
       == first.body
     expect show.ann.get("{show.path}/recalls").int_at("items.size") == 1
+  })
+}
+
+test "whoever replaces a key, and however often, a retried push doesn't undo the cue after it" {
+  with_server(() => {
+    (show, bo) = (ready_show(), add_engineer("bo"))
+    _ = show.ann.post("{show.path}/crew", named("bo"))
+    (path, console_path) = ("{show.path}/state", show.console_path())
+    body = state_body(channels(9, 5))
+    expect show.desk.with_header("idempotency-key", "push-1").put(path, body).status() == 204
+    _ = show.recall(show.ann, "Opening")
+
+    var desk = copy show.desk
+    for engineer in [bo, show.ann, show.ann] {
+      renewed = with_key("renewed", ask_for_key(engineer, console_path))
+      expect desk.get(path).status() == 401
+      expect renewed.with_header("idempotency-key", "push-1").put(path, body).status() == 204
+      expect show.live() == channels(2, 4)
+      desk = renewed
+    }
   })
 }
 
