@@ -95,6 +95,7 @@ range.
   own range, or the count of recalls goes up by one and the live console and its range stay the
   same.
 - A new snapshot is in the range of the console that sent it, or is a copy of the live state.
+- No change touches both, so a recall leaves its snapshot alone, and saving one moves no fader.
 
 **Where the proofs stop.** They start from the rows that were loaded and the caller that was let in,
 and end at the rows that are handed back to be saved. They don't cover signing in, reading a

@@ -95,6 +95,8 @@ pub spec fn is_recalled(
 }
 
 spec fn agree_on(group: Group, a: Channel, b: Channel) -> Bool {
+  // A new parameter won't compile until it's listed here. Give it a group then.
+  Channel { fader: _, mute: _, gain: _, eq: _, sends: _ } = a
   match group {
     :fader => a.fader == b.fader
     :mute => a.mute == b.mute

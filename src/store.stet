@@ -45,6 +45,11 @@ fn keep_rules<T: Owned, E>(
       or (caller is some(console) and mix.is_within(saved.channels.value, console.range.value))
   }
 
+  // So a recall can't rewrite the snapshot that it's judged by, and saving one can't move a fader.
+  claim if succeeds {
+    identical(scene.desk, old scene.desk) or identical(scene.snapshot, old scene.snapshot)
+  }
+
   // A new table won't compile until it's listed here. Decide what its rules are then.
   Scene { desk: Desk { counter: _, live: _ }, snapshot: _ } = scene
   change(edit scene, caller)
@@ -76,6 +81,16 @@ fn update_scene<T: Owned, E>(
   name: Str?,
   change: pure fn(edit Scene, ConsoleRow?) -> T fails E | error.Error,
 ) -> T {
+  // The rules are told who really asked, and the snapshot is the one that was named.
+  claim before keep_rules<T>(_, by, _) {
+    match operator.who {
+      :console(console) => by == console
+      :engineer(_) => by is none
+    }
+  }
+
+  claim before access.snapshot_key(_, loaded) { name == loaded }
+
   caller: ConsoleRow? = if operator.who is :console(console) { console } else { none }
   desk_key = access.desk_key(operator)
   snapshot_key = name.map(scene => access.snapshot_key(operator, scene))
@@ -112,6 +127,7 @@ pub fn push_state(edit tx: Tx, device: Device, channels: Channels) {
 }
 
 pub fn push_snapshot(edit tx: Tx, device: Device, name: Str, channels: Channels) {
+  claim before update_scene(_, _, changed, _) { changed == name }
   claim if succeeds {
     any keep_rules<()>(saved, _, _) returned _ {
       saved.snapshot is some(snapshot) and identical(snapshot.channels.value, channels)
@@ -127,11 +143,15 @@ pub fn push_snapshot(edit tx: Tx, device: Device, name: Str, channels: Channels)
 
 // Saves the live state as a scene's snapshot.
 pub fn capture_snapshot(edit tx: Tx, operator: Operator, name: Str) {
+  claim before update_scene(_, _, changed, _) { changed == name }
+
   saved_at = Clock.now()
   update_scene(edit tx, operator, name, (scene, _) => scene.capture(saved_at))
 }
 
 pub fn remove_snapshot(edit tx: Tx, operator: Operator, name: Str) {
+  claim before update_scene(_, _, changed, _) { changed == name }
+
   update_scene(edit tx, operator, name, (scene, _) => { _ = error.found(scene.snapshot.take()) })
 }
 
