@@ -1171,6 +1171,9 @@ test "an admin with a show of their own can't tell what another show has done" {
 
     _ = register(admin, own, "spare")
     _ = admin.delete("{show.path}/crew/{ann_id}")
+
+    // The right password would end the login that the test goes on to use.
+    _ = admin.post("/password", `{"password":"ann mixes loud","new_password":"a newer secret"}`)
   })
 }
 
