@@ -1,6 +1,23 @@
 # Notes
 
 ## Open questions
+- **Should a console's key end when the engineer who made it leaves the crew?** It doesn't, so that
+  a crew change can't stop a desk in the middle of a show. But if they kept a copy, they can still
+  push, recall and delete snapshots until the crew replaces it, and nothing lists who made each key.
+  There's also no way to disable an engineer's account, or to reset a lost password.
+- **Should a recall's retry be refused once the live state has moved on?** It gets the first reply.
+  So if a safe channel was changed and pushed in between, a console that loads that reply undoes the
+  change. A console should retry before it pushes again.
+- **Should a push be refused if its console hasn't loaded the last recall?** The last push wins, so
+  it undoes an engineer's recall without a word, and the history doesn't list pushes. Refusing it
+  would need each push to carry the number of the last recall that was loaded.
+- **Should a spare be able to read a live state that's outside its own range?** Any of a session's
+  consoles can read its live state and its snapshots, so that a spare can follow the show. It should
+  only load the live state if that has its own `console_id`.
+- **Should the history have a limit?** There's no quota on snapshots or recalls, and it's kept for
+  good. Only an admin can let an engineer in, and a full quota would refuse a cue in the middle of a
+  show. But each entry has two whole states, about 1.6 MB of disk for a show with the most channels
+  and sends, so a console that loops could add some 15 GB an hour.
 - **What if a snapshot's value is outside the range of the console that's live now,** as when the
   tour reaches a smaller desk? It can't both equal the snapshot and stay in range. The recall is
   refused, and nothing is clamped. Leaving that channel or group out of the scope lets it through.
@@ -32,23 +49,20 @@
 - A console can only recall while it's the live one, or it would be sent another console's settings
   for its safe channels. An engineer's recall is for whichever console is live, and that console gets
   the result by reading the live state.
-- Any of a session's consoles can read its live state and its snapshots, even if they're outside its
-  own range. It should only load the live state if that has its own `console_id`.
-- The last push wins, even over a recall that the console hasn't loaded.
 - A recall replaces a channel's `eq` or `sends` as a whole. A snapshot's channels that are out of
   scope are ignored.
 - A recall with an empty scope changes nothing, and is still listed. A refused one isn't listed.
 - Channel, scene and crew names are matched exactly, including their case.
+- A scene's name goes in a path, so it can't hold a control character, or be `.` or `..` or have one
+  of those as a part between slashes.
 - Everyone on a crew has the same rights, and can add any engineer, but the last can't leave. An
   admin has no special access to a session.
-- A console's key outlasts the engineer who made it, so replace it when someone who knew it leaves.
-  A retry under the key that replaced it is still a retry. Once a key is revoked, a retry under the
-  console's next key counts as a new request.
+- A retry under a console's new key is still a retry, if that key replaced the old one. If the old
+  one was revoked first, it counts as a new request.
 - A state has 1 to 512 channels, each with up to 16 bands and 128 sends. A channel's or a bus's name
   has up to 32 bytes, and that of a session, a console or a scene up to 200 characters. A level is
   within ±1,000 dB, `hz` is 1 to 200,000, and `q` is 1 to 100,000. No name can hold a NUL. A push
   has up to 16 MiB of JSON, which is enough for the largest state unless it's indented or padded.
 - A session's writes take turns, so that a show that's busy or held up doesn't delay the others. One
-  that gets no turn in 25 seconds is refused with 503 `busy`, and changes nothing.
-- There's no quota on snapshots or recalls, and the history is kept for good. Only an admin can let
-  an engineer in, and a full quota would refuse a cue in the middle of a show.
+  that gets no turn in 25 seconds is refused with 503 `busy`, and changes nothing. An outsider
+  who knows the session's id waits too, and so can tell that it's busy.
