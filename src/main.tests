@@ -826,6 +826,95 @@ test "a recall that races its own retries is applied once" {
   })
 }
 
+// ## Late retries
+
+// A session whose two consoles have keys that the admin made. FOH has pushed `faders(-35, -600)`.
+data Gig { admin: TestClient, foh: TestClient, spare: TestClient, path: Text }
+
+fn faders(mic: Level, keyboard: Level) -> Channels {
+  Map.of_pairs([
+    ("mic", Channel { ..channel(0), fader: mic }),
+    ("keys", Channel { ..channel(0), fader: keyboard }),
+  ])
+}
+
+fn Gig.new() -> Gig {
+  admin = log_in("admin")
+  path = add_session(admin)
+  consoles = ["FOH", "Spare"].map(name => {
+    added = admin.post("{path}/consoles", console_body(name).replace("-900", "-1440"))
+    with_key(name, ask_for_key(admin, "{path}/consoles/{added.int_at("id")}"))
+  })
+
+  gig = Gig { admin, foh: consoles[0], spare: consoles[1], path }
+  expect gig.foh.put("{path}/snapshots/A", state_body(faders(-900, 0))).status() == 204
+  expect gig.foh.put("{path}/snapshots/B", state_body(faders(-900, -200))).status() == 204
+  expect gig.push(gig.foh, faders(-35, -600)).status() == 204
+  gig
+}
+
+fn Gig.push(self, console: TestClient, pushed: Channels) -> Reply {
+  console.put("{@path}/state", state_body(pushed))
+}
+
+// Recalls both faders, with the mic safe.
+fn Gig.recall(self, client: TestClient, scene: Str) -> Reply {
+  scope = Scope { channels: ["mic", "keys"], groups: [:fader] }
+  client.post("{@path}/recalls", json.encode(Cue { scene, scope, safe: ["mic"] }))
+}
+
+fn Gig.state(self) -> Reply { @admin.get("{@path}/state") }
+fn Gig.history_size(self) -> Int { @admin.get("{@path}/recalls").int_at("items.size") }
+
+fn Gig.is_live(self, console: TestClient) -> Bool {
+  @state().int_at("console_id") == console.get("{@path}/console").int_at("id")
+}
+
+fn under(client: TestClient, key: Str) -> TestClient { client.with_header("idempotency-key", key) }
+
+// The reply names that recall, and has nothing to load.
+fn expect_conflict(reply: Reply, code: Str, number: Int) {
+  expect reply.status() == 409 and reply.text_at("code") == code
+  expect reply.json_at("number") == "{number}" and not reply.contains(`"channels"`)
+}
+
+test "a recall's retry is superseded once a safe channel has moved" {
+  with_server(() => {
+    gig = Gig()
+    first = gig.recall(under(gig.foh, "k1"), "A")
+    expect first.status() == 201 and first.int_at("number") == 1
+    expect channels_in(first) == faders(-35, 0)
+
+    _ = gig.push(gig.foh, faders(-35, 0))
+    again = gig.recall(under(gig.foh, "k1"), "A")
+    expect again.status() == 201 and again.body == first.body
+
+    _ = gig.push(gig.foh, faders(-100, 0))
+    expect_conflict(gig.recall(under(gig.foh, "k1"), "A"), "superseded", 1)
+    expect channels_in(gig.state()) == faders(-100, 0) and gig.history_size() == 1
+  })
+}
+
+test "a recall's retry is superseded by a later recall" {
+  with_server(() => {
+    gig = Gig()
+    _ = gig.recall(under(gig.foh, "k1"), "A")
+    expect gig.recall(gig.admin, "B").int_at("number") == 2
+    expect_conflict(gig.recall(under(gig.foh, "k1"), "A"), "superseded", 1)
+    expect channels_in(gig.state()) == faders(-35, -200) and gig.history_size() == 2
+  })
+}
+
+test "a recall's retry is superseded once a spare is live, even with the same channels" {
+  with_server(() => {
+    gig = Gig()
+    _ = gig.recall(under(gig.foh, "k1"), "A")
+    _ = gig.push(gig.spare, faders(-35, 0))
+    expect_conflict(gig.recall(under(gig.foh, "k1"), "A"), "superseded", 1)
+    expect gig.is_live(gig.spare)
+  })
+}
+
 // ## A show that's held up
 
 // Locks a show's row, as a copy of the server that has frozen might. A transaction
