@@ -19,10 +19,12 @@ with scenarios
 // The test database accepts any client, so its password is empty.
 with Keys, KeyChecks = FakeKeys.with_keys([("DATABASE_URL", "".bytes)])
 
-fn with_server(scene: fn()) {
+fn with_server(scene: fn()) { with_migrations(database.Migrations.steps, scene) }
+
+fn with_migrations(steps: [db.Step], scene: fn()) {
   test_db.run(
     main,
-    database.Migrations.steps,
+    steps,
     settings: ["ADMIN_NAME=admin", "ADMIN_PASSWORD={password_of("admin")}"],
     scene,
   )
@@ -740,7 +742,7 @@ test "whatever fails, a recall that's retried under its key is applied once" {
 
     // A late retry doesn't undo what has happened since.
     _ = show.push(channels(9, 5))
-    expect show.recall(retrying, "Opening", safe: ["mic"]).int_at("number") == 1
+    expect_conflict(show.recall(retrying, "Opening", safe: ["mic"]), "superseded", 1)
     expect show.live() == channels(9, 5)
     expect show.ann.get("{show.path}/recalls").int_at("items.size") == 1
   })
@@ -912,6 +914,106 @@ test "a recall's retry is superseded once a spare is live, even with the same ch
     _ = gig.push(gig.spare, faders(-35, 0))
     expect_conflict(gig.recall(under(gig.foh, "k1"), "A"), "superseded", 1)
     expect gig.is_live(gig.spare)
+  })
+}
+
+// How a push differs from what the last recall left.
+type Edit = nothing | reordered | group(Group) | new_channel
+
+type Move =
+  | cue(by_engineer: Bool, has_scope: Bool)
+  | push(is_spare: Bool, edit_made: Edit)
+  | delete_and_save_snapshot
+
+type Moves = List<Move> where it.size <= 10
+
+fn edited(left: Channels, edit_made: Edit) -> Channels {
+  var next = copy left
+  match edit_made {
+    :nothing => {}
+    :reordered => next = Map.of(left.keys().reversed(), label => (copy label, copy left[label]))
+    :group(:fader) => next["mic"].fader += 1
+    :group(:mute) => next["mic"].mute = not left["mic"].mute
+    :group(:gain) => next["mic"].gain += 1
+    :group(:eq) => next["mic"].eq[0].hz += 1
+    :group(:sends) => next["mic"].sends["wedge"].level += 1
+    :new_channel => next["{left.size}"] = channel(0)
+  }
+
+  next
+}
+
+data SentCue { client: TestClient, body: Text, first: Reply, console_id: Int }
+
+test "whatever came since, a retry gets its first reply only if that's what is live" (
+  moves: Moves,
+) {
+  set_time_limit(5m)
+  with_server(() => {
+    gig = Gig()
+    var sent = List<SentCue>(), left = faders(-35, -600)
+    opening: List<Move> = [:cue(false, true)]
+    for step, move in opening + moves {
+      match move {
+        :cue(by_engineer, has_scope) => {
+          console = if gig.is_live(gig.foh) { gig.foh } else { gig.spare }
+          client = under(if by_engineer { gig.admin } else { console }, "{step}")
+          scope = Scope { channels: ["mic", "keys"], groups: if has_scope { [:fader] } else { [] } }
+          body = json.encode(Cue { scene: "A", scope, safe: ["mic"] })
+          first = client.post("{gig.path}/recalls", body)
+          left = channels_in(first)
+          sent.push(SentCue { client, body, first, console_id: gig.state().int_at("console_id") })
+        }
+        :push(is_spare, edit_made) => {
+          console = if is_spare { gig.spare } else { gig.foh }
+          expect gig.push(console, edited(left, edit_made)).status() == 204
+        }
+        :delete_and_save_snapshot => {
+          scene = "{gig.path}/snapshots/A"
+          expect gig.foh.delete(scene).status() == 204
+          expect gig.foh.put(scene, state_body(faders(-900, step))).status() == 204
+        }
+      }
+
+      state = gig.state()
+      for at, cue in sent {
+        retried = cue.client.post("{gig.path}/recalls", cue.body)
+        if at == sent.size - 1
+            and state.int_at("console_id") == cue.console_id
+            and channels_in(state) == channels_in(cue.first) {
+          expect retried.status() == 201 and retried.body == cue.first.body
+        } else {
+          expect_conflict(retried, "superseded", at + 1)
+        }
+      }
+
+      expect gig.state().body == state.body and gig.history_size() == sent.size
+    }
+  })
+}
+
+// Undoes each recall as it commits, like a push that gets in before the reply is made. A scene's
+// own requests are never that quick, so test/show.py has the real race.
+const overtake = db.step(
+  "overtake",
+  """
+    create function overtake() returns trigger language plpgsql
+      as 'begin update live_state set channels = new.before; return null; end';
+    create constraint trigger overtake after insert on recall deferrable initially deferred
+      for each row execute function overtake()
+    """,
+)
+
+test "a recall's first attempt gets its result, even if that's overtaken before the reply" {
+  with_migrations(database.Migrations.steps + [overtake], () => {
+    gig = Gig()
+    for client in [gig.foh, gig.admin, under(gig.foh, "k1"), under(gig.admin, "k1")] {
+      first = gig.recall(client, "A")
+      expect first.status() == 201 and channels_in(first) == faders(-35, 0)
+      expect channels_in(gig.state()) == faders(-35, -600)
+    }
+
+    expect_conflict(gig.recall(under(gig.admin, "k1"), "A"), "superseded", 4)
   })
 }
 

@@ -105,8 +105,8 @@ def busy_show(engineer):
         call(key, "PUT", f"{path}/snapshots/{scene}", {"channels": channels}, 204)
 
     def send(job):
-        token, port, cue = job
-        reply = call(token, "POST", f"{path}/recalls", cue, 201, port)
+        n, (token, port, cue) = job
+        reply = call(token, "POST", f"{path}/recalls", cue, 201, port, f"cue-{n}" if n % 2 else None)
         return reply["number"], (cue, reply["channels"])
 
     def random_cue():
@@ -115,7 +115,7 @@ def busy_show(engineer):
 
     jobs = [(rng.choice([key, engineer]), rng.choice(PORTS), random_cue()) for _ in range(240)]
     with ThreadPoolExecutor(24) as pool:
-        answered = dict(pool.map(send, jobs))
+        answered = dict(pool.map(send, enumerate(jobs)))
 
     stop_all()
     start(PORTS[0])
@@ -163,6 +163,7 @@ def largest_show(engineer):
     assert call(key, "GET", f"{path}/snapshots/big")["channels"] == after
     call(engineer, "DELETE", f"{path}/snapshots/big", None, 204)
     call(key, "PUT", f"{path}/state", {"channels": snapshot}, 204)
+    assert call(key, "POST", f"{path}/recalls", cue, 409, retry_key="cue")["code"] == "superseded"
     call(key, "PUT", f"{path}/state", {"channels": random_state(labels + ["513"], 0, [])}, 400)
 
 
