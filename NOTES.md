@@ -5,9 +5,6 @@
   a crew change can't stop a desk in the middle of a show. But if they kept a copy, they can still
   push, recall and delete snapshots until the crew replaces it, and nothing lists who made each key.
   There's also no way to disable an engineer's account, or to reset a lost password.
-- **Should a recall's retry be refused once the live state has moved on?** It gets the first reply.
-  So if a safe channel was changed and pushed in between, a console that loads that reply undoes the
-  change. A console should retry before it pushes again.
 - **Should a push be refused if its console hasn't loaded the last recall?** The last push wins, so
   it undoes an engineer's recall without a word, and the history doesn't list pushes. Refusing it
   would need each push to carry the number of the last recall that was loaded.
@@ -38,6 +35,7 @@
 5. The history has every recall that was applied, once, in the order that they were applied.
 6. A recall that's refused changes nothing.
 7. Only a session's own crew and consoles can see or change it.
+8. A retry never hands a console settings that are no longer the live ones.
 
 ## Other rules
 - A console's range is declared when it's added, and never changes. For another range, add another
@@ -57,6 +55,8 @@
   of those as a part between slashes.
 - Everyone on a crew has the same rights, and can add any engineer, but the last can't leave. An
   admin has no special access to a session.
+- An engineer's retry of a recall is superseded just as a console's is. The order of the channels or
+  the sends doesn't count as a change, and nor does a change that has been pushed back since.
 - A retry under a console's new key is still a retry, if that key replaced the old one. If the old
   one was revoked first, it counts as a new request.
 - A state has 1 to 512 channels, each with up to 16 bands and 128 sends. A channel's or a bus's name

@@ -45,6 +45,11 @@ Levels are in tenths of a decibel, and `q` is in hundredths. The groups are `fad
 channel as it was last pushed. Send an `Idempotency-Key` header with a recall or a push, and a retry
 within a day isn't applied again.
 
+**A recall's retry only gets the first reply while that's still what is live:** the recall is the
+session's last, the same console is live, and the live channels equal its result. Otherwise it gets
+409 `superseded`, with the recall's `number` and no channels. That cue did run, so don't send it
+under a new key. A first attempt is never answered `superseded`.
+
 ## Routes
 An engineer sends the token from a login, and a console sends its key. `…` is `/sessions/:session`.
 
@@ -85,6 +90,10 @@ refused push or recall has a `code`, and the `channel` at fault if there is one:
   safe channels that were asked for, and the live state from before it. Its `after` is the live
   state that's handed back to be saved.
 
+**Proved of a recall's answer,** from the history entry and the live state that were read for it: a
+retry is only given channels that equal the live ones, while that recall is the last and its console
+is live. The request that applied the recall is always given its result.
+
 **Proved of a push,** of a state or a snapshot: it's kept, as it was sent, exactly when each fader
 and gain is in range. Otherwise nothing changes, and the refusal names a channel that's out of
 range.
@@ -117,6 +126,7 @@ it's the check that's proved. The database refuses any commit that would break o
   plain model, refusals included. Another model checks the recalls of two real servers at once.
 - That the history is in the order applied when recalls race, and that a retried push or recall
   isn't applied again, even after a failure or under a key that replaced the first.
+- That a retry gets its first reply whenever that's still live, and is told from a first attempt.
 - That only a session's crew and consoles can see or change it, which keeps out an admin too. One
   test compares an outsider's replies with and without another show's data, but not how long they
   take.

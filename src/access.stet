@@ -81,6 +81,18 @@ pub Device is verbs.Caller<Text> {
   }
 }
 
+// An Operator in one request. A retry is another request, so it has another `id`.
+pub check Attempt { pub readonly operator: Operator, pub readonly id: Text }
+
+data InRequest { session: Text, request: http.Request }
+
+pub Attempt is verbs.Caller<Text> {
+  checks = ["crew or console"]
+  fn admit(take by: SignedIn<Text>, given: InRequest, edit tx: Tx) -> Attempt {
+    Attempt { operator: admit_operator(edit tx, by, given.session), id: given.request.audit_id() }
+  }
+}
+
 fn admit_operator(edit tx: Tx, by: SignedIn<Text>, session_id: Str) -> Operator {
   key_id = api_keys_sql.caller_key_id(by) else {
     (joined, _) = Crew.admit_in(edit tx, by.owner(), session_id)
@@ -237,6 +249,8 @@ LiveStates is tables.OfTenant {
 pub fn live_state(operator: Operator) -> sql.Rows<LiveStates> {
   LiveStates.readable(operator.session)
 }
+
+pub fn session(operator: Operator) -> sql.Rows<Sessions> { Sessions.readable(operator.session) }
 
 pub fn desk_key(operator: Operator) -> db_group.Key {
   db_group.owned_tables(Sessions.writable(operator.session))

@@ -114,5 +114,7 @@ pub Migrations is db.Schema {
     ).ignorable(),
     db_rules.on_update("console_range_never_changes", "console", "new.range = old.range")
       .ignorable(),
+    // The id of the request that applied a recall. It's null in entries from before this step.
+    db.step("add_recall_attempt", "alter table recall add column attempt_id text").ignorable(),
   ]
 }

@@ -3,27 +3,28 @@ import error
 import json { AsText, Json }
 import sql { Row }
 import server/db { Page, Tx }
-import server/http { Created, Noted }
+import server/http { Noted }
 import server/verbs { Verbs }
-import ./access { Operator }
+import ./access { Attempt, Operator }
 import ./desk { Cue }
 import ./mix { Channels }
 import ./recall { Scope }
 import ./refusals
 import ./sessions { Paging }
+import ./state
 import ./store
 
 pub fn add_routes(edit router: http.Router<Text>) {
   router.with(access.for_operators, group => {
     // The reply is read from the history, so a retry gets the same state however large it is.
-    group.change_then("POST /sessions/:session/recalls", apply, to_load)
+    group.change_then("POST /sessions/:session/recalls", apply, answer)
     group.query("GET /sessions/:session/recalls", list)
     group.query("GET /sessions/:session/recalls/:number", trace_one)
   })
 }
 
-fn apply(operator: Operator, edit tx: Tx, cue: Cue) -> Noted<db.NoNote, Int> {
-  number = store.apply_cue(edit tx, operator, cue) catch recall.Refusal(refusal) {
+fn apply(attempt: Attempt, edit tx: Tx, cue: Cue) -> Noted<db.NoNote, Int> {
+  number = store.apply_cue(edit tx, attempt, cue) catch recall.Refusal(refusal) {
     fail refusals.to_error(refusal)
   }
 
@@ -31,13 +32,52 @@ fn apply(operator: Operator, edit tx: Tx, cue: Cue) -> Noted<db.NoNote, Int> {
 }
 
 data ToLoad is Json, Row { number: Int, channels: AsText<Channels> }
+type Answer = load(ToLoad) | superseded(number: Int)
 
-fn to_load(operator: Operator, edit tx: Tx, number: Int) -> Created<ToLoad>? {
-  Created(
-    try tx.one<ToLoad>(
-      "select number, after as channels from {access.history(operator)} where number = {number}"
-    )
-  )
+Answer is http.Reply {
+  fn respond(take self) -> http.Response {
+    match self {
+      :load(to_load) => http.json(201, json.encode(to_load))
+      :superseded(number) =>
+        refusals.conflict("The live state has changed since that recall.", "superseded", number)
+    }
+  }
+}
+
+data Outcome is Row { to_load: ToLoad, console_id: Int, attempt_id: Text? }
+
+fn outcome_of(edit tx: Tx, operator: Operator, number: Int) -> Outcome? {
+  tx.one<Outcome>("""
+    select number, after as channels, console_id, attempt_id
+    from {access.history(operator)} where number = {number}
+    """)
+}
+
+// This runs after the commit, so the live state may have moved on even for a first attempt.
+fn answer(attempt: Attempt, edit tx: Tx, number: Int) -> Answer? {
+  // The request that applied a recall is told what it did.
+  claim if succeeds and (last outcome_of returned some(made)) and made.attempt_id == attempt.id {
+    result is some(:load(sent)) and identical(sent, made.to_load)
+  }
+
+  // Any other is only handed the live settings, of the console that the recall was for.
+  claim if succeeds and result is some(:load(sent)) {
+    last outcome_of returned some(made)
+      and (made.attempt_id == attempt.id
+        or (last state.current returned some(live)
+          and live.channels.value == sent.channels.value
+          and live.console_id == made.console_id
+          and live.last_recall == sent.number))
+  }
+
+  Outcome { to_load, console_id, attempt_id } = try outcome_of(edit tx, attempt.operator, number)
+  if attempt_id == attempt.id { return :load(to_load) }
+
+  live = try state.current(edit tx, attempt.operator)
+  is_still_live = live.last_recall == to_load.number
+    and live.console_id == console_id
+    and live.channels.value == to_load.channels.value
+  if is_still_live { :load(to_load) } else { :superseded(number) }
 }
 
 data Entry is Json, Row {

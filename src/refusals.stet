@@ -15,6 +15,11 @@ pub fn to_error(refusal: Refusal) -> error.Error {
   error.with_sentence(refused, explain(refusal.reason), [("channel", refusal.channel)])
 }
 
+// A 409 that names a recall.
+pub fn conflict(why: Literal, code: Literal, number: Int) -> http.Response {
+  http.json(409, json.object().put("error", why).put("code", code).put("number", number).finish())
+}
+
 // Like `http.json_errors`, but also names the channel that was at fault.
 pub fn respond(request: http.Request, failure: error.Error) -> http.Response {
   (sentence, values) = failure.sentence() else return http.json_errors(request, failure)

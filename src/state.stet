@@ -1,12 +1,13 @@
 // The routes for a session's live state.
 import error
-import json { Json }
+import json { AsText, Json }
+import sql { Row }
 import server/db { Tx }
 import server/http
 import server/verbs { Verbs }
 import ./access { Device, Operator }
 import ./desk { Live }
-import ./mix { Channels }
+import ./mix { Channels, Range }
 import ./recall
 import ./refusals
 import ./store
@@ -23,6 +24,21 @@ fn push(device: Device, edit tx: Tx, sent: Push) {
   store.push_state(edit tx, device, sent.channels) catch recall.Refusal(refusal) {
     fail refusals.to_error(refusal)
   }
+}
+
+pub data Current is Json, Row {
+  console_id: Int,
+  range: AsText<Range>,
+  channels: AsText<Channels>,
+  last_recall: Int,
+}
+
+// One statement reads both tables, so the number belongs with the channels.
+pub fn current(edit tx: Tx, operator: Operator) -> Current? {
+  tx.one<Current>("""
+    select console_id, range, channels, recalls as last_recall
+    from {access.live_state(operator)} cross join {access.session(operator)}
+    """)
 }
 
 fn show(operator: Operator, edit tx: Tx) -> Live {

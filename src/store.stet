@@ -5,7 +5,7 @@ import json { AsText }
 import sql { Row }
 import server/db { Tx }
 import server/db_group
-import ./access { ConsoleRow, Device, Operator }
+import ./access { Attempt, ConsoleRow, Device, Operator }
 import ./desk { Applied, Cue, Desk, Live, Snapshot }
 import ./mix { Channels }
 import ./recall { Scope }
@@ -162,17 +162,19 @@ data NewEntry is Row {
   by_kind: access.Kind,
   by_name: Text,
   applied_at: Moment,
+  attempt_id: Text,
   applied: Applied,
 }
 
 // Applies a recall, and returns its number in the history. The session stays locked until the
 // commit, so recalls are committed in the order of their numbers.
-pub fn apply_cue(edit tx: Tx, operator: Operator, cue: Cue) -> Int {
+pub fn apply_cue(edit tx: Tx, attempt: Attempt, cue: Cue) -> Int {
   // The history's entry has what was asked for, and what the recall did.
   claim before add_to_history(_, _, entry) {
     entry.scene == cue.scene
       and entry.scope.value == cue.scope
       and entry.safe == cue.safe
+      and entry.attempt_id == attempt.id
       and last Scene.recall returned applied
       and identical(entry.applied, applied)
   }
@@ -191,6 +193,7 @@ pub fn apply_cue(edit tx: Tx, operator: Operator, cue: Cue) -> Int {
     any add_to_history(_, _, entry) returned _ { entry.applied.number == result }
   }
 
+  operator = attempt.operator
   applied = update_scene(edit tx, operator, cue.scene, (scene, caller) => {
     // A safe channel's "before" is the live state as it was loaded.
     claim if succeeds {
@@ -209,6 +212,7 @@ pub fn apply_cue(edit tx: Tx, operator: Operator, cue: Cue) -> Int {
     by_kind,
     by_name,
     applied_at: Clock.now(),
+    attempt_id: attempt.id,
     applied,
   }
 
