@@ -1017,6 +1017,77 @@ test "a recall's first attempt gets its result, even if that's overtaken before 
   })
 }
 
+// ## Pushes that say which recall they have loaded
+
+// Adds `last_recall` to a push's body. The value is JSON, so that it can be malformed.
+fn having_loaded(body: Str, last_recall: Str) -> Text {
+  "\{\"last_recall\":{last_recall},{body.trim_prefix("\{")}"
+}
+
+fn Gig.push_after(self, console: TestClient, last_recall: Str, pushed: Channels) -> Reply {
+  console.put("{@path}/state", having_loaded(state_body(pushed), last_recall))
+}
+
+test "a push is refused until its console has loaded an engineer's cue" {
+  with_server(() => {
+    gig = Gig()
+    expect gig.state().int_at("last_recall") == 0
+    _ = gig.recall(gig.admin, "A")
+    expect_conflict(gig.push_after(gig.foh, "0", faders(-40, -600)), "recall_not_loaded", 1)
+    expect channels_in(gig.state()) == faders(-35, 0) and gig.state().int_at("last_recall") == 1
+
+    expect gig.push_after(gig.foh, "1", faders(-40, 0)).status() == 204
+    expect channels_in(gig.state()) == faders(-40, 0) and gig.state().int_at("last_recall") == 1
+  })
+}
+
+test "a spare is held to the last recall too, unless it leaves the field out" {
+  with_server(() => {
+    (gig, pushed) = (Gig(), faders(-35, -600))
+    _ = gig.recall(gig.admin, "A")
+    for number in ["0", "2", "{Int.max_value()}"] {
+      expect_conflict(gig.push_after(gig.spare, number, pushed), "recall_not_loaded", 1)
+    }
+
+    for bad in ["-1", `"1"`, "null", "1.5", "true", "[1]"] {
+      expect gig.push_after(gig.spare, bad, pushed).status() == 400
+    }
+
+    expect gig.is_live(gig.foh) and channels_in(gig.state()) == faders(-35, 0)
+    expect gig.push(gig.spare, pushed).status() == 204 and gig.is_live(gig.spare)
+    expect gig.spare.put("{gig.path}/snapshots/A", having_loaded(state_body(pushed), "1")).status()
+      == 400
+  })
+}
+
+test "a session's first push has loaded recall 0" {
+  with_server(() => {
+    show = Show()
+    (path, body) = ("{show.path}/state", state_body(channels(1, 3)))
+    expect_conflict(show.desk.put(path, having_loaded(body, "1")), "recall_not_loaded", 0)
+    expect show.desk.get(path).status() == 404
+    expect show.desk.put(path, having_loaded(body, "0")).status() == 204
+  })
+}
+
+test "a push that was kept can be retried after a cue, and one that was refused can be mended" {
+  with_server(() => {
+    gig = Gig()
+    expect gig.push_after(under(gig.foh, "p1"), "0", faders(-40, -600)).status() == 204
+    _ = gig.recall(gig.admin, "A")
+    expect gig.push_after(under(gig.foh, "p1"), "0", faders(-40, -600)).status() == 204
+    expect channels_in(gig.state()) == faders(-40, 0)
+
+    for _ in 0..2 {
+      refused = gig.push_after(under(gig.foh, "p2"), "0", faders(-45, -600))
+      expect_conflict(refused, "recall_not_loaded", 1)
+    }
+
+    expect gig.push_after(under(gig.foh, "p2"), "1", faders(-45, 0)).status() == 204
+    expect channels_in(gig.state()) == faders(-45, 0)
+  })
+}
+
 // ## A show that's held up
 
 // Locks a show's row, as a copy of the server that has frozen might. A transaction
