@@ -1088,6 +1088,28 @@ test "a push that was kept can be retried after a cue, and one that was refused 
   })
 }
 
+test "a push that says what it has loaded never undoes a cue that it races" {
+  with_server(() => {
+    gig = Gig()
+    (console, lead) = (each(copy gig.foh, copy gig.spare), each(-4..=4) * 60ms)
+    set_peer("sql", :slow(20ms))
+    (cue, pushed) = tasks.all(
+      () => {
+        wait(max(lead, 0s))
+        gig.recall(gig.admin, "A")
+      },
+      () => {
+        wait(max(0s - lead, 0s))
+        gig.push_after(console, "0", faders(-40, -600))
+      },
+    )
+
+    if pushed.status() != 204 { expect_conflict(pushed, "recall_not_loaded", 1) }
+    expect channels_in(cue) == faders(if pushed.status() == 204 { -40 } else { -35 }, 0)
+    expect channels_in(gig.state()) == channels_in(cue)
+  })
+}
+
 // ## A show that's held up
 
 // Locks a show's row, as a copy of the server that has frozen might. A transaction
@@ -1240,8 +1262,11 @@ type Sender = main_desk | spare_desk | engineer
 type SceneName = opening | encore
 type Loudness = quiet | loud | too_loud
 
+// A push's `last_recall`, beside the session's.
+type Loaded = unsaid | behind | up_to_date | ahead
+
 type Action =
-  | push(is_spare: Bool, loudness: Loudness)
+  | push(is_spare: Bool, loudness: Loudness, loaded: Loaded)
   | save(is_spare: Bool, scene: SceneName, loudness: Loudness)
   | capture(SceneName)
   | delete(SceneName)
@@ -1273,10 +1298,20 @@ fn sent_at(step: Int, loudness: Loudness) -> Channels {
   )
 }
 
+fn Loaded.number(self, recalls: Int) -> Int? {
+  match self {
+    :unsaid => none
+    :behind => max(recalls - 1, 0)
+    :up_to_date => recalls
+    :ahead => recalls + 1
+  }
+}
+
 // Returns the status that the server should answer with.
 fn Model.apply(edit self, step: Int, action: Action) -> Int {
   match action {
-    :push(is_spare, loudness) => {
+    :push(is_spare, loudness, loaded) => {
+      if loaded.number(@history.size) is some(number) and number != @history.size { return 409 }
       if not fits(sent_at(step, loudness), is_spare) { return 422 }
       @live = sent_at(step, loudness)
       @is_spare_live = is_spare
@@ -1305,11 +1340,14 @@ fn Model.apply(edit self, step: Int, action: Action) -> Int {
   204
 }
 
-fn send(show: Show, spare: TestClient, step: Int, action: Action) -> Reply {
+fn send(show: Show, spare: TestClient, step: Int, recalls: Int, action: Action) -> Reply {
   clients = [copy show.desk, copy spare, copy show.ann]
   match action {
-    :push(is_spare, loudness) =>
-      clients[Int(is_spare)].put("{show.path}/state", state_body(sent_at(step, loudness)))
+    :push(is_spare, loudness, loaded) => {
+      var body = state_body(sent_at(step, loudness))
+      if loaded.number(recalls) is some(number) { body = having_loaded(body, "{number}") }
+      clients[Int(is_spare)].put("{show.path}/state", body)
+    }
     :save(is_spare, scene, loudness) =>
       clients[Int(is_spare)].put(show.scene_path(scene.name), state_body(sent_at(step, loudness)))
     :capture(scene) => show.ann.post("{show.scene_path(scene.name)}/capture", "")
@@ -1328,11 +1366,12 @@ test "a main and a spare console agree with a plain model, refusals included" (a
     show = Show()
     spare = add_console(show.ann, show.path, "spare", max_fader: 50)
     var model = Model { live: Map() }
-    opening: List<Action> = [:push(false, :quiet), :save(false, :opening, :loud)]
+    opening: List<Action> = [:push(false, :quiet, :unsaid), :save(false, :opening, :loud)]
     for step, action in opening + actions {
-      reply = send(show, spare, step, action)
+      reply = send(show, spare, step, model.history.size, action)
       expect reply.status() == model.apply(step, action)
-      expect show.live() == model.live
+      state = show.ann.get("{show.path}/state")
+      expect channels_in(state) == model.live and state.int_at("last_recall") == model.history.size
       if reply.status() == 201 {
         expect reply.int_at("number") == model.history.size and channels_in(reply) == model.live
       }

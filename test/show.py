@@ -38,7 +38,7 @@ def stop_all():
         server.wait()
 
 
-def call(token, method, path, body=None, status=200, port=PORTS[0], retry_key=None):
+def call(token, method, path, body=None, status=200, port=PORTS[0], retry_key=None, or_code=None):
     headers = {"Content-Type": "application/json"}
     if retry_key:
         headers["Idempotency-Key"] = retry_key
@@ -49,6 +49,8 @@ def call(token, method, path, body=None, status=200, port=PORTS[0], retry_key=No
     response = connection.getresponse()
     text = response.read()
     connection.close()
+    if response.status == 409 and json.loads(text)["code"] == or_code:
+        return json.loads(text)
     assert response.status == status, (method, path, response.status, text[:300])
     return json.loads(text) if text else None
 
@@ -133,6 +135,40 @@ def busy_show(engineer):
     assert call(key, "GET", f"{path}/state")["channels"] == live
 
 
+def shared_show(engineer):
+    """Has a console read, move its mic and push, over and over, while an engineer sends cues."""
+    path, key = new_show(engineer)
+    call(key, "PUT", f"{path}/state", {"channels": random_state(["mic", "keys"], 1, [])}, 204)
+    cued = [call(key, "GET", f"{path}/state")["channels"]["keys"]]
+    for n in range(1, 61):
+        scene = random_state(["keys"], 1, [])
+        call(key, "PUT", f"{path}/snapshots/{n}", {"channels": scene}, 204)
+        cued.append(scene["keys"])
+
+    def send_cues():
+        scope = {"channels": ["keys"], "groups": GROUPS}
+        for n in range(1, len(cued)):
+            cue = {"scene": str(n), "scope": scope, "safe": ["mic"]}
+            call(engineer, "POST", f"{path}/recalls", cue, 201, PORTS[n % 2])
+
+    def follow(port):
+        while True:
+            is_over = cues.done()
+            state = call(key, "GET", f"{path}/state", port=port)
+            assert state["channels"]["keys"] == cued[state["last_recall"]], state
+            if is_over:
+                return
+            state["channels"]["mic"]["mute"] ^= True
+            push = {field: state[field] for field in ["channels", "last_recall"]}
+            refused = call(key, "PUT", f"{path}/state", push, 204, port, or_code="recall_not_loaded")
+            assert refused is None or refused["number"] > state["last_recall"], refused
+
+    with ThreadPoolExecutor(5) as pool:
+        cues = pool.submit(send_cues)
+        list(pool.map(follow, PORTS * 2))
+        cues.result()
+
+
 def escaped_label(n):
     """Returns a name of 32 bytes, each of which takes six in JSON."""
     return "".join(chr(0x10 + int(digit)) for digit in f"{n:032}")
@@ -162,7 +198,8 @@ def largest_show(engineer):
     call(engineer, "POST", f"{path}/snapshots/big/capture", None, 204)
     assert call(key, "GET", f"{path}/snapshots/big")["channels"] == after
     call(engineer, "DELETE", f"{path}/snapshots/big", None, 204)
-    call(key, "PUT", f"{path}/state", {"channels": snapshot}, 204)
+    call(key, "PUT", f"{path}/state", {"channels": snapshot, "last_recall": 0}, 409)
+    call(key, "PUT", f"{path}/state", {"channels": snapshot, "last_recall": 1}, 204)
     assert call(key, "POST", f"{path}/recalls", cue, 409, retry_key="cue")["code"] == "superseded"
     call(key, "PUT", f"{path}/state", {"channels": random_state(labels + ["513"], 0, [])}, 400)
 
@@ -185,6 +222,7 @@ try:
     for port in PORTS:
         start(port)
     engineer = call(None, "POST", "/login", ADMIN)["token"]
+    shared_show(engineer)
     busy_show(engineer)
     largest_show(engineer)
     merged_show(engineer)
