@@ -5,9 +5,6 @@
   a crew change can't stop a desk in the middle of a show. But if they kept a copy, they can still
   push, recall and delete snapshots until the crew replaces it, and nothing lists who made each key.
   There's also no way to disable an engineer's account, or to reset a lost password.
-- **Should a push be refused if its console hasn't loaded the last recall?** The last push wins, so
-  it undoes an engineer's recall without a word, and the history doesn't list pushes. Refusing it
-  would need each push to carry the number of the last recall that was loaded.
 - **Should a spare be able to read a live state that's outside its own range?** Any of a session's
   consoles can read its live state and its snapshots, so that a spare can follow the show. It should
   only load the live state if that has its own `console_id`.
@@ -36,6 +33,8 @@
 6. A recall that's refused changes nothing.
 7. Only a session's own crew and consoles can see or change it.
 8. A retry never hands a console settings that are no longer the live ones.
+9. A push that carries `last_recall` never overwrites a recall with a later number, even when they
+   race.
 
 ## Other rules
 - A console's range is declared when it's added, and never changes. For another range, add another
@@ -55,6 +54,8 @@
   of those as a part between slashes.
 - Everyone on a crew has the same rights, and can add any engineer, but the last can't leave. An
   admin has no special access to a session.
+- A push that has the wrong `last_recall` and is also out of range gets `recall_not_loaded`. A
+  `last_recall` that doesn't fit a signed 64-bit integer gets 400.
 - An engineer's retry of a recall is superseded just as a console's is. The order of the channels or
   the sends doesn't count as a change, and nor does a change that has been pushed back since.
 - A retry under a console's new key is still a retry, if that key replaced the old one. If the old

@@ -28,7 +28,7 @@ api $key PUT $show/snapshots/Opening '{"channels": {
   "mic": {"fader": -1440, "mute": true, "gain": 300, "eq": [], "sends": {}},
   "keys": {"fader": 0, "mute": false, "gain": 200, "sends": {"wedge": {"level": -60, "on": true}},
     "eq": [{"shape": "bell", "hz": 400, "gain": -30, "q": 140, "on": true}]}}}'
-api $key PUT $show/state '{"channels": {
+api $key PUT $show/state '{"last_recall": 0, "channels": {
   "mic": {"fader": -35, "mute": false, "gain": 320, "eq": [], "sends": {}},
   "keys": {"fader": -1440, "mute": true, "gain": 180, "eq": [], "sends": {}}}}'
 
@@ -39,8 +39,9 @@ api $me GET $show/recalls
 ```
 Levels are in tenths of a decibel, and `q` is in hundredths. The groups are `fader`, `mute`, `gain`,
 `eq` and `sends`. A band's shape is `bell`, `low_shelf`, `high_shelf`, `high_pass`, `low_pass` or
-`notch`. Every field is required, and an unknown one is refused.
+`notch`. Every field but `last_recall` is required, and an unknown one is refused.
 
+## Keeping a console in step
 **A console should push its state just before a recall,** since the service only knows a safe
 channel as it was last pushed. Send an `Idempotency-Key` header with a recall or a push, and a retry
 within a day isn't applied again.
@@ -48,7 +49,23 @@ within a day isn't applied again.
 **A recall's retry only gets the first reply while that's still what is live:** the recall is the
 session's last, the same console is live, and the live channels equal its result. Otherwise it gets
 409 `superseded`, with the recall's `number` and no channels. That cue did run, so don't send it
-under a new key. A first attempt is never answered `superseded`.
+under a new key: catch up with it, as below. A first attempt is never answered `superseded`.
+
+**Send `last_recall` with every push of the state.** It's the `number` of the last recall that the
+console has loaded, or 0, and `GET …/state` gives it beside the channels. If it isn't the session's
+last, the push gets 409 `recall_not_loaded` with the `number` that is, and changes nothing. A push
+without it always wins, and can undo a cue without a word. So leave it out only to take over, as a
+spare does. A snapshot doesn't take it.
+
+**To catch up** after either refusal, don't load the whole live state. That has a safe channel as it
+was last pushed, without the console's moves since.
+1. Read `GET …/state`. If its `console_id` is another console's, that one has taken over. Load
+   nothing, and don't push unless you mean to take the show back.
+2. For each recall after the last that you loaded, up to that state's `last_recall`, read
+   `GET …/recalls/:number`. In order, load from its `after` only the groups in its scope, on the
+   channels that are in its scope and not in its `safe`. Keep your own values for all the rest.
+3. Push the result with the new `last_recall`. If that's refused, another cue has run, so go round
+   again.
 
 ## Routes
 An engineer sends the token from a login, and a console sends its key. `…` is `/sessions/:session`.
@@ -63,8 +80,8 @@ An engineer sends the token from a login, and a console sends its key. `…` is 
 | `POST`, `GET …/consoles` | Crew | Declares a console and its range, or lists them |
 | `POST`, `DELETE …/consoles/:id/key` | Crew | Replaces or revokes its key, which is shown once |
 | `GET …/console` | Console | Its own id, name and range |
-| `PUT …/state` | Console | Pushes its full state, and makes it the live console |
-| `GET …/state` | Both | The live state |
+| `PUT …/state` | Console | Pushes its full state, with `last_recall`, and makes it the live console |
+| `GET …/state` | Both | The live state, and the `last_recall` that belongs with it |
 | `PUT …/snapshots/:scene` | Console | Saves or replaces a scene's snapshot |
 | `POST …/snapshots/:scene/capture` | Both | Does that with the live state |
 | `GET …/snapshots`, `GET`, `DELETE …/snapshots/:scene` | Both | Lists them, or reads or deletes one |
@@ -74,8 +91,8 @@ An engineer sends the token from a login, and a console sends its key. `…` is 
 
 A list has up to 100 `items`, and a `next` to pass as `?after=`. A malformed request gets 400. A
 refused push or recall has a `code`, and the `channel` at fault if there is one: `unknown_scene`,
-`unknown_channel`, `not_in_snapshot` and `out_of_range` are 422, and `no_live_state` and
-`not_live_console` are 409. NOTES.md has the reasons.
+`unknown_channel`, `not_in_snapshot` and `out_of_range` are 422, and `no_live_state`,
+`not_live_console`, `superseded` and `recall_not_loaded` are 409. NOTES.md has the reasons.
 
 ## What's proved, and what's tested
 **Proved of a recall,** for any live state, snapshot and request:
@@ -95,8 +112,9 @@ retry is only given channels that equal the live ones, while that recall is the 
 is live. The request that applied the recall is always given its result.
 
 **Proved of a push,** of a state or a snapshot: it's kept, as it was sent, exactly when each fader
-and gain is in range. Otherwise nothing changes, and the refusal names a channel that's out of
-range.
+and gain is in range, and a state's `last_recall`, if it has one, is the session's last. So it never
+overwrites a later recall. Otherwise nothing changes, and the refusal names a channel that's out of
+range, or the last recall's number.
 
 **Proved of every change** to the live state or a snapshot, including those of routes added later:
 - A live state that's in range stays in range.
@@ -126,6 +144,8 @@ it's the check that's proved. The database refuses any commit that would break o
   plain model, refusals included. Another model checks the recalls of two real servers at once.
 - That the history is in the order applied when recalls race, and that a retried push or recall
   isn't applied again, even after a failure or under a key that replaced the first.
+- That a push with `last_recall` doesn't undo a cue that it races, and that the live state's
+  `last_recall` belongs with its channels.
 - That a retry gets its first reply whenever that's still live, and is told from a first attempt.
 - That only a session's crew and consoles can see or change it, which keeps out an admin too. One
   test compares an outsider's replies with and without another show's data, but not how long they

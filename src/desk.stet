@@ -7,7 +7,7 @@ import ./recall { Labels, Refusal, Scope }
 import ./sessions { Name }
 
 // What the console that pushed last should have loaded now. `range` is that console's.
-pub data Live is Json, Row { console_id: Int, range: AsText<Range>, channels: AsText<Channels> }
+pub data Live is Row { console_id: Int, range: AsText<Range>, channels: AsText<Channels> }
 
 pub data Snapshot is Json, Row { saved_at: Moment, channels: AsText<Channels> }
 
@@ -23,13 +23,27 @@ pub fn Desk.is_in_range(self) -> Bool {
   live.range.value.first_outside(live.channels.value) is none
 }
 
+// A push named another recall than the session's last, which has this number.
+pub data RecallNotLoaded { number: Int }
+
 // Takes a console's full state in place of the live one, whichever console that came from.
-pub fn Desk.push(edit self, pushed: Live) {
-  claim succeeds == mix.is_within(pushed.channels.value, pushed.range.value)
+// `last_recall` is the last one that the console has loaded, if it says.
+pub fn Desk.push(edit self, pushed: Live, last_recall: Int?) {
+  claim succeeds
+    == (mix.is_within(pushed.channels.value, pushed.range.value)
+      and (last_recall is none or last_recall == old @counter.recalls))
   claim identical(self, if succeeds { Desk { ..old self, live: pushed } } else { old self })
   claim if fails Refusal(refusal) {
     refusal.reason is :out_of_range
       and mix.is_outside(pushed.channels.value, refusal.channel, pushed.range.value)
+  }
+
+  claim if fails RecallNotLoaded(missed) {
+    missed.number == @counter.recalls and last_recall is some(loaded) and loaded != missed.number
+  }
+
+  if last_recall is some(loaded) and loaded != @counter.recalls {
+    fail RecallNotLoaded { number: @counter.recalls }
   }
 
   check_range(pushed.channels.value, pushed.range.value)

@@ -10,7 +10,7 @@ import ./desk { Snapshot }
 import ./recall
 import ./refusals
 import ./sessions { Name, Paging }
-import ./state { Push }
+import ./state { FullState }
 import ./store
 
 pub fn add_routes(edit router: http.Router<Text>) {
@@ -29,6 +29,8 @@ pub fn add_routes(edit router: http.Router<Text>) {
 fn name_of(scene: WithSlashes) -> Name {
   error.check_field("scene", Name.of(scene.text), "must have 1 to 200 characters")
 }
+
+data Push is Json { channels: FullState }
 
 fn push(device: Device, edit tx: Tx, scene: WithSlashes, sent: Push) {
   store.push_snapshot(

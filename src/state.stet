@@ -6,7 +6,7 @@ import server/db { Tx }
 import server/http
 import server/verbs { Verbs }
 import ./access { Device, Operator }
-import ./desk { Live }
+import ./desk
 import ./mix { Channels, Range }
 import ./recall
 import ./refusals
@@ -17,13 +17,23 @@ pub fn add_routes(edit router: http.Router<Text>) {
   router.with(access.for_operators, group => group.query("GET /sessions/:session/state", show))
 }
 
-type FullState = Channels where 1 <= it.size <= mix.max_channels, "must have 1 to 512 channels"
-pub data Push is Json { channels: FullState }
+pub type FullState = Channels where 1 <= it.size <= mix.max_channels, "must have 1 to 512 channels"
+type RecallNumber = Int where it >= 0
 
-fn push(device: Device, edit tx: Tx, sent: Push) {
-  store.push_state(edit tx, device, sent.channels) catch recall.Refusal(refusal) {
-    fail refusals.to_error(refusal)
+data Push { channels: FullState, last_recall: RecallNumber? }
+Push is Json { null_is_none = false }
+
+fn push(device: Device, edit tx: Tx, sent: Push) -> http.Response {
+  store.push_state(edit tx, device, sent.channels, sent.last_recall) catch failure {
+    match failure {
+      recall.Refusal(refusal) => fail refusals.to_error(refusal)
+      desk.RecallNotLoaded(missed) =>
+        return refusals.conflict("Load the last recall first.", "recall_not_loaded", missed.number)
+      error.Error(other) => fail other
+    }
   }
+
+  http.empty(204)
 }
 
 pub data Current is Json, Row {
@@ -41,6 +51,4 @@ pub fn current(edit tx: Tx, operator: Operator) -> Current? {
     """)
 }
 
-fn show(operator: Operator, edit tx: Tx) -> Live {
-  error.found(tx.one<Live>("select * from {access.live_state(operator)}"))
-}
+fn show(operator: Operator, edit tx: Tx) -> Current { error.found(current(edit tx, operator)) }

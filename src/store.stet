@@ -109,20 +109,22 @@ fn update_scene<T: Owned, E>(
   outcome
 }
 
-pub fn push_state(edit tx: Tx, device: Device, channels: Channels) {
+pub fn push_state(edit tx: Tx, device: Device, channels: Channels, last_recall: Int?) {
   claim if succeeds {
     any keep_rules<()>(saved, _, _) returned _ {
       saved.desk.live is some(live) and identical(live.channels.value, channels)
     }
   }
 
+  // It never overwrites a recall that's later than the one that the console has loaded.
+  claim if succeeds and last_recall is some(loaded) {
+    any keep_rules<()>(saved, _, _) returned _ { saved.desk.counter.recalls <= loaded }
+  }
+
   update_scene(edit tx, device.operator, none, (scene, caller) => {
     console = caller else fail error.forbidden()
-    scene.desk.push(Live {
-      console_id: console.id,
-      range: console.range,
-      channels: AsText(channels),
-    })
+    pushed = Live { console_id: console.id, range: console.range, channels: AsText(channels) }
+    scene.desk.push(pushed, last_recall)
   })
 }
 
