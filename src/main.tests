@@ -1110,6 +1110,30 @@ test "a push that says what it has loaded never undoes a cue that it races" {
   })
 }
 
+// ## Keys that come and go
+
+fn Gig.console_path(self, console: TestClient) -> Text {
+  "{@path}/consoles/{console.get("{@path}/console").int_at("id")}"
+}
+
+test "a recall that's retried after its console's key was revoked is applied once" {
+  with_server(() => {
+    gig = Gig()
+    (console_path, first) = (gig.console_path(gig.foh), gig.recall(under(gig.foh, "k1"), "A"))
+    expect gig.admin.delete("{console_path}/key").status() == 204
+    expect gig.recall(under(gig.foh, "k1"), "A").status() == 401
+
+    renewed = with_key("renewed", ask_for_key(gig.admin, console_path))
+    again = gig.recall(under(renewed, "k1"), "A")
+    expect again.status() == 201 and again.int_at("number") == 1 and again.body == first.body
+    expect gig.history_size() == 1
+
+    _ = gig.push(gig.spare, faders(-35, 0))
+    own = gig.recall(under(gig.spare, "k1"), "A")
+    expect own.status() == 201 and own.int_at("number") == 2
+  })
+}
+
 // ## A show that's held up
 
 // Locks a show's row, as a copy of the server that has frozen might. A transaction
