@@ -6,7 +6,7 @@ import tasks
 import server/access_test { Customer }
 import server/db { Schema }
 import server/scenarios {
-  Call, Reply, TestClient, anonymous, as_user, connect_to, set_peer, wait, write,
+  Call, Reply, TestClient, anonymous, as_user, connect_to, move_clock, set_peer, wait, write,
 }
 import server/test_db
 import server/two_worlds
@@ -1131,6 +1131,102 @@ test "a recall that's retried after its console's key was revoked is applied onc
     _ = gig.push(gig.spare, faders(-35, 0))
     own = gig.recall(under(gig.spare, "k1"), "A")
     expect own.status() == 201 and own.int_at("number") == 2
+  })
+}
+
+type KeyEvent = make(by_bo: Bool) | revoke(by_bo: Bool) | bo_leaves_or_joins | hour_passes
+type KeyEvents = List<KeyEvent> where it.size <= 10
+
+// Each kind of write that a console can make, under idempotency keys of this round's. Returns the
+// statuses.
+fn Gig.write_each(self, console: TestClient, round: Int) -> List<Int> {
+  scene = "{@path}/snapshots/{round}"
+  [
+    @push(under(console, "push-{round}"), faders(round, -600)),
+    under(console, "save-{round}").put(scene, state_body(faders(-900, round))),
+    @recall(under(console, "recall-{round}"), "{round}"),
+    under(console, "capture-{round}").post("{scene}/capture", ""),
+    under(console, "delete-{round}").delete(scene),
+  ].map(reply => reply.status())
+}
+
+test "whatever happens to a console's key, no retry of its is applied again" (events: KeyEvents) {
+  set_time_limit(5m)
+  with_server(() => {
+    (gig, bo) = (Gig(), add_engineer("bo"))
+    _ = gig.admin.post("{gig.path}/crew", named("bo"))
+    bo_id = gig.admin.get("{gig.path}/crew").text_at("items.1.id")
+    console_path = gig.console_path(gig.foh)
+
+    // Each key that the console has had makes one round of writes.
+    var keys: List<TestClient> = [copy gig.foh]
+    var has_key = true, is_bo_on_crew = true
+    expect gig.write_each(gig.foh, 0) == [204, 204, 201, 204, 204]
+    for event in events + [KeyEvent.make(false)] {
+      match event {
+        :make(by_bo) => {
+          keys.push(
+            with_key(
+              "FOH",
+              ask_for_key(if by_bo and is_bo_on_crew { bo } else { gig.admin }, console_path),
+            )
+          )
+          has_key = true
+          (newest, rounds, state) = (keys[keys.size - 1], keys.size - 1, gig.state().body)
+          for round in 0..rounds {
+            expect gig.write_each(newest, round)
+              == [204, 204, if round == rounds - 1 { 201 } else { 409 }, 204, 204]
+          }
+
+          expect gig.state().body == state and gig.history_size() == rounds
+          expect gig.write_each(newest, rounds) == [204, 204, 201, 204, 204]
+        }
+        :revoke(by_bo) => {
+          engineer = if by_bo and is_bo_on_crew { bo } else { gig.admin }
+          expect engineer.delete("{console_path}/key").status() == 204
+          has_key = false
+        }
+        :bo_leaves_or_joins => {
+          changed = if is_bo_on_crew {
+            gig.admin.delete("{gig.path}/crew/{bo_id}")
+          } else {
+            gig.admin.post("{gig.path}/crew", named("bo"))
+          }
+
+          expect changed.status() == 204
+          is_bo_on_crew = not is_bo_on_crew
+        }
+        :hour_passes => move_clock(1h)
+      }
+
+      for at, key in keys {
+        expect key.get("{gig.path}/console").status()
+          == if has_key and at == keys.size - 1 { 200 } else { 401 }
+      }
+    }
+  })
+}
+
+test "a recall that races the end of its key is applied once, when it's retried under the next" {
+  with_server(() => {
+    gig = Gig()
+    (console_path, lead) = (gig.console_path(gig.foh), each(-4..=4) * 60ms)
+    set_peer("sql", :slow(20ms))
+    _ = tasks.all(
+      () => {
+        wait(max(lead, 0s))
+        gig.recall(under(gig.foh, "k1"), "A")
+      },
+      () => {
+        wait(max(0s - lead, 0s))
+        expect gig.admin.delete("{console_path}/key").status() == 204
+        expect gig.foh.get("{gig.path}/state").status() == 401
+      },
+    )
+
+    renewed = with_key("renewed", ask_for_key(gig.admin, console_path))
+    expect channels_in(gig.recall(under(renewed, "k1"), "A")) == faders(-35, 0)
+    expect gig.history_size() == 1
   })
 }
 
