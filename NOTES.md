@@ -35,6 +35,7 @@
 8. A retry never hands a console settings that are no longer the live ones.
 9. A push that carries `last_recall` never overwrites a recall with a later number, even when they
    race.
+10. A console's retry within a day is never applied twice, whatever happened to its key.
 
 ## Other rules
 - A console's range is declared when it's added, and never changes. For another range, add another
@@ -58,8 +59,8 @@
   `last_recall` that doesn't fit a signed 64-bit integer gets 400.
 - An engineer's retry of a recall is superseded just as a console's is. The order of the channels or
   the sends doesn't count as a change, and nor does a change that has been pushed back since.
-- A retry under a console's new key is still a retry, if that key replaced the old one. If the old
-  one was revoked first, it counts as a new request.
+- Rule 10 can't cover a key that an older build revoked, since that deleted the record of it. For a
+  day, a retry of what such a key sent would count as a new request.
 - A state has 1 to 512 channels, each with up to 16 bands and 128 sends. A channel's or a bus's name
   has up to 32 bytes, and that of a session, a console or a scene up to 200 characters. A level is
   within ±1,000 dB, `hz` is 1 to 200,000, and `q` is 1 to 100,000. No name can hold a NUL. A push

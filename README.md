@@ -44,7 +44,7 @@ Levels are in tenths of a decibel, and `q` is in hundredths. The groups are `fad
 ## Keeping a console in step
 **A console should push its state just before a recall,** since the service only knows a safe
 channel as it was last pushed. Send an `Idempotency-Key` header with a recall or a push, and a retry
-within a day isn't applied again.
+within a day isn't applied again, even under a later key of the same console.
 
 **A recall's retry only gets the first reply while that's still what is live:** the recall is the
 session's last, the same console is live, and the live channels equal its result. Otherwise it gets
@@ -143,7 +143,7 @@ it's the check that's proved. The database refuses any commit that would break o
 - Loading the right rows, saving them and replying. A main and a spare console are checked against a
   plain model, refusals included. Another model checks the recalls of two real servers at once.
 - That the history is in the order applied when recalls race, and that a retried push or recall
-  isn't applied again, even after a failure or under a key that replaced the first.
+  isn't applied again, even after a failure or under a later key, however the first one ended.
 - That a push with `last_recall` doesn't undo a cue that it races, and that the live state's
   `last_recall` belongs with its channels.
 - That a retry gets its first reply whenever that's still live, and is told from a first attempt.

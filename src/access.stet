@@ -207,21 +207,32 @@ fn lock_key(edit tx: Tx, engineer: Engineer, console_id: Int) -> Text? {
   ).key_id
 }
 
+// The library forgets a key that it revokes, but not one that was replaced. So this replaces the
+// key with one that nobody sees, and revokes that. The console's next key can then still follow it.
 pub fn revoke_key(edit tx: Tx, engineer: Engineer, console_id: Int) {
-  _ = lock_key(edit tx, engineer, console_id)
-  api_keys_sql.revoke_device_keys(edit tx, "{console_id}")
+  unseen = add_next_key(edit tx, engineer, console_id, auth.new_token())
+  api_keys_sql.revoke_device_keys(edit tx, "{console_id}", unseen.id)
 }
 
-// The new key takes over the old one's idempotency keys, so a retry under it isn't applied again.
 pub fn replace_key(edit tx: Tx, engineer: Engineer, console_id: Int, token: new_token.NewToken) {
+  key = add_next_key(edit tx, engineer, console_id, token)
+  tx.must_change("update {consoles(engineer)} set key_id = {key.id} where id = {console_id}")
+}
+
+// Ends the console's last key. The new one takes over its idempotency keys, so a retry under it
+// isn't applied again.
+fn add_next_key(
+  edit tx: Tx,
+  engineer: Engineer,
+  console_id: Int,
+  token: new_token.NewToken,
+) -> api_keys_sql.Key {
   replaces = lock_key(edit tx, engineer, console_id).map(id => auth.Replaces { id })
-  key = tx.savepoint(
+  tx.savepoint(
     same => add_key(edit same, engineer, console_id, token, replaces)
   ) catch error.Error { status: 404, .. } {
-    add_key(edit tx, engineer, console_id, token, none)  // The old one was revoked.
+    add_key(edit tx, engineer, console_id, token, none)  // An older build revoked and forgot it.
   }
-
-  tx.must_change("update {consoles(engineer)} set key_id = {key.id} where id = {console_id}")
 }
 
 fn add_key(

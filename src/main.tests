@@ -1230,6 +1230,35 @@ test "a recall that races the end of its key is applied once, when it's retried 
   })
 }
 
+test "a console whose key an older build revoked can be revoked again, and given a new one" {
+  with_server(() => {
+    gig = Gig()
+    console_path = gig.console_path(gig.foh)
+    with db.Pool = db.new_pool(), db.Db = test_db.of_scene() {
+      _ = db.execute("delete from st_key")
+    }
+
+    if each(false, true) {
+      expect gig.admin.delete("{console_path}/key").status() == 204
+    }
+
+    expect gig.recall(gig.foh, "A").status() == 401
+    expect gig.recall(with_key("renewed", ask_for_key(gig.admin, console_path)), "A").status()
+      == 201
+  })
+}
+
+test "a retried revocation doesn't end the key that was made after it" {
+  with_server(() => {
+    gig = Gig()
+    (console_path, retrying) = (gig.console_path(gig.foh), under(gig.admin, "r1"))
+    expect retrying.delete("{console_path}/key").status() == 204
+    renewed = with_key("renewed", ask_for_key(gig.admin, console_path))
+    expect retrying.delete("{console_path}/key").status() == 204
+    expect gig.recall(renewed, "A").status() == 201
+  })
+}
+
 // ## A show that's held up
 
 // Locks a show's row, as a copy of the server that has frozen might. A transaction
