@@ -1134,6 +1134,40 @@ test "a recall that's retried after its console's key was revoked is applied onc
   })
 }
 
+// Returns each console's `key`, as JSON.
+fn Gig.listed_keys(self) -> List<Text> {
+  listed = @admin.get("{@path}/consoles")
+  List.filled_by(listed.int_at("items.size"), i => listed.json_at("items.{i}.key"))
+}
+
+fn made_by(name: Str, is_on_crew: Bool) -> Text {
+  json.object().put("made_by", name).put("maker_on_crew", is_on_crew).finish()
+}
+
+test "the list of consoles shows which keys a leaver made" {
+  with_server(() => {
+    (gig, bo, admins) = (Gig(), add_engineer("bo"), made_by("admin", true))
+    console_path = gig.console_path(gig.spare)
+    _ = add_session(bo, "A crew that bo stays on")
+    _ = gig.admin.post("{gig.path}/crew", named("bo"))
+    spare = with_key("Spare", ask_for_key(bo, console_path))
+    expect gig.listed_keys() == [admins, made_by("bo", true)]
+
+    _ = gig.admin.delete("{gig.path}/crew/{gig.admin.get("{gig.path}/crew").text_at("items.1.id")}")
+    expect gig.listed_keys() == [admins, made_by("bo", false)]
+    expect gig.push(spare, faders(-35, 0)).status() == 204
+
+    _ = gig.admin.delete("{console_path}/key")
+    expect gig.listed_keys() == [admins, "null"]
+
+    _ = ask_for_key(gig.admin, console_path)
+    expect gig.listed_keys() == [admins, admins]
+
+    added = gig.admin.post("{gig.path}/consoles", console_body("Truck"))
+    expect gig.listed_keys() == [admins, admins, "null"] and not added.contains(`"key"`)
+  })
+}
+
 type KeyEvent = make(by_bo: Bool) | revoke(by_bo: Bool) | bo_leaves_or_joins | hour_passes
 type KeyEvents = List<KeyEvent> where it.size <= 10
 
