@@ -1184,7 +1184,9 @@ fn Gig.write_each(self, console: TestClient, round: Int) -> List<Int> {
   ].map(reply => reply.status())
 }
 
-test "whatever happens to a console's key, no retry of its is applied again" (events: KeyEvents) {
+test "whatever happens to a key, the list shows it, and no retry is applied again" (
+  events: KeyEvents,
+) {
   set_time_limit(5m)
   with_server(() => {
     (gig, bo) = (Gig(), add_engineer("bo"))
@@ -1194,18 +1196,16 @@ test "whatever happens to a console's key, no retry of its is applied again" (ev
 
     // Each key that the console has had makes one round of writes.
     var keys: List<TestClient> = [copy gig.foh]
-    var has_key = true, is_bo_on_crew = true
+    var maker: Text? = "admin"
+    var is_bo_on_crew = true
     expect gig.write_each(gig.foh, 0) == [204, 204, 201, 204, 204]
     for event in events + [KeyEvent.make(false)] {
       match event {
         :make(by_bo) => {
-          keys.push(
-            with_key(
-              "FOH",
-              ask_for_key(if by_bo and is_bo_on_crew { bo } else { gig.admin }, console_path),
-            )
-          )
-          has_key = true
+          engineer = if by_bo and is_bo_on_crew { bo } else { gig.admin }
+          keys.push(with_key("FOH", ask_for_key(engineer, console_path)))
+          maker = engineer.name
+
           (newest, rounds, state) = (keys[keys.size - 1], keys.size - 1, gig.state().body)
           for round in 0..rounds {
             expect gig.write_each(newest, round)
@@ -1218,7 +1218,7 @@ test "whatever happens to a console's key, no retry of its is applied again" (ev
         :revoke(by_bo) => {
           engineer = if by_bo and is_bo_on_crew { bo } else { gig.admin }
           expect engineer.delete("{console_path}/key").status() == 204
-          has_key = false
+          maker = none
         }
         :bo_leaves_or_joins => {
           changed = if is_bo_on_crew {
@@ -1233,9 +1233,11 @@ test "whatever happens to a console's key, no retry of its is applied again" (ev
         :hour_passes => move_clock(1h)
       }
 
+      listed = maker.map(name => made_by(name, name == "admin" or is_bo_on_crew)) else "null"
+      expect gig.listed_keys() == [listed, made_by("admin", true)]
       for at, key in keys {
         expect key.get("{gig.path}/console").status()
-          == if has_key and at == keys.size - 1 { 200 } else { 401 }
+          == if maker is not none and at == keys.size - 1 { 200 } else { 401 }
       }
     }
   })
