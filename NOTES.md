@@ -1,10 +1,7 @@
 # Notes
 
 ## Open questions
-- **Should a console's key end when the engineer who made it leaves the crew?** It doesn't, so that
-  a crew change can't stop a desk in the middle of a show. But if they kept a copy, they can still
-  push, recall and delete snapshots until the crew replaces it, and nothing lists who made each key.
-  There's also no way to disable an engineer's account, or to reset a lost password.
+- **Should an engineer's account be able to be disabled, or a lost password reset?** Neither can be.
 - **Should a spare be able to read a live state that's outside its own range?** Any of a session's
   consoles can read its live state and its snapshots, so that a spare can follow the show. It should
   only load the live state if that has its own `console_id`.

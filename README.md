@@ -67,6 +67,16 @@ was last pushed, without the console's moves since.
 3. Push the result with the new `last_recall`. If that's refused, another cue has run, so go round
    again.
 
+## When someone leaves
+A console's key outlasts the engineer who made it, so that a desk doesn't stop in mid-show. They saw
+the key, so they can act as that console until it's replaced.
+1. Remove them with `DELETE …/crew/:id`, in each of their sessions, so that they can't make another.
+2. Read every page of `GET …/consoles`. A console's `key` is null if it has none that works, and
+   otherwise like `{"made_by": "bo", "maker_on_crew": false}`.
+3. Replace each key whose `maker_on_crew` is false, and any other that they were shown, with
+   `POST …/consoles/:id/key`. The old one stops at once, so pick a moment when you can put the new
+   one in the desk. For a console that isn't in use, revoke the key.
+
 ## Routes
 An engineer sends the token from a login, and a console sends its key. `…` is `/sessions/:session`.
 
@@ -77,7 +87,7 @@ An engineer sends the token from a login, and a console sends its key. `…` is 
 | `POST /engineers` | Admin | Adds an engineer, by `name` and `password` |
 | `POST`, `GET /sessions` | Engineer | Starts a session, or lists those that they're on |
 | `POST`, `GET …/crew`, `DELETE …/crew/:id` | Crew | Adds an engineer by `name`, lists them, or removes one |
-| `POST`, `GET …/consoles` | Crew | Declares a console and its range, or lists them |
+| `POST`, `GET …/consoles` | Crew | Declares a console and its range, or lists them with who made each `key` |
 | `POST`, `DELETE …/consoles/:id/key` | Crew | Replaces or revokes its key, which is shown once |
 | `GET …/console` | Console | Its own id, name and range |
 | `PUT …/state` | Console | Pushes its full state, with `last_recall`, and makes it the live console |
@@ -151,5 +161,5 @@ it's the check that's proved. The database refuses any commit that would break o
   test compares an outsider's replies with and without another show's data, but not how long they
   take.
 - That writes which pile up in one show don't delay another show's cues.
-- When a console's key ends, and that it outlasts the engineer who made it.
+- When a console's key ends, that it outlasts the engineer who made it, and what's listed of it.
 - The limits on a state and on names, from both sides, and that the largest state gets through.

@@ -195,6 +195,18 @@ pub fn consoles_beside(device: Device) -> sql.Rows<Consoles> {
   Consoles.readable(device.operator.session)
 }
 
+pub data KeyMaker is Json, Row { made_by: Text, maker_on_crew: Bool }
+
+// Returns who made the key of one of the session's consoles, or none if no key of its works.
+pub fn key_maker(engineer: Engineer, console: ConsoleRow) -> KeyMaker? {
+  keys = api_keys_sql.list_device_keys("{console.id}")
+  maker_id = (try keys.first_where(key => key.active)).creator
+  row.required(db.one<KeyMaker>("""
+    select name as made_by, id in (select who from {Crew.readable(engineer.session)}) as maker_on_crew
+    from {members_sql.member_names()} named where id = {maker_id}
+    """))
+}
+
 data LastKey is Row { key_id: Text? }
 
 // Returns the id of the console's last key, which may have been revoked. Fails with 404 unless the

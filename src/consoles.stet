@@ -17,7 +17,7 @@ import ./sessions { Name, Paging }
 
 pub fn add_routes(edit router: http.Router<Text>) {
   router.change("POST /sessions/:session/consoles", add_console)
-  router.query("GET /sessions/:session/consoles", list_consoles)
+  router.read_with_access("GET /sessions/:session/consoles", list_consoles)
   router.with(
     members.slow,
     group => group.write("POST /sessions/:session/consoles/:id/key", replace_key),
@@ -43,8 +43,20 @@ fn add_console(engineer: Engineer, edit tx: Tx, new: NewConsole) -> Created<List
   Created(added else fail error.conflict("The session has a console of that name.", code: "taken"))
 }
 
-fn list_consoles(engineer: Engineer, edit tx: Tx, paging: Paging) -> Page<Listed> {
-  tx.page<Listed>(access.consoles(engineer), "name", paging.page())
+data WithKey { id: Int, name: Text, range: Range, key: access.KeyMaker? }
+WithKey is Json { writes_null = true }
+
+// This isn't a `query`, because the library only lists keys outside a transaction.
+fn list_consoles(engineer: Engineer, paging: Paging) -> Page<WithKey> {
+  page = db.page<access.ConsoleRow>(access.consoles(engineer), "name", paging.page())
+  items = page.items.map(console => WithKey {
+    id: console.id,
+    name: console.name,
+    range: console.range.value,
+    key: access.key_maker(engineer, console),
+  })
+
+  Page { items, next: page.next }
 }
 
 data KeyRequest is Json { password: account.Password }

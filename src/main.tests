@@ -153,7 +153,10 @@ test "a console's key works in its own session, and gives it no engineer's right
     (path, other) = (add_session(ann), add_session(ann))
     desk = add_console(ann, path, "main")
     expect desk.get("{path}/console").int_at("range.fader.max") == 100
-    expect ann.get("{path}/consoles").json_at("items.0") == desk.get("{path}/console").body
+    expect ann.get("{path}/consoles")
+        .json_at("items.0")
+        .replace(",\"key\":{made_by("ann", true)}", "")
+      == desk.get("{path}/console").body
     expect desk.get("{other}/console").status() == 404
     expect desk.get("{path}/consoles").status() == 401
     expect desk.post("/sessions", named("Its own")).status() == 401
@@ -171,6 +174,9 @@ test "a session's consoles are listed by name, and no two have the same one" {
     listed = ann.get("{path}/consoles")
     expect [0, 1, 2].map(i => listed.text_at("items.{i}.name")) == ["main", "spare", "truck"]
     expect listed.int_at("items.0.range.fader.max") == 100
+
+    next = ann.get("{path}/consoles?limit=2").text_at("next")
+    expect ann.get("{path}/consoles?after={next}").text_at("items.0.name") == "truck"
   })
 }
 
