@@ -1,25 +1,7 @@
 # Notes
 
 ## Open questions
-- **Should an engineer's account be able to be disabled, or a lost password reset?** Neither can be.
-- **Should a spare be able to read a live state that's outside its own range?** Any of a session's
-  consoles can read its live state and its snapshots, so that a spare can follow the show. It should
-  only load the live state if that has its own `console_id`.
-- **Should the history have a limit?** There's no quota on snapshots or recalls, and it's kept for
-  good. Only an admin can let an engineer in, and a full quota would refuse a cue in the middle of a
-  show. But each entry has two whole states, about 1.6 MB of disk for a show with the most channels
-  and sends, so a console that loops could add some 15 GB an hour.
-- **What if a snapshot's value is outside the range of the console that's live now,** as when the
-  tour reaches a smaller desk? It can't both equal the snapshot and stay in range. The recall is
-  refused, and nothing is clamped. Leaving that channel or group out of the scope lets it through.
-- **What if a recall names a channel that isn't there?** It's refused if the live state lacks a
-  channel that's in scope or safe, since a mistyped safe channel would leave the real one
-  unprotected. It's also refused if the snapshot lacks a channel that's in scope and not safe.
-- **What is a safe channel's "before"?** It's the live state: the last push, with the recalls since.
-  The service can't see a fader that has moved since then, so a console should push before a recall.
-- **Can several consoles share a session?** They share its snapshots, as a main and a spare do, but
-  there's one live state, which belongs to the console that pushed last. Desks that mix at the same
-  time, such as front of house and monitors, need a session each.
+None.
 
 ## Rules that must always hold
 1. A recall never changes anything on a safe channel.
@@ -35,6 +17,21 @@
 10. A console's retry within a day is never applied twice, whatever happened to its key.
 
 ## Other rules
+- A recall that would load a value outside the live console's range is refused, and nothing is
+  clamped. Leaving that channel or group out of the scope lets it through.
+- A recall is refused if the live state lacks a channel that's in scope or safe, since a mistyped
+  safe channel would leave the real one unprotected. It's also refused if the snapshot lacks a
+  channel that's in scope and not safe.
+- A safe channel's "before" is the live state: the last push, with the recalls since.
+- A session has one live state, which belongs to the console that pushed last. Its consoles share
+  its snapshots. Desks that mix at the same time, such as front of house and monitors, need a
+  session each.
+- Any of a session's consoles can read its live state and its snapshots, even outside its own range,
+  so that a spare can follow the show. It should only load a live state that has its own
+  `console_id`.
+- The history has no limit, and is kept for good. There's no quota on snapshots either. An entry has
+  two whole states, about 1.6 MB of disk for a show with the most channels and sends.
+- An engineer's account can't be disabled, and a lost password can't be reset.
 - A console's range is declared when it's added, and never changes. For another range, add another
   console. Consoles and sessions can't be deleted, since the history refers to them.
 - A console's id is a random number of up to 15 digits, so that it says nothing about other shows.

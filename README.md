@@ -13,6 +13,10 @@ Build it with `stet build`, which writes tmp/main. It needs Postgres 14 or later
 It listens on 127.0.0.1:8080, unless HOST and PORT say otherwise, and HOSTS lists the names that it
 answers to. Any number of copies can share the database.
 
+A show that's held up, as by a lock in the database, doesn't delay the others. But seven shows that
+are held up at once can delay the rest, since each holds two of a copy's 16 database connections.
+SQL_POOL sets how many it has.
+
 ## A first recall
 ```sh
 api() { curl -s -X "$2" "127.0.0.1:8080$3" -H "Authorization: Bearer $1" ${4:+--json "$4"}; echo; }
