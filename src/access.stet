@@ -202,7 +202,8 @@ pub fn key_maker(engineer: Engineer, console: ConsoleRow) -> KeyMaker? {
   keys = api_keys_sql.list_device_keys("{console.id}")
   maker_id = (try keys.first_where(key => key.active)).creator
   row.required(db.one<KeyMaker>("""
-    select name as made_by, id in (select who from {Crew.readable(engineer.session)}) as maker_on_crew
+    select name as made_by,
+      id in (select who from {Crew.readable(engineer.session)}) as maker_on_crew
     from {members_sql.member_names()} named where id = {maker_id}
     """))
 }
