@@ -15,6 +15,11 @@ None.
 9. A push that carries `last_recall` never overwrites a recall with a later number, even when they
    race.
 10. A console's retry within a day is never applied twice, whatever happened to its key.
+11. No recall changes a channel that's a standing safe when it's applied, even if it races the
+    change to the safes.
+12. GO fires only the cue on standby, and moves the standby on by exactly one: both or neither,
+    however many people press it at once.
+13. Every cue in the running order has a snapshot, even when an edit races a delete.
 
 ## Other rules
 - A recall that would load a value outside the live console's range is refused, and nothing is
@@ -22,6 +27,16 @@ None.
 - A recall is refused if the live state lacks a channel that's in scope or safe, since a mistyped
   safe channel would leave the real one unprotected. It's also refused if the snapshot lacks a
   channel that's in scope and not safe.
+- A push may drop a channel that's a standing safe. Every recall is then refused, until the channel
+  is back or the standing safes are changed.
+- Standing safes keep the order in which they were first listed. A list may repeat a name any number
+  of times.
+- A scope of `"all"` is empty if the live state and the snapshot have no channel in common.
+- A console needn't be the live one to set the standing safes, the running order or the standby.
+- A GO's retry has the `standby` of its first reply, even if someone has moved the standby since.
+  Moving it, or editing the running order or the standing safes, doesn't supersede a retry.
+- A label that breaks the rules for a channel's name gets 400 from every route, and so does leaving
+  `cue` out. A running order with a repeated label gets 400 before any scene is looked up.
 - A safe channel's "before" is the live state: the last push, with the recalls since.
 - A session has one live state, which belongs to the console that pushed last. Its consoles share
   its snapshots. Desks that mix at the same time, such as front of house and monitors, need a
@@ -44,7 +59,7 @@ None.
 - A recall replaces a channel's `eq` or `sends` as a whole. A snapshot's channels that are out of
   scope are ignored.
 - A recall with an empty scope changes nothing, and is still listed. A refused one isn't listed.
-- Channel, scene and crew names are matched exactly, including their case.
+- Channel, scene and crew names, and cues' labels, are matched exactly, including their case.
 - A scene's name goes in a path, so it can't hold a control character, or be `.` or `..` or have one
   of those as a part between slashes.
 - Everyone on a crew has the same rights, and can add any engineer, but the last can't leave. An
