@@ -11,9 +11,9 @@ pub data Live is Row { console_id: Int, range: AsText<Range>, channels: AsText<C
 
 pub data Snapshot is Json, Row { saved_at: Moment, channels: AsText<Channels> }
 
-pub data Counter is Row { recalls: Int = 0 }
+pub data Session is Row { recalls: Int = 0 }
 
-pub data Desk { counter: Counter = Counter {}, live: Live? = none }
+pub data Desk { session: Session = Session {}, live: Live? = none }
 
 pub fn Desk.is_in_range(self) -> Bool {
   claim result
@@ -31,7 +31,7 @@ pub data RecallNotLoaded { number: Int }
 pub fn Desk.push(edit self, pushed: Live, last_recall: Int?) {
   claim succeeds
     == (mix.is_within(pushed.channels.value, pushed.range.value)
-      and (last_recall is none or last_recall == old @counter.recalls))
+      and (last_recall is none or last_recall == old @session.recalls))
   claim identical(self, if succeeds { Desk { ..old self, live: pushed } } else { old self })
   claim if fails Refusal(refusal) {
     refusal.reason is :out_of_range
@@ -39,11 +39,11 @@ pub fn Desk.push(edit self, pushed: Live, last_recall: Int?) {
   }
 
   claim if fails RecallNotLoaded(missed) {
-    missed.number == @counter.recalls and last_recall is some(loaded) and loaded != missed.number
+    missed.number == @session.recalls and last_recall is some(loaded) and loaded != missed.number
   }
 
-  if last_recall is some(loaded) and loaded != @counter.recalls {
-    fail RecallNotLoaded { number: @counter.recalls }
+  if last_recall is some(loaded) and loaded != @session.recalls {
+    fail RecallNotLoaded { number: @session.recalls }
   }
 
   check_range(pushed.channels.value, pushed.range.value)
@@ -51,7 +51,7 @@ pub fn Desk.push(edit self, pushed: Live, last_recall: Int?) {
 }
 
 // A request for a recall. `safe` has no default, so that leaving it out can't unprotect a channel.
-pub data Cue is Json { scene: Name, scope: Scope, safe: Labels }
+pub data Request is Json { scene: Name, scope: Scope, safe: Labels }
 
 // What the history keeps of a recall's effect.
 pub data Applied is Row {
@@ -62,20 +62,22 @@ pub data Applied is Row {
 }
 
 // `asker` is the console that wants the recall, or none if an engineer does.
-pub fn Desk.recall(edit self, snapshot: Channels, cue: Cue, asker: Int?) -> Applied {
+pub fn Desk.recall(edit self, snapshot: Channels, request: Request, asker: Int?) -> Applied {
   claim if fails { identical(self, old self) }
   claim if (old self).is_in_range() {
     succeeds
       == (old @live is some(was)
         and (asker is none or asker == was.console_id)
-        and recall.is_possible(was.channels.value, was.range.value, snapshot, cue.scope, cue.safe))
+        and recall.is_possible(
+          was.channels.value, was.range.value, snapshot, request.scope, request.safe,
+        ))
   }
 
   // A refusal says what's really wrong.
   claim if (old self).is_in_range() and fails Refusal(refusal) {
     old @live is some(was)
       and recall.is_at_fault(
-        refusal, was.channels.value, was.range.value, snapshot, cue.scope, cue.safe,
+        refusal, was.channels.value, was.range.value, snapshot, request.scope, request.safe,
       )
   }
 
@@ -90,7 +92,7 @@ pub fn Desk.recall(edit self, snapshot: Channels, cue: Cue, asker: Int?) -> Appl
 
   // The history's entry has the next number, and the live state on each side of the recall.
   claim if succeeds {
-    result.number == old @counter.recalls + 1 and @counter.recalls == result.number
+    result.number == old @session.recalls + 1 and @session.recalls == result.number
   }
 
   claim if succeeds {
@@ -101,11 +103,13 @@ pub fn Desk.recall(edit self, snapshot: Channels, cue: Cue, asker: Int?) -> Appl
   }
 
   claim if succeeds {
-    recall.keeps_safe(result.before.value, result.after.value, cue.safe)
+    recall.keeps_safe(result.before.value, result.after.value, request.safe)
   }
 
   claim if succeeds {
-    recall.is_recalled(result.before.value, result.after.value, snapshot, cue.scope, cue.safe)
+    recall.is_recalled(
+      result.before.value, result.after.value, snapshot, request.scope, request.safe,
+    )
   }
 
   claim if succeeds { @is_in_range() }
@@ -118,10 +122,10 @@ pub fn Desk.recall(edit self, snapshot: Channels, cue: Cue, asker: Int?) -> Appl
     fail error.conflict("Another console is live. Push your state first.", code: "not_live_console")
   }
 
-  after = recall.apply(live.channels.value, live.range.value, snapshot, cue.scope, cue.safe)
+  after = recall.apply(live.channels.value, live.range.value, snapshot, request.scope, request.safe)
   before = replace(edit live.channels, AsText(after))
-  @counter.recalls += 1
-  Applied { number: @counter.recalls, console_id: live.console_id, before, after: live.channels }
+  @session.recalls += 1
+  Applied { number: @session.recalls, console_id: live.console_id, before, after: live.channels }
 }
 
 pub fn check_range(channels: Channels, range: Range) {

@@ -37,9 +37,9 @@ claim never uses Db.write except [
   access.replace_key,
 ]
 
-// So the claims of `apply_cue` cover every recall, and every entry of the history.
-claim never uses desk.Desk.recall except [store.apply_cue]
-claim never uses store.add_to_history except [store.apply_cue]
+// So the claims of `apply_recall` cover every recall, and every entry of the history.
+claim never uses desk.Desk.recall except [store.apply_recall]
+claim never uses store.add_to_history except [store.apply_recall]
 
 fn add_routes(edit router: http.Router<Text>) {
   router.with(http.Options { max_body: 65_536 }, group => {

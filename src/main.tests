@@ -11,7 +11,7 @@ import server/scenarios {
 import server/test_db
 import server/two_worlds
 import ./mix { Band, Channel, Channels, Label, Level, Send }
-import ./desk { Cue }
+import ./desk { Request }
 import ./recall { Group, Labels, Scope }
 
 with scenarios
@@ -326,7 +326,7 @@ test "an engineer captures the live state as a snapshot" {
 
 // Recalls every group of both channels.
 fn cue_body(scene: Str, safe: Labels = []) -> Text {
-  json.encode(Cue {
+  json.encode(Request {
     scene,
     scope: Scope { channels: ["mic", "band"], groups: copy Group.all },
     safe,
@@ -638,13 +638,13 @@ test "a channel with an odd name can be recalled, or kept safe" {
       (live, saved) = (only(name, 1), only(name, 2))
       expect show.push(live).status() == 204 and show.save("Odd", saved).status() == 204
 
-      cue = Cue {
+      cue = Request {
         scene: "Odd",
         scope: Scope { channels: [name], groups: copy Group.all },
         safe: [],
       }
 
-      kept = show.desk.post("{show.path}/recalls", json.encode(Cue { ..cue, safe: [name] }))
+      kept = show.desk.post("{show.path}/recalls", json.encode(Request { ..cue, safe: [name] }))
       expect kept.status() == 201 and channels_in(kept) == live
       expect channels_in(show.desk.post("{show.path}/recalls", json.encode(cue))) == saved
       expect show.ann.get("{show.path}/recalls/{kept.int_at("number")}").text_at("recall.safe.0")
@@ -868,7 +868,7 @@ fn Gig.push(self, console: TestClient, pushed: Channels) -> Reply {
 // Recalls both faders, with the mic safe.
 fn Gig.recall(self, client: TestClient, scene: Str) -> Reply {
   scope = Scope { channels: ["mic", "keys"], groups: [:fader] }
-  client.post("{@path}/recalls", json.encode(Cue { scene, scope, safe: ["mic"] }))
+  client.post("{@path}/recalls", json.encode(Request { scene, scope, safe: ["mic"] }))
 }
 
 fn Gig.state(self) -> Reply { @admin.get("{@path}/state") }
@@ -965,7 +965,7 @@ test "whatever came since, a retry gets its first reply only if that's what is l
           console = if gig.is_live(gig.foh) { gig.foh } else { gig.spare }
           client = under(if by_engineer { gig.admin } else { console }, "{step}")
           scope = Scope { channels: ["mic", "keys"], groups: if has_scope { [:fader] } else { [] } }
-          body = json.encode(Cue { scene: "A", scope, safe: ["mic"] })
+          body = json.encode(Request { scene: "A", scope, safe: ["mic"] })
           first = client.post("{gig.path}/recalls", body)
           left = channels_in(first)
           sent.push(SentCue { client, body, first, console_id: gig.state().int_at("console_id") })

@@ -6,7 +6,7 @@ import server/db { Page, Tx }
 import server/http { Noted }
 import server/verbs { Verbs }
 import ./access { Attempt, Operator }
-import ./desk { Cue }
+import ./desk { Request }
 import ./mix { Channels }
 import ./recall { Scope }
 import ./refusals
@@ -23,8 +23,8 @@ pub fn add_routes(edit router: http.Router<Text>) {
   })
 }
 
-fn apply(attempt: Attempt, edit tx: Tx, cue: Cue) -> Noted<db.NoNote, Int> {
-  number = store.apply_cue(edit tx, attempt, cue) catch recall.Refusal(refusal) {
+fn apply(attempt: Attempt, edit tx: Tx, request: Request) -> Noted<db.NoNote, Int> {
+  number = store.apply_recall(edit tx, attempt, request) catch recall.Refusal(refusal) {
     fail refusals.to_error(refusal)
   }
 

@@ -1,11 +1,11 @@
 // The ways that a scene's snapshot is saved and recalled. store.stet loads and saves it.
 import error
-import ./desk { Applied, Cue, Desk, Snapshot }
+import ./desk { Applied, Request, Desk, Snapshot }
 import ./mix { Channels, Range }
 import ./recall { Refusal }
 
 // The live state and one scene's snapshot. A show has too many snapshots to load them all for a
-// cue.
+// recall.
 pub data Scene { desk: Desk = Desk {}, snapshot: Snapshot? = none }
 
 // Keeps a snapshot from a console that has this range.
@@ -37,7 +37,7 @@ pub fn Scene.capture(edit self, saved_at: Moment) {
 }
 
 // Recalls the snapshot, as `Desk.recall` describes.
-pub fn Scene.recall(edit self, cue: Cue, asker: Int?) -> Applied {
+pub fn Scene.recall(edit self, request: Request, asker: Int?) -> Applied {
   claim identical(@snapshot, old @snapshot)
   claim (fails error.Error(failure) and failure.code == "unknown_scene") == (old @snapshot is none)
   claim fails == (old @snapshot is none or Desk.recall failed)
@@ -45,7 +45,7 @@ pub fn Scene.recall(edit self, cue: Cue, asker: Int?) -> Applied {
   claim before Desk.recall(_, channels, asked, by) {
     old @snapshot is some(saved)
       and identical(channels, saved.channels.value)
-      and asked == cue
+      and asked == request
       and by == asker
   }
 
@@ -56,11 +56,11 @@ pub fn Scene.recall(edit self, cue: Cue, asker: Int?) -> Applied {
   claim if succeeds {
     @snapshot is some(saved)
       and recall.is_recalled(
-        result.before.value, result.after.value, saved.channels.value, cue.scope, cue.safe,
+        result.before.value, result.after.value, saved.channels.value, request.scope, request.safe,
       )
   }
 
   snapshot =
     @snapshot else fail error.new(422, "That scene has no snapshot.", code: "unknown_scene")
-  @desk.recall(snapshot.channels.value, cue, asker)
+  @desk.recall(snapshot.channels.value, request, asker)
 }

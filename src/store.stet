@@ -6,13 +6,13 @@ import sql { Row }
 import server/db { Tx }
 import server/db_group
 import ./access { Attempt, ConsoleRow, Device, Operator }
-import ./desk { Applied, Cue, Desk, Live, Snapshot }
+import ./desk { Applied, Request, Desk, Live, Snapshot }
 import ./mix { Channels }
 import ./recall { Scope }
 import ./scenes { Scene }
 
 fn desk_tables(edit loaded: Desk, edit tables: db_group.Tables) {
-  tables.required_row("mix_session (id)", edit loaded.counter)
+  tables.required_row("mix_session (id)", edit loaded.session)
   tables.row("live_state (session_id)", edit loaded.live)
 }
 
@@ -51,13 +51,13 @@ fn keep_rules<T: Owned, E>(
   }
 
   // A new table won't compile until it's listed here. Decide what its rules are then.
-  Scene { desk: Desk { counter: _, live: _ }, snapshot: _ } = scene
+  Scene { desk: Desk { session: _, live: _ }, snapshot: _ } = scene
   change(edit scene, caller)
 }
 
 // The caller is now the live console, with the range that was declared for it.
 spec fn is_push(before: Desk, after: Desk, caller: ConsoleRow?) -> Bool {
-  after.counter == before.counter
+  after.session == before.session
     and caller is some(console)
     and after.live is some(live)
     and live.console_id == console.id
@@ -66,7 +66,7 @@ spec fn is_push(before: Desk, after: Desk, caller: ConsoleRow?) -> Bool {
 
 // The count is up by one, and the same console is live. No other console asked for it.
 spec fn is_numbered(before: Desk, after: Desk, caller: ConsoleRow?) -> Bool {
-  after.counter.recalls == before.counter.recalls + 1
+  after.session.recalls == before.session.recalls + 1
     and before.live is some(was)
     and after.live is some(live)
     and live.console_id == was.console_id
@@ -118,7 +118,7 @@ pub fn push_state(edit tx: Tx, device: Device, channels: Channels, last_recall: 
 
   // It never overwrites a recall that's later than the one that the console has loaded.
   claim if succeeds and last_recall is some(loaded) {
-    any keep_rules<()>(saved, _, _) returned _ { saved.desk.counter.recalls <= loaded }
+    any keep_rules<()>(saved, _, _) returned _ { saved.desk.session.recalls <= loaded }
   }
 
   update_scene(edit tx, device.operator, none, (scene, caller) => {
@@ -170,12 +170,12 @@ data NewEntry is Row {
 
 // Applies a recall, and returns its number in the history. The session stays locked until the
 // commit, so recalls are committed in the order of their numbers.
-pub fn apply_cue(edit tx: Tx, attempt: Attempt, cue: Cue) -> Int {
+pub fn apply_recall(edit tx: Tx, attempt: Attempt, request: Request) -> Int {
   // The history's entry has what was asked for, and what the recall did.
   claim before add_to_history(_, _, entry) {
-    entry.scene == cue.scene
-      and entry.scope.value == cue.scope
-      and entry.safe == cue.safe
+    entry.scene == request.scene
+      and entry.scope.value == request.scope
+      and entry.safe == request.safe
       and entry.attempt_id == attempt.id
       and last Scene.recall returned applied
       and identical(entry.applied, applied)
@@ -183,11 +183,11 @@ pub fn apply_cue(edit tx: Tx, attempt: Attempt, cue: Cue) -> Int {
 
   // It agrees with the rows that were handed back to be saved, and it keeps a recall's rules.
   claim before add_to_history(_, _, entry) {
-    any keep_rules<Applied>(saved, _, _) returned _ { is_recall_in(saved, entry.applied, cue) }
+    any keep_rules<Applied>(saved, _, _) returned _ { is_recall_in(saved, entry.applied, request) }
   }
 
   // Those rows are of the scene that was asked for.
-  claim before update_scene(_, _, name, _) { name == cue.scene }
+  claim before update_scene(_, _, name, _) { name == request.scene }
 
   // There's one entry, and the caller is told its number.
   claim add_to_history.calls.size <= 1
@@ -196,21 +196,21 @@ pub fn apply_cue(edit tx: Tx, attempt: Attempt, cue: Cue) -> Int {
   }
 
   operator = attempt.operator
-  applied = update_scene(edit tx, operator, cue.scene, (scene, caller) => {
+  applied = update_scene(edit tx, operator, request.scene, (scene, caller) => {
     // A safe channel's "before" is the live state as it was loaded.
     claim if succeeds {
       old scene.desk.live is some(was) and identical(result.before, was.channels)
     }
 
-    scene.recall(cue, caller?.id)
+    scene.recall(request, caller?.id)
   })
 
   number = applied.number
   (by_kind, by_name) = access.signature(edit tx, operator)
   entry = NewEntry {
-    scene: cue.scene,
-    scope: AsText(cue.scope),
-    safe: cue.safe.map(label => Text(label)),
+    scene: request.scene,
+    scope: AsText(request.scope),
+    safe: request.safe.map(label => Text(label)),
     by_kind,
     by_name,
     applied_at: Clock.now(),
@@ -226,14 +226,14 @@ fn add_to_history(edit tx: Tx, operator: Operator, entry: NewEntry) {
   tx.insert(access.history_to_add(operator), entry)
 }
 
-spec fn is_recall_in(saved: Scene, applied: Applied, cue: Cue) -> Bool {
+spec fn is_recall_in(saved: Scene, applied: Applied, request: Request) -> Bool {
   (before, after) = (applied.before.value, applied.after.value)
-  saved.desk.counter.recalls == applied.number
+  saved.desk.session.recalls == applied.number
     and saved.desk.live is some(live)
     and live.console_id == applied.console_id
     and identical(live.channels.value, after)
     and mix.is_within(after, live.range.value)
-    and recall.keeps_safe(before, after, cue.safe)
+    and recall.keeps_safe(before, after, request.safe)
     and saved.snapshot is some(snapshot)
-    and recall.is_recalled(before, after, snapshot.channels.value, cue.scope, cue.safe)
+    and recall.is_recalled(before, after, snapshot.channels.value, request.scope, request.safe)
 }
