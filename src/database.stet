@@ -116,5 +116,15 @@ pub Migrations is db.Schema {
       .ignorable(),
     // The id of the request that applied a recall. It's null in entries from before this step.
     db.step("add_recall_attempt", "alter table recall add column attempt_id text").ignorable(),
+    db.step(
+      "add_standing_safes",
+      "alter table mix_session add column safes jsonb not null default '[]'",
+    ),
+    // So a copy of an older build, which knows no standing safes, can't move one either.
+    db_rules.on_insert(
+      "recall_has_standing_safes",
+      "recall",
+      "to_jsonb(new.safe) @> (select safes from mix_session where id = new.session_id)",
+    ),
   ]
 }

@@ -2,7 +2,7 @@
 import error
 import json { AsText, Json }
 import sql { Row }
-import ./mix { Channels, Range }
+import ./mix { Channels, Label, Range }
 import ./recall { Labels, Refusal, Scope }
 import ./sessions { Name }
 
@@ -11,7 +11,8 @@ pub data Live is Row { console_id: Int, range: AsText<Range>, channels: AsText<C
 
 pub data Snapshot is Json, Row { saved_at: Moment, channels: AsText<Channels> }
 
-pub data Session is Row { recalls: Int = 0 }
+// `recalls` counts those that have been applied, and `safes` are the standing safes.
+pub data Session is Row { recalls: Int = 0, safes: AsText<List<Label>> = AsText([]) }
 
 pub data Desk { session: Session = Session {}, live: Live? = none }
 
@@ -50,12 +51,36 @@ pub fn Desk.push(edit self, pushed: Live, last_recall: Int?) {
   @live = pushed
 }
 
+// Replaces the standing safes.
+pub fn Desk.set_safes(edit self, labels: [Label]) {
+  claim succeeds == every label in labels { @live is some(live) and live.channels.value.has(label) }
+  claim if fails { identical(self, old self) }
+  claim identical(self, Desk {
+    ..old self,
+    session: Session { ..old @session, safes: @session.safes },
+  })
+
+  claim if succeeds {
+    every label: Label { @session.safes.value.has(label) == labels.has(label) }
+  }
+
+  for label in labels {
+    live = @live else fail no_live_state()
+    if not live.channels.value.has(label) {
+      fail Refusal { reason: :unknown_channel, channel: label }
+    }
+  }
+
+  @session.safes = AsText(Set.of(labels).keys())
+}
+
 // A request for a recall. `safe` has no default, so that leaving it out can't unprotect a channel.
 pub data Request is Json { scene: Name, scope: Scope, safe: Labels }
 
-// What the history keeps of a recall's effect.
+// What the history keeps of a recall's effect. `safe` includes the standing safes.
 pub data Applied is Row {
   number: Int,
+  safe: List<Label>,
   console_id: Int,
   before: AsText<Channels>,
   after: AsText<Channels>,
@@ -64,12 +89,13 @@ pub data Applied is Row {
 // `asker` is the console that wants the recall, or none if an engineer does.
 pub fn Desk.recall(edit self, snapshot: Channels, request: Request, asker: Int?) -> Applied {
   claim if fails { identical(self, old self) }
+  spec treated_as_safe = recall.all_safes(request.safe, (old @session).safes.value)
   claim if (old self).is_in_range() {
     succeeds
       == (old @live is some(was)
         and (asker is none or asker == was.console_id)
         and recall.is_possible(
-          was.channels.value, was.range.value, snapshot, request.scope, request.safe,
+          was.channels.value, was.range.value, snapshot, request.scope, treated_as_safe,
         ))
   }
 
@@ -77,7 +103,7 @@ pub fn Desk.recall(edit self, snapshot: Channels, request: Request, asker: Int?)
   claim if (old self).is_in_range() and fails Refusal(refusal) {
     old @live is some(was)
       and recall.is_at_fault(
-        refusal, was.channels.value, was.range.value, snapshot, request.scope, request.safe,
+        refusal, was.channels.value, was.range.value, snapshot, request.scope, treated_as_safe,
       )
   }
 
@@ -92,7 +118,8 @@ pub fn Desk.recall(edit self, snapshot: Channels, request: Request, asker: Int?)
 
   // The history's entry has the next number, and the live state on each side of the recall.
   claim if succeeds {
-    result.number == old @session.recalls + 1 and @session.recalls == result.number
+    result.number == old @session.recalls + 1
+      and @session == Session { ..old @session, recalls: result.number }
   }
 
   claim if succeeds {
@@ -104,11 +131,14 @@ pub fn Desk.recall(edit self, snapshot: Channels, request: Request, asker: Int?)
 
   claim if succeeds {
     recall.keeps_safe(result.before.value, result.after.value, request.safe)
+      and recall.keeps_safe(result.before.value, result.after.value, old @session.safes.value)
   }
+
+  claim if succeeds { result.safe == treated_as_safe }
 
   claim if succeeds {
     recall.is_recalled(
-      result.before.value, result.after.value, snapshot, request.scope, request.safe,
+      result.before.value, result.after.value, snapshot, request.scope, treated_as_safe,
     )
   }
 
@@ -122,10 +152,17 @@ pub fn Desk.recall(edit self, snapshot: Channels, request: Request, asker: Int?)
     fail error.conflict("Another console is live. Push your state first.", code: "not_live_console")
   }
 
-  after = recall.apply(live.channels.value, live.range.value, snapshot, request.scope, request.safe)
+  safe = recall.all_safes(request.safe, @session.safes.value)
+  after = recall.apply(live.channels.value, live.range.value, snapshot, request.scope, safe)
   before = replace(edit live.channels, AsText(after))
   @session.recalls += 1
-  Applied { number: @session.recalls, console_id: live.console_id, before, after: live.channels }
+  Applied {
+    number: @session.recalls,
+    safe,
+    console_id: live.console_id,
+    before,
+    after: live.channels,
+  }
 }
 
 pub fn check_range(channels: Channels, range: Range) {

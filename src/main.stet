@@ -19,6 +19,7 @@ import ./desk
 import ./engineers
 import ./recalls
 import ./refusals
+import ./safes
 import ./sessions
 import ./snapshots
 import ./state
@@ -48,6 +49,7 @@ fn add_routes(edit router: http.Router<Text>) {
     consoles.add_routes(edit group)
     state.add_routes(edit group)
     snapshots.add_routes(edit group)
+    safes.add_routes(edit group)
     recalls.add_routes(edit group)
   })
 

@@ -646,6 +646,9 @@ test "a channel with an odd name can be recalled, or kept safe" {
 
       kept = show.desk.post("{show.path}/recalls", json.encode(Request { ..cue, safe: [name] }))
       expect kept.status() == 201 and channels_in(kept) == live
+      expect show.set_safes([name]).status() == 204 and show.safes() == json.encode([name])
+      expect channels_in(show.desk.post("{show.path}/recalls", json.encode(cue))) == live
+      expect show.set_safes([]).status() == 204
       expect channels_in(show.desk.post("{show.path}/recalls", json.encode(cue))) == saved
       expect show.ann.get("{show.path}/recalls/{kept.int_at("number")}").text_at("recall.safe.0")
         == name
@@ -1301,6 +1304,74 @@ test "a retried revocation doesn't end the key that was made after it" {
   })
 }
 
+// ## Standing safes
+
+fn safes_body(labels: [Text]) -> Text { json.object().put("channels", copy labels).finish() }
+
+fn Show.set_safes(self, labels: [Text]) -> Reply { @desk.put("{@path}/safes", safes_body(labels)) }
+fn Show.safes(self) -> Text { @ann.get("{@path}/safes").json_at("channels") }
+
+test "the standing safes start empty, have no repeats, and only name live channels" {
+  with_server(() => {
+    show = Show()
+    expect show.desk.get("{show.path}/safes").body == `{"channels":[]}`
+    expect refusal_in(show.set_safes(["mic"])) == "409 no_live_state"
+    expect show.set_safes([]).status() == 204
+
+    _ = show.push(channels(1, 3))
+    expect show.ann.put("{show.path}/safes", safes_body(["band", "mic", "band"])).status() == 204
+    expect refusal_in(show.set_safes(["mic", "Band", "horn"])) == "422 unknown_channel Band"
+    for bad in ["\{}", `{"channels":null}`, `{"channels":"all"}`, safes_body([""])] {
+      expect show.desk.put("{show.path}/safes", bad).status() == 400
+    }
+
+    expect show.safes() == `["band","mic"]`
+    expect show.set_safes(List.filled(600, "mic")).status() == 204 and show.safes() == `["mic"]`
+    expect show.live() == channels(1, 3)
+  })
+}
+
+test "a recall's entry has its own safe channels, and then the other standing safes" {
+  with_server(() => {
+    show = ready_show()
+    _ = show.set_safes(["mic", "band"])
+    own: List<Labels> = [[], ["band", "band"], List.filled(512, "band")]
+    for at, safe in own {
+      expect channels_in(show.recall(show.desk, "Opening", safe)) == channels(1, 3)
+      expect show.ann.get("{show.path}/recalls/{at + 1}").json_at("recall.safe")
+        == if at == 0 { `["mic","band"]` } else { json.encode(safe).replace("]", `,"mic"]`) }
+    }
+  })
+}
+
+test "a standing safe is refused as a recall's own is, and doesn't affect a push" {
+  with_server(() => {
+    show = ready_show()
+    _ = show.save("Solo", only("band", 8))
+    _ = show.set_safes(["mic"])
+    expect show.push(channels(9, 5)).status() == 204
+    expect channels_in(show.recall(show.desk, "Solo")) == channels(9, 8)
+
+    expect show.push(only("band", 5)).status() == 204 and show.safes() == `["mic"]`
+    body = `{"scene":"Solo","scope":{"channels":["band"],"groups":["fader"]},"safe":[]}`
+    expect refusal_in(show.desk.post("{show.path}/recalls", body)) == "422 unknown_channel mic"
+    expect show.set_safes([]).status() == 204
+    expect show.desk.post("{show.path}/recalls", body).status() == 201
+  })
+}
+
+test "the database refuses an entry that leaves out a standing safe" {
+  with_server(() => {
+    show = ready_show()
+    _ = show.recall(show.desk, "Opening", safe: ["band"])
+    _ = show.set_safes(["mic"])
+    expect write_history(count: 2, number: 2) fails error.Error { status: 500, .. }
+
+    _ = show.set_safes(["band"])
+    write_history(count: 2, number: 2)
+  })
+}
+
 // ## A show that's held up
 
 // Locks a show's row, as a copy of the server that has frozen might. A transaction
@@ -1681,6 +1752,7 @@ fn set_up_show(name: Str) -> Customer {
   }
 
   _ = show.ann.post("{show.scene_path("Opening")}/capture", "")
+  _ = show.set_safes(["mic"])
   joined = add_engineer("{name}-spare")
   same = password_of(joined.name)
   renewal = json.object().put("password", same).put("new_password", same).finish()

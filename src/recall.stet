@@ -13,13 +13,23 @@ pub Scope is Json { is_saved = true }
 pub type Reason = unknown_channel | not_in_snapshot | out_of_range
 pub data Refusal { reason: Reason, channel: Label }
 
+// Returns a recall's own safe channels, and then the standing safes that aren't among them.
+pub fn all_safes(own: [Label], standing: [Label]) -> List<Label> {
+  claim every label: Label { result.has(label) == (own.has(label) or standing.has(label)) }
+  claim result.size >= own.size and result[..own.size] == own
+
+  var safe = copy own
+  safe.append(standing.filter(label => not own.has(label)))
+  safe
+}
+
 // Returns the channels that the console should load. The recall is made exactly or not at all.
 pub fn apply(
   live: Channels,
   range: Range,
   snapshot: Channels,
   scope: Scope,
-  safe: Labels,
+  safe: [Label],
 ) -> Channels {
   claim if succeeds { is_recalled(live, result, snapshot, scope, safe) }
   claim if succeeds { keeps_safe(live, result, safe) }
@@ -68,7 +78,7 @@ fn merge(current: Channel, saved: Channel, groups: Groups) -> Channel {
 // ## What the claims mean
 
 // Every safe channel is there, and nothing on it has changed.
-pub spec fn keeps_safe(before: Channels, after: Channels, safe: Labels) -> Bool {
+pub spec fn keeps_safe(before: Channels, after: Channels, safe: [Label]) -> Bool {
   every label in safe {
     before.has(label) and identical(after.get(label), before.get(label))
   }
@@ -81,7 +91,7 @@ pub spec fn is_recalled(
   after: Channels,
   snapshot: Channels,
   scope: Scope,
-  safe: Labels,
+  safe: [Label],
 ) -> Bool {
   (every label, _ in after { before.has(label) }) and every label, was in before {
     after.get(label) is some(now) and every group: Group {
@@ -112,7 +122,7 @@ pub spec fn is_possible(
   range: Range,
   snapshot: Channels,
   scope: Scope,
-  safe: Labels,
+  safe: [Label],
 ) -> Bool {
   (every label in safe { live.has(label) }) and every label in scope.channels {
     safe.has(label)
@@ -131,7 +141,7 @@ pub spec fn is_at_fault(
   range: Range,
   snapshot: Channels,
   scope: Scope,
-  safe: Labels,
+  safe: [Label],
 ) -> Bool {
   label = refusal.channel
   is_to_load = live.has(label) and scope.channels.has(label) and not safe.has(label)

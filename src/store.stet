@@ -7,7 +7,7 @@ import server/db { Tx }
 import server/db_group
 import ./access { Attempt, ConsoleRow, Device, Operator }
 import ./desk { Applied, Request, Desk, Live, Snapshot }
-import ./mix { Channels }
+import ./mix { Channels, Label }
 import ./recall { Scope }
 import ./scenes { Scene }
 
@@ -33,7 +33,8 @@ fn keep_rules<T: Owned, E>(
   // The live state only changes by the caller's own push, or by a recall that takes the next
   // number.
   claim if succeeds {
-    identical(scene.desk, old scene.desk)
+    (identical(scene.desk.live, old scene.desk.live)
+        and scene.desk.session.recalls == old scene.desk.session.recalls)
       or is_push(old scene.desk, scene.desk, caller)
       or is_numbered(old scene.desk, scene.desk, caller)
   }
@@ -64,13 +65,16 @@ spec fn is_push(before: Desk, after: Desk, caller: ConsoleRow?) -> Bool {
     and live.range == console.range
 }
 
-// The count is up by one, and the same console is live. No other console asked for it.
+// The count is up by one, the same console is live, and the standing safes are as they were. No
+// other console asked for it.
 spec fn is_numbered(before: Desk, after: Desk, caller: ConsoleRow?) -> Bool {
   after.session.recalls == before.session.recalls + 1
     and before.live is some(was)
     and after.live is some(live)
     and live.console_id == was.console_id
     and live.range == was.range
+    and after.session.safes == before.session.safes
+    and recall.keeps_safe(was.channels.value, live.channels.value, before.session.safes.value)
     and if caller is some(console) { console.id == was.console_id } else { true }
 }
 
@@ -157,10 +161,13 @@ pub fn remove_snapshot(edit tx: Tx, operator: Operator, name: Str) {
   update_scene(edit tx, operator, name, (scene, _) => { _ = error.found(scene.snapshot.take()) })
 }
 
+pub fn set_safes(edit tx: Tx, operator: Operator, labels: [Label]) {
+  update_scene(edit tx, operator, none, (scene, _) => scene.desk.set_safes(labels))
+}
+
 data NewEntry is Row {
   scene: Text,
   scope: AsText<Scope>,
-  safe: List<Text>,
   by_kind: access.Kind,
   by_name: Text,
   applied_at: Moment,
@@ -175,7 +182,6 @@ pub fn apply_recall(edit tx: Tx, attempt: Attempt, request: Request) -> Int {
   claim before add_to_history(_, _, entry) {
     entry.scene == request.scene
       and entry.scope.value == request.scope
-      and entry.safe == request.safe
       and entry.attempt_id == attempt.id
       and last Scene.recall returned applied
       and identical(entry.applied, applied)
@@ -210,7 +216,6 @@ pub fn apply_recall(edit tx: Tx, attempt: Attempt, request: Request) -> Int {
   entry = NewEntry {
     scene: request.scene,
     scope: AsText(request.scope),
-    safe: request.safe.map(label => Text(label)),
     by_kind,
     by_name,
     applied_at: Clock.now(),
@@ -233,7 +238,9 @@ spec fn is_recall_in(saved: Scene, applied: Applied, request: Request) -> Bool {
     and live.console_id == applied.console_id
     and identical(live.channels.value, after)
     and mix.is_within(after, live.range.value)
+    and applied.safe == recall.all_safes(request.safe, saved.desk.session.safes.value)
     and recall.keeps_safe(before, after, request.safe)
+    and recall.keeps_safe(before, after, saved.desk.session.safes.value)
     and saved.snapshot is some(snapshot)
-    and recall.is_recalled(before, after, snapshot.channels.value, request.scope, request.safe)
+    and recall.is_recalled(before, after, snapshot.channels.value, request.scope, applied.safe)
 }
