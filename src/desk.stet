@@ -3,7 +3,7 @@ import error
 import json { AsText, Json }
 import sql { Row }
 import ./mix { Channels, Label, Range }
-import ./recall { Labels, Refusal, Scope }
+import ./recall { Labels, Refusal, Scope, Wanted }
 import ./sessions { Name }
 
 // What the console that pushed last should have loaded now. `range` is that console's.
@@ -75,11 +75,13 @@ pub fn Desk.set_safes(edit self, labels: [Label]) {
 }
 
 // A request for a recall. `safe` has no default, so that leaving it out can't unprotect a channel.
-pub data Request is Json { scene: Name, scope: Scope, safe: Labels }
+pub data Request is Json { scene: Name, scope: Wanted, safe: Labels }
 
-// What the history keeps of a recall's effect. `safe` includes the standing safes.
+// What the history keeps of a recall's effect. `scope` names each channel, and `safe` includes the
+// standing safes.
 pub data Applied is Row {
   number: Int,
+  scope: AsText<Scope>,
   safe: List<Label>,
   console_id: Int,
   before: AsText<Channels>,
@@ -95,7 +97,11 @@ pub fn Desk.recall(edit self, snapshot: Channels, request: Request, asker: Int?)
       == (old @live is some(was)
         and (asker is none or asker == was.console_id)
         and recall.is_possible(
-          was.channels.value, was.range.value, snapshot, request.scope, treated_as_safe,
+          was.channels.value,
+          was.range.value,
+          snapshot,
+          request.scope.resolve(was.channels.value, snapshot),
+          treated_as_safe,
         ))
   }
 
@@ -103,7 +109,12 @@ pub fn Desk.recall(edit self, snapshot: Channels, request: Request, asker: Int?)
   claim if (old self).is_in_range() and fails Refusal(refusal) {
     old @live is some(was)
       and recall.is_at_fault(
-        refusal, was.channels.value, was.range.value, snapshot, request.scope, treated_as_safe,
+        refusal,
+        was.channels.value,
+        was.range.value,
+        snapshot,
+        request.scope.resolve(was.channels.value, snapshot),
+        treated_as_safe,
       )
   }
 
@@ -134,11 +145,14 @@ pub fn Desk.recall(edit self, snapshot: Channels, request: Request, asker: Int?)
       and recall.keeps_safe(result.before.value, result.after.value, old @session.safes.value)
   }
 
-  claim if succeeds { result.safe == treated_as_safe }
+  claim if succeeds {
+    result.scope.value == request.scope.resolve(result.before.value, snapshot)
+      and result.safe == treated_as_safe
+  }
 
   claim if succeeds {
     recall.is_recalled(
-      result.before.value, result.after.value, snapshot, request.scope, treated_as_safe,
+      result.before.value, result.after.value, snapshot, result.scope.value, result.safe,
     )
   }
 
@@ -152,12 +166,14 @@ pub fn Desk.recall(edit self, snapshot: Channels, request: Request, asker: Int?)
     fail error.conflict("Another console is live. Push your state first.", code: "not_live_console")
   }
 
+  scope = request.scope.resolve(live.channels.value, snapshot)
   safe = recall.all_safes(request.safe, @session.safes.value)
-  after = recall.apply(live.channels.value, live.range.value, snapshot, request.scope, safe)
+  after = recall.apply(live.channels.value, live.range.value, snapshot, scope, safe)
   before = replace(edit live.channels, AsText(after))
   @session.recalls += 1
   Applied {
     number: @session.recalls,
+    scope: AsText(scope),
     safe,
     console_id: live.console_id,
     before,

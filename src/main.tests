@@ -12,7 +12,7 @@ import server/test_db
 import server/two_worlds
 import ./mix { Band, Channel, Channels, Label, Level, Send }
 import ./desk { Request }
-import ./recall { Group, Labels, Scope }
+import ./recall { Group, Labels, Wanted }
 
 with scenarios
 
@@ -328,7 +328,7 @@ test "an engineer captures the live state as a snapshot" {
 fn cue_body(scene: Str, safe: Labels = []) -> Text {
   json.encode(Request {
     scene,
-    scope: Scope { channels: ["mic", "band"], groups: copy Group.all },
+    scope: Wanted { channels: :named(["mic", "band"]), groups: copy Group.all },
     safe,
   })
 }
@@ -640,7 +640,7 @@ test "a channel with an odd name can be recalled, or kept safe" {
 
       cue = Request {
         scene: "Odd",
-        scope: Scope { channels: [name], groups: copy Group.all },
+        scope: Wanted { channels: :named([name]), groups: copy Group.all },
         safe: [],
       }
 
@@ -870,7 +870,7 @@ fn Gig.push(self, console: TestClient, pushed: Channels) -> Reply {
 
 // Recalls both faders, with the mic safe.
 fn Gig.recall(self, client: TestClient, scene: Str) -> Reply {
-  scope = Scope { channels: ["mic", "keys"], groups: [:fader] }
+  scope = Wanted { channels: :named(["mic", "keys"]), groups: [:fader] }
   client.post("{@path}/recalls", json.encode(Request { scene, scope, safe: ["mic"] }))
 }
 
@@ -967,7 +967,11 @@ test "whatever came since, a retry gets its first reply only if that's what is l
         :cue(by_engineer, has_scope) => {
           console = if gig.is_live(gig.foh) { gig.foh } else { gig.spare }
           client = under(if by_engineer { gig.admin } else { console }, "{step}")
-          scope = Scope { channels: ["mic", "keys"], groups: if has_scope { [:fader] } else { [] } }
+          scope = Wanted {
+            channels: :named(["mic", "keys"]),
+            groups: if has_scope { [:fader] } else { [] },
+          }
+
           body = json.encode(Request { scene: "A", scope, safe: ["mic"] })
           first = client.post("{gig.path}/recalls", body)
           left = channels_in(first)
@@ -1369,6 +1373,53 @@ test "the database refuses an entry that leaves out a standing safe" {
 
     _ = show.set_safes(["band"])
     write_history(count: 2, number: 2)
+  })
+}
+
+// ## All channels
+
+fn all_body(scene: Str, safe: Labels = []) -> Text {
+  cue_body(scene, safe).replace(`"channels":["mic","band"]`, `"channels":"all"`)
+}
+
+fn lineup(labels: [Label], level: Level) -> Channels {
+  Map.of(labels, label => (copy label, channel(level)))
+}
+
+test "all is each live channel that the snapshot has too, listed in the live state's order" {
+  with_server(() => {
+    show = Show()
+    _ = show.save("Opening", lineup(["band", "gone", "all", "mic"], 2))
+    _ = show.push(lineup(["mic", "guest", "band", "all"], 1))
+    recalled = show.desk.post("{show.path}/recalls", all_body("Opening", safe: ["mic", "guest"]))
+    expect channels_in(recalled).map((_, strip) => Int(strip.fader)) == [1, 1, 2, 2]
+    expect show.ann.get("{show.path}/recalls").json_at("items.0.scope.channels")
+      == `["mic","band","all"]`
+
+    _ = show.push(lineup(["all", "band", "guest", "mic"], 1))
+    _ = show.desk.post("{show.path}/recalls", all_body("Opening"))
+    expect show.live().map((_, strip) => Int(strip.fader)) == [2, 2, 1, 2]
+    expect show.ann.get("{show.path}/recalls").json_at("items.1.scope.channels")
+      == `["all","band","mic"]`
+  })
+}
+
+test "all may be no channels, and is the only word that a scope takes" {
+  with_server(() => {
+    show = ready_show()
+    _ = show.save("Horns", only("horn", 2))
+    expect channels_in(show.desk.post("{show.path}/recalls", all_body("Horns"))) == channels(1, 3)
+    expect show.ann.get("{show.path}/recalls").json_at("items.0.scope.channels") == "[]"
+
+    for bad in [`"All"`, `"mic"`, `""`, "null", "true", `{"all":[]}`, `[""]`, safes_body(["mic"])] {
+      body = all_body("Opening").replace(`"all"`, bad)
+      expect show.desk.post("{show.path}/recalls", body).status() == 400
+    }
+
+    for (count, status) in [(512, 201), (513, 400)] {
+      body = all_body("Opening").replace(`"all"`, json.encode(List.filled(count, Text("mic"))))
+      expect show.desk.post("{show.path}/recalls", body).status() == status
+    }
   })
 }
 

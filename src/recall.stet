@@ -10,6 +10,33 @@ pub type Groups = List<Group> where it.size <= 64
 pub data Scope { channels: Labels, groups: Groups }
 pub Scope is Json { is_saved = true }
 
+// In JSON, this is "all" or a list of names.
+pub type Selection = shared(All) | named(Labels)
+pub Selection is Json { tag = :untagged }
+pub type All = all
+
+// A scope as it's asked for.
+pub data Wanted { channels: Selection, groups: Groups }
+pub Wanted is Json { is_saved = true }
+
+// Returns the scope with its channels named. "all" is each live one that the snapshot has too.
+pub fn Wanted.resolve(self, live: Channels, snapshot: Channels) -> Scope {
+  claim result.groups == @groups
+  claim match @channels {
+    :named(labels) => result.channels == labels
+    :shared(_) => every label: Label {
+      result.channels.has(label) == (live.has(label) and snapshot.has(label))
+    }
+  }
+
+  channels: Labels = match @channels {
+    :named(labels) => labels
+    :shared(_) => live.keys().filter(label => snapshot.has(label))
+  }
+
+  Scope { channels, groups: @groups }
+}
+
 pub type Reason = unknown_channel | not_in_snapshot | out_of_range
 pub data Refusal { reason: Reason, channel: Label }
 

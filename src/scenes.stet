@@ -56,7 +56,8 @@ pub fn Scene.recall(edit self, request: Request, asker: Int?) -> Applied {
   claim if succeeds {
     @snapshot is some(saved)
       and recall.is_recalled(
-        result.before.value, result.after.value, saved.channels.value, request.scope, result.safe,
+        result.before.value, result.after.value, saved.channels.value, result.scope.value,
+        result.safe,
       )
   }
 

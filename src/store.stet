@@ -8,7 +8,7 @@ import server/db_group
 import ./access { Attempt, ConsoleRow, Device, Operator }
 import ./desk { Applied, Request, Desk, Live, Snapshot }
 import ./mix { Channels, Label }
-import ./recall { Scope }
+import ./recall
 import ./scenes { Scene }
 
 fn desk_tables(edit loaded: Desk, edit tables: db_group.Tables) {
@@ -167,7 +167,6 @@ pub fn set_safes(edit tx: Tx, operator: Operator, labels: [Label]) {
 
 data NewEntry is Row {
   scene: Text,
-  scope: AsText<Scope>,
   by_kind: access.Kind,
   by_name: Text,
   applied_at: Moment,
@@ -181,7 +180,6 @@ pub fn apply_recall(edit tx: Tx, attempt: Attempt, request: Request) -> Int {
   // The history's entry has what was asked for, and what the recall did.
   claim before add_to_history(_, _, entry) {
     entry.scene == request.scene
-      and entry.scope.value == request.scope
       and entry.attempt_id == attempt.id
       and last Scene.recall returned applied
       and identical(entry.applied, applied)
@@ -215,7 +213,6 @@ pub fn apply_recall(edit tx: Tx, attempt: Attempt, request: Request) -> Int {
   (by_kind, by_name) = access.signature(edit tx, operator)
   entry = NewEntry {
     scene: request.scene,
-    scope: AsText(request.scope),
     by_kind,
     by_name,
     applied_at: Clock.now(),
@@ -242,5 +239,8 @@ spec fn is_recall_in(saved: Scene, applied: Applied, request: Request) -> Bool {
     and recall.keeps_safe(before, after, request.safe)
     and recall.keeps_safe(before, after, saved.desk.session.safes.value)
     and saved.snapshot is some(snapshot)
-    and recall.is_recalled(before, after, snapshot.channels.value, request.scope, applied.safe)
+    and applied.scope.value == request.scope.resolve(before, snapshot.channels.value)
+    and recall.is_recalled(
+      before, after, snapshot.channels.value, applied.scope.value, applied.safe,
+    )
 }
