@@ -260,7 +260,7 @@ fn add_key(
   api_keys_sql.add(edit tx, engineer.caller, "console", token, options, rights, replaces: replaces)
 }
 
-// ## The live state, the snapshots and the history
+// ## The live state, the snapshots, the running order and the history
 // Other modules can only read these, apart from store.stet, which package.stet lets call the rest.
 
 pub type LiveStates {}
@@ -294,6 +294,17 @@ pub fn snapshots(operator: Operator) -> sql.Rows<Snapshots> { Snapshots.readable
 pub fn snapshot_key(operator: Operator, scene: Str) -> db_group.Key {
   db_group.owned_tables(Snapshots.writable(operator.session)).key([scene])
 }
+
+pub type Cues {}
+
+Cues is tables.OfTenant {
+  name = "cue"
+  tenant_column = "session_id"
+}
+
+pub fn cues(operator: Operator) -> sql.Rows<Cues> { Cues.readable(operator.session) }
+
+pub fn cues_to_replace(operator: Operator) -> sql.Writable<Cues> { Cues.writable(operator.session) }
 
 pub type History {}
 

@@ -126,5 +126,21 @@ pub Migrations is db.Schema {
       "recall",
       "to_jsonb(new.safe) @> (select safes from mix_session where id = new.session_id)",
     ),
+    // Each cue has a row, so that GO only reads the one that it fires.
+    db.step(
+      "create_cue",
+      """
+        create table cue (
+          session_id text not null references mix_session,
+          label text not null,
+          position bigint not null,
+          scene text not null,
+          scope text not null,
+          safe text not null,
+          primary key (session_id, label),
+          unique (session_id, position),
+          foreign key (session_id, scene) references snapshot (session_id, scene))
+        """,
+    ),
   ]
 }

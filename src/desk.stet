@@ -77,6 +77,17 @@ pub fn Desk.set_safes(edit self, labels: [Label]) {
 // A request for a recall. `safe` has no default, so that leaving it out can't unprotect a channel.
 pub data Request is Json { scene: Name, scope: Wanted, safe: Labels }
 
+// It follows the rules for a channel's name, but it's the key of a cue's row, and that isn't.
+pub type CueLabel = Text where 1 <= it.size <= 32
+
+// A recall in the running order.
+pub data Cue is Json, Row {
+  label: CueLabel,
+  scene: Name,
+  scope: AsText<Wanted>,
+  safe: AsText<Labels>,
+}
+
 // What the history keeps of a recall's effect. `scope` names each channel, and `safe` includes the
 // standing safes.
 pub data Applied is Row {

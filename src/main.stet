@@ -14,6 +14,7 @@ import server/session_sql
 import server/slots
 import ./access
 import ./consoles
+import ./cues
 import ./database
 import ./desk
 import ./engineers
@@ -30,6 +31,8 @@ import ./turns
 // the live state or a snapshot, so check that before you add one.
 claim never uses Db.write except [
   store.update_scene,
+  store.lock_session,
+  store.replace_cues,
   store.add_to_history,
   sessions.add_session,
   access.add_to_crew,
@@ -50,6 +53,7 @@ fn add_routes(edit router: http.Router<Text>) {
     state.add_routes(edit group)
     snapshots.add_routes(edit group)
     safes.add_routes(edit group)
+    cues.add_routes(edit group)
     recalls.add_routes(edit group)
   })
 

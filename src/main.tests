@@ -849,11 +849,11 @@ fn faders(mic: Level, keyboard: Level) -> Channels {
   ])
 }
 
-fn Gig.new() -> Gig {
+fn Gig.new(spare_min: Level = -1440) -> Gig {
   admin = log_in("admin")
   path = add_session(admin)
-  consoles = ["FOH", "Spare"].map(name => {
-    added = admin.post("{path}/consoles", console_body(name).replace("-900", "-1440"))
+  consoles = [("FOH", -1440), ("Spare", Int(spare_min))].map(((name, lowest)) => {
+    added = admin.post("{path}/consoles", console_body(name).replace("-900", "{lowest}"))
     with_key(name, ask_for_key(admin, "{path}/consoles/{added.int_at("id")}"))
   })
 
@@ -1423,6 +1423,139 @@ test "all may be no channels, and is the only word that a scope takes" {
   })
 }
 
+// ## The running order
+
+// Each cue is a label and a scene, and recalls every channel's fader.
+fn cues_json(cues: [(Text, Text)]) -> Text {
+  rest = `"scope":{"channels":"all","groups":["fader"]},"safe":[]`
+  listed = cues.map(
+    ((label, scene)) => "\{\"label\":{json.quote(label)},\"scene\":{json.quote(scene)},{rest}}"
+  )
+
+  "[{listed.join(",")}]"
+}
+
+fn cues_body(cues: [(Text, Text)]) -> Text { object_of(1, "cues", cues_json(cues)) }
+
+fn Gig.set_cues(self, cues: [(Text, Text)]) -> Reply { @admin.put("{@path}/cues", cues_body(cues)) }
+
+fn Gig.cues(self) -> Text { @foh.get("{@path}/cues").json_at("cues") }
+fn Gig.set_safes(self, labels: [Text]) -> Reply { @admin.put("{@path}/safes", safes_body(labels)) }
+
+fn Gig.save(self, scene: Str, saved: Channels) {
+  expect @foh.put("{@path}/snapshots/{scene}", state_body(saved)).status() == 204
+}
+
+const tonights_cues: List<(Text, Text)> = [("1", "A"), ("10", "B"), ("2.5", "C")]
+
+// A gig with three cues, whose mic is a standing safe.
+fn tonight() -> Gig {
+  gig = Gig(spare_min: -900)
+  gig.save("B", faders(-800, -200))
+  gig.save("C", faders(-700, -1200))
+  expect gig.set_safes(["mic"]).status() == 204 and gig.set_cues(tonights_cues).status() == 204
+  gig
+}
+
+fn cue_refusal_in(reply: Reply) -> Text { "{refusal_in(reply)} {reply.text_at("cue")}" }
+
+test "the running order starts empty, and is returned as it was sent" {
+  with_server(() => {
+    gig = Gig()
+    expect gig.cues() == "[]"
+
+    // Its channels aren't checked until GO.
+    sent = cues_json([("b", "B"), ("NULL", "A"), ("B", "B"), ("a\n\"🎤", "A")]).replace(
+      `"all","groups":["fader"]},"safe":[]}]`,
+      `["z","a","z"],"groups":[]},"safe":["y","y"]}]`,
+    )
+    expect gig.spare.put("{gig.path}/cues", object_of(1, "cues", sent)).status() == 204
+    expect gig.cues() == sent
+    expect gig.set_cues([]).status() == 204 and gig.cues() == "[]"
+  })
+}
+
+test "a running order that's malformed, or has a scene with no snapshot, changes nothing" {
+  with_server(() => {
+    (gig, good) = (tonight(), cues_body([("1", "A")]))
+    for bad in [
+      cues_body([("1", "A"), ("2", "D"), ("1", "B")]),
+      cues_body([("", "A")]),
+      cues_body([("é".repeat(16) + "x", "A")]),
+      cues_body([("a\u{0}b", "A")]),
+      cues_body([("1", "")]),
+      good.replace(`,"safe":[]`, ""),
+      good.replace(`"safe"`, `"note":"","safe"`),
+      good.replace(`"groups"`, `"note":"","groups"`),
+      good.replace(`"all"`, `"none"`),
+      "\{}",
+    ] {
+      expect gig.foh.put("{gig.path}/cues", bad).status() == 400
+    }
+
+    expect cue_refusal_in(gig.set_cues([("1", "A"), ("4", "D"), ("5", "E")]))
+      == "422 unknown_scene 4"
+    expect cue_refusal_in(gig.set_cues([("5", "E"), ("4", "D")])) == "422 unknown_scene 5"
+    expect gig.cues() == cues_json(tonights_cues)
+  })
+}
+
+test "a running order has up to 1,000 cues" {
+  with_server(() => {
+    gig = Gig()
+    cues = List.filled_by(1_001, i => (i.zero_pad(32), Text("A")))
+    expect gig.set_cues(cues[1..]).status() == 204 and gig.set_cues(cues).status() == 400
+    expect gig.cues() == cues_json(cues[1..])
+  })
+}
+
+test "a snapshot can't be deleted until no cue uses it" {
+  with_server(() => {
+    gig = Gig()
+    scene = "{gig.path}/snapshots/B"
+    _ = gig.set_cues([("1", "A"), ("9", "B"), ("10", "B")])
+    expect cue_refusal_in(gig.foh.delete(scene)) == "409 scene_in_use 9"
+    expect gig.foh.post("{scene}/capture", "").status() == 204
+    with db.Pool = db.new_pool(), db.Db = test_db.of_scene() {
+      expect db.execute("delete from snapshot") fails error.Error { status: 409, .. }
+    }
+
+    _ = gig.set_cues([("1", "A")])
+    expect gig.foh.delete(scene).status() == 204
+  })
+}
+
+// Runs both on a slow database, once for each of several head starts.
+fn race(first: fn() -> Reply, second: fn() -> Reply) -> (Reply, Reply) {
+  lead = each(-4..=4) * 60ms
+  set_peer("sql", :slow(20ms))
+  tasks.all(
+    () => {
+      wait(max(lead, 0s))
+      first()
+    },
+    () => {
+      wait(max(0s - lead, 0s))
+      second()
+    },
+  )
+}
+
+test "when a new cue races the deletion of its snapshot, one of them is refused" {
+  with_server(() => {
+    gig = Gig()
+    (scene, body) = ("{gig.path}/snapshots/B", cues_body([("1", "B")]))
+    (listed, deleted) =
+      race(() => gig.foh.put("{gig.path}/cues", body), () => gig.spare.delete(scene))
+    if listed.status() == 204 {
+      expect cue_refusal_in(deleted) == "409 scene_in_use 1" and gig.foh.get(scene).status() == 200
+    } else {
+      expect cue_refusal_in(listed) == "422 unknown_scene 1"
+      expect deleted.status() == 204 and gig.cues() == "[]"
+    }
+  })
+}
+
 // ## A show that's held up
 
 // Locks a show's row, as a copy of the server that has frozen might. A transaction
@@ -1804,6 +1937,7 @@ fn set_up_show(name: Str) -> Customer {
 
   _ = show.ann.post("{show.scene_path("Opening")}/capture", "")
   _ = show.set_safes(["mic"])
+  _ = show.desk.put("{show.path}/cues", cues_body([("{name}'s cue", "Opening")]))
   joined = add_engineer("{name}-spare")
   same = password_of(joined.name)
   renewal = json.object().put("password", same).put("new_password", same).finish()

@@ -1,4 +1,4 @@
-// How a refused push or recall is told to the caller.
+// How a refusal is told to the caller.
 import error
 import json
 import server/http
@@ -15,12 +15,22 @@ pub fn to_error(refusal: Refusal) -> error.Error {
   error.with_sentence(refused, explain(refusal.reason), [("channel", refusal.channel)])
 }
 
+pub fn unknown_scene(cue: Str) -> error.Error {
+  refused = error.new(422, code: "unknown_scene")
+  error.with_sentence(refused, "A cue's scene has no snapshot.", [("cue", cue)])
+}
+
+pub fn scene_in_use(cue: Str) -> error.Error {
+  refused = error.new(409, code: "scene_in_use")
+  error.with_sentence(refused, "A cue in the running order uses that scene.", [("cue", cue)])
+}
+
 // A 409 that names a recall.
 pub fn conflict(why: Literal, code: Literal, number: Int) -> http.Response {
   http.json(409, json.object().put("error", why).put("code", code).put("number", number).finish())
 }
 
-// Like `http.json_errors`, but also names the channel that was at fault.
+// Like `http.json_errors`, but also names the channel or the cue that was at fault.
 pub fn respond(request: http.Request, failure: error.Error) -> http.Response {
   (sentence, values) = failure.sentence() else return http.json_errors(request, failure)
   var body = json.object().put("error", sentence).put("code", failure.client_code())

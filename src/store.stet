@@ -1,18 +1,24 @@
-// Every change to a session's live state, snapshots and history. Each locks the session, loads its
-// rows, edits them as plain values and saves the difference.
+// Every change to a session's live state, snapshots, running order and history. Each locks the
+// session, loads its rows, edits them as plain values and saves the difference. A running order is
+// too long to load for that, so statements read and write it under the same lock.
 import error
 import json { AsText }
 import sql { Row }
 import server/db { Tx }
 import server/db_group
 import ./access { Attempt, ConsoleRow, Device, Operator }
-import ./desk { Applied, Request, Desk, Live, Snapshot }
+import ./desk { Applied, Cue, Desk, Live, Request, Session, Snapshot }
 import ./mix { Channels, Label }
 import ./recall
+import ./refusals
 import ./scenes { Scene }
 
+fn session_tables(edit session: Session, edit tables: db_group.Tables) {
+  tables.required_row("mix_session (id)", edit session)
+}
+
 fn desk_tables(edit loaded: Desk, edit tables: db_group.Tables) {
-  tables.required_row("mix_session (id)", edit loaded.session)
+  session_tables(edit loaded.session, edit tables)
   tables.row("live_state (session_id)", edit loaded.live)
 }
 
@@ -113,6 +119,12 @@ fn update_scene<T: Owned, E>(
   outcome
 }
 
+// Takes the lock that `update_scene` does, so that what's read next stays true until the commit.
+fn lock_session(edit tx: Tx, operator: Operator) {
+  key = access.desk_key(operator)
+  _ = db_group.update(edit tx, key, Session {}, session_tables, _ => true, _ => ())
+}
+
 pub fn push_state(edit tx: Tx, device: Device, channels: Channels, last_recall: Int?) {
   claim if succeeds {
     any keep_rules<()>(saved, _, _) returned _ {
@@ -158,11 +170,37 @@ pub fn capture_snapshot(edit tx: Tx, operator: Operator, name: Str) {
 pub fn remove_snapshot(edit tx: Tx, operator: Operator, name: Str) {
   claim before update_scene(_, _, changed, _) { changed == name }
 
+  lock_session(edit tx, operator)
+  first_use = tx.one<Text>(
+    "select label from {access.cues(operator)} where scene = {name} order by position limit 1"
+  )
+
+  if first_use is some(label) { fail refusals.scene_in_use(label) }
   update_scene(edit tx, operator, name, (scene, _) => { _ = error.found(scene.snapshot.take()) })
 }
 
 pub fn set_safes(edit tx: Tx, operator: Operator, labels: [Label]) {
   update_scene(edit tx, operator, none, (scene, _) => scene.desk.set_safes(labels))
+}
+
+// Replaces the running order.
+pub fn set_cues(edit tx: Tx, operator: Operator, cues: [Cue]) {
+  lock_session(edit tx, operator)
+  named = cues.map(cue => Text(cue.scene))
+  saved = tx.all<Text>("select scene from {access.snapshots(operator)} where scene = any({named})")
+  if cues.first_where(cue => not saved.has(cue.scene)) is some(cue) {
+    fail refusals.unknown_scene(cue.label)
+  }
+
+  replace_cues(edit tx, operator, cues)
+}
+
+data CueRow is Row { position: Int, cue: Cue }
+
+fn replace_cues(edit tx: Tx, operator: Operator, cues: [Cue]) {
+  table = access.cues_to_replace(operator)
+  _ = tx.execute("delete from {table}")
+  _ = tx.insert_all(table, List.filled_by(cues.size, at => CueRow { position: at, cue: cues[at] }))
 }
 
 data NewEntry is Row {
