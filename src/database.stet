@@ -142,5 +142,14 @@ pub Migrations is db.Schema {
           foreign key (session_id, scene) references snapshot (session_id, scene))
         """,
     ),
+    // It's checked at the commit, since a new running order replaces every row.
+    db.step(
+      "add_standby",
+      """
+        alter table mix_session add column standby text,
+          add constraint standby_is_a_cue foreign key (id, standby)
+            references cue (session_id, label) deferrable initially deferred
+        """,
+    ),
   ]
 }

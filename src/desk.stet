@@ -11,8 +11,13 @@ pub data Live is Row { console_id: Int, range: AsText<Range>, channels: AsText<C
 
 pub data Snapshot is Json, Row { saved_at: Moment, channels: AsText<Channels> }
 
-// `recalls` counts those that have been applied, and `safes` are the standing safes.
-pub data Session is Row { recalls: Int = 0, safes: AsText<List<Label>> = AsText([]) }
+// `recalls` counts those that have been applied, `safes` are the standing safes, and `standby` is
+// the cue that GO fires next.
+pub data Session is Row {
+  recalls: Int = 0,
+  safes: AsText<List<Label>> = AsText([]),
+  standby: CueLabel? = none,
+}
 
 pub data Desk { session: Session = Session {}, live: Live? = none }
 
@@ -86,6 +91,18 @@ pub data Cue is Json, Row {
   scene: Name,
   scope: AsText<Wanted>,
   safe: AsText<Labels>,
+}
+
+// For a new running order. The standby keeps its label if that's among these cues.
+pub fn Session.follow(edit self, cues: [Cue]) {
+  claim self == Session { ..old self, standby: @standby }
+  claim if cues.any(cue => cue.label == old @standby) {
+    @standby == old @standby
+  } else {
+    @standby is none
+  }
+
+  if not cues.any(cue => cue.label == @standby) { @standby = none }
 }
 
 // What the history keeps of a recall's effect. `scope` names each channel, and `safe` includes the

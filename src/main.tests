@@ -1448,12 +1448,13 @@ fn Gig.save(self, scene: Str, saved: Channels) {
 
 const tonights_cues: List<(Text, Text)> = [("1", "A"), ("10", "B"), ("2.5", "C")]
 
-// A gig with three cues, whose mic is a standing safe.
+// A gig with three cues, whose first is on standby, and whose mic is a standing safe.
 fn tonight() -> Gig {
   gig = Gig(spare_min: -900)
   gig.save("B", faders(-800, -200))
   gig.save("C", faders(-700, -1200))
   expect gig.set_safes(["mic"]).status() == 204 and gig.set_cues(tonights_cues).status() == 204
+  expect gig.set_standby("1").status() == 204
   gig
 }
 
@@ -1462,7 +1463,7 @@ fn cue_refusal_in(reply: Reply) -> Text { "{refusal_in(reply)} {reply.text_at("c
 test "the running order starts empty, and is returned as it was sent" {
   with_server(() => {
     gig = Gig()
-    expect gig.cues() == "[]"
+    expect gig.admin.get("{gig.path}/cues").body == `{"cues":[],"standby":null}`
 
     // Its channels aren't checked until GO.
     sent = cues_json([("b", "B"), ("NULL", "A"), ("B", "B"), ("a\n\"🎤", "A")]).replace(
@@ -1496,7 +1497,7 @@ test "a running order that's malformed, or has a scene with no snapshot, changes
     expect cue_refusal_in(gig.set_cues([("1", "A"), ("4", "D"), ("5", "E")]))
       == "422 unknown_scene 4"
     expect cue_refusal_in(gig.set_cues([("5", "E"), ("4", "D")])) == "422 unknown_scene 5"
-    expect gig.cues() == cues_json(tonights_cues)
+    expect gig.cues() == cues_json(tonights_cues) and gig.standby() == "1"
   })
 }
 
@@ -1553,6 +1554,53 @@ test "when a new cue races the deletion of its snapshot, one of them is refused"
       expect cue_refusal_in(listed) == "422 unknown_scene 1"
       expect deleted.status() == 204 and gig.cues() == "[]"
     }
+  })
+}
+
+// ## The standby
+
+fn naming(cue: Text?) -> Text { json.object().opt_text("cue", cue).finish() }
+fn standby_in(reply: Reply) -> Text? { json.decode<Text?>(reply.json_at("standby")) }
+
+fn Gig.set_standby(self, cue: Text?) -> Reply { @admin.put("{@path}/standby", naming(cue)) }
+fn Gig.standby(self) -> Text? { standby_in(@foh.get("{@path}/cues")) }
+
+test "the standby is set to a cue or to null, and that moves no fader" {
+  with_server(() => {
+    gig = tonight()
+    (path, state) = ("{gig.path}/standby", gig.state().body)
+    expect gig.spare.put(path, naming("2.5")).status() == 204
+    expect refusal_in(gig.set_standby("2.50")) == "422 unknown_cue"
+    for bad in ["\{}", `{"cue":1}`, naming(""), naming("x".repeat(33)), naming("a\u{0}b")] {
+      expect gig.foh.put(path, bad).status() == 400
+    }
+
+    expect gig.standby() == "2.5"
+    expect gig.set_standby(none).status() == 204 and gig.standby() is none
+    expect gig.state().body == state
+  })
+}
+
+test "the standby keeps its label in a new running order, or becomes null for good" {
+  with_server(() => {
+    gig = tonight()
+    expect gig.set_cues([("0.5", "C"), ("10", "A"), ("1", "B")]).status() == 204
+    expect gig.standby() == "1"
+    expect gig.set_cues([("10", "A")]).status() == 204 and gig.standby() is none
+    expect gig.set_cues(tonights_cues).status() == 204 and gig.standby() is none
+  })
+}
+
+test "a standby that races the removal of its cue ends up null" {
+  with_server(() => {
+    (gig, body) = (tonight(), cues_body([("2.5", "C")]))
+    (set, listed) = race(
+      () => gig.foh.put("{gig.path}/standby", naming("10")),
+      () => gig.spare.put("{gig.path}/cues", body),
+    )
+
+    expect set.status() == 204 or refusal_in(set) == "422 unknown_cue"
+    expect listed.status() == 204 and gig.standby() is none
   })
 }
 
@@ -1938,6 +1986,7 @@ fn set_up_show(name: Str) -> Customer {
   _ = show.ann.post("{show.scene_path("Opening")}/capture", "")
   _ = show.set_safes(["mic"])
   _ = show.desk.put("{show.path}/cues", cues_body([("{name}'s cue", "Opening")]))
+  _ = show.desk.put("{show.path}/standby", naming("{name}'s cue"))
   joined = add_engineer("{name}-spare")
   same = password_of(joined.name)
   renewal = json.object().put("password", same).put("new_password", same).finish()

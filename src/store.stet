@@ -7,7 +7,7 @@ import sql { Row }
 import server/db { Tx }
 import server/db_group
 import ./access { Attempt, ConsoleRow, Device, Operator }
-import ./desk { Applied, Cue, Desk, Live, Request, Session, Snapshot }
+import ./desk { Applied, Cue, CueLabel, Desk, Live, Request, Session, Snapshot }
 import ./mix { Channels, Label }
 import ./recall
 import ./refusals
@@ -192,6 +192,7 @@ pub fn set_cues(edit tx: Tx, operator: Operator, cues: [Cue]) {
     fail refusals.unknown_scene(cue.label)
   }
 
+  update_scene(edit tx, operator, none, (scene, _) => scene.desk.session.follow(cues))
   replace_cues(edit tx, operator, cues)
 }
 
@@ -201,6 +202,17 @@ fn replace_cues(edit tx: Tx, operator: Operator, cues: [Cue]) {
   table = access.cues_to_replace(operator)
   _ = tx.execute("delete from {table}")
   _ = tx.insert_all(table, List.filled_by(cues.size, at => CueRow { position: at, cue: cues[at] }))
+}
+
+pub fn set_standby(edit tx: Tx, operator: Operator, label: CueLabel?) {
+  lock_session(edit tx, operator)
+  if label is some(named)
+      and tx.one<Int>("select position from {access.cues(operator)} where label = {named}")
+        is none {
+    fail error.new(422, "The running order has no such cue.", code: "unknown_cue")
+  }
+
+  update_scene(edit tx, operator, none, (scene, _) => scene.desk.session.standby = label)
 }
 
 data NewEntry is Row {
