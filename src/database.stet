@@ -151,5 +151,7 @@ pub Migrations is db.Schema {
             references cue (session_id, label) deferrable initially deferred
         """,
     ),
+    // The label of the cue that GO fired. It has no key, since the entry outlasts the cue.
+    db.step("add_recall_cue", "alter table recall add column cue text").ignorable(),
   ]
 }

@@ -93,6 +93,12 @@ pub data Cue is Json, Row {
   safe: AsText<Labels>,
 }
 
+pub fn Cue.request(self) -> Request {
+  claim result.scene == @scene and result.scope == @scope.value and result.safe == @safe.value
+
+  Request { scene: @scene, scope: @scope.value, safe: @safe.value }
+}
+
 // For a new running order. The standby keeps its label if that's among these cues.
 pub fn Session.follow(edit self, cues: [Cue]) {
   claim self == Session { ..old self, standby: @standby }

@@ -1604,6 +1604,166 @@ test "a standby that races the removal of its cue ends up null" {
   })
 }
 
+// ## GO
+
+fn Gig.go(self, client: TestClient, cue: Str) -> Reply { client.post("{@path}/go", naming(cue)) }
+fn Gig.entry(self, number: Int) -> Reply { @admin.get("{@path}/recalls/{number}") }
+
+fn expect_fired(reply: Reply, number: Int, loaded: Channels, standby: Text?) {
+  expect reply.status() == 201 and reply.int_at("number") == number
+  expect channels_in(reply) == loaded and standby_in(reply) == standby
+}
+
+fn expect_not_on_standby(reply: Reply, standby: Text?) {
+  expect refusal_in(reply) == "409 not_on_standby" and standby_in(reply) == standby
+}
+
+test "GO runs the show from its first cue to its last" {
+  with_server(() => {
+    gig = tonight()
+    expect gig.cues() == cues_json(tonights_cues) and gig.standby() == "1"
+    expect_fired(gig.go(gig.foh, "1"), 1, faders(-35, 0), "10")
+    expect_fired(gig.go(gig.admin, "10"), 2, faders(-35, -200), "2.5")
+    expect_fired(gig.go(gig.admin, "2.5"), 3, faders(-35, -1200), none)
+    expect_not_on_standby(gig.go(gig.admin, "2.5"), none)
+    expect channels_in(gig.state()) == faders(-35, -1200) and gig.state().int_at("last_recall") == 3
+
+    first = gig.admin.get("{gig.path}/recalls")
+    expect first.text_at("items.0.cue") == "1" and first.text_at("items.0.scene") == "A"
+    expect first.json_at("items.0.scope.channels") == `["mic","keys"]`
+    expect first.json_at("items.0.safe") == `["mic"]`
+  })
+}
+
+test "a plain recall keeps the standing safes, has no cue, and leaves the standby" {
+  with_server(() => {
+    gig = tonight()
+    body = `{"scene":"B","scope":{"channels":["mic","keys"],"groups":["fader"]},"safe":[]}`
+    plain = gig.admin.post("{gig.path}/recalls", body)
+    expect plain.status() == 201 and channels_in(plain) == faders(-35, -200)
+    expect not plain.contains(`"standby"`) and gig.standby() == "1"
+    expect gig.entry(1).json_at("recall.cue") == "null"
+
+    _ = gig.set_safes([])
+    expect_fired(gig.go(gig.foh, "1"), 2, faders(-900, 0), "10")
+    expect [1, 2].map(number => gig.entry(number).json_at("recall.safe")) == [`["mic"]`, "[]"]
+  })
+}
+
+test "of ten GOs at once, one fires" {
+  with_server(() => {
+    gig = tonight()
+    clients = each([copy gig.foh, copy gig.foh], [copy gig.foh, copy gig.admin])
+    set_peer("sql", :slow(20ms))
+    replies = tasks.map_index(10, i => gig.go(clients[i % 2], "1"))
+    expect replies.count(reply => reply.status() == 201) == 1
+    for reply in replies {
+      if reply.status() != 201 { expect_not_on_standby(reply, "10") }
+    }
+
+    expect gig.history_size() == 1 and gig.standby() == "10"
+  })
+}
+
+test "GO is retried and superseded as a recall is" {
+  with_server(() => {
+    gig = tonight()
+    first = gig.go(under(gig.foh, "g1"), "1")
+    expect_fired(first, 1, faders(-35, 0), "10")
+    again = gig.go(under(gig.foh, "g1"), "1")
+    expect again.status() == 201 and again.body == first.body and gig.standby() == "10"
+    expect_conflict(gig.push_after(gig.foh, "0", faders(-35, -600)), "recall_not_loaded", 1)
+
+    expect gig.go(gig.admin, "10").status() == 201
+    expect_conflict(gig.go(under(gig.foh, "g1"), "1"), "superseded", 1)
+    expect gig.standby() == "2.5" and gig.history_size() == 2
+  })
+}
+
+test "a refused GO leaves the standby, and the wrong cue is its first refusal" {
+  with_server(() => {
+    gig = tonight()
+    expect refusal_in(gig.set_standby("7")) == "422 unknown_cue"
+    expect gig.set_standby("2.5").status() == 204
+    for cue in ["1", "7", "2.5\u{0}"] { expect_not_on_standby(gig.go(gig.spare, cue), "2.5") }
+    expect refusal_in(gig.go(gig.spare, "2.5")) == "409 not_live_console"
+
+    _ = gig.push(gig.spare, faders(-35, -600))
+    expect refusal_in(gig.go(gig.spare, "2.5")) == "422 out_of_range keys"
+    for bad in ["\{}", naming(none), naming(""), naming("x".repeat(33))] {
+      expect gig.spare.post("{gig.path}/go", bad).status() == 400
+    }
+
+    expect gig.standby() == "2.5" and gig.history_size() == 0
+  })
+}
+
+test "GO leaves a guest's mic alone, and is refused once a standing safe has gone" {
+  with_server(() => {
+    gig = tonight()
+    var pushed = faders(-35, -600), loaded = faders(-35, 0)
+    pushed["guest"] = Channel { ..channel(0), fader: -50 }
+    loaded["guest"] = pushed["guest"]
+    _ = gig.push(gig.foh, pushed)
+    expect_fired(gig.go(gig.foh, "1"), 1, loaded, "10")
+    expect gig.entry(1).json_at("recall.scope.channels") == `["mic","keys"]`
+
+    expect refusal_in(gig.set_safes(["mic", "Guest"])) == "422 unknown_channel Guest"
+    expect gig.foh.get("{gig.path}/safes").json_at("channels") == `["mic"]`
+    pushed.retain((label, _) => label != "mic")
+    expect gig.push(gig.foh, pushed).status() == 204
+    expect refusal_in(gig.go(gig.foh, "10")) == "422 unknown_channel mic"
+  })
+}
+
+test "the running order is edited in mid-show" {
+  with_server(() => {
+    gig = tonight()
+    _ = gig.go(gig.foh, "1")
+    edited: List<(Text, Text)> = [("0.5", "C"), ("1", "A"), ("10", "B")]
+    expect gig.set_cues(edited).status() == 204 and gig.standby() == "10"
+    expect gig.set_cues([("1", "A"), ("1", "B")]).status() == 400
+    expect cue_refusal_in(gig.set_cues([("1", "A"), ("4", "D"), ("5", "E")]))
+      == "422 unknown_scene 4"
+    expect gig.cues() == cues_json(edited) and gig.standby() == "10"
+    expect gig.set_cues(edited[..2]).status() == 204 and gig.standby() is none
+  })
+}
+
+test "GO uses the snapshot as it is then, and its entry outlasts the cue and the scene" {
+  with_server(() => {
+    gig = tonight()
+    scene = "{gig.path}/snapshots/B"
+    expect cue_refusal_in(gig.admin.delete(scene)) == "409 scene_in_use 10"
+    gig.save("B", faders(-800, -300))
+    _ = gig.set_standby("10")
+    expect_fired(gig.go(gig.foh, "10"), 1, faders(-35, -300), "2.5")
+
+    entry = gig.entry(1)
+    expect entry.text_at("recall.cue") == "10" and entry.text_at("recall.scene") == "B"
+    expect gig.set_cues([("1", "A"), ("2.5", "C")]).status() == 204
+    expect gig.admin.delete(scene).status() == 204 and gig.entry(1).body == entry.body
+  })
+}
+
+test "another session's console gets 404 from the safes, the running order and GO" {
+  with_server(() => {
+    (gig, other) = (tonight(), Gig().foh)
+    for reply in [
+      other.get("{gig.path}/safes"),
+      other.put("{gig.path}/safes", safes_body([])),
+      other.get("{gig.path}/cues"),
+      other.put("{gig.path}/cues", cues_body([])),
+      other.put("{gig.path}/standby", naming(none)),
+      gig.go(other, "1"),
+    ] {
+      expect reply.status() == 404
+    }
+
+    expect_fired(gig.go(gig.foh, "1"), 1, faders(-35, 0), "10")
+  })
+}
+
 // ## A show that's held up
 
 // Locks a show's row, as a copy of the server that has frozen might. A transaction
@@ -1986,6 +2146,8 @@ fn set_up_show(name: Str) -> Customer {
   _ = show.ann.post("{show.scene_path("Opening")}/capture", "")
   _ = show.set_safes(["mic"])
   _ = show.desk.put("{show.path}/cues", cues_body([("{name}'s cue", "Opening")]))
+  _ = show.desk.put("{show.path}/standby", naming("{name}'s cue"))
+  _ = show.desk.post("{show.path}/go", naming("{name}'s cue"))
   _ = show.desk.put("{show.path}/standby", naming("{name}'s cue"))
   joined = add_engineer("{name}-spare")
   same = password_of(joined.name)

@@ -6,25 +6,26 @@ import server/db { Page, Tx }
 import server/http { Noted }
 import server/verbs { Verbs }
 import ./access { Attempt, Operator }
-import ./desk { Request }
+import ./desk { CueLabel, Request }
 import ./mix { Channels }
 import ./recall { Scope }
 import ./refusals
 import ./sessions { Paging }
 import ./state
-import ./store
+import ./store { Fired }
 
 pub fn add_routes(edit router: http.Router<Text>) {
   router.with(access.for_operators, group => {
     // The reply is read from the history, so a retry gets the same state however large it is.
     group.change_then("POST /sessions/:session/recalls", apply, answer)
+    group.change_then("POST /sessions/:session/go", go, answer_go)
     group.query("GET /sessions/:session/recalls", list)
     group.query("GET /sessions/:session/recalls/:number", trace_one)
   })
 }
 
 fn apply(attempt: Attempt, edit tx: Tx, request: Request) -> Noted<db.NoNote, Int> {
-  number = store.apply_recall(edit tx, attempt, request) catch recall.Refusal(refusal) {
+  number = store.apply_recall(edit tx, attempt, request, none) catch recall.Refusal(refusal) {
     fail refusals.to_error(refusal)
   }
 
@@ -80,8 +81,34 @@ fn answer(attempt: Attempt, edit tx: Tx, number: Int) -> Answer? {
   if is_still_live { :load(to_load) } else { :superseded(number) }
 }
 
-data Entry is Json, Row {
+// It names the cue, so that a double press can't fire the following one.
+data Press is Json { cue: CueLabel }
+
+fn go(attempt: Attempt, edit tx: Tx, press: Press) -> Noted<db.NoNote, Fired> {
+  fired = store.go(edit tx, attempt, press.cue) catch recall.Refusal(refusal) {
+    fail refusals.to_error(refusal)
+  }
+
+  Noted { note: (), reply: fired }
+}
+
+data GoAnswer { answer: Answer, standby: CueLabel? }
+
+GoAnswer is http.Reply {
+  fn respond(take self) -> http.Response {
+    :load(to_load) = @answer else return @answer.respond()
+    body = json.object().put("number", to_load.number).put("channels", to_load.channels)
+    http.json(201, body.opt_text("standby", @standby.map(label => Text(label))).finish())
+  }
+}
+
+fn answer_go(attempt: Attempt, edit tx: Tx, fired: Fired) -> GoAnswer? {
+  GoAnswer { answer: try answer(attempt, edit tx, fired.number), standby: fired.standby }
+}
+
+data Entry is Row {
   number: Int,
+  cue: Text?,
   scene: Text,
   scope: AsText<Scope>,
   safe: List<Text>,
@@ -90,6 +117,8 @@ data Entry is Json, Row {
   applied_at: Moment,
   console_id: Int,
 }
+
+Entry is Json { writes_null = true }
 
 fn list(operator: Operator, edit tx: Tx, paging: Paging) -> Page<Entry> {
   tx.page<Entry>(access.history(operator), "number", paging.page())

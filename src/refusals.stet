@@ -25,6 +25,12 @@ pub fn scene_in_use(cue: Str) -> error.Error {
   error.with_sentence(refused, "A cue in the running order uses that scene.", [("cue", cue)])
 }
 
+pub fn not_on_standby(standby: Text?) -> error.Error {
+  refused = error.new(409, code: "not_on_standby")
+  values: List<(Text, Text)> = if standby is some(label) { [("standby", label)] } else { [] }
+  error.with_sentence(refused, "That cue isn't on standby.", values)
+}
+
 // A 409 that names a recall.
 pub fn conflict(why: Literal, code: Literal, number: Int) -> http.Response {
   http.json(409, json.object().put("error", why).put("code", code).put("number", number).finish())
@@ -35,5 +41,11 @@ pub fn respond(request: http.Request, failure: error.Error) -> http.Response {
   (sentence, values) = failure.sentence() else return http.json_errors(request, failure)
   var body = json.object().put("error", sentence).put("code", failure.client_code())
   for (name, value) in values { body = body.put(name, value) }
+
+  // An error's values can't be null.
+  if failure.code == "not_on_standby" and values.is_empty() {
+    body = body.opt_text("standby", none)
+  }
+
   http.json(failure.status, body.finish())
 }

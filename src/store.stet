@@ -2,10 +2,11 @@
 // session, loads its rows, edits them as plain values and saves the difference. A running order is
 // too long to load for that, so statements read and write it under the same lock.
 import error
-import json { AsText }
+import json { AsText, Json }
 import sql { Row }
 import server/db { Tx }
 import server/db_group
+import server/row
 import ./access { Attempt, ConsoleRow, Device, Operator }
 import ./desk { Applied, Cue, CueLabel, Desk, Live, Request, Session, Snapshot }
 import ./mix { Channels, Label }
@@ -120,9 +121,10 @@ fn update_scene<T: Owned, E>(
 }
 
 // Takes the lock that `update_scene` does, so that what's read next stays true until the commit.
-fn lock_session(edit tx: Tx, operator: Operator) {
+fn lock_session(edit tx: Tx, operator: Operator) -> Session {
   key = access.desk_key(operator)
-  _ = db_group.update(edit tx, key, Session {}, session_tables, _ => true, _ => ())
+  (_, session) = db_group.update(edit tx, key, Session {}, session_tables, _ => true, _ => ())
+  session
 }
 
 pub fn push_state(edit tx: Tx, device: Device, channels: Channels, last_recall: Int?) {
@@ -170,7 +172,7 @@ pub fn capture_snapshot(edit tx: Tx, operator: Operator, name: Str) {
 pub fn remove_snapshot(edit tx: Tx, operator: Operator, name: Str) {
   claim before update_scene(_, _, changed, _) { changed == name }
 
-  lock_session(edit tx, operator)
+  _ = lock_session(edit tx, operator)
   first_use = tx.one<Text>(
     "select label from {access.cues(operator)} where scene = {name} order by position limit 1"
   )
@@ -185,7 +187,7 @@ pub fn set_safes(edit tx: Tx, operator: Operator, labels: [Label]) {
 
 // Replaces the running order.
 pub fn set_cues(edit tx: Tx, operator: Operator, cues: [Cue]) {
-  lock_session(edit tx, operator)
+  _ = lock_session(edit tx, operator)
   named = cues.map(cue => Text(cue.scene))
   saved = tx.all<Text>("select scene from {access.snapshots(operator)} where scene = any({named})")
   if cues.first_where(cue => not saved.has(cue.scene)) is some(cue) {
@@ -205,7 +207,7 @@ fn replace_cues(edit tx: Tx, operator: Operator, cues: [Cue]) {
 }
 
 pub fn set_standby(edit tx: Tx, operator: Operator, label: CueLabel?) {
-  lock_session(edit tx, operator)
+  _ = lock_session(edit tx, operator)
   if label is some(named)
       and tx.one<Int>("select position from {access.cues(operator)} where label = {named}")
         is none {
@@ -215,7 +217,55 @@ pub fn set_standby(edit tx: Tx, operator: Operator, label: CueLabel?) {
   update_scene(edit tx, operator, none, (scene, _) => scene.desk.session.standby = label)
 }
 
+// A cue, and the label of the one after it.
+data Placed is Row { cue: Cue, next: CueLabel? }
+
+fn find_cue(edit tx: Tx, operator: Operator, label: CueLabel) -> Placed {
+  cues = access.cues(operator)
+  row.required(tx.one<Placed>("""
+    select found.*, (select label from {cues} later where later.position = found.position + 1) as next
+    from {cues} found where found.label = {label}
+    """))
+}
+
+// A GO's number in the history, and the standby that it left.
+pub data Fired is Json { number: Int, standby: CueLabel? }
+
+// Recalls the cue on standby, if it has this label.
+pub fn go(edit tx: Tx, attempt: Attempt, label: CueLabel) -> Fired {
+  // Only the cue on standby is fired, just as it's listed, and only once.
+  claim before find_cue(_, _, sought) {
+    sought == label and last lock_session returned session and session.standby == label
+  }
+
+  claim before apply_recall(_, _, request, step) {
+    last find_cue returned placed
+      and request == placed.cue.request()
+      and step == Step { label, next: placed.next }
+  }
+
+  claim apply_recall.calls.size <= 1
+  claim if succeeds {
+    last apply_recall returned number
+      and last find_cue returned placed
+      and result == Fired { number, standby: placed.next }
+  }
+
+  session = lock_session(edit tx, attempt.operator)
+  if session.standby != label {
+    fail refusals.not_on_standby(session.standby.map(on => Text(on)))
+  }
+
+  Placed { cue, next } = find_cue(edit tx, attempt.operator, label)
+  number = apply_recall(edit tx, attempt, cue.request(), Step { label, next })
+  Fired { number, standby: next }
+}
+
+// What makes a recall a GO: the cue's label, and where the standby moves to.
+pub type Step { label: CueLabel, next: CueLabel? }
+
 data NewEntry is Row {
+  cue: Text?,
   scene: Text,
   by_kind: access.Kind,
   by_name: Text,
@@ -226,10 +276,11 @@ data NewEntry is Row {
 
 // Applies a recall, and returns its number in the history. The session stays locked until the
 // commit, so recalls are committed in the order of their numbers.
-pub fn apply_recall(edit tx: Tx, attempt: Attempt, request: Request) -> Int {
+pub fn apply_recall(edit tx: Tx, attempt: Attempt, request: Request, step: Step?) -> Int {
   // The history's entry has what was asked for, and what the recall did.
   claim before add_to_history(_, _, entry) {
     entry.scene == request.scene
+      and entry.cue == step?.label
       and entry.attempt_id == attempt.id
       and last Scene.recall returned applied
       and identical(entry.applied, applied)
@@ -238,6 +289,13 @@ pub fn apply_recall(edit tx: Tx, attempt: Attempt, request: Request) -> Int {
   // It agrees with the rows that were handed back to be saved, and it keeps a recall's rules.
   claim before add_to_history(_, _, entry) {
     any keep_rules<Applied>(saved, _, _) returned _ { is_recall_in(saved, entry.applied, request) }
+  }
+
+  // The same change moves the standby for a GO.
+  claim before add_to_history(_, _, _) {
+    any keep_rules<Applied>(saved, _, _) returned _ {
+      if step is some(taken) { saved.desk.session.standby == taken.next }
+    }
   }
 
   // Those rows are of the scene that was asked for.
@@ -256,12 +314,18 @@ pub fn apply_recall(edit tx: Tx, attempt: Attempt, request: Request) -> Int {
       old scene.desk.live is some(was) and identical(result.before, was.channels)
     }
 
-    scene.recall(request, caller?.id)
+    // A plain recall leaves the standby alone.
+    claim if step is none { scene.desk.session.standby == old scene.desk.session.standby }
+
+    recalled = scene.recall(request, caller?.id)
+    if step is some(taken) { scene.desk.session.standby = taken.next }
+    recalled
   })
 
   number = applied.number
   (by_kind, by_name) = access.signature(edit tx, operator)
   entry = NewEntry {
+    cue: step.map(taken => Text(taken.label)),
     scene: request.scene,
     by_kind,
     by_name,
