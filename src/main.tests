@@ -1764,6 +1764,101 @@ test "another session's console gets 404 from the safes, the running order and G
   })
 }
 
+test "a GO's retry has its first reply, and leaves a standby that has been moved since" {
+  with_server(() => {
+    (gig, moved_to) = (tonight(), each(some(Text("1")), none))
+    first = gig.go(under(gig.foh, "g1"), "1")
+    _ = gig.set_standby(moved_to)
+    if moved_to is none { _ = gig.set_cues([]) }
+    expect gig.go(under(gig.foh, "g1"), "1").body == first.body
+    expect gig.standby() == moved_to and gig.history_size() == 1
+  })
+}
+
+test "whatever fails, GO both recalls and moves the standby, or does neither" {
+  set_time_limit(5m)
+  with_server(() => {
+    gig = tonight()
+    _ = simulate(() => gig.go(under(gig.foh, "g1"), "1"))
+    expect (gig.history_size(), gig.standby() else "") is (0, "1") | (1, "10")
+    expect_fired(gig.go(under(gig.foh, "g1"), "1"), 1, faders(-35, 0), "10")
+    expect gig.history_size() == 1 and gig.standby() == "10"
+  })
+}
+
+test "a recall that races new standing safes either keeps them, or comes before them" {
+  with_server(() => {
+    (gig, is_go) = (tonight(), each(false, true))
+    (recalled, once_safe) = race(
+      () => if is_go { gig.go(gig.foh, "1") } else { gig.recall(gig.foh, "A") },
+      () => {
+        expect gig.spare.put("{gig.path}/safes", safes_body(["mic", "keys"])).status() == 204
+        gig.state()
+      },
+    )
+
+    was_safe = gig.entry(1).json_at("recall.safe") == `["mic","keys"]`
+    expect channels_in(recalled) == faders(-35, if was_safe { -600 } else { 0 })
+    expect channels_in(gig.state()) == channels_in(once_safe)
+  })
+}
+
+test "a GO that races a new running order takes its cue and the next from the same one" {
+  with_server(() => {
+    (gig, body) = (tonight(), cues_body([("1", "C"), ("2", "B"), ("10", "A")]))
+    (fired, listed) = race(() => gig.go(gig.foh, "1"), () => gig.spare.put("{gig.path}/cues", body))
+    expect listed.status() == 204 and gig.standby() == standby_in(fired)
+    if gig.entry(1).text_at("recall.scene") == "A" {
+      expect_fired(fired, 1, faders(-35, 0), "10")
+    } else {
+      expect_fired(fired, 1, faders(-35, -1200), "2")
+    }
+  })
+}
+
+test "a GO that races a skip doesn't undo it" {
+  with_server(() => {
+    gig = tonight()
+    (fired, skipped) =
+      race(() => gig.go(gig.foh, "1"), () => gig.spare.put("{gig.path}/standby", naming("2.5")))
+    if fired.status() != 201 { expect_not_on_standby(fired, "2.5") }
+    expect skipped.status() == 204 and gig.standby() == "2.5"
+    expect gig.history_size() == Int(fired.status() == 201)
+  })
+}
+
+test "a session from before the running order has none, and its entries have no cue" {
+  old_steps = database.Migrations.steps[..20]
+  test_db.run(
+    main,
+    old_steps,
+    settings: ["ADMIN_NAME=admin", "ADMIN_PASSWORD={password_of("admin")}"],
+    inserts: [
+      "insert into mix_session (id, name) values ('tenant:old', 'Last tour')",
+      "insert into console (session_id, name, range) values ('tenant:old', 'main', '1')",
+      """
+        with counted as (update mix_session set recalls = 1)
+        insert into recall
+        select session_id, 1, 'Opening', '\{"channels": [], "groups": []}', array['mic'], 'console',
+          name, now(), id, '', ''
+        from console
+        """,
+    ],
+    () => {
+      admin = log_in("admin")
+      _ = add_session(admin)
+      with db.Pool = db.new_pool(), db.Db = test_db.of_scene() {
+        _ = db.execute("update st_seat set tenant = 'tenant:old'")
+      }
+
+      expect admin.get("/sessions/tenant:old/safes").body == `{"channels":[]}`
+      expect admin.get("/sessions/tenant:old/cues").body == `{"cues":[],"standby":null}`
+      listed = admin.get("/sessions/tenant:old/recalls")
+      expect listed.json_at("items.0.cue") == "null" and listed.json_at("items.0.safe") == `["mic"]`
+    },
+  )
+}
+
 // ## A show that's held up
 
 // Locks a show's row, as a copy of the server that has frozen might. A transaction
@@ -1820,6 +1915,10 @@ fn writes_to(show: Show, console_path: Str, spare: TestClient, i: Int) -> List<(
     (ann.new_request("DELETE", "{console_path}/key", ""), 204),
     (ann.new_request("POST", "{path}/crew", named("bo")), 204),
     (ann.new_request("DELETE", "{path}/crew/{i}", ""), 404),
+    (console.new_request("PUT", "{path}/safes", safes_body(["mic"])), 204),
+    (console.new_request("PUT", "{path}/cues", cues_body([("{i}", "Opening")])), 204),
+    (console.new_request("PUT", "{path}/standby", naming(none)), 204),
+    (console.new_request("POST", "{path}/go", naming("1")), 409),
   ]
 }
 
@@ -1828,7 +1927,7 @@ test "whatever writes pile up in one show, they all get their turn, and another 
   with_server(() => {
     (stuck, other) = (ready_show(), ready_show("bo"))
     spare = add_console(stuck.ann, stuck.path, "spare")
-    (truck, kind) = (register(stuck.ann, stuck.path, "truck"), each(0..10))
+    (truck, kind) = (register(stuck.ann, stuck.path, "truck"), each(0..14))
 
     // An engineer's cue takes all of the session's locks before it's held up.
     _ = tasks.all(
