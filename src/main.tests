@@ -1775,6 +1775,31 @@ test "a GO's retry has its first reply, and leaves a standby that has been moved
   })
 }
 
+test "setting up a show and GO aren't applied again, when they're retried under a later key" {
+  with_server(() => {
+    gig = Gig()
+    (console_path, is_revoked) = (gig.console_path(gig.foh), each(false, true))
+    writes = [
+      ("PUT", "safes", safes_body(["mic"])),
+      ("PUT", "cues", cues_body([("1", "A")])),
+      ("PUT", "standby", naming("1")),
+      ("POST", "go", naming("1")),
+    ]
+
+    var console = copy gig.foh
+    for _ in 0..2 {
+      statuses = writes.map(((method, route, body)) => {
+        under(console, route).new_request(method, "{gig.path}/{route}", body).send().status()
+      })
+
+      expect statuses == [204, 204, 204, 201] and gig.history_size() == 1
+      expect standby_in(console.get("{gig.path}/cues")) is none
+      if is_revoked { _ = gig.admin.delete("{console_path}/key") }
+      console = with_key("renewed", ask_for_key(gig.admin, console_path))
+    }
+  })
+}
+
 test "whatever fails, GO both recalls and moves the standby, or does neither" {
   set_time_limit(5m)
   with_server(() => {
@@ -2179,7 +2204,13 @@ test "an admin is kept out of a session unless its crew lets them in" {
       show.ann.get("{show.path}/crew").text_at("items.0.id"),
     )
 
-    reads = ["crew", "consoles", "state", "snapshots", "snapshots/Opening", "recalls", "recalls/1"]
+    _ = show.ann.put("{show.path}/cues", cues_body([("1", "Opening")]))
+    _ = show.ann.put("{show.path}/standby", naming("1"))
+    reads = [
+      "crew", "consoles", "state", "snapshots", "snapshots/Opening", "safes", "cues", "recalls",
+      "recalls/1",
+    ]
+
     before = reads.map(read => show.ann.get("{show.path}/{read}").body)
     for read in reads { expect admin.get("{show.path}/{read}").status() == 404 }
     expect admin.get("/sessions").int_at("items.size") == 0
@@ -2193,6 +2224,10 @@ test "an admin is kept out of a session unless its crew lets them in" {
       admin.post("{show.scene_path("Opening")}/capture", ""),
       admin.delete(show.scene_path("Opening")),
       show.recall(admin, "Opening"),
+      admin.put("{show.path}/safes", safes_body(["mic"])),
+      admin.put("{show.path}/cues", cues_body([])),
+      admin.put("{show.path}/standby", naming(none)),
+      admin.post("{show.path}/go", naming("1")),
     ] {
       expect write.status() == 404
     }
@@ -2220,8 +2255,17 @@ test "an admin with a show of their own can't tell what another show has done" {
       _ = register(show.ann, show.path, "spare")
       _ = show.push(channels(9, 5))
       _ = show.save("Encore", channels(6, 8))
+      _ = show.set_safes(["mic"])
+      _ = show.desk.put("{show.path}/cues", cues_body([("1", "Encore")]))
+      _ = show.desk.put("{show.path}/standby", naming("1"))
       show.recall(show.desk, "Encore")
     })
+
+    for path in [show.path, own] {
+      _ = admin.put("{path}/cues", cues_body([("1", "Encore")]))
+      _ = admin.put("{path}/standby", naming("1"))
+      _ = admin.post("{path}/go", naming("1"))
+    }
 
     _ = register(admin, own, "spare")
     _ = admin.delete("{show.path}/crew/{ann_id}")
