@@ -2049,6 +2049,15 @@ type Action =
   | capture(SceneName)
   | delete(SceneName)
   | recall(sender: Sender, scene: SceneName, has_faders: Bool, is_band_safe: Bool)
+  | set_safes(is_mic: Bool, is_band: Bool)
+  | set_cues(Planned)
+  | set_standby(Mark?)
+  | go(sender: Sender, other_than_standby: Mark?)
+
+// A cue's label, and the rest of it. Its scope is every group of all channels.
+type Mark = one | two | three
+data Plan { mark: Mark, scene: SceneName, is_band_safe: Bool }
+type Planned = List<Plan> where it.size <= 3
 
 type Actions = List<Action> where it.size <= 24
 
@@ -2058,7 +2067,26 @@ data Model {
   is_spare_live: Bool = false,
   snapshots: Map<SceneName, Channels> = Map(),
   history: List<(Channels, Channels)> = [],
+  fired: List<Mark?> = [],
+  safes: List<Text> = [],
+  cues: List<Plan> = [],
+  standby: Mark? = none,
 }
+
+fn safes_named(is_mic: Bool, is_band: Bool) -> List<Text> {
+  [("mic", is_mic), ("band", is_band)].filter(pair => pair.1).map(pair => Text(pair.0))
+}
+
+fn plans_json(plans: [Plan]) -> Text {
+  listed = plans.map(plan => {
+    rest = all_body(plan.scene.name, if plan.is_band_safe { ["band"] } else { [] })
+    "\{\"label\":\"{plan.mark}\",{rest.trim_prefix("\{")}"
+  })
+
+  "[{listed.join(",")}]"
+}
+
+fn label_of(mark: Mark?) -> Text? { mark.map(named => Text(named.name)) }
 
 fn fits(state: Channels, is_spare: Bool) -> Bool {
   state.all((_, strip) => strip.fader <= if is_spare { 50 } else { 100 })
@@ -2085,6 +2113,10 @@ fn Loaded.number(self, recalls: Int) -> Int? {
   }
 }
 
+fn Model.pressed(self, other_than_standby: Mark?) -> Mark {
+  other_than_standby else @standby else :one
+}
+
 // Returns the status that the server should answer with.
 fn Model.apply(edit self, step: Int, action: Action) -> Int {
   match action {
@@ -2099,31 +2131,62 @@ fn Model.apply(edit self, step: Int, action: Action) -> Int {
       @snapshots[scene] = sent_at(step, loudness)
     }
     :capture(scene) => @snapshots[scene] = @live
-    :delete(scene) => if @snapshots.swap_remove(scene) is none { return 404 }
+    :delete(scene) => {
+      if @cues.any(cue => cue.scene == scene) { return 409 }
+      if @snapshots.swap_remove(scene) is none { return 404 }
+    }
     :recall(sender, scene, has_faders, is_band_safe) => {
       var next = copy (@snapshots.get(scene) else return 422)
       if sender != :engineer and (sender == :spare_desk) != @is_spare_live { return 409 }
       if is_band_safe { next["band"] = @live["band"] }
+      for label in @safes { next[label] = @live[label] }
       if not has_faders {
         for label, strip in @live { next[label].fader = strip.fader }
       }
 
       if not fits(next, @is_spare_live) { return 422 }
       @history.push((copy @live, copy next))
+      @fired.push(none)
       @live = next
       return 201
+    }
+    :set_safes(is_mic, is_band) => @safes = safes_named(is_mic, is_band)
+    :set_cues(cues) => {
+      if cues.any(cue => cues.count(other => other.mark == cue.mark) > 1) { return 400 }
+      if cues.any(cue => not @snapshots.has(cue.scene)) { return 422 }
+      @cues = cues
+      if cues.all(cue => cue.mark != @standby) { @standby = none }
+    }
+    :set_standby(mark) => {
+      if mark is not none and @cues.all(cue => cue.mark != mark) { return 422 }
+      @standby = mark
+    }
+    :go(sender, other) => {
+      if @pressed(other) != @standby { return 409 }
+      at = @cues.find_where(cue => cue.mark == @standby) else panic("the standby is a cue")
+      cue = @cues[at]
+      status = @apply(step, :recall(sender, cue.scene, true, cue.is_band_safe))
+      if status == 201 {
+        @fired[@fired.size - 1] = cue.mark
+        @standby = @cues.get(at + 1)?.mark
+      }
+
+      return status
     }
   }
 
   204
 }
 
-fn send(show: Show, spare: TestClient, step: Int, recalls: Int, action: Action) -> Reply {
+fn send(show: Show, spare: TestClient, step: Int, model: Model, action: Action) -> Reply {
   clients = [copy show.desk, copy spare, copy show.ann]
   match action {
     :push(is_spare, loudness, loaded) => {
       var body = state_body(sent_at(step, loudness))
-      if loaded.number(recalls) is some(number) { body = having_loaded(body, "{number}") }
+      if loaded.number(model.history.size) is some(number) {
+        body = having_loaded(body, "{number}")
+      }
+
       clients[Int(is_spare)].put("{show.path}/state", body)
     }
     :save(is_spare, scene, loudness) =>
@@ -2135,25 +2198,47 @@ fn send(show: Show, spare: TestClient, step: Int, recalls: Int, action: Action) 
       body = if has_faders { cue } else { cue.replace(`"fader",`, "") }
       clients[Int(sender)].post("{show.path}/recalls", body)
     }
+    :set_safes(is_mic, is_band) => show.set_safes(safes_named(is_mic, is_band))
+    :set_cues(cues) => spare.put("{show.path}/cues", object_of(1, "cues", plans_json(cues)))
+    :set_standby(mark) => show.ann.put("{show.path}/standby", naming(label_of(mark)))
+    :go(sender, other) =>
+      clients[Int(sender)].post("{show.path}/go", naming(label_of(model.pressed(other))))
   }
 }
 
-test "a main and a spare console agree with a plain model, refusals included" (actions: Actions) {
+test "a main and a spare console agree with a plain model, refusals included" (
+  actions: Actions,
+  has_cues: Bool,
+) {
   set_time_limit(5m)
   with_server(() => {
     show = Show()
     spare = add_console(show.ann, show.path, "spare", max_fader: 50)
     var model = Model { live: Map() }
-    opening: List<Action> = [:push(false, :quiet, :unsaid), :save(false, :opening, :loud)]
+    var opening: List<Action> = [:push(false, :quiet, :unsaid), :save(false, :opening, :loud)]
+    if has_cues {
+      cues = Mark.all.map(mark => Plan { mark, scene: :opening, is_band_safe: mark == :two })
+      opening += [:set_cues(cues), :set_standby(:one)]
+    }
+
     for step, action in opening + actions {
-      reply = send(show, spare, step, model.history.size, action)
+      reply = send(show, spare, step, model, action)
       expect reply.status() == model.apply(step, action)
       state = show.ann.get("{show.path}/state")
       expect channels_in(state) == model.live and state.int_at("last_recall") == model.history.size
       if reply.status() == 201 {
         expect reply.int_at("number") == model.history.size and channels_in(reply) == model.live
       }
+
+      listed = show.ann.get("{show.path}/cues")
+      expect listed.json_at("cues") == plans_json(model.cues)
+      expect standby_in(listed) == label_of(model.standby)
+      if action is :go(_, _) and reply.status() == 201 {
+        expect standby_in(reply) == label_of(model.standby)
+      }
     }
+
+    expect show.safes() == json.encode(model.safes)
 
     for scene in SceneName.all {
       saved = show.ann.get(show.scene_path(scene.name))
@@ -2165,6 +2250,7 @@ test "a main and a spare console agree with a plain model, refusals included" (a
     for at, sides in model.history {
       traced = show.ann.get("{show.path}/recalls/{at + 1}")
       expect (channels_in(traced, "before"), channels_in(traced, "after")) == sides
+      expect traced.json_at("recall.cue") == json.encode(label_of(model.fired[at]))
     }
   })
 }
