@@ -2351,6 +2351,7 @@ test "an admin with a show of their own can't tell what another show has done" {
       _ = admin.put("{path}/cues", cues_body([("1", "Encore")]))
       _ = admin.put("{path}/standby", naming("1"))
       _ = admin.post("{path}/go", naming("1"))
+      _ = admin.delete("{path}/snapshots/Encore")
     }
 
     _ = register(admin, own, "spare")

@@ -169,6 +169,59 @@ def shared_show(engineer):
         cues.result()
 
 
+def cued_show(engineer):
+    """Has eight people press GO through 300 cues, while the standing safes keep changing."""
+    path, key = new_show(engineer)
+    labels = [str(n) for n in range(1, 9)]
+    live = random_state(labels, 1, [])
+    scenes = {str(n): random_state(some(labels) + ["gone"], 1, []) for n in range(5)}
+    call(key, "PUT", f"{path}/state", {"channels": live}, 204)
+    for scene, channels in scenes.items():
+        call(key, "PUT", f"{path}/snapshots/{scene}", {"channels": channels}, 204)
+
+    def random_cue(n):
+        scope = {"channels": "all", "groups": some(GROUPS)}
+        safe = rng.sample(labels, rng.randint(0, 2))
+        return {"label": str(n), "scene": rng.choice(list(scenes)), "scope": scope, "safe": safe}
+
+    cues = [random_cue(n) for n in rng.sample(range(300), 300)]
+    call(key, "PUT", f"{path}/cues", {"cues": cues}, 204)
+    call(key, "PUT", f"{path}/standby", {"cue": cues[0]["label"]}, 204)
+
+    def press(token, port):
+        fired, standby = {}, cues[0]["label"]
+        while standby is not None:
+            reply = call(token, "POST", f"{path}/go", {"cue": standby}, 201, port, None, "not_on_standby")
+            if "number" in reply:
+                fired[reply["number"]] = reply
+            standby = reply["standby"]
+        return fired
+
+    # Each item is the standing safes, with the recalls that were certainly applied under them.
+    spans = []
+    with ThreadPoolExecutor(8) as pool:
+        people = [pool.submit(press, token, port) for token in [key, engineer] for port in PORTS * 2]
+        while not all(person.done() for person in people):
+            safes = some(labels)
+            call(key, "PUT", f"{path}/safes", {"channels": safes}, 204, rng.choice(PORTS))
+            first = call(key, "GET", f"{path}/state")["last_recall"] + 1
+            time.sleep(0.05)
+            spans.append((safes, range(first, call(key, "GET", f"{path}/state")["last_recall"] + 1)))
+        answered = {n: reply for person in people for n, reply in person.result().items()}
+
+    standing = {number: safes for safes, numbers in spans for number in numbers}
+    assert sorted(answered) == list(range(1, len(cues) + 1))
+    for number, (cue, following) in enumerate(zip(cues, cues[1:] + [{"label": None}]), 1):
+        entry, snapshot = call(key, "GET", f"{path}/recalls/{number}")["recall"], scenes[cue["scene"]]
+        assert entry["cue"] == cue["label"] and entry["scene"] == cue["scene"], entry
+        assert entry["scope"] == {**cue["scope"], "channels": [c for c in live if c in snapshot]}, entry
+        possible = [standing[number]] if number in standing else [[]] + [safes for safes, _ in spans]
+        own = cue["safe"]
+        assert entry["safe"] in [own + [c for c in safes if c not in own] for safes in possible], entry
+        live = recalled(live, snapshot, entry)
+        assert answered[number] == {"number": number, "channels": live, "standby": following["label"]}
+
+
 def escaped_label(n):
     """Returns a name of 32 bytes, each of which takes six in JSON."""
     return "".join(chr(0x10 + int(digit)) for digit in f"{n:032}")
@@ -204,6 +257,35 @@ def largest_show(engineer):
     call(key, "PUT", f"{path}/state", {"channels": random_state(labels + ["513"], 0, [])}, 400)
 
 
+def longest_show(engineer):
+    """Sends 1,000 cues in 16 MiB, and as many safes as fit, and fires a cue on the largest state."""
+    path, key = new_show(engineer)
+    labels = [f"{n:012}" for n in range(512)]
+    buses = [escaped_label(n) for n in range(128)]
+    live, snapshot = (random_state(labels, 16, buses) for _ in range(2))
+    call(key, "PUT", f"{path}/state", {"channels": live}, 204)
+    call(key, "PUT", f"{path}/snapshots/big", {"channels": snapshot}, 204)
+
+    scope = {"channels": labels, "groups": GROUPS}
+    cues = [
+        {"label": escaped_label(n), "scene": "big", "scope": scope, "safe": labels[:1] * 512}
+        for n in range(1000)
+    ]
+    assert 15 << 20 < len(json.dumps({"cues": cues})) <= 16 << 20
+    for retry_key in "cues", "cues", None:
+        call(key, "PUT", f"{path}/cues", {"cues": cues}, 204, retry_key=retry_key)
+    assert call(key, "GET", f"{path}/cues") == {"cues": cues, "standby": None}
+
+    call(key, "PUT", f"{path}/safes", {"channels": labels[:-1] * 2000}, 204)
+    call(key, "PUT", f"{path}/standby", {"cue": cues[-2]["label"]}, 204)
+    after = {**live, labels[-1]: snapshot[labels[-1]]}
+    for _ in range(2):
+        fired = call(key, "POST", f"{path}/go", {"cue": cues[-2]["label"]}, 201, retry_key="go")
+        assert fired == {"number": 1, "channels": after, "standby": cues[-1]["label"]}
+    entry = call(key, "GET", f"{path}/recalls")["items"][0]
+    assert entry["safe"] == labels[:1] * 512 + labels[1:-1]
+
+
 def merged_show(engineer):
     """Recalls two halves into a live state that's twice the size of any push, and captures it."""
     path, key = new_show(engineer)
@@ -223,8 +305,10 @@ try:
         start(port)
     engineer = call(None, "POST", "/login", ADMIN)["token"]
     shared_show(engineer)
+    cued_show(engineer)
     busy_show(engineer)
     largest_show(engineer)
+    longest_show(engineer)
     merged_show(engineer)
 finally:
     stop_all()
