@@ -35,8 +35,8 @@ None.
 - A console needn't be the live one to set the standing safes, the running order or the standby.
 - A GO's retry has the `standby` of its first reply, even if someone has moved the standby since.
   Moving it, or editing the running order or the standing safes, doesn't supersede a retry.
-- A label that's empty or too long gets 400 from every route, and so does leaving `cue` out.
-  A running order with a repeated label gets 400 before any scene is looked up.
+- A label that's empty or too long gets 400 from every route, and so does leaving `cue` out. A
+  running order with a repeated label gets 400 before any scene is looked up.
 - A safe channel's "before" is the live state: the last push, with the recalls since.
 - A session has one live state, which belongs to the console that pushed last. Its consoles share
   its snapshots. Desks that mix at the same time, such as front of house and monitors, need a

@@ -3,6 +3,7 @@
 An HTTP service on Postgres for a touring show. Consoles push their state and their snapshots into
 the show's session. A recall names a snapshot, a scope and the safe channels, and gets back the state
 that the console should load. Each recall is kept in a history, with the state before and after it.
+A session also holds the show's running order, which GO steps through, and its standing safes.
 
 ## Running it
 Build it with `stet build`, which writes tmp/main. It needs Postgres 14 or later.
@@ -16,6 +17,9 @@ answers to. Any number of copies can share the database.
 A show that's held up, as by a lock in the database, doesn't delay the others. But seven shows that
 are held up at once can delay the rest, since each holds two of a copy's 16 database connections.
 SQL_POOL sets how many it has.
+
+Upgrade every copy before a show sets standing safes. An older build doesn't know them, so the
+database refuses its recalls that leave one out, and they get 500.
 
 ## A first recall
 ```sh
@@ -44,6 +48,44 @@ api $me GET $show/recalls
 Levels are in tenths of a decibel, and `q` is in hundredths. The groups are `fader`, `mute`, `gain`,
 `eq` and `sends`. A band's shape is `bell`, `low_shelf`, `high_shelf`, `high_pass`, `low_pass` or
 `notch`. Every field but `last_recall` is required, and an unknown one is refused.
+
+## A short show
+This goes on from the first recall.
+```sh
+# Set up: a second scene, the channels that no recall may touch, and the running order.
+api $key PUT $show/snapshots/Speech '{"channels": {
+  "mic": {"fader": 0, "mute": false, "gain": 300, "eq": [], "sends": {}},
+  "keys": {"fader": -600, "mute": false, "gain": 200, "eq": [], "sends": {}}}}'
+api $me PUT $show/safes '{"channels": ["mic"]}'
+api $me PUT $show/cues '{"cues": [
+  {"label": "1", "scene": "Opening", "scope": {"channels": "all", "groups": ["fader", "mute"]}, "safe": []},
+  {"label": "2", "scene": "Speech", "scope": {"channels": "all", "groups": ["fader"]}, "safe": []},
+  {"label": "2.5", "scene": "Opening", "scope": {"channels": ["keys"], "groups": ["fader"]}, "safe": []}]}'
+api $me PUT $show/standby '{"cue": "1"}'
+
+# Run it. The mic stays at -35 throughout.
+api $key POST $show/go '{"cue": "1"}'    # keys 0, and the standby is "2"
+api $key POST $show/go '{"cue": "1"}'    # A double press: 409 not_on_standby
+api $key POST $show/go '{"cue": "2"}'    # keys -600, and the standby is "2.5"
+api $key POST $show/go '{"cue": "2.5"}'  # keys 0, and the standby is null
+```
+**Standing safes** count as listed in every recall's `safe`, GO included. Each has to be a live
+channel when it's set, and at each recall. They don't affect a push.
+
+**`"all"`** is each live channel that the snapshot has too, when the recall is applied. So a guest's
+mic that was added later is left alone. Any scope may use it.
+
+**The running order** has up to 1,000 cues, in 16 MiB. Each has its own label, of 1 to 32 bytes, and
+a scene that has a snapshot. That snapshot can be replaced but not deleted, and GO uses it as it is
+then. A cue's channels are only checked at GO. When the list is replaced, the standby keeps its label
+if that's still there, and otherwise becomes null. Set the standby to start, to skip or to go back.
+
+**GO** names the cue on standby, recalls it and moves the standby on by one. It's a recall in every
+way, so all of the next section applies to it. A refusal or a retry doesn't move the standby, and a
+retry has the `standby` of its first reply. `GET …/cues` has the current one.
+
+**A history entry** has GO's label as `cue`, or else null. Its `scope` names each channel, in the
+live state's order for `"all"`, and its `safe` has the recall's own and then the other standing safes.
 
 ## Keeping a console in step
 **A console should push its state just before a recall,** since the service only knows a safe
@@ -99,6 +141,10 @@ An engineer sends the token from a login, and a console sends its key. `…` is 
 | `PUT …/snapshots/:scene` | Console | Saves or replaces a scene's snapshot |
 | `POST …/snapshots/:scene/capture` | Both | Does that with the live state |
 | `GET …/snapshots`, `GET`, `DELETE …/snapshots/:scene` | Both | Lists them, or reads or deletes one |
+| `PUT`, `GET …/safes` | Both | Replaces or reads the standing safes, as `channels` |
+| `PUT`, `GET …/cues` | Both | Replaces the running order's `cues`, or reads them with the `standby` |
+| `PUT …/standby` | Both | Sets the `cue` that GO fires next, or null |
+| `POST …/go` | Both | Fires the `cue` on standby, and returns its `number`, the `channels` and the new `standby` |
 | `POST …/recalls` | Both | Applies a recall, and returns its `number` and the `channels` to load |
 | `GET …/recalls` | Both | The history, oldest first |
 | `GET …/recalls/:number` | Both | One recall, with the state `before` and `after` it |
@@ -107,19 +153,33 @@ A list has up to 100 `items`, and a `next` to pass as `?after=`. A malformed req
 refused push or recall has a `code`, and the `channel` at fault if there is one: `unknown_scene`,
 `unknown_channel`, `not_in_snapshot` and `out_of_range` are 422, and `no_live_state`,
 `not_live_console`, `superseded` and `recall_not_loaded` are 409. NOTES.md has the reasons.
+The running order adds 422 `unknown_scene` and 409 `scene_in_use`, which name the first such `cue`,
+422 `unknown_cue`, and 409 `not_on_standby`, which has the `standby` and comes before GO's other
+refusals.
 
 ## What's proved, and what's tested
-**Proved of a recall,** for any live state, snapshot and request:
-- A safe channel is identical afterward, and no channel is added or lost.
+**Proved of a recall,** for any live state, snapshot, standing safes and request:
+- A safe channel is identical afterward, whether it's the recall's own or a standing one, and no
+  channel is added or lost.
+- `"all"` is exactly the channels that both the live state and the snapshot have.
 - A parameter that's in scope on a channel that isn't safe equals the snapshot's, and every other
   parameter is unchanged.
 - From a live state that's in range, it's refused only if the scene has no snapshot, nothing has
   been pushed, it comes from another console, it names a channel that's missing, or it would load a
   value that's out of range. The refusal's code is one that applies, and a channel that it names is
   at fault in that way. A refusal changes nothing.
-- It takes the next number, and makes one history entry to be saved. That has the scene, scope and
-  safe channels that were asked for, and the live state from before it. Its `after` is the live
-  state that's handed back to be saved.
+- It takes the next number, and makes one history entry to be saved. That has the scene and the
+  scope that were asked for, with the channels named, its own and the standing safe channels, and the
+  live state from before it. Its `after` is the live state that's handed back to be saved.
+- A plain recall leaves the standby alone, and its entry has no `cue`.
+
+**Proved of GO:** it only recalls if its label is the standby that was read, and then only once. It
+recalls the cue that was read for that label, and the entry has the label. The change that applies it
+also sets the standby to the label that was read as the next. Finding that cue and the next is only
+tested.
+
+**Proved of new standing safes:** they're accepted exactly when the live state has each name, and are
+then just those names. Otherwise nothing changes.
 
 **Proved of a recall's answer,** from the history entry and the live state that were read for it: a
 retry is only given channels that equal the live ones, while that recall is the last and its console
@@ -133,8 +193,8 @@ range, or the last recall's number.
 **Proved of every change** to the live state or a snapshot, including those of routes added later:
 - A live state that's in range stays in range.
 - The live state only changes in two ways. Either the calling console becomes the live one, with its
-  own range, or the count of recalls goes up by one and the live console and its range stay the
-  same.
+  own range, or the count of recalls goes up by one and the live console, its range and every
+  channel that's a standing safe stay the same.
 - A new snapshot is in the range of the console that sent it, or is a copy of the live state.
 - No change touches both, so a recall leaves its snapshot alone, and saving one moves no fader.
 
@@ -152,6 +212,8 @@ it's the check that's proved. The database refuses any commit that would break o
 - A history entry is never changed or deleted.
 - The live state's range is the one declared for the live console, and a declared range never
   changes.
+- A new history entry lists every standing safe.
+- Every cue's scene has a snapshot, and the standby is null or one of the cues.
 
 **Only tested:**
 - Loading the right rows, saving them and replying. A main and a spare console are checked against a
@@ -160,10 +222,16 @@ it's the check that's proved. The database refuses any commit that would break o
   isn't applied again, even after a failure or under a later key, however the first one ended.
 - That a push with `last_recall` doesn't undo a cue that it races, and that the live state's
   `last_recall` belongs with its channels.
+- That a recall keeps the standing safes that it races, that one of many GOs fires, and that GO both
+  recalls and moves the standby or does neither, whatever fails. Eight people run a show of 300 cues
+  on two real servers.
+- Saving and reading the running order and the standby, their refusals, and their races with GO and
+  with a snapshot's deletion. The order of an entry's channels and standing safes.
 - That a retry gets its first reply whenever that's still live, and is told from a first attempt.
 - That only a session's crew and consoles can see or change it, which keeps out an admin too. One
   test compares an outsider's replies with and without another show's data, but not how long they
   take.
 - That writes which pile up in one show don't delay another show's cues.
 - When a console's key ends, that it outlasts the engineer who made it, and what's listed of it.
-- The limits on a state and on names, from both sides, and that the largest state gets through.
+- The limits on a state, a running order and names, from both sides, and that the largest state and
+  running order get through.
