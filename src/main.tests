@@ -1591,6 +1591,22 @@ test "the standby keeps its label in a new running order, or becomes null for go
   })
 }
 
+test "the database refuses a standby that isn't a cue" {
+  with_server(() => {
+    gig = tonight()
+    with db.Pool = db.new_pool(), db.Db = test_db.of_scene() {
+      expect db.execute("update mix_session set standby = '7'") fails error.Error {
+        status: 409,
+        ..,
+      }
+
+      expect db.execute("delete from cue") fails error.Error { status: 409, .. }
+    }
+
+    expect gig.standby() == "1"
+  })
+}
+
 test "a standby that races the removal of its cue ends up null" {
   with_server(() => {
     (gig, body) = (tonight(), cues_body([("2.5", "C")]))
