@@ -1,9 +1,14 @@
 # Notes
 
 ## Open questions
-None.
+- Should an undo restore a channel that has become a standing safe since the recall? The ticket for
+  undo only names the channels that were safe in the recall, but an undo is a recall, so rule 11
+  holds. That channel keeps its live values and is in the undo's `safe`, and the rest is restored. To
+  restore it too, take it out of the standing safes before the undo.
 
 ## Rules that must always hold
+An undo is a recall, whose snapshot is the live state from just before the one that it takes back.
+
 1. A recall never changes anything on a safe channel.
 2. A recall never changes anything outside its scope.
 3. After a recall, whatever is in scope and not safe is exactly as the snapshot has it.
@@ -20,6 +25,9 @@ None.
 12. GO fires only the cue on standby, and moves the standby on by exactly one: both or neither,
     however many people press it at once.
 13. Every cue in the running order has a snapshot, even when an edit races a delete.
+14. An undo changes nothing outside the scope of the recall that it takes back.
+15. A recall is undone once at most, however many people press at once.
+16. An undo restores the mix and the standby together, or is refused and changes nothing.
 
 ## Other rules
 - A recall that would load a value outside the live console's range is refused, and nothing is
@@ -33,8 +41,16 @@ None.
   of times.
 - A scope of `"all"` is empty if the live state and the snapshot have no channel in common.
 - A console needn't be the live one to set the standing safes, the running order or the standby.
-- A GO's retry has the `standby` of its first reply, even if someone has moved the standby since.
-  Moving it, or editing the running order or the standing safes, doesn't supersede a retry.
+- The retry of a GO or an undo has the `standby` of its first reply, even if someone has moved the
+  standby since. Moving it, or editing the running order or the standing safes, doesn't supersede a
+  retry.
+- An undo is for whichever console is live, even if the recall was for another. So after a spare has
+  taken over, it gets `out_of_range` if a value that it would restore doesn't fit the spare.
+- An undo gets `unknown_channel` for a missing channel that was only safe in the recall, too.
+- Undoing a GO puts its label back on standby even if the standby has been moved since, or the cue
+  with that label has been edited.
+- An undo's `number` gets 400 unless it's an integer that fits in 64 signed bits. A negative one gets
+  `not_last_recall`.
 - A label that's empty or too long gets 400 from every route, and so does leaving `cue` out. A
   running order with a repeated label gets 400 before any scene is looked up.
 - A safe channel's "before" is the live state: the last push, with the recalls since.
