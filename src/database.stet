@@ -153,5 +153,14 @@ pub Migrations is db.Schema {
     ),
     // The label of the cue that GO fired. It has no key, since the entry outlasts the cue.
     db.step("add_recall_cue", "alter table recall add column cue text").ignorable(),
+    // The recall that an undo took back. Only the next entry can name it, so it's undone once at
+    // most. The entries from before this step have a null, and needn't be read.
+    db.step(
+      "add_recall_undoes",
+      """
+        alter table recall add column undoes bigint,
+          add constraint undo_follows_its_recall check (undoes = number - 1) not valid
+        """,
+    ).ignorable(),
   ]
 }

@@ -477,7 +477,7 @@ test "the database refuses to rewrite the history" {
 
 // Commits a count of recalls, and an entry that has this number if there's one, as a faulty route
 // might.
-fn write_history(count: Int, number: Int?) {
+fn write_history(count: Int, number: Int?, undoes: Int? = none) {
   with db.Pool = db.new_pool(), db.Db = test_db.of_scene() {
     db.transaction(tx => {
       _ = tx.execute("update mix_session set recalls = {count}")
@@ -485,7 +485,7 @@ fn write_history(count: Int, number: Int?) {
         _ = tx.execute("""
           insert into recall
           select session_id, {n}, scene, scope, safe, by_kind, by_name, applied_at, console_id,
-            before, after
+            before, after, null, null, {undoes}
           from recall where number = 1
           """)
       }
@@ -1868,7 +1868,7 @@ test "a GO that races a skip doesn't undo it" {
   })
 }
 
-test "a session from before the running order has none, and its entries have no cue" {
+test "a session from before the running order has none, and its entries have no cue or undoes" {
   old_steps = database.Migrations.steps[..20]
   test_db.run(
     main,
@@ -1896,8 +1896,38 @@ test "a session from before the running order has none, and its entries have no 
       expect admin.get("/sessions/tenant:old/cues").body == `{"cues":[],"standby":null}`
       listed = admin.get("/sessions/tenant:old/recalls")
       expect listed.json_at("items.0.cue") == "null" and listed.json_at("items.0.safe") == `["mic"]`
+      expect listed.json_at("items.0.undoes") == "null"
     },
   )
+}
+
+// ## Undo
+
+test "the entry of a GO or a plain recall has a null undoes" {
+  with_server(() => {
+    gig = tonight()
+    _ = gig.go(gig.foh, "1")
+    _ = gig.recall(gig.foh, "B")
+    listed = gig.admin.get("{gig.path}/recalls")
+    for at in 0..2 {
+      expect listed.json_at("items.{at}.undoes") == "null"
+      expect gig.entry(at + 1).json_at("recall.undoes") == "null"
+    }
+  })
+}
+
+test "the database refuses a second undo of a recall" {
+  with_server(() => {
+    show = ready_show()
+    _ = show.recall(show.desk, "Opening")
+    write_history(count: 2, number: 2, undoes: 1)
+    expect write_history(count: 3, number: 3, undoes: 1) fails error.Error {
+      cause: :constraint("undo_follows_its_recall"),
+      ..,
+    }
+
+    expect show.ann.get("{show.path}/recalls/2").int_at("recall.undoes") == 1
+  })
 }
 
 // ## A show that's held up

@@ -109,6 +109,7 @@ fn answer_go(attempt: Attempt, edit tx: Tx, fired: Fired) -> GoAnswer? {
 data Entry is Row {
   number: Int,
   cue: Text?,
+  undoes: Int?,
   scene: Text,
   scope: AsText<Scope>,
   safe: List<Text>,
