@@ -123,9 +123,15 @@ pub data Applied is Row {
 }
 
 // `asker` is the console that wants the recall, or none if an engineer does.
-pub fn Desk.recall(edit self, snapshot: Channels, request: Request, asker: Int?) -> Applied {
+pub fn Desk.recall(
+  edit self,
+  snapshot: Channels,
+  wanted: Wanted,
+  own_safe: [Label],
+  asker: Int?,
+) -> Applied {
   claim if fails { identical(self, old self) }
-  spec treated_as_safe = recall.all_safes(request.safe, (old @session).safes.value)
+  spec treated_as_safe = recall.all_safes(own_safe, (old @session).safes.value)
   claim if (old self).is_in_range() {
     succeeds
       == (old @live is some(was)
@@ -134,7 +140,7 @@ pub fn Desk.recall(edit self, snapshot: Channels, request: Request, asker: Int?)
           was.channels.value,
           was.range.value,
           snapshot,
-          request.scope.resolve(was.channels.value, snapshot),
+          wanted.resolve(was.channels.value, snapshot),
           treated_as_safe,
         ))
   }
@@ -147,7 +153,7 @@ pub fn Desk.recall(edit self, snapshot: Channels, request: Request, asker: Int?)
         was.channels.value,
         was.range.value,
         snapshot,
-        request.scope.resolve(was.channels.value, snapshot),
+        wanted.resolve(was.channels.value, snapshot),
         treated_as_safe,
       )
   }
@@ -175,12 +181,12 @@ pub fn Desk.recall(edit self, snapshot: Channels, request: Request, asker: Int?)
   }
 
   claim if succeeds {
-    recall.keeps_safe(result.before.value, result.after.value, request.safe)
+    recall.keeps_safe(result.before.value, result.after.value, own_safe)
       and recall.keeps_safe(result.before.value, result.after.value, old @session.safes.value)
   }
 
   claim if succeeds {
-    result.scope.value == request.scope.resolve(result.before.value, snapshot)
+    result.scope.value == wanted.resolve(result.before.value, snapshot)
       and result.safe == treated_as_safe
   }
 
@@ -200,8 +206,8 @@ pub fn Desk.recall(edit self, snapshot: Channels, request: Request, asker: Int?)
     fail error.conflict("Another console is live. Push your state first.", code: "not_live_console")
   }
 
-  scope = request.scope.resolve(live.channels.value, snapshot)
-  safe = recall.all_safes(request.safe, @session.safes.value)
+  scope = wanted.resolve(live.channels.value, snapshot)
+  safe = recall.all_safes(own_safe, @session.safes.value)
   after = recall.apply(live.channels.value, live.range.value, snapshot, scope, safe)
   before = replace(edit live.channels, AsText(after))
   @session.recalls += 1

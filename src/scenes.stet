@@ -42,10 +42,11 @@ pub fn Scene.recall(edit self, request: Request, asker: Int?) -> Applied {
   claim (fails error.Error(failure) and failure.code == "unknown_scene") == (old @snapshot is none)
   claim fails == (old @snapshot is none or Desk.recall failed)
   claim if fails { identical(self, old self) }
-  claim before Desk.recall(_, channels, asked, by) {
+  claim before Desk.recall(_, channels, wanted, safe, by) {
     old @snapshot is some(saved)
       and identical(channels, saved.channels.value)
-      and asked == request
+      and wanted == request.scope
+      and safe == request.safe
       and by == asker
   }
 
@@ -63,5 +64,5 @@ pub fn Scene.recall(edit self, request: Request, asker: Int?) -> Applied {
 
   snapshot =
     @snapshot else fail error.new(422, "That scene has no snapshot.", code: "unknown_scene")
-  @desk.recall(snapshot.channels.value, request, asker)
+  @desk.recall(snapshot.channels.value, request.scope, request.safe, asker)
 }

@@ -265,13 +265,18 @@ pub fn go(edit tx: Tx, attempt: Attempt, label: CueLabel) -> Fired {
 pub type Step { label: CueLabel, next: CueLabel? }
 
 data NewEntry is Row {
-  cue: Text?,
+  cue: Text? = none,
   scene: Text,
   by_kind: access.Kind,
   by_name: Text,
   applied_at: Moment,
   attempt_id: Text,
   applied: Applied,
+}
+
+fn new_entry(edit tx: Tx, attempt: Attempt, scene: Str, take applied: Applied) -> NewEntry {
+  (by_kind, by_name) = access.signature(edit tx, attempt.operator)
+  NewEntry { scene, by_kind, by_name, applied_at: Clock.now(), attempt_id: attempt.id, applied }
 }
 
 // Applies a recall, and returns its number in the history. The session stays locked until the
@@ -323,17 +328,8 @@ pub fn apply_recall(edit tx: Tx, attempt: Attempt, request: Request, step: Step?
   })
 
   number = applied.number
-  (by_kind, by_name) = access.signature(edit tx, operator)
-  entry = NewEntry {
-    cue: step.map(taken => Text(taken.label)),
-    scene: request.scene,
-    by_kind,
-    by_name,
-    applied_at: Clock.now(),
-    attempt_id: attempt.id,
-    applied,
-  }
-
+  var entry = new_entry(edit tx, attempt, request.scene, applied)
+  entry.cue = step.map(taken => Text(taken.label))
   add_to_history(edit tx, operator, entry)
   number
 }
