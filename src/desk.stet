@@ -221,6 +221,27 @@ pub fn Desk.recall(
   }
 }
 
+// What an undo needs of a history entry. `listed_cue` is a GO's label, if that's still in the
+// running order.
+pub data Past is Row {
+  scene: Text,
+  undoes: Int?,
+  listed_cue: CueLabel?,
+  scope: AsText<Scope>,
+  safe: List<Label>,
+  before: AsText<Channels>,
+}
+
+// Takes a recall back, by recalling what was there before it. So a channel that has become a
+// standing safe since is left alone.
+pub fn Desk.undo(edit self, past: Past, asker: Int?) -> Applied {
+  scope = past.scope.value
+  wanted = Wanted { channels: :named(scope.channels), groups: scope.groups }
+  applied = @recall(past.before.value, wanted, past.safe, asker)
+  if past.listed_cue is some(label) { @session.standby = label }
+  applied
+}
+
 pub fn check_range(channels: Channels, range: Range) {
   if range.first_outside(channels) is some(channel) {
     fail Refusal { reason: :out_of_range, channel }

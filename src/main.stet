@@ -41,9 +41,9 @@ claim never uses Db.write except [
   access.replace_key,
 ]
 
-// So the claims of `apply_recall` cover every recall, and every entry of the history.
-claim never uses desk.Desk.recall except [store.apply_recall]
-claim never uses store.add_to_history except [store.apply_recall]
+// So the claims of `apply_recall` and `undo` cover every recall, and every entry of the history.
+claim never uses desk.Desk.recall except [store.apply_recall, store.undo]
+claim never uses store.add_to_history except [store.apply_recall, store.undo]
 
 fn add_routes(edit router: http.Router<Text>) {
   router.with(http.Options { max_body: 65_536 }, group => {

@@ -1930,6 +1930,217 @@ test "the database refuses a second undo of a recall" {
   })
 }
 
+fn trio(mic: Level, keyboard: Level, bass: Level) -> Channels {
+  var mixed = faders(mic, keyboard)
+  mixed["bass"] = Channel { ..channel(0), fader: bass }
+  mixed
+}
+
+// Each cue recalls every channel's fader, with the mic safe.
+fn Gig.set_cues_sparing_mic(self, cues: [(Text, Text)]) {
+  body = cues_body(cues).replace(`"safe":[]`, `"safe":["mic"]`)
+  expect @admin.put("{@path}/cues", body).status() == 204
+}
+
+// A gig with two cues and no standing safes. FOH has pushed `trio(-35, -600, -500)`, and the
+// standby is "1".
+fn matinee() -> Gig {
+  gig = Gig(spare_min: -900)
+  gig.save("A", trio(-900, 0, -100))
+  gig.save("B", trio(-800, -200, -300))
+  expect gig.push(gig.foh, trio(-35, -600, -500)).status() == 204
+  gig.set_cues_sparing_mic([("1", "A"), ("2", "B")])
+  expect gig.set_standby("1").status() == 204
+  gig
+}
+
+// The same, after GO on "1".
+fn early_cue() -> Gig {
+  gig = matinee()
+  expect_fired(gig.go(gig.admin, "1"), 1, trio(-35, 0, -100), "2")
+  gig
+}
+
+fn numbered(number: Int) -> Text { json.object().put("number", number).finish() }
+
+fn Gig.undo(self, client: TestClient, number: Int) -> Reply {
+  client.post("{@path}/undo", numbered(number))
+}
+
+test "an undo restores the mix and the standby, and is listed in the history" {
+  with_server(() => {
+    gig = early_cue()
+    expect_fired(gig.undo(gig.admin, 1), 2, trio(-35, -600, -500), "1")
+    expect channels_in(gig.state()) == trio(-35, -600, -500)
+    expect gig.state().int_at("last_recall") == 2 and gig.standby() == "1"
+
+    (first, second) = (gig.entry(1), gig.entry(2))
+    expect first.text_at("recall.cue") == "1" and first.json_at("recall.undoes") == "null"
+    expect second.json_at("recall.undoes") == "1" and second.json_at("recall.cue") == "null"
+    expect second.text_at("recall.scene") == "A" and second.json_at("recall.safe") == `["mic"]`
+    expect second.json_at("recall.scope") == `{"channels":["mic","keys","bass"],"groups":["fader"]}`
+    expect channels_in(second, "before") == trio(-35, 0, -100)
+    expect channels_in(second, "after") == trio(-35, -600, -500)
+    expect gig.admin.get("{gig.path}/recalls").json_at("items.1") == second.json_at("recall")
+
+    expect_fired(gig.go(gig.admin, "1"), 3, trio(-35, 0, -100), "2")
+  })
+}
+
+test "an undo takes back what was pushed in its scope, and keeps the rest" {
+  with_server(() => {
+    gig = early_cue()
+    var mixed = trio(-20, -50, -100)
+    mixed["keys"].mute = true
+    mixed["guest"] = Channel { ..channel(0), fader: -70 }
+    expect gig.push(gig.foh, mixed).status() == 204
+
+    mixed["keys"].fader = -600
+    mixed["bass"].fader = -500
+    expect_fired(gig.undo(gig.foh, 1), 2, mixed, "1")
+    expect gig.entry(2).text_at("recall.by_name") == "FOH"
+  })
+}
+
+test "only the last recall can be undone, and not if it's an undo" {
+  with_server(() => {
+    gig = matinee()
+    for number in [0, 1] {
+      expect_conflict(gig.undo(gig.admin, number), "not_last_recall", 0)
+    }
+
+    _ = gig.go(gig.admin, "1")
+    expect_fired(gig.go(gig.admin, "2"), 2, trio(-35, -200, -300), none)
+    for number in [1, 0, -1, 3, Int.max_value()] {
+      expect_conflict(gig.undo(gig.admin, number), "not_last_recall", 2)
+    }
+
+    expect_fired(gig.undo(gig.admin, 2), 3, trio(-35, 0, -100), "2")
+    for client in [gig.admin, gig.spare] {
+      expect_conflict(gig.undo(client, 2), "not_last_recall", 3)
+      expect refusal_in(gig.undo(client, 3)) == "409 is_undo"
+    }
+
+    expect gig.history_size() == 3
+
+    // That comes before `no_live_state` too.
+    show = Show()
+    expect_conflict(show.desk.post("{show.path}/undo", numbered(0)), "not_last_recall", 0)
+  })
+}
+
+test "of ten undos at once, one is applied" {
+  with_server(() => {
+    gig = early_cue()
+    clients = each([copy gig.admin, copy gig.admin], [copy gig.foh, copy gig.admin])
+    set_peer("sql", :slow(20ms))
+    replies = tasks.map_index(10, i => gig.undo(clients[i % 2], 1))
+    expect replies.count(reply => reply.status() == 201) == 1
+    for reply in replies {
+      if reply.status() != 201 { expect_conflict(reply, "not_last_recall", 2) }
+    }
+
+    expect gig.history_size() == 2 and gig.standby() == "1"
+  })
+}
+
+test "undoing a plain recall leaves the standby, and the channels that were out of scope" {
+  with_server(() => {
+    gig = matinee()
+    _ = gig.set_standby("2")
+    body = `{"scene":"A","scope":{"channels":["keys"],"groups":["fader"]},"safe":[]}`
+    expect channels_in(gig.admin.post("{gig.path}/recalls", body)) == trio(-35, 0, -500)
+    _ = gig.push(gig.foh, trio(-35, 0, -450))
+    expect_fired(gig.undo(gig.admin, 1), 2, trio(-35, -600, -450), "2")
+    expect gig.standby() == "2"
+  })
+}
+
+test "an undo works after its cue and its snapshot have gone" {
+  with_server(() => {
+    gig = early_cue()
+    gig.set_cues_sparing_mic([("2", "B")])
+    expect gig.admin.delete("{gig.path}/snapshots/A").status() == 204
+    expect_fired(gig.undo(gig.admin, 1), 2, trio(-35, -600, -500), "2")
+    expect gig.entry(2).text_at("recall.scene") == "A" and gig.standby() == "2"
+  })
+}
+
+test "an undo is sent, retried and superseded as GO is" {
+  with_server(() => {
+    gig = early_cue()
+    expect_conflict(gig.undo(gig.spare, 5), "not_last_recall", 1)
+    expect refusal_in(gig.undo(gig.spare, 1)) == "409 not_live_console"
+
+    first = gig.undo(under(gig.foh, "u1"), 1)
+    expect_fired(first, 2, trio(-35, -600, -500), "1")
+    again = gig.undo(under(gig.foh, "u1"), 1)
+    expect again.status() == 201 and again.body == first.body
+    expect_conflict(gig.push_after(gig.foh, "1", trio(-35, 0, -100)), "recall_not_loaded", 2)
+
+    expect gig.go(gig.admin, "1").status() == 201
+    expect_conflict(gig.undo(under(gig.foh, "u1"), 1), "superseded", 2)
+    expect gig.standby() == "2" and gig.history_size() == 3
+  })
+}
+
+test "a refused undo changes nothing" {
+  with_server(() => {
+    gig = early_cue()
+    expect gig.push(gig.foh, faders(-35, 0)).status() == 204
+    expect refusal_in(gig.undo(gig.admin, 1)) == "422 unknown_channel bass"
+    for bad in [
+      "\{}",
+      `{"number":null}`,
+      `{"number":"1"}`,
+      `{"number":1.5}`,
+      `{"number":9223372036854775808}`,
+    ] {
+      expect gig.admin.post("{gig.path}/undo", bad).status() == 400
+    }
+
+    expect gig.undo(Gig().foh, 1).status() == 404
+    expect channels_in(gig.state()) == faders(-35, 0)
+    expect gig.standby() == "2" and gig.history_size() == 1
+  })
+}
+
+test "a channel is safe in an undo if it was in the recall, or is a standing safe now" {
+  with_server(() => {
+    gig = matinee()
+    _ = gig.set_safes(["bass"])
+    expect_fired(gig.go(gig.foh, "1"), 1, trio(-35, 0, -500), "2")
+    _ = gig.push(gig.foh, trio(-20, -50, -450))
+    is_keys_safe = each(false, true)
+    _ = gig.set_safes(if is_keys_safe { ["keys", "mic"] } else { [] })
+    expect_fired(
+      gig.undo(gig.foh, 1),
+      2,
+      trio(-20, if is_keys_safe { -50 } else { -600 }, -450),
+      "1",
+    )
+    expect gig.entry(2).json_at("recall.safe")
+      == if is_keys_safe { `["mic","bass","keys"]` } else { `["mic","bass"]` }
+  })
+}
+
+test "an undo is held to the range of a spare that has taken over" {
+  with_server(() => {
+    gig = matinee()
+    _ = gig.push(gig.foh, trio(-35, -1200, -500))
+    _ = gig.go(gig.foh, "1")
+    _ = gig.push(gig.spare, trio(-20, 0, -100))
+    for client in [gig.spare, gig.admin] {
+      expect refusal_in(gig.undo(client, 1)) == "422 out_of_range keys"
+    }
+
+    expect gig.standby() == "2" and gig.history_size() == 1
+    _ = gig.set_safes(["keys"])
+    expect_fired(gig.undo(gig.spare, 1), 2, trio(-20, 0, -500), "1")
+    expect gig.is_live(gig.spare)
+  })
+}
+
 // ## A show that's held up
 
 // Locks a show's row, as a copy of the server that has frozen might. A transaction

@@ -1,4 +1,4 @@
-// The routes that recall a snapshot, and trace the recalls afterward.
+// The routes that recall a snapshot or undo a recall, and trace the recalls afterward.
 import error
 import json { AsText, Json }
 import sql { Row }
@@ -18,7 +18,8 @@ pub fn add_routes(edit router: http.Router<Text>) {
   router.with(access.for_operators, group => {
     // The reply is read from the history, so a retry gets the same state however large it is.
     group.change_then("POST /sessions/:session/recalls", apply, answer)
-    group.change_then("POST /sessions/:session/go", go, answer_go)
+    group.change_then("POST /sessions/:session/go", go, answer_fired)
+    group.change_then("POST /sessions/:session/undo", undo, answer_fired)
     group.query("GET /sessions/:session/recalls", list)
     group.query("GET /sessions/:session/recalls/:number", trace_one)
   })
@@ -92,9 +93,20 @@ fn go(attempt: Attempt, edit tx: Tx, press: Press) -> Noted<db.NoNote, Fired> {
   Noted { note: (), reply: fired }
 }
 
-data GoAnswer { answer: Answer, standby: CueLabel? }
+// It names the recall, so that a late press can't take back the following one.
+data Undo is Json { number: Int }
 
-GoAnswer is http.Reply {
+fn undo(attempt: Attempt, edit tx: Tx, asked: Undo) -> Noted<db.NoNote, Fired> {
+  fired = store.undo(edit tx, attempt, asked.number) catch recall.Refusal(refusal) {
+    fail refusals.to_error(refusal)
+  }
+
+  Noted { note: (), reply: fired }
+}
+
+data FiredAnswer { answer: Answer, standby: CueLabel? }
+
+FiredAnswer is http.Reply {
   fn respond(take self) -> http.Response {
     :load(to_load) = @answer else return @answer.respond()
     body = json.object().put("number", to_load.number).put("channels", to_load.channels)
@@ -102,8 +114,8 @@ GoAnswer is http.Reply {
   }
 }
 
-fn answer_go(attempt: Attempt, edit tx: Tx, fired: Fired) -> GoAnswer? {
-  GoAnswer { answer: try answer(attempt, edit tx, fired.number), standby: fired.standby }
+fn answer_fired(attempt: Attempt, edit tx: Tx, fired: Fired) -> FiredAnswer? {
+  FiredAnswer { answer: try answer(attempt, edit tx, fired.number), standby: fired.standby }
 }
 
 data Entry is Row {

@@ -31,18 +31,30 @@ pub fn not_on_standby(standby: Text?) -> error.Error {
   error.with_sentence(refused, "That cue isn't on standby.", values)
 }
 
+pub fn not_last_recall(last: Int) -> error.Error {
+  refused = error.new(409, code: "not_last_recall")
+  error.with_sentence(refused, "Only the last recall can be undone.", [("number", "{last}")])
+}
+
 // A 409 that names a recall.
 pub fn conflict(why: Literal, code: Literal, number: Int) -> http.Response {
   http.json(409, json.object().put("error", why).put("code", code).put("number", number).finish())
 }
 
-// Like `http.json_errors`, but also names the channel or the cue that was at fault.
+// Like `http.json_errors`, but also names the channel, the cue or the recall in question.
 pub fn respond(request: http.Request, failure: error.Error) -> http.Response {
   (sentence, values) = failure.sentence() else return http.json_errors(request, failure)
   var body = json.object().put("error", sentence).put("code", failure.client_code())
-  for (name, value) in values { body = body.put(name, value) }
 
-  // An error's values can't be null.
+  // An error's values are all text, so they can't be numbers or null.
+  for (name, value) in values {
+    body = if name == "number" and value.to_int() is some(number) {
+      body.put(name, number)
+    } else {
+      body.put(name, value)
+    }
+  }
+
   if failure.code == "not_on_standby" and values.is_empty() {
     body = body.opt_text("standby", none)
   }

@@ -8,7 +8,7 @@ import server/db { Tx }
 import server/db_group
 import server/row
 import ./access { Attempt, ConsoleRow, Device, Operator }
-import ./desk { Applied, Cue, CueLabel, Desk, Live, Request, Session, Snapshot }
+import ./desk { Applied, Cue, CueLabel, Desk, Live, Past, Request, Session, Snapshot }
 import ./mix { Channels, Label }
 import ./recall
 import ./refusals
@@ -228,7 +228,7 @@ fn find_cue(edit tx: Tx, operator: Operator, label: CueLabel) -> Placed {
     """))
 }
 
-// A GO's number in the history, and the standby that it left.
+// The number of a GO or an undo in the history, and the standby that it left.
 pub data Fired is Json { number: Int, standby: CueLabel? }
 
 // Recalls the cue on standby, if it has this label.
@@ -266,6 +266,7 @@ pub type Step { label: CueLabel, next: CueLabel? }
 
 data NewEntry is Row {
   cue: Text? = none,
+  undoes: Int? = none,
   scene: Text,
   by_kind: access.Kind,
   by_name: Text,
@@ -332,6 +333,39 @@ pub fn apply_recall(edit tx: Tx, attempt: Attempt, request: Request, step: Step?
   entry.cue = step.map(taken => Text(taken.label))
   add_to_history(edit tx, operator, entry)
   number
+}
+
+fn find_recall(edit tx: Tx, operator: Operator, number: Int) -> Past {
+  row.required(tx.one<Past>("""
+    select scene, undoes, scope, safe, before,
+      (select label from {access.cues(operator)} listed where listed.label = past.cue) as listed_cue
+    from {access.history(operator)} past where past.number = {number}
+    """))
+}
+
+// Takes back the session's last recall, if it has this number and isn't itself an undo.
+pub fn undo(edit tx: Tx, attempt: Attempt, number: Int) -> Fired {
+  operator = attempt.operator
+  session = lock_session(edit tx, operator)
+  if session.recalls == 0 or number != session.recalls {
+    fail refusals.not_last_recall(session.recalls)
+  }
+
+  past = find_recall(edit tx, operator, number)
+  if past.undoes is not none {
+    fail error.conflict("An undo can't be undone.", code: "is_undo")
+  }
+
+  (applied, standby) = update_scene(edit tx, operator, none, (scene, caller) => {
+    undone = scene.desk.undo(past, caller?.id)
+    (undone, scene.desk.session.standby)
+  })
+
+  fired = Fired { number: applied.number, standby }
+  var entry = new_entry(edit tx, attempt, past.scene, applied)
+  entry.undoes = number
+  add_to_history(edit tx, operator, entry)
+  fired
 }
 
 fn add_to_history(edit tx: Tx, operator: Operator, entry: NewEntry) {
