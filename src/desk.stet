@@ -235,6 +235,41 @@ pub data Past is Row {
 // Takes a recall back, by recalling what was there before it. So a channel that has become a
 // standing safe since is left alone.
 pub fn Desk.undo(edit self, past: Past, asker: Int?) -> Applied {
+  claim if fails { identical(self, old self) }
+  spec treated_as_safe = recall.all_safes(past.safe, (old @session).safes.value)
+  claim if (old self).is_in_range() {
+    succeeds
+      == (old @live is some(was)
+        and (asker is none or asker == was.console_id)
+        and recall.is_possible(
+          was.channels.value, was.range.value, past.before.value, past.scope.value, treated_as_safe,
+        ))
+  }
+
+  // It takes the next number and moves the standby in the same change.
+  claim if succeeds {
+    result.number == old @session.recalls + 1
+      and @session == Session {
+        ..old @session,
+        recalls: result.number,
+        standby: if past.listed_cue is none { old @session.standby } else { past.listed_cue },
+      }
+  }
+
+  claim if succeeds {
+    old @live is some(was)
+      and identical(result.before, was.channels)
+      and identical(@live, some(Live { ..was, channels: result.after }))
+  }
+
+  claim if succeeds {
+    result.scope.value == past.scope.value
+      and result.safe == treated_as_safe
+      and recall.is_recalled(
+        result.before.value, result.after.value, past.before.value, past.scope.value, result.safe,
+      )
+  }
+
   scope = past.scope.value
   wanted = Wanted { channels: :named(scope.channels), groups: scope.groups }
   applied = @recall(past.before.value, wanted, past.safe, asker)

@@ -102,6 +102,21 @@ fn merge(current: Channel, saved: Channel, groups: Groups) -> Channel {
   }
 }
 
+// An undo that follows straight on from its recall, with the same safe channels, loses nothing that
+// was set by hand: the whole mix is as it was.
+pub proof fn undo_restores_the_mix(
+  by_hand: Channels,
+  cued: Channels,
+  undone: Channels,
+  snapshot: Channels,
+  scope: Scope,
+  safe: [Label],
+) {
+  require is_recalled(by_hand, cued, snapshot, scope, safe)
+  require is_recalled(cued, undone, by_hand, scope, safe)
+  claim every label: Label { identical(undone.get(label), by_hand.get(label)) }
+}
+
 // ## What the claims mean
 
 // Every safe channel is there, and nothing on it has changed.

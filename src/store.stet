@@ -345,6 +345,44 @@ fn find_recall(edit tx: Tx, operator: Operator, number: Int) -> Past {
 
 // Takes back the session's last recall, if it has this number and isn't itself an undo.
 pub fn undo(edit tx: Tx, attempt: Attempt, number: Int) -> Fired {
+  // Only the last recall is taken back, just as the history has it, and only once.
+  claim before find_recall(_, _, sought) {
+    sought == number and last lock_session returned session and session.recalls == number
+  }
+
+  claim before Desk.undo(_, taken_back, _) {
+    last find_recall returned past and identical(taken_back, past) and past.undoes is none
+  }
+
+  claim update_scene.calls.size <= 1 and add_to_history.calls.size <= 1
+
+  // The history's entry names that recall, and agrees with the rows that were handed back to be
+  // saved.
+  claim before add_to_history(_, _, entry) {
+    entry.undoes == number
+      and entry.cue is none
+      and entry.attempt_id == attempt.id
+      and last find_recall returned past
+      and entry.scene == past.scene
+      and last Desk.undo returned applied
+      and identical(entry.applied, applied)
+  }
+
+  claim before add_to_history(_, _, entry) {
+    last find_recall returned past
+      and any keep_rules<(Applied, CueLabel?)>(saved, _, _) returned _ {
+        is_undo_in(saved.desk, entry.applied, past)
+      }
+  }
+
+  // The caller is told that entry's number, and the standby that was saved with it.
+  claim if succeeds {
+    (any add_to_history(_, _, entry) returned _ { entry.applied.number == result.number })
+      and any keep_rules<(Applied, CueLabel?)>(saved, _, _) returned _ {
+        saved.desk.session.standby == result.standby
+      }
+  }
+
   operator = attempt.operator
   session = lock_session(edit tx, operator)
   if session.recalls == 0 or number != session.recalls {
@@ -357,6 +395,13 @@ pub fn undo(edit tx: Tx, attempt: Attempt, number: Int) -> Fired {
   }
 
   (applied, standby) = update_scene(edit tx, operator, none, (scene, caller) => {
+    // What it keeps is the live state and the standby as they were loaded.
+    claim if succeeds {
+      old scene.desk.live is some(was)
+        and identical(result.0.before, was.channels)
+        and (past.listed_cue is not none or result.1 == old scene.desk.session.standby)
+    }
+
     undone = scene.desk.undo(past, caller?.id)
     (undone, scene.desk.session.standby)
   })
@@ -370,6 +415,21 @@ pub fn undo(edit tx: Tx, attempt: Attempt, number: Int) -> Fired {
 
 fn add_to_history(edit tx: Tx, operator: Operator, entry: NewEntry) {
   tx.insert(access.history_to_add(operator), entry)
+}
+
+spec fn is_undo_in(saved: Desk, applied: Applied, past: Past) -> Bool {
+  (before, after) = (applied.before.value, applied.after.value)
+  saved.session.recalls == applied.number
+    and saved.live is some(live)
+    and live.console_id == applied.console_id
+    and identical(live.channels.value, after)
+    and mix.is_within(after, live.range.value)
+    and applied.scope.value == past.scope.value
+    and applied.safe == recall.all_safes(past.safe, saved.session.safes.value)
+    and recall.keeps_safe(before, after, past.safe)
+    and recall.keeps_safe(before, after, saved.session.safes.value)
+    and recall.is_recalled(before, after, past.before.value, past.scope.value, applied.safe)
+    and (past.listed_cue is none or saved.session.standby == past.listed_cue)
 }
 
 spec fn is_recall_in(saved: Scene, applied: Applied, request: Request) -> Bool {
