@@ -2141,6 +2141,131 @@ test "an undo is held to the range of a spare that has taken over" {
   })
 }
 
+test "an undo restores every group, after a replaced snapshot and with a full safe list" {
+  with_server(() => {
+    show = ready_show()
+    _ = show.push(lineup(["mic", "band", "horn"], 1))
+    _ = show.set_safes(["horn"])
+    _ = show.recall(show.desk, "Opening", safe: List.filled(512, "mic"))
+    _ = show.save("Opening", channels(6, 8))
+    _ = show.push(lineup(["horn", "band", "mic"], 10))
+
+    undone = show.desk.post("{show.path}/undo", numbered(1))
+    var expected = lineup(["horn", "band", "mic"], 10)
+    expected["band"] = channel(1)
+    expect_fired(undone, 2, expected, none)
+    expect channels_in(undone).keys() == ["horn", "band", "mic"]
+
+    listed = show.ann.get("{show.path}/recalls")
+    expect listed.int_at("items.1.safe.size") == 513
+    expect listed.json_at("items.1.safe") == listed.json_at("items.0.safe")
+  })
+}
+
+test "an undo is refused once a channel that was only safe in the recall has gone" {
+  with_server(() => {
+    show = ready_show()
+    _ = show.push(lineup(["mic", "band", "horn"], 1))
+    _ = show.recall(show.desk, "Opening", safe: ["horn"])
+    _ = show.push(channels(2, 4))
+    expect refusal_in(show.desk.post("{show.path}/undo", numbered(1))) == "422 unknown_channel horn"
+  })
+}
+
+test "undoing a GO puts its label on standby, wherever the standby and the cue have moved" {
+  with_server(() => {
+    gig = early_cue()
+    expect gig.set_cues([("0.5", "A"), ("2", "A"), ("1", "B")]).status() == 204
+    _ = gig.set_standby(each(some(Text("0.5")), none))
+    first = gig.undo(under(gig.foh, "u1"), 1)
+    expect_fired(first, 2, trio(-35, -600, -500), "1")
+    expect gig.standby() == "1" and gig.entry(2).text_at("recall.scene") == "A"
+
+    _ = gig.set_standby("2")
+    expect gig.undo(under(gig.foh, "u1"), 1).body == first.body and gig.standby() == "2"
+  })
+}
+
+test "a GO's retry isn't fired again after an undo, nor is the undo's under a later key" {
+  with_server(() => {
+    gig = matinee()
+    console_path = gig.console_path(gig.foh)
+    _ = gig.go(under(gig.foh, "g1"), "1")
+    first = gig.undo(under(gig.foh, "u1"), 1)
+    if each(false, true) { _ = gig.admin.delete("{console_path}/key") }
+    renewed = with_key("renewed", ask_for_key(gig.admin, console_path))
+    expect_conflict(gig.go(under(renewed, "g1"), "1"), "superseded", 1)
+    expect gig.undo(under(renewed, "u1"), 1).body == first.body
+    expect standby_in(renewed.get("{gig.path}/cues")) == "1" and gig.history_size() == 2
+  })
+}
+
+test "whatever fails, an undo restores both the mix and the standby, or neither" {
+  set_time_limit(5m)
+  with_server(() => {
+    gig = early_cue()
+    _ = simulate(() => gig.undo(under(gig.foh, "u1"), 1))
+    (count, keyboard) = (gig.history_size(), Int(channels_in(gig.state())["keys"].fader))
+    expect (count, keyboard, gig.standby() else "") is (1, 0, "2") | (2, -600, "1")
+    expect_fired(gig.undo(under(gig.foh, "u1"), 1), 2, trio(-35, -600, -500), "1")
+    expect gig.history_size() == 2 and gig.standby() == "1"
+  })
+}
+
+test "when an undo races the next GO, one of them is refused" {
+  with_server(() => {
+    gig = early_cue()
+    (undone, fired) = race(() => gig.undo(gig.foh, 1), () => gig.go(gig.foh, "2"))
+    if undone.status() == 201 {
+      expect_not_on_standby(fired, "1")
+      expect channels_in(gig.state()) == trio(-35, -600, -500) and gig.standby() == "1"
+    } else {
+      expect_conflict(undone, "not_last_recall", 2)
+      expect channels_in(gig.state()) == trio(-35, -200, -300) and gig.standby() is none
+    }
+
+    expect gig.history_size() == 2
+  })
+}
+
+test "an undo that races the removal of its cue doesn't leave that on standby" {
+  with_server(() => {
+    (gig, body) = (early_cue(), cues_body([("2", "B")]))
+    (undone, listed) =
+      race(() => gig.undo(gig.foh, 1), () => gig.spare.put("{gig.path}/cues", body))
+    expect listed.status() == 204 and channels_in(undone) == trio(-35, -600, -500)
+    expect (standby_in(undone) else "", gig.standby() else "") is ("1", "") | ("2", "2")
+  })
+}
+
+test "an undo that races new standing safes either keeps them, or comes before them" {
+  with_server(() => {
+    gig = early_cue()
+    (undone, once_safe) = race(
+      () => gig.undo(gig.foh, 1),
+      () => {
+        expect gig.spare.put("{gig.path}/safes", safes_body(["keys"])).status() == 204
+        gig.state()
+      },
+    )
+
+    was_safe = gig.entry(2).json_at("recall.safe") == `["mic","keys"]`
+    expect channels_in(undone) == trio(-35, if was_safe { 0 } else { -600 }, -500)
+    expect channels_in(gig.state())["keys"] == channels_in(once_safe)["keys"]
+  })
+}
+
+test "a push that says what it has loaded never overwrites an undo that it races" {
+  with_server(() => {
+    gig = early_cue()
+    (undone, pushed) =
+      race(() => gig.undo(gig.admin, 1), () => gig.push_after(gig.foh, "1", trio(-20, 0, -100)))
+    if pushed.status() != 204 { expect_conflict(pushed, "recall_not_loaded", 2) }
+    expect channels_in(undone) == trio(if pushed.status() == 204 { -20 } else { -35 }, -600, -500)
+    expect channels_in(gig.state()) == channels_in(undone)
+  })
+}
+
 // ## A show that's held up
 
 // Locks a show's row, as a copy of the server that has frozen might. A transaction
@@ -2201,6 +2326,7 @@ fn writes_to(show: Show, console_path: Str, spare: TestClient, i: Int) -> List<(
     (console.new_request("PUT", "{path}/cues", cues_body([("{i}", "Opening")])), 204),
     (console.new_request("PUT", "{path}/standby", naming(none)), 204),
     (console.new_request("POST", "{path}/go", naming("1")), 409),
+    (console.new_request("POST", "{path}/undo", numbered(0)), 409),
   ]
 }
 
@@ -2209,7 +2335,7 @@ test "whatever writes pile up in one show, they all get their turn, and another 
   with_server(() => {
     (stuck, other) = (ready_show(), ready_show("bo"))
     spare = add_console(stuck.ann, stuck.path, "spare")
-    (truck, kind) = (register(stuck.ann, stuck.path, "truck"), each(0..14))
+    (truck, kind) = (register(stuck.ann, stuck.path, "truck"), each(0..15))
 
     // An engineer's cue takes all of the session's locks before it's held up.
     _ = tasks.all(
@@ -2571,6 +2697,7 @@ test "an admin is kept out of a session unless its crew lets them in" {
       admin.put("{show.path}/cues", cues_body([])),
       admin.put("{show.path}/standby", naming(none)),
       admin.post("{show.path}/go", naming("1")),
+      admin.post("{show.path}/undo", numbered(1)),
     ] {
       expect write.status() == 404
     }
@@ -2608,6 +2735,7 @@ test "an admin with a show of their own can't tell what another show has done" {
       _ = admin.put("{path}/cues", cues_body([("1", "Encore")]))
       _ = admin.put("{path}/standby", naming("1"))
       _ = admin.post("{path}/go", naming("1"))
+      _ = admin.post("{path}/undo", numbered(1))
       _ = admin.delete("{path}/snapshots/Encore")
     }
 
@@ -2635,6 +2763,7 @@ fn set_up_show(name: Str) -> Customer {
   _ = show.desk.put("{show.path}/cues", cues_body([("{name}'s cue", "Opening")]))
   _ = show.desk.put("{show.path}/standby", naming("{name}'s cue"))
   _ = show.desk.post("{show.path}/go", naming("{name}'s cue"))
+  _ = show.desk.post("{show.path}/undo", numbered(3))
   _ = show.desk.put("{show.path}/standby", naming("{name}'s cue"))
   joined = add_engineer("{name}-spare")
   same = password_of(joined.name)
