@@ -2423,7 +2423,8 @@ type Sender = main_desk | spare_desk | engineer
 type SceneName = opening | encore
 type Loudness = quiet | loud | too_loud
 
-// A push's `last_recall`, beside the session's.
+// A push's `last_recall` or an undo's `number`, beside the session's last. An undo has to say, so
+// it takes `unsaid` for the last.
 type Loaded = unsaid | behind | up_to_date | ahead
 
 type Action =
@@ -2436,6 +2437,7 @@ type Action =
   | set_cues(Planned)
   | set_standby(Mark?)
   | go(sender: Sender, other_than_standby: Mark?)
+  | undo(sender: Sender, named: Loaded)
 
 // A cue's label, and the rest of it. Its scope is every group of all channels.
 type Mark = one | two | three
@@ -2444,6 +2446,9 @@ type Planned = List<Plan> where it.size <= 3
 
 type Actions = List<Action> where it.size <= 24
 
+// What a recall could reach, and the one that it took back if it's an undo.
+data Reach { has_faders: Bool, safe: List<Text>, undoes: Int? = none }
+
 // It's written from the spec and NOTES.md, and calls none of the server's code.
 data Model {
   live: Channels,
@@ -2451,6 +2456,7 @@ data Model {
   snapshots: Map<SceneName, Channels> = Map(),
   history: List<(Channels, Channels)> = [],
   fired: List<Mark?> = [],
+  reached: List<Reach> = [],
   safes: List<Text> = [],
   cues: List<Plan> = [],
   standby: Mark? = none,
@@ -2500,6 +2506,8 @@ fn Model.pressed(self, other_than_standby: Mark?) -> Mark {
   other_than_standby else @standby else :one
 }
 
+fn Model.to_undo(self, named: Loaded) -> Int { named.number(@history.size) else @history.size }
+
 // Returns the status that the server should answer with.
 fn Model.apply(edit self, step: Int, action: Action) -> Int {
   match action {
@@ -2530,6 +2538,7 @@ fn Model.apply(edit self, step: Int, action: Action) -> Int {
       if not fits(next, @is_spare_live) { return 422 }
       @history.push((copy @live, copy next))
       @fired.push(none)
+      @reached.push(Reach { has_faders, safe: safes_named(false, is_band_safe) + @safes })
       @live = next
       return 201
     }
@@ -2555,6 +2564,27 @@ fn Model.apply(edit self, step: Int, action: Action) -> Int {
       }
 
       return status
+    }
+    :undo(sender, named) => {
+      number = @history.size
+      if number == 0 or @to_undo(named) != number { return 409 }
+      (reach, mark) = (@reached[number - 1], @fired[number - 1])
+      if reach.undoes is not none { return 409 }
+      if sender != :engineer and (sender == :spare_desk) != @is_spare_live { return 409 }
+
+      var next = copy @history[number - 1].0
+      for label in reach.safe + @safes { next[label] = @live[label] }
+      if not reach.has_faders {
+        for label, strip in @live { next[label].fader = strip.fader }
+      }
+
+      if not fits(next, @is_spare_live) { return 422 }
+      if @cues.any(cue => cue.mark == mark) { @standby = mark }
+      @history.push((copy @live, copy next))
+      @fired.push(none)
+      @reached.push(Reach { ..reach, undoes: number })
+      @live = next
+      return 201
     }
   }
 
@@ -2586,6 +2616,8 @@ fn send(show: Show, spare: TestClient, step: Int, model: Model, action: Action) 
     :set_standby(mark) => show.ann.put("{show.path}/standby", naming(label_of(mark)))
     :go(sender, other) =>
       clients[Int(sender)].post("{show.path}/go", naming(label_of(model.pressed(other))))
+    :undo(sender, named) =>
+      clients[Int(sender)].post("{show.path}/undo", numbered(model.to_undo(named)))
   }
 }
 
@@ -2604,7 +2636,8 @@ test "a main and a spare console agree with a plain model, refusals included" (
       opening += [:set_cues(cues), :set_standby(:one)]
     }
 
-    for step, action in opening + actions {
+    // Few runs would undo a recall by chance, so each ends by trying to.
+    for step, action in opening + actions + [Action.undo(:engineer, :up_to_date)] {
       reply = send(show, spare, step, model, action)
       expect reply.status() == model.apply(step, action)
       state = show.ann.get("{show.path}/state")
@@ -2616,7 +2649,7 @@ test "a main and a spare console agree with a plain model, refusals included" (
       listed = show.ann.get("{show.path}/cues")
       expect listed.json_at("cues") == plans_json(model.cues)
       expect standby_in(listed) == label_of(model.standby)
-      if action is :go(_, _) and reply.status() == 201 {
+      if action is :go(_, _) | :undo(_, _) and reply.status() == 201 {
         expect standby_in(reply) == label_of(model.standby)
       }
     }
@@ -2634,6 +2667,7 @@ test "a main and a spare console agree with a plain model, refusals included" (
       traced = show.ann.get("{show.path}/recalls/{at + 1}")
       expect (channels_in(traced, "before"), channels_in(traced, "after")) == sides
       expect traced.json_at("recall.cue") == json.encode(label_of(model.fired[at]))
+      expect traced.json_at("recall.undoes") == json.encode(model.reached[at].undoes)
     }
   })
 }

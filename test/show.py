@@ -222,6 +222,40 @@ def cued_show(engineer):
         assert answered[number] == {"number": number, "channels": live, "standby": following["label"]}
 
 
+def undone_show(engineer):
+    """Has eight people press undo at once after each of 40 GOs, each followed by a push."""
+    path, key = new_show(engineer)
+    labels = [str(n) for n in range(1, 9)]
+    live = random_state(labels, 1, ["1"])
+    call(key, "PUT", f"{path}/state", {"channels": live}, 204)
+    call(key, "PUT", f"{path}/snapshots/A", {"channels": random_state(labels, 2, [])}, 204)
+
+    def random_cue(n):
+        scope = {"channels": some(labels), "groups": some(GROUPS)}
+        return {"label": str(n), "scene": "A", "scope": scope, "safe": rng.sample(labels, 2)}
+
+    def press(token, port, number):
+        return call(token, "POST", f"{path}/undo", {"number": number}, 201, port, None, "not_last_recall")
+
+    cues = [random_cue(n) for n in range(40)]
+    call(key, "PUT", f"{path}/cues", {"cues": cues}, 204)
+    for cue in cues:
+        call(key, "PUT", f"{path}/standby", {"cue": cue["label"]}, 204)
+        number = call(key, "POST", f"{path}/go", {"cue": cue["label"]}, 201)["number"]
+        pushed = random_state(labels, 3, ["2"])
+        call(key, "PUT", f"{path}/state", {"channels": pushed, "last_recall": number}, 204)
+        with ThreadPoolExecutor(8) as pool:
+            people = [pool.submit(press, token, port, number) for token in [key, engineer] for port in PORTS * 2]
+        replies = [person.result() for person in people]
+
+        live = recalled(pushed, live, cue)
+        undone = {"number": number + 1, "channels": live, "standby": cue["label"]}
+        assert [reply for reply in replies if "code" not in reply] == [undone], replies
+        assert all(reply["number"] == number + 1 for reply in replies), replies
+        assert call(key, "GET", f"{path}/state")["channels"] == live
+        assert call(key, "GET", f"{path}/cues")["standby"] == cue["label"]
+
+
 def escaped_label(n):
     """Returns a name of 32 bytes, each of which takes six in JSON."""
     return "".join(chr(0x10 + int(digit)) for digit in f"{n:032}")
@@ -256,9 +290,13 @@ def largest_show(engineer):
     assert call(key, "POST", f"{path}/recalls", cue, 409, retry_key="cue")["code"] == "superseded"
     call(key, "PUT", f"{path}/state", {"channels": random_state(labels + ["513"], 0, [])}, 400)
 
+    undone = {"number": 2, "channels": recalled(snapshot, live, cue), "standby": None}
+    for _ in range(2):
+        assert call(key, "POST", f"{path}/undo", {"number": 1}, 201, retry_key="undo") == undone
+
 
 def longest_show(engineer):
-    """Sends 1,000 cues in 16 MiB, and as many safes as fit, and fires a cue on the largest state."""
+    """Sends 1,000 cues in 16 MiB, and as many safes as fit, and fires and undoes a cue on the largest state."""
     path, key = new_show(engineer)
     labels = [f"{n:012}" for n in range(512)]
     buses = [escaped_label(n) for n in range(128)]
@@ -285,6 +323,10 @@ def longest_show(engineer):
     entry = call(key, "GET", f"{path}/recalls")["items"][0]
     assert entry["safe"] == labels[:1] * 512 + labels[1:-1]
 
+    undone = call(key, "POST", f"{path}/undo", {"number": 1}, 201)
+    assert undone == {"number": 2, "channels": live, "standby": cues[-2]["label"]}
+    assert call(key, "GET", f"{path}/recalls")["items"][1]["safe"] == entry["safe"]
+
 
 def merged_show(engineer):
     """Recalls two halves into a live state that's twice the size of any push, and captures it."""
@@ -306,6 +348,7 @@ try:
     engineer = call(None, "POST", "/login", ADMIN)["token"]
     shared_show(engineer)
     cued_show(engineer)
+    undone_show(engineer)
     busy_show(engineer)
     largest_show(engineer)
     longest_show(engineer)
