@@ -3,7 +3,8 @@
 An HTTP service on Postgres for a touring show. Consoles push their state and their snapshots into
 the show's session. A recall names a snapshot, a scope and the safe channels, and gets back the state
 that the console should load. Each recall is kept in a history, with the state before and after it.
-A session also holds the show's running order, which GO steps through, and its standing safes.
+A session also holds the show's running order, which GO steps through, and its standing safes. The
+last recall can be undone.
 
 ## Running it
 Build it with `stet build`, which writes tmp/main. It needs Postgres 14 or later.
@@ -64,10 +65,12 @@ api $me PUT $show/cues '{"cues": [
 api $me PUT $show/standby '{"cue": "1"}'
 
 # Run it. The mic stays at -35 throughout.
-api $key POST $show/go '{"cue": "1"}'    # keys 0, and the standby is "2"
-api $key POST $show/go '{"cue": "1"}'    # A double press: 409 not_on_standby
-api $key POST $show/go '{"cue": "2"}'    # keys -600, and the standby is "2.5"
-api $key POST $show/go '{"cue": "2.5"}'  # keys 0, and the standby is null
+api $key POST $show/go '{"cue": "1"}'     # keys 0, and the standby is "2"
+api $key POST $show/go '{"cue": "1"}'     # A double press: 409 not_on_standby
+api $key POST $show/go '{"cue": "2"}'     # Too early! It's recall 3: keys -600
+api $key POST $show/undo '{"number": 3}'  # keys 0 again, and the standby is back on "2"
+api $key POST $show/go '{"cue": "2"}'     # keys -600, and the standby is "2.5"
+api $key POST $show/go '{"cue": "2.5"}'   # keys 0, and the standby is null
 ```
 **Standing safes** count as listed in every recall's `safe`, GO included. Each has to be a live
 channel when it's set, and at each recall. They don't affect a push.
@@ -84,8 +87,16 @@ if that's still there, and otherwise becomes null. Set the standby to start, to 
 way, so all of the next section applies to it. A refusal or a retry doesn't move the standby, and a
 retry has the `standby` of its first reply. `GET …/cues` has the current one.
 
+**An undo** names the session's last recall, and puts what was in its scope back as it was just
+before, even if that has been pushed since or the snapshot has gone. The recall's safe channels are
+left alone, and so is one that has become a standing safe since. A GO's cue goes back on standby, if
+its label is still in the running order. An undo is itself a recall, and is sent, answered and
+retried as GO is, but it can't be undone.
+
 **A history entry** has GO's label as `cue`, or else null. Its `scope` names each channel, in the
-live state's order for `"all"`, and its `safe` has the recall's own and then the other standing safes.
+live state's order for `"all"`, and its `safe` has the recall's own and then the other standing
+safes. An undo's has the `scene`, the `scope` and the safe channels of the recall that it took back,
+and that one's number as `undoes`, which is otherwise null.
 
 ## Keeping a console in step
 **A console should push its state just before a recall,** since the service only knows a safe
@@ -145,6 +156,7 @@ An engineer sends the token from a login, and a console sends its key. `…` is 
 | `PUT`, `GET …/cues` | Both | Replaces the running order's `cues`, or reads them with the `standby` |
 | `PUT …/standby` | Both | Sets the `cue` that GO fires next, or null |
 | `POST …/go` | Both | Fires the `cue` on standby, and returns its `number`, the `channels` and the new `standby` |
+| `POST …/undo` | Both | Takes back the last recall, by its `number`, and replies as GO does |
 | `POST …/recalls` | Both | Applies a recall, and returns its `number` and the `channels` to load |
 | `GET …/recalls` | Both | The history, oldest first |
 | `GET …/recalls/:number` | Both | One recall, with the state `before` and `after` it |
@@ -155,10 +167,11 @@ refused push or recall has a `code`, and the `channel` at fault if there is one:
 `not_live_console`, `superseded` and `recall_not_loaded` are 409. NOTES.md has the reasons.
 The running order adds 422 `unknown_scene` and 409 `scene_in_use`, which name the first such `cue`,
 422 `unknown_cue`, and 409 `not_on_standby`, which has the `standby` and comes before GO's other
-refusals.
+refusals. An undo's first two are 409 `not_last_recall`, which has the last one's `number` or 0, and
+409 `is_undo`.
 
 ## What's proved, and what's tested
-**Proved of a recall,** for any live state, snapshot, standing safes and request:
+**Proved of a plain recall or a GO,** for any live state, snapshot, standing safes and request:
 - A safe channel is identical afterward, whether it's the recall's own or a standing one, and no
   channel is added or lost.
 - `"all"` is exactly the channels that both the live state and the snapshot have.
@@ -177,6 +190,20 @@ refusals.
 recalls the cue that was read for that label, and the entry has the label. The change that applies it
 also sets the standby to the label that was read as the next. Finding that cue and the next is only
 tested.
+
+**Proved of an undo,** from the history entry that was read for it:
+- It's only applied if its number is the last that was read and that entry isn't an undo, and then
+  only once. Finding the entry, and whether its cue is still in the running order, is only tested.
+- A parameter that was in the recall's scope goes back to the entry's `before`, unless its channel was
+  safe in the recall or is a standing safe. Every other parameter is unchanged, and no channel is
+  added or lost. So if the mix and the safes haven't changed in between, every channel is as it was
+  before the recall.
+- The same change puts a cue that's still listed back on standby, and otherwise leaves the standby.
+- From a live state that's in range, restoring the mix is refused only if nothing has been pushed, it
+  comes from another console, a channel is missing, or it would load a value that's out of range. A
+  refusal changes nothing. Its code is only tested.
+- It takes the next number, and makes one history entry to be saved, with the recall's scene, scope
+  and number, and no `cue`.
 
 **Proved of new standing safes:** they're accepted exactly when the live state has each name, and are
 then just those names. Otherwise nothing changes.
@@ -213,6 +240,7 @@ it's the check that's proved. The database refuses any commit that would break o
 - The live state's range is the one declared for the live console, and a declared range never
   changes.
 - A new history entry lists every standing safe.
+- An entry can only undo the one just before it, so no recall is undone twice.
 - Every cue's scene has a snapshot, and the standby is null or one of the cues.
 
 **Only tested:**
@@ -225,6 +253,8 @@ it's the check that's proved. The database refuses any commit that would break o
 - That a recall keeps the standing safes that it races, that one of many GOs fires, and that GO both
   recalls and moves the standby or does neither, whatever fails. Eight people run a show of 300 cues
   on two real servers.
+- That one of many undos is applied, also on two real servers, and that it restores both the mix and
+  the standby or neither, whatever fails. Its races with GO, a push, the safes and the running order.
 - Saving and reading the running order and the standby, their refusals, and their races with GO and
   with a snapshot's deletion. The order of an entry's channels and standing safes.
 - That a retry gets its first reply whenever that's still live, and is told from a first attempt.
