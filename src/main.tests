@@ -1816,12 +1816,23 @@ test "setting up a show and GO aren't applied again, when they're retried under 
   })
 }
 
+// Returns the history's size, the fader of the keys and the standby. One statement reads them,
+// since a request whose connection was cut may still commit between two calls.
+fn at_one_moment() -> Text? {
+  with db.Pool = db.new_pool(), db.Db = test_db.of_scene() {
+    db.one<Text>("""
+      select concat_ws(' ', (select count(*) from recall), channels::json -> 'keys' ->> 'fader', standby)
+      from mix_session cross join live_state
+      """)
+  }
+}
+
 test "whatever fails, GO both recalls and moves the standby, or does neither" {
   set_time_limit(5m)
   with_server(() => {
     gig = tonight()
     _ = simulate(() => gig.go(under(gig.foh, "g1"), "1"))
-    expect (gig.history_size(), gig.standby() else "") is (0, "1") | (1, "10")
+    expect at_one_moment() is some("0 -600 1" | "1 0 10")
     expect_fired(gig.go(under(gig.foh, "g1"), "1"), 1, faders(-35, 0), "10")
     expect gig.history_size() == 1 and gig.standby() == "10"
   })
@@ -2205,10 +2216,22 @@ test "whatever fails, an undo restores both the mix and the standby, or neither"
   with_server(() => {
     gig = early_cue()
     _ = simulate(() => gig.undo(under(gig.foh, "u1"), 1))
-    (count, keyboard) = (gig.history_size(), Int(channels_in(gig.state())["keys"].fader))
-    expect (count, keyboard, gig.standby() else "") is (1, 0, "2") | (2, -600, "1")
+    expect at_one_moment() is some("1 0 2" | "2 -600 1")
     expect_fired(gig.undo(under(gig.foh, "u1"), 1), 2, trio(-35, -600, -500), "1")
     expect gig.history_size() == 2 and gig.standby() == "1"
+  })
+}
+
+test "an undo that outlives its connection is applied whole, and once" {
+  with_server(() => {
+    gig = early_cue()
+    reset = "random_fault(step, 1), random_fault(step, 3), order(3751433472), dice(132552)"
+    _ = simulate(replay: reset, () => gig.undo(under(gig.foh, "u1"), 1))
+    var seen = List<Text?>()
+    for _ in 0..20 { seen.push(at_one_moment()) }
+    expect seen.all(moment => moment is some("1 0 2" | "2 -600 1"))
+    expect_fired(gig.undo(under(gig.foh, "u1"), 1), 2, trio(-35, -600, -500), "1")
+    expect gig.history_size() == 2
   })
 }
 
