@@ -171,67 +171,74 @@ refusals. An undo's first two are 409 `not_last_recall`, which has the last one'
 409 `is_undo`.
 
 ## What's proved, and what's tested
-**Proved of a plain recall or a GO,** for any live state, snapshot, standing safes and request:
-- A safe channel is identical afterward, whether it's the recall's own or a standing one, and no
-  channel is added or lost.
+**The proofs are about the rules, and not the whole request.** They take what was read from the
+database as given, and stop at what's handed back to be saved. Signing in, reading the request,
+passing it to the right rule, locking, saving and replying are only tested, and a request can fail
+there too. So whatever depends on two requests at once, or on a retry being recognized, isn't proved.
+
+**Proved of a plain recall or a GO:**
+- A safe channel stays exactly as the live state had it, whether it's the recall's own or a standing
+  one. No channel is added or lost.
+- On the other channels, a parameter that's in scope becomes the snapshot's, and the rest don't
+  change.
 - `"all"` is exactly the channels that both the live state and the snapshot have.
-- A parameter that's in scope on a channel that isn't safe equals the snapshot's, and every other
-  parameter is unchanged.
-- From a live state that's in range, it's refused only if the scene has no snapshot, nothing has
-  been pushed, it comes from another console, it names a channel that's missing, or it would load a
-  value that's out of range. The refusal's code is one that applies, and a channel that it names is
-  at fault in that way. A refusal changes nothing.
-- It takes the next number, and makes one history entry to be saved. That has the scene and the
-  scope that were asked for, with the channels named, its own and the standing safe channels, and the
-  live state from before it. Its `after` is the live state that's handed back to be saved.
+- It takes the next number, and makes one history entry. That has the scene, the scope with its
+  channels named, all the safe channels, and the live state before and after.
 - A plain recall leaves the standby alone, and its entry has no `cue`.
 
-**Proved of GO:** it only recalls if its label is the standby that was read, and then only once. It
-recalls the cue that was read for that label, and the entry has the label. The change that applies it
-also sets the standby to the label that was read as the next. Finding that cue and the next is only
-tested.
+**Proved of GO:** it fires nothing unless it names the cue on standby. It then makes one recall, of
+that cue, and the same change moves the standby to the next. The entry has the cue's label. Finding
+that cue and the next in the running order is only tested.
 
-**Proved of an undo,** from the history entry that was read for it:
-- It's only applied if its number is the last that was read and that entry isn't an undo, and then
-  only once. Finding the entry, and whether its cue is still in the running order, is only tested.
-- A parameter that was in the recall's scope goes back to the entry's `before`, unless its channel was
-  safe in the recall or is a standing safe. Every other parameter is unchanged, and no channel is
-  added or lost. So if the mix and the safes haven't changed in between, every channel is as it was
-  before the recall.
-- The same change puts a cue that's still listed back on standby, and otherwise leaves the standby.
-- From a live state that's in range, restoring the mix is refused only if nothing has been pushed, it
-  comes from another console, a channel is missing, or it would load a value that's out of range. A
-  refusal changes nothing. Its code is only tested.
-- It takes the next number, and makes one history entry to be saved, with the recall's scene, scope
-  and number, and no `cue`.
+**Proved of an undo:**
+- It changes nothing unless it names the last recall, and that isn't itself an undo.
+- A parameter that was in the recall's scope goes back to what it was before, unless its channel was
+  safe in the recall or is a standing safe now. Nothing else in the mix changes. So if the mix and the
+  safes haven't changed in between, every channel is as it was before the recall.
+- The same change puts a GO's cue back on standby, if it's still in the running order. Otherwise the
+  standby stays.
+- It takes the next number, and makes one history entry. That has the recall's scene and scope, its
+  number as `undoes`, and no `cue`.
 
-**Proved of new standing safes:** they're accepted exactly when the live state has each name, and are
-then just those names. Otherwise nothing changes.
+Finding the recall in the history, and its cue in the running order, is only tested.
 
-**Proved of a recall's answer,** from the history entry and the live state that were read for it: a
-retry is only given channels that equal the live ones, while that recall is the last and its console
-is live. The request that applied the recall is always given its result.
+**Proved of refusals.** Working out the new mix for a recall, a GO or an undo changes nothing if it's
+refused. From a live state that's in range, it's refused only for one of these reasons:
+- The scene has no snapshot. An undo needs none.
+- Nothing has been pushed, or the console that asks isn't the live one.
+- A channel that it needs is missing, which may be a standing safe.
+- It would load a fader or a gain that's out of range.
 
-**Proved of a push,** of a state or a snapshot: it's kept, as it was sent, exactly when each fader
-and gain is in range, and a state's `last_recall`, if it has one, is the session's last. So it never
-overwrites a later recall. Otherwise nothing changes, and the refusal names a channel that's out of
-range, or the last recall's number.
+For a plain recall or a GO, the reason that it gives is true, and so is the channel that it blames.
+For an undo, that's only tested. So are `not_on_standby`, `not_last_recall` and `is_undo`, which come
+first, and that each refusal reaches the caller.
 
-**Proved of every change** to the live state or a snapshot, including those of routes added later:
-- A live state that's in range stays in range.
-- The live state only changes in two ways. Either the calling console becomes the live one, with its
-  own range, or the count of recalls goes up by one and the live console, its range and every
-  channel that's a standing safe stay the same.
+**Proved of a push,** of a state or a snapshot:
+- If it's accepted, it's kept as it was sent.
+- A state that's pushed with `last_recall` never overwrites a later recall. One without it can.
+- Its check passes exactly when each fader and gain is in range, and any `last_recall` is the
+  session's last. Otherwise nothing changes, and it names a channel that's out of range, or the last
+  recall's number.
+
+**Proved of new standing safes:** their check passes exactly when the live state has each name, and
+then gives just those names. That `PUT …/safes` saves them, and that they stay until they're next
+replaced, is only tested.
+
+**Proved of a plain recall's answer:** the request that applied it is given its result. A retry is
+only given channels that equal the live ones, while that recall is the last and its console is live.
+GO and an undo use the same code for their answers, but that they do is only tested.
+
+**Proved of every change** to the live state or a snapshot:
+- The live state's faders and gains stay in range.
+- The live state only changes in two ways. Either the console that called becomes the live one, with
+  its own range, or the count of recalls goes up by one. In the second case the live console, its
+  range and every channel that's a standing safe stay the same.
 - A new snapshot is in the range of the console that sent it, or is a copy of the live state.
 - No change touches both, so a recall leaves its snapshot alone, and saving one moves no fader.
 
-**Where the proofs stop.** They start from the rows that were loaded and the caller that was let in,
-and end at the rows that are handed back to be saved. They don't cover signing in, reading a
-request, locking, what a statement does, or writing the reply, so a request can also fail for those
-reasons. When a push or a recall is refused, and why, is proved of src/desk.stet and
-src/scenes.stet. That the routes pass those refusals on, and refuse nothing that's valid, is only
-tested. The compiler refuses a write from a function that isn't listed in src/main.stet, but doesn't
-check which tables the listed ones write.
+Those also hold for a route that's added later, if it saves through `update_scene` in src/store.stet.
+The compiler refuses a write from a function that isn't listed in src/main.stet, but doesn't check
+which tables the listed ones write.
 
 **Checked at run time.** A value stays in range because that's checked on every push and recall, and
 it's the check that's proved. The database refuses any commit that would break one of these:
