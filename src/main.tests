@@ -1310,7 +1310,10 @@ test "a retried revocation doesn't end the key that was made after it" {
 
 // ## Standing safes
 
-fn safes_body(labels: [Text]) -> Text { json.object().put("channels", copy labels).finish() }
+fn safes_body(labels: [Text], release: [Text] = []) -> Text {
+  body = json.object().put("channels", copy labels)
+  if release.is_empty() { body.finish() } else { body.put("release", copy release).finish() }
+}
 
 fn Show.set_safes(self, labels: [Text]) -> Reply { @desk.put("{@path}/safes", safes_body(labels)) }
 fn Show.safes(self) -> Text { @ann.get("{@path}/safes").json_at("channels") }
@@ -1440,7 +1443,10 @@ fn cues_body(cues: [(Text, Text)]) -> Text { object_of(1, "cues", cues_json(cues
 fn Gig.set_cues(self, cues: [(Text, Text)]) -> Reply { @admin.put("{@path}/cues", cues_body(cues)) }
 
 fn Gig.cues(self) -> Text { @foh.get("{@path}/cues").json_at("cues") }
-fn Gig.set_safes(self, labels: [Text]) -> Reply { @admin.put("{@path}/safes", safes_body(labels)) }
+
+fn Gig.set_safes(self, labels: [Text], release: [Text] = []) -> Reply {
+  @admin.put("{@path}/safes", safes_body(labels, release))
+}
 
 fn Gig.save(self, scene: Str, saved: Channels) {
   expect @foh.put("{@path}/snapshots/{scene}", state_body(saved)).status() == 204
@@ -2286,6 +2292,50 @@ test "a push that says what it has loaded never overwrites an undo that it races
     if pushed.status() != 204 { expect_conflict(pushed, "recall_not_loaded", 2) }
     expect channels_in(undone) == trio(if pushed.status() == 204 { -20 } else { -35 }, -600, -500)
     expect channels_in(gig.state()) == channels_in(undone)
+  })
+}
+
+// ## Releasing a standing safe
+
+fn Gig.safes(self) -> Text { @admin.get("{@path}/safes").body }
+
+test "a list of safes can only leave out a standing safe that it releases" {
+  with_server(() => {
+    gig = matinee()
+    expect gig.set_safes(["keys"]).status() == 204
+    refused = gig.set_safes(["bass"])
+    expect_fired(gig.go(gig.admin, "1"), 1, trio(-35, -600, -100), "2")
+    expect refusal_in(refused) == "409 safe_not_released keys"
+
+    expect gig.set_safes(["keys", "bass"]).status() == 204
+    expect refusal_in(gig.set_safes([])) == "409 safe_not_released keys"
+    expect refusal_in(gig.set_safes(["bas"])) == "422 unknown_channel bas"
+    expect gig.set_safes(["bass"], release: ["keys", "bass", "nobody"]).status() == 204
+    expect gig.safes() == `{"channels":["bass"]}`
+    expect_fired(gig.go(gig.admin, "2"), 2, trio(-35, -200, -100), none)
+  })
+}
+
+test "of two lists of safes at once, one stands until it's released, even once its channel has gone" {
+  with_server(() => {
+    gig = matinee()
+    other = each(copy gig.admin, copy gig.spare)
+    (first, second) =
+      race(() => gig.set_safes(["keys"]), () => other.put("{gig.path}/safes", safes_body(["bass"])))
+
+    (winner, won, lost) = if first.status() == 204 {
+      ("keys", first, second)
+    } else {
+      ("bass", second, first)
+    }
+
+    expect won.status() == 204 and gig.safes() == safes_body([winner])
+    expect refusal_in(lost) == "409 safe_not_released {winner}"
+
+    expect gig.push(gig.foh, only("mic", 1)).status() == 204
+    expect refusal_in(gig.set_safes([])) == "409 safe_not_released {winner}"
+    expect gig.set_safes([], release: ["keys", "bass"]).status() == 204
+    expect gig.safes() == safes_body([])
   })
 }
 
