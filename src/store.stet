@@ -29,13 +29,22 @@ fn snapshot_tables(edit snapshot: Snapshot?, edit tables: db_group.Tables) {
 }
 
 // Every change is made through this, so its claims are proved for each one, including any that's
-// added later. `caller` is the console that asked for the change, or none if an engineer did.
+// added later. `caller` is the console that asked for the change, or none if an engineer did, and
+// `released` has the channels that they said needn't stay safe.
 fn keep_rules<T: Owned, E>(
   edit scene: Scene,
   caller: ConsoleRow?,
   change: pure fn(edit Scene, ConsoleRow?) -> T fails E | error.Error,
+  released: [Label],
 ) -> T {
   claim if succeeds and (old scene).desk.is_in_range() { scene.desk.is_in_range() }
+
+  // A channel stays a standing safe until someone releases it by name.
+  claim if succeeds {
+    every label in (old scene).desk.session.safes.value {
+      scene.desk.session.safes.value.has(label) or released.has(label)
+    }
+  }
 
   // The live state only changes by the caller's own push, or by a recall that takes the next
   // number.
@@ -91,6 +100,7 @@ fn update_scene<T: Owned, E>(
   operator: Operator,
   name: Str?,
   change: pure fn(edit Scene, ConsoleRow?) -> T fails E | error.Error,
+  released: [Label] = [],
 ) -> T {
   // The rules are told who really asked, and the snapshot is the one that was named.
   claim before keep_rules<T>(_, by, _) {
@@ -114,7 +124,7 @@ fn update_scene<T: Owned, E>(
         groups.add(key, edit scene.snapshot, snapshot_tables, _ => true)
       }
     },
-    scene => keep_rules(edit scene, caller, change),
+    scene => keep_rules(edit scene, caller, change, released),
   )
 
   outcome
