@@ -28,6 +28,7 @@ An undo is a recall, whose snapshot is the live state from just before the one t
 14. An undo changes nothing outside the scope of the recall that it takes back.
 15. A recall is undone once at most, however many people press at once.
 16. An undo restores the mix and the standby together, or is refused and changes nothing.
+17. A channel stays a standing safe until someone releases it by name, even when edits race.
 
 ## Other rules
 - A recall that would load a value outside the live console's range is refused, and nothing is
@@ -36,9 +37,9 @@ An undo is a recall, whose snapshot is the live state from just before the one t
   safe channel would leave the real one unprotected. It's also refused if the snapshot lacks a
   channel that's in scope and not safe.
 - A push may drop a channel that's a standing safe. Every recall is then refused, until the channel
-  is back or the standing safes are changed.
+  is back or is released.
 - Standing safes keep the order in which they were first listed. A list may repeat a name any number
-  of times.
+  of times, and so may `release`. That gets 400 if it's null, or has a name that's empty or too long.
 - A scope of `"all"` is empty if the live state and the snapshot have no channel in common.
 - A console needn't be the live one to set the standing safes, the running order or the standby.
 - The retry of a GO or an undo has the `standby` of its first reply, even if someone has moved the

@@ -73,7 +73,11 @@ api $key POST $show/go '{"cue": "2"}'     # keys -600, and the standby is "2.5"
 api $key POST $show/go '{"cue": "2.5"}'   # keys 0, and the standby is null
 ```
 **Standing safes** count as listed in every recall's `safe`, GO included. Each has to be a live
-channel when it's set, and at each recall. They don't affect a push.
+channel when it's set, and at each recall. They don't affect a push. `channels` is the whole new
+list, but it may only leave out a standing safe that's named in `release`, as in
+`{"channels": ["bass"], "release": ["mic"]}`. Otherwise it gets 409 `safe_not_released`, with the
+first such `channel`, and changes nothing. Someone else may have just made that one safe, so read the
+list again, and only release what you mean to. Other names in `release` are ignored.
 
 **`"all"`** is each live channel that the snapshot has too, when the recall is applied. So a guest's
 mic that was added later is left alone. Any scope may use it.
@@ -152,7 +156,7 @@ An engineer sends the token from a login, and a console sends its key. `…` is 
 | `PUT …/snapshots/:scene` | Console | Saves or replaces a scene's snapshot |
 | `POST …/snapshots/:scene/capture` | Both | Does that with the live state |
 | `GET …/snapshots`, `GET`, `DELETE …/snapshots/:scene` | Both | Lists them, or reads or deletes one |
-| `PUT`, `GET …/safes` | Both | Replaces or reads the standing safes, as `channels` |
+| `PUT`, `GET …/safes` | Both | Replaces or reads the standing safes, as `channels`. A `PUT` may `release` some |
 | `PUT`, `GET …/cues` | Both | Replaces the running order's `cues`, or reads them with the `standby` |
 | `PUT …/standby` | Both | Sets the `cue` that GO fires next, or null |
 | `POST …/go` | Both | Fires the `cue` on standby, and returns its `number`, the `channels` and the new `standby` |
@@ -221,15 +225,17 @@ first, and that each refusal reaches the caller.
   recall's number.
 
 **Proved of new standing safes:** their check passes exactly when the live state has each name, and
-then gives just those names. That `PUT …/safes` saves them, and that they stay until they're next
-replaced, is only tested.
+each standing safe is kept or released. It then gives just those names, and otherwise changes nothing.
+A `safe_not_released` names a standing safe that was neither kept nor released. That it's the first,
+and that `PUT …/safes` saves the list, is only tested.
 
 **Proved of a plain recall's answer:** the request that applied it is given its result. A retry is
 only given channels that equal the live ones, while that recall is the last and its console is live.
 GO and an undo use the same code for their answers, but that they do is only tested.
 
-**Proved of every change** to the live state or a snapshot:
+**Proved of every change** to the live state, the standing safes or a snapshot:
 - The live state's faders and gains stay in range.
+- A standing safe stays one, unless the change releases it by name.
 - The live state only changes in two ways. Either the console that called becomes the live one, with
   its own range, or the count of recalls goes up by one. In the second case the live console, its
   range and every channel that's a standing safe stay the same.
@@ -260,6 +266,7 @@ it's the check that's proved. The database refuses any commit that would break o
 - That a recall keeps the standing safes that it races, that one of many GOs fires, and that GO both
   recalls and moves the standby or does neither, whatever fails. Eight people run a show of 300 cues
   on two real servers.
+- That two lists of standing safes that race don't remove each other's channels.
 - That one of many undos is applied, also on two real servers, and that it restores both the mix and
   the standby or neither, whatever fails. Its races with GO, a push, the safes and the running order.
 - Saving and reading the running order and the standby, their refusals, and their races with GO and

@@ -56,9 +56,27 @@ pub fn Desk.push(edit self, pushed: Live, last_recall: Int?) {
   @live = pushed
 }
 
-// Replaces the standing safes.
-pub fn Desk.set_safes(edit self, labels: [Label]) {
-  claim succeeds == every label in labels { @live is some(live) and live.channels.value.has(label) }
+// A new list of standing safes left this one out, and didn't release it.
+pub data SafeNotReleased { channel: Label }
+
+// Replaces the standing safes. The sender may not have seen them all, so it has to name each one
+// that it drops in `released`.
+pub fn Desk.set_safes(edit self, labels: [Label], released: [Label]) {
+  spec are_live = every label in labels {
+    old @live is some(live) and live.channels.value.has(label)
+  }
+
+  claim succeeds
+    == (are_live
+      and every label in (old @session).safes.value { labels.has(label) or released.has(label) })
+
+  claim if fails SafeNotReleased(left_out) {
+    are_live
+      and @session.safes.value.has(left_out.channel)
+      and not labels.has(left_out.channel)
+      and not released.has(left_out.channel)
+  }
+
   claim if fails { identical(self, old self) }
   claim identical(self, Desk {
     ..old self,
@@ -76,7 +94,12 @@ pub fn Desk.set_safes(edit self, labels: [Label]) {
     }
   }
 
-  @session.safes = AsText(Set.of(labels).keys())
+  (kept, let_go) = (Set.of(labels), Set.of(released))
+  for channel in @session.safes.value {
+    if not kept.has(channel) and not let_go.has(channel) { fail SafeNotReleased { channel } }
+  }
+
+  @session.safes = AsText(kept.keys())
 }
 
 // A request for a recall. `safe` has no default, so that leaving it out can't unprotect a channel.

@@ -648,7 +648,7 @@ test "a channel with an odd name can be recalled, or kept safe" {
       expect kept.status() == 201 and channels_in(kept) == live
       expect show.set_safes([name]).status() == 204 and show.safes() == json.encode([name])
       expect channels_in(show.desk.post("{show.path}/recalls", json.encode(cue))) == live
-      expect show.set_safes([]).status() == 204
+      expect show.set_safes([], release: [name]).status() == 204
       expect channels_in(show.desk.post("{show.path}/recalls", json.encode(cue))) == saved
       expect show.ann.get("{show.path}/recalls/{kept.int_at("number")}").text_at("recall.safe.0")
         == name
@@ -1315,7 +1315,10 @@ fn safes_body(labels: [Text], release: [Text] = []) -> Text {
   if release.is_empty() { body.finish() } else { body.put("release", copy release).finish() }
 }
 
-fn Show.set_safes(self, labels: [Text]) -> Reply { @desk.put("{@path}/safes", safes_body(labels)) }
+fn Show.set_safes(self, labels: [Text], release: [Text] = []) -> Reply {
+  @desk.put("{@path}/safes", safes_body(labels, release))
+}
+
 fn Show.safes(self) -> Text { @ann.get("{@path}/safes").json_at("channels") }
 
 test "the standing safes start empty, have no repeats, and only name live channels" {
@@ -1333,8 +1336,8 @@ test "the standing safes start empty, have no repeats, and only name live channe
     }
 
     expect show.safes() == `["band","mic"]`
-    expect show.set_safes(List.filled(600, "mic")).status() == 204 and show.safes() == `["mic"]`
-    expect show.live() == channels(1, 3)
+    expect show.set_safes(List.filled(600, "mic"), release: ["band"]).status() == 204
+    expect show.safes() == `["mic"]` and show.live() == channels(1, 3)
   })
 }
 
@@ -1362,7 +1365,7 @@ test "a standing safe is refused as a recall's own is, and doesn't affect a push
     expect show.push(only("band", 5)).status() == 204 and show.safes() == `["mic"]`
     body = `{"scene":"Solo","scope":{"channels":["band"],"groups":["fader"]},"safe":[]}`
     expect refusal_in(show.desk.post("{show.path}/recalls", body)) == "422 unknown_channel mic"
-    expect show.set_safes([]).status() == 204
+    expect show.set_safes([], release: ["mic"]).status() == 204
     expect show.desk.post("{show.path}/recalls", body).status() == 201
   })
 }
@@ -1374,7 +1377,7 @@ test "the database refuses an entry that leaves out a standing safe" {
     _ = show.set_safes(["mic"])
     expect write_history(count: 2, number: 2) fails error.Error { status: 500, .. }
 
-    _ = show.set_safes(["band"])
+    _ = show.set_safes(["band"], release: ["mic"])
     write_history(count: 2, number: 2)
   })
 }
@@ -1666,7 +1669,7 @@ test "a plain recall keeps the standing safes, has no cue, and leaves the standb
     expect not plain.contains(`"standby"`) and gig.standby() == "1"
     expect gig.entry(1).json_at("recall.cue") == "null"
 
-    _ = gig.set_safes([])
+    _ = gig.set_safes([], release: ["mic"])
     expect_fired(gig.go(gig.foh, "1"), 2, faders(-900, 0), "10")
     expect [1, 2].map(number => gig.entry(number).json_at("recall.safe")) == [`["mic"]`, "[]"]
   })
@@ -2129,7 +2132,7 @@ test "a channel is safe in an undo if it was in the recall, or is a standing saf
     expect_fired(gig.go(gig.foh, "1"), 1, trio(-35, 0, -500), "2")
     _ = gig.push(gig.foh, trio(-20, -50, -450))
     is_keys_safe = each(false, true)
-    _ = gig.set_safes(if is_keys_safe { ["keys", "mic"] } else { [] })
+    _ = gig.set_safes(if is_keys_safe { ["keys", "mic"] } else { [] }, release: ["bass"])
     expect_fired(
       gig.undo(gig.foh, 1),
       2,
@@ -2339,6 +2342,33 @@ test "of two lists of safes at once, one stands until it's released, even once i
   })
 }
 
+test "a refusal names the first standing safe that wasn't released, and releases none" {
+  with_server(() => {
+    gig = matinee()
+    _ = gig.set_safes(["keys", "mic", "bass"])
+    expect refusal_in(gig.set_safes([], release: ["keys", "Mic"])) == "409 safe_not_released mic"
+    expect refusal_in(gig.set_safes(["mci"], release: ["keys"])) == "422 unknown_channel mci"
+    for bad in ["null", `"all"`, `[""]`] {
+      body = safes_body([], release: ["x"]).replace(`["x"]`, bad)
+      expect gig.admin.put("{gig.path}/safes", body).status() == 400
+    }
+
+    expect gig.safes() == safes_body(["keys", "mic", "bass"])
+  })
+}
+
+test "a release that's retried doesn't end a standing safe that has been set again" {
+  with_server(() => {
+    gig = matinee()
+    for _ in 0..2 {
+      expect gig.set_safes(["keys"]).status() == 204
+      expect under(gig.foh, "s1").put("{gig.path}/safes", safes_body([], ["keys"])).status() == 204
+    }
+
+    expect gig.safes() == safes_body(["keys"])
+  })
+}
+
 // ## A show that's held up
 
 // Locks a show's row, as a copy of the server that has frozen might. A transaction
@@ -2506,7 +2536,7 @@ type Action =
   | capture(SceneName)
   | delete(SceneName)
   | recall(sender: Sender, scene: SceneName, has_faders: Bool, is_band_safe: Bool)
-  | set_safes(is_mic: Bool, is_band: Bool)
+  | set_safes(is_mic: Bool, is_band: Bool, releases_mic: Bool, releases_band: Bool)
   | set_cues(Planned)
   | set_standby(Mark?)
   | go(sender: Sender, other_than_standby: Mark?)
@@ -2615,7 +2645,11 @@ fn Model.apply(edit self, step: Int, action: Action) -> Int {
       @live = next
       return 201
     }
-    :set_safes(is_mic, is_band) => @safes = safes_named(is_mic, is_band)
+    :set_safes(is_mic, is_band, releases_mic, releases_band) => {
+      mentioned = safes_named(is_mic or releases_mic, is_band or releases_band)
+      if @safes.any(label => not mentioned.has(label)) { return 409 }
+      @safes = safes_named(is_mic, is_band)
+    }
     :set_cues(cues) => {
       if cues.any(cue => cues.count(other => other.mark == cue.mark) > 1) { return 400 }
       if cues.any(cue => not @snapshots.has(cue.scene)) { return 422 }
@@ -2684,7 +2718,8 @@ fn send(show: Show, spare: TestClient, step: Int, model: Model, action: Action) 
       body = if has_faders { cue } else { cue.replace(`"fader",`, "") }
       clients[Int(sender)].post("{show.path}/recalls", body)
     }
-    :set_safes(is_mic, is_band) => show.set_safes(safes_named(is_mic, is_band))
+    :set_safes(is_mic, is_band, releases_mic, releases_band) =>
+      show.set_safes(safes_named(is_mic, is_band), safes_named(releases_mic, releases_band))
     :set_cues(cues) => spare.put("{show.path}/cues", object_of(1, "cues", plans_json(cues)))
     :set_standby(mark) => show.ann.put("{show.path}/standby", naming(label_of(mark)))
     :go(sender, other) =>

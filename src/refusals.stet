@@ -15,6 +15,11 @@ pub fn to_error(refusal: Refusal) -> error.Error {
   error.with_sentence(refused, explain(refusal.reason), [("channel", refusal.channel)])
 }
 
+pub fn safe_not_released(channel: Str) -> error.Error {
+  refused = error.new(409, code: "safe_not_released")
+  error.with_sentence(refused, "Keep that standing safe, or release it.", [("channel", channel)])
+}
+
 pub fn unknown_scene(cue: Str) -> error.Error {
   refused = error.new(422, code: "unknown_scene")
   error.with_sentence(refused, "A cue's scene has no snapshot.", [("cue", cue)])

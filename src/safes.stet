@@ -6,6 +6,7 @@ import server/db { Tx }
 import server/http
 import server/verbs { Verbs }
 import ./access { Operator }
+import ./desk
 import ./mix { Label }
 import ./recall
 import ./refusals
@@ -18,13 +19,19 @@ pub fn add_routes(edit router: http.Router<Text>) {
   })
 }
 
-data Safes is Json, Row { channels: AsText<List<Label>> }
+data NewSafes is Json { channels: List<Label>, release: List<Label> = [] }
 
-fn replace_all(operator: Operator, edit tx: Tx, sent: Safes) {
-  store.set_safes(edit tx, operator, sent.channels.value) catch recall.Refusal(refusal) {
-    fail refusals.to_error(refusal)
+fn replace_all(operator: Operator, edit tx: Tx, sent: NewSafes) {
+  store.set_safes(edit tx, operator, sent.channels, sent.release) catch failure {
+    match failure {
+      recall.Refusal(refusal) => fail refusals.to_error(refusal)
+      desk.SafeNotReleased(left_out) => fail refusals.safe_not_released(left_out.channel)
+      error.Error(other) => fail other
+    }
   }
 }
+
+data Safes is Json, Row { channels: AsText<List<Label>> }
 
 fn show(operator: Operator, edit tx: Tx) -> Safes {
   error.found(tx.one<Safes>("select safes as channels from {access.session(operator)}"))

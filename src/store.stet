@@ -30,11 +30,12 @@ fn snapshot_tables(edit snapshot: Snapshot?, edit tables: db_group.Tables) {
 
 // Every change is made through this, so its claims are proved for each one, including any that's
 // added later. `caller` is the console that asked for the change, or none if an engineer did, and
-// `released` has the channels that they said needn't stay safe.
+// `released` has the channels that they said needn't stay safe. `change` is handed both, since
+// the prover can't tell that a value which it captures is the same one.
 fn keep_rules<T: Owned, E>(
   edit scene: Scene,
   caller: ConsoleRow?,
-  change: pure fn(edit Scene, ConsoleRow?) -> T fails E | error.Error,
+  change: pure fn(edit Scene, ConsoleRow?, [Label]) -> T fails E | error.Error,
   released: [Label],
 ) -> T {
   claim if succeeds and (old scene).desk.is_in_range() { scene.desk.is_in_range() }
@@ -69,7 +70,7 @@ fn keep_rules<T: Owned, E>(
 
   // A new table won't compile until it's listed here. Decide what its rules are then.
   Scene { desk: Desk { session: _, live: _ }, snapshot: _ } = scene
-  change(edit scene, caller)
+  change(edit scene, caller, released)
 }
 
 // The caller is now the live console, with the range that was declared for it.
@@ -99,7 +100,7 @@ fn update_scene<T: Owned, E>(
   edit tx: Tx,
   operator: Operator,
   name: Str?,
-  change: pure fn(edit Scene, ConsoleRow?) -> T fails E | error.Error,
+  change: pure fn(edit Scene, ConsoleRow?, [Label]) -> T fails E | error.Error,
   released: [Label] = [],
 ) -> T {
   // The rules are told who really asked, and the snapshot is the one that was named.
@@ -149,7 +150,7 @@ pub fn push_state(edit tx: Tx, device: Device, channels: Channels, last_recall: 
     any keep_rules<()>(saved, _, _) returned _ { saved.desk.session.recalls <= loaded }
   }
 
-  update_scene(edit tx, device.operator, none, (scene, caller) => {
+  update_scene(edit tx, device.operator, none, (scene, caller, _) => {
     console = caller else fail error.forbidden()
     pushed = Live { console_id: console.id, range: console.range, channels: AsText(channels) }
     scene.desk.push(pushed, last_recall)
@@ -165,7 +166,7 @@ pub fn push_snapshot(edit tx: Tx, device: Device, name: Str, channels: Channels)
   }
 
   pushed = Snapshot { saved_at: Clock.now(), channels: AsText(channels) }
-  update_scene(edit tx, device.operator, name, (scene, caller) => {
+  update_scene(edit tx, device.operator, name, (scene, caller, _) => {
     console = caller else fail error.forbidden()
     scene.push_snapshot(pushed, console.range.value)
   })
@@ -176,7 +177,7 @@ pub fn capture_snapshot(edit tx: Tx, operator: Operator, name: Str) {
   claim before update_scene(_, _, changed, _) { changed == name }
 
   saved_at = Clock.now()
-  update_scene(edit tx, operator, name, (scene, _) => scene.capture(saved_at))
+  update_scene(edit tx, operator, name, (scene, _, _) => scene.capture(saved_at))
 }
 
 pub fn remove_snapshot(edit tx: Tx, operator: Operator, name: Str) {
@@ -188,11 +189,17 @@ pub fn remove_snapshot(edit tx: Tx, operator: Operator, name: Str) {
   )
 
   if first_use is some(label) { fail refusals.scene_in_use(label) }
-  update_scene(edit tx, operator, name, (scene, _) => { _ = error.found(scene.snapshot.take()) })
+  update_scene(edit tx, operator, name, (scene, _, _) => { _ = error.found(scene.snapshot.take()) })
 }
 
-pub fn set_safes(edit tx: Tx, operator: Operator, labels: [Label]) {
-  update_scene(edit tx, operator, none, (scene, _) => scene.desk.set_safes(labels))
+pub fn set_safes(edit tx: Tx, operator: Operator, labels: [Label], released: [Label]) {
+  update_scene(
+    edit tx,
+    operator,
+    none,
+    (scene, _, named) => scene.desk.set_safes(labels, named),
+    released,
+  )
 }
 
 // Replaces the running order.
@@ -204,7 +211,7 @@ pub fn set_cues(edit tx: Tx, operator: Operator, cues: [Cue]) {
     fail refusals.unknown_scene(cue.label)
   }
 
-  update_scene(edit tx, operator, none, (scene, _) => scene.desk.session.follow(cues))
+  update_scene(edit tx, operator, none, (scene, _, _) => scene.desk.session.follow(cues))
   replace_cues(edit tx, operator, cues)
 }
 
@@ -224,7 +231,7 @@ pub fn set_standby(edit tx: Tx, operator: Operator, label: CueLabel?) {
     fail error.new(422, "The running order has no such cue.", code: "unknown_cue")
   }
 
-  update_scene(edit tx, operator, none, (scene, _) => scene.desk.session.standby = label)
+  update_scene(edit tx, operator, none, (scene, _, _) => scene.desk.session.standby = label)
 }
 
 // A cue, and the label of the one after it.
@@ -324,7 +331,7 @@ pub fn apply_recall(edit tx: Tx, attempt: Attempt, request: Request, step: Step?
   }
 
   operator = attempt.operator
-  applied = update_scene(edit tx, operator, request.scene, (scene, caller) => {
+  applied = update_scene(edit tx, operator, request.scene, (scene, caller, _) => {
     // A safe channel's "before" is the live state as it was loaded.
     claim if succeeds {
       old scene.desk.live is some(was) and identical(result.before, was.channels)
@@ -404,7 +411,7 @@ pub fn undo(edit tx: Tx, attempt: Attempt, number: Int) -> Fired {
     fail error.conflict("An undo can't be undone.", code: "is_undo")
   }
 
-  (applied, standby) = update_scene(edit tx, operator, none, (scene, caller) => {
+  (applied, standby) = update_scene(edit tx, operator, none, (scene, caller, _) => {
     // What it keeps is the live state and the standby as they were loaded.
     claim if succeeds {
       old scene.desk.live is some(was)

@@ -203,7 +203,7 @@ def cued_show(engineer):
         people = [pool.submit(press, token, port) for token in [key, engineer] for port in PORTS * 2]
         while not all(person.done() for person in people):
             safes = some(labels)
-            call(key, "PUT", f"{path}/safes", {"channels": safes}, 204, rng.choice(PORTS))
+            call(key, "PUT", f"{path}/safes", {"channels": safes, "release": labels}, 204, rng.choice(PORTS))
             first = call(key, "GET", f"{path}/state")["last_recall"] + 1
             time.sleep(0.05)
             spans.append((safes, range(first, call(key, "GET", f"{path}/state")["last_recall"] + 1)))
