@@ -2369,6 +2369,34 @@ test "a release that's retried doesn't end a standing safe that has been set aga
   })
 }
 
+// ## Taking over
+
+test "the main console's usual push doesn't take the show back from the spare" {
+  with_server(() => {
+    gig = early_cue()
+    expect gig.push(gig.spare, trio(-1, -600, -500)).status() == 204
+    refused = ["1", "0"].map(loaded => gig.push_after(gig.foh, loaded, trio(-35, -600, -500)))
+    expect gig.is_live(gig.spare)
+    expect refused.all(reply => refusal_in(reply) == "409 not_live_console")
+    expect_fired(gig.go(gig.spare, "2"), 2, trio(-1, -200, -300), none)
+    expect gig.push(gig.foh, trio(-35, -600, -500)).status() == 204 and gig.is_live(gig.foh)
+  })
+}
+
+test "a takeover stands, even if it races the main console's usual push" {
+  with_server(() => {
+    gig = matinee()
+    (taken, usual) = race(
+      () => gig.push(gig.spare, trio(-1, -600, -500)),
+      () => gig.push_after(gig.foh, "0", trio(-40, -600, -500)),
+    )
+
+    expect taken.status() == 204 and gig.is_live(gig.spare)
+    expect channels_in(gig.state()) == trio(-1, -600, -500)
+    expect usual.status() == 204 or refusal_in(usual) == "409 not_live_console"
+  })
+}
+
 // ## A show that's held up
 
 // Locks a show's row, as a copy of the server that has frozen might. A transaction
