@@ -151,6 +151,11 @@ pub fn push_state(edit tx: Tx, device: Device, channels: Channels, last_recall: 
   }
 
   update_scene(edit tx, device.operator, none, (scene, caller, _) => {
+    // One that says what it has loaded never takes the show from another console.
+    claim if last_recall is not none and old scene.desk.live is some(was) {
+      scene.desk.live is some(live) and live.console_id == was.console_id
+    }
+
     console = caller else fail error.forbidden()
     pushed = Live { console_id: console.id, range: console.range, channels: AsText(channels) }
     scene.desk.push(pushed, last_recall)
