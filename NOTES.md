@@ -29,6 +29,7 @@ An undo is a recall, whose snapshot is the live state from just before the one t
 15. A recall is undone once at most, however many people press at once.
 16. An undo restores the mix and the standby together, or is refused and changes nothing.
 17. A channel stays a standing safe until someone releases it by name, even when edits race.
+18. A push with `last_recall` never takes the show from another console, even when they race.
 
 ## Other rules
 - A recall that would load a value outside the live console's range is refused, and nothing is
@@ -55,9 +56,9 @@ An undo is a recall, whose snapshot is the live state from just before the one t
 - A label that's empty or too long gets 400 from every route, and so does leaving `cue` out. A
   running order with a repeated label gets 400 before any scene is looked up.
 - A safe channel's "before" is the live state: the last push, with the recalls since.
-- A session has one live state, which belongs to the console that pushed last. Its consoles share
-  its snapshots. Desks that mix at the same time, such as front of house and monitors, need a
-  session each.
+- A session has one live state, which belongs to the console whose push was last accepted. Its
+  consoles share its snapshots. Desks that mix at the same time, such as front of house and monitors,
+  need a session each.
 - Any of a session's consoles can read its live state and its snapshots, even outside its own range,
   so that a spare can follow the show. It should only load a live state that has its own
   `console_id`.

@@ -114,19 +114,20 @@ under a new key: catch up with it, as below. A first attempt is never answered `
 
 **Send `last_recall` with every push of the state.** It's the `number` of the last recall that the
 console has loaded, or 0, and `GET …/state` gives it beside the channels. If it isn't the session's
-last, the push gets 409 `recall_not_loaded` with the `number` that is, and changes nothing. A push
-without it always wins, and can undo a cue without a word. So leave it out only to take over, as a
-spare does. A snapshot doesn't take it.
+last, the push gets 409 `recall_not_loaded` with the `number` that is, and changes nothing. While
+another console is live, it gets 409 `not_live_console`, so leaving `last_recall` out is the only way
+to take over, as a spare does. Leave it out only for that, since such a push can undo a cue without a
+word. A snapshot doesn't take it.
 
-**To catch up** after either refusal, don't load the whole live state. That has a safe channel as it
-was last pushed, without the console's moves since.
+**To catch up** after `superseded` or `recall_not_loaded`, don't load the whole live state. That has a
+safe channel as it was last pushed, without the console's moves since.
 1. Read `GET …/state`. If its `console_id` is another console's, that one has taken over. Load
    nothing, and don't push unless you mean to take the show back.
 2. For each recall after the last that you loaded, up to that state's `last_recall`, read
    `GET …/recalls/:number`. In order, load from its `after` only the groups in its scope, on the
    channels that are in its scope and not in its `safe`. Keep your own values for all the rest.
-3. Push the result with the new `last_recall`. If that's refused, another cue has run, so go round
-   again.
+3. Push the result with the new `last_recall`. If that's refused, another cue has run or another
+   console has taken over, so go round again.
 
 ## When someone leaves
 A console's key outlasts the engineer who made it, so that a desk doesn't stop in mid-show. They saw
@@ -219,10 +220,11 @@ first, and that each refusal reaches the caller.
 
 **Proved of a push,** of a state or a snapshot:
 - If it's accepted, it's kept as it was sent.
-- A state that's pushed with `last_recall` never overwrites a later recall. One without it can.
+- A state that's pushed with `last_recall` never overwrites a later recall, and never takes the show
+  from another console. One without it can do both.
 - Its check passes exactly when each fader and gain is in range, and any `last_recall` is the
-  session's last. Otherwise nothing changes, and it names a channel that's out of range, or the last
-  recall's number.
+  session's last and is sent while no other console is live. Otherwise nothing changes, and the reason
+  that it gives is true, as is the channel or the number that it names.
 
 **Proved of new standing safes:** their check passes exactly when the live state has each name, and
 each standing safe is kept or released. It then gives just those names, and otherwise changes nothing.
@@ -261,8 +263,8 @@ it's the check that's proved. The database refuses any commit that would break o
   plain model, refusals included. Another model checks the recalls of two real servers at once.
 - That the history is in the order applied when recalls race, and that a retried push or recall
   isn't applied again, even after a failure or under a later key, however the first one ended.
-- That a push with `last_recall` doesn't undo a cue that it races, and that the live state's
-  `last_recall` belongs with its channels.
+- That a push with `last_recall` doesn't undo a cue or a takeover that it races, and that the live
+  state's `last_recall` belongs with its channels.
 - That a recall keeps the standing safes that it races, that one of many GOs fires, and that GO both
   recalls and moves the standby or does neither, whatever fails. Eight people run a show of 300 cues
   on two real servers.

@@ -32,13 +32,17 @@ pub fn Desk.is_in_range(self) -> Bool {
 // A push named another recall than the session's last, which has this number.
 pub data RecallNotLoaded { number: Int }
 
-// Takes a console's full state in place of the live one, whichever console that came from.
-// `last_recall` is the last one that the console has loaded, if it says.
+// Takes a console's full state in place of the live one. `last_recall` is the last one that the
+// console has loaded, which it leaves out to take over from another.
 pub fn Desk.push(edit self, pushed: Live, last_recall: Int?) {
+  spec is_displaced =
+    last_recall is not none and old @live is some(was) and was.console_id != pushed.console_id
   claim succeeds
-    == (mix.is_within(pushed.channels.value, pushed.range.value)
+    == (not is_displaced
+      and mix.is_within(pushed.channels.value, pushed.range.value)
       and (last_recall is none or last_recall == old @session.recalls))
   claim identical(self, if succeeds { Desk { ..old self, live: pushed } } else { old self })
+  claim is_displaced == (fails error.Error(failure) and failure.code == "not_live_console")
   claim if fails Refusal(refusal) {
     refusal.reason is :out_of_range
       and mix.is_outside(pushed.channels.value, refusal.channel, pushed.range.value)
@@ -46,6 +50,10 @@ pub fn Desk.push(edit self, pushed: Live, last_recall: Int?) {
 
   claim if fails RecallNotLoaded(missed) {
     missed.number == @session.recalls and last_recall is some(loaded) and loaded != missed.number
+  }
+
+  if last_recall is not none and @live is some(live) and live.console_id != pushed.console_id {
+    fail error.conflict("Another console has taken over.", code: "not_live_console")
   }
 
   if last_recall is some(loaded) and loaded != @session.recalls {

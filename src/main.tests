@@ -1054,12 +1054,13 @@ test "a push is refused until its console has loaded an engineer's cue" {
   })
 }
 
-test "a spare is held to the last recall too, unless it leaves the field out" {
+test "a push is held to the last recall, and a spare's is refused unless it leaves the field out" {
   with_server(() => {
     (gig, pushed) = (Gig(), faders(-35, -600))
     _ = gig.recall(gig.admin, "A")
     for number in ["0", "2", "{Int.max_value()}"] {
-      expect_conflict(gig.push_after(gig.spare, number, pushed), "recall_not_loaded", 1)
+      expect_conflict(gig.push_after(gig.foh, number, pushed), "recall_not_loaded", 1)
+      expect refusal_in(gig.push_after(gig.spare, number, pushed)) == "409 not_live_console"
     }
 
     for bad in ["-1", `"1"`, "null", "1.5", "true", "[1]"] {
@@ -1117,7 +1118,12 @@ test "a push that says what it has loaded never undoes a cue that it races" {
       },
     )
 
-    if pushed.status() != 204 { expect_conflict(pushed, "recall_not_loaded", 1) }
+    if console.name == "Spare" {
+      expect refusal_in(pushed) == "409 not_live_console"
+    } else if pushed.status() != 204 {
+      expect_conflict(pushed, "recall_not_loaded", 1)
+    }
+
     expect channels_in(cue) == faders(if pushed.status() == 204 { -40 } else { -35 }, 0)
     expect channels_in(gig.state()) == channels_in(cue)
   })
@@ -2643,6 +2649,7 @@ fn Model.to_undo(self, named: Loaded) -> Int { named.number(@history.size) else 
 fn Model.apply(edit self, step: Int, action: Action) -> Int {
   match action {
     :push(is_spare, loudness, loaded) => {
+      if loaded != :unsaid and is_spare != @is_spare_live { return 409 }
       if loaded.number(@history.size) is some(number) and number != @history.size { return 409 }
       if not fits(sent_at(step, loudness), is_spare) { return 422 }
       @live = sent_at(step, loudness)
