@@ -2403,6 +2403,80 @@ test "a takeover stands, even if it races the main console's usual push" {
   })
 }
 
+// ## Pushes that arrive late
+
+// Adds `sequence` to a push's body. The value is JSON, so that it can be malformed.
+fn in_sequence(body: Str, sequence: Str) -> Text {
+  "\{\"sequence\":{sequence},{body.trim_prefix("\{")}"
+}
+
+// Pushes the matinee's opening mix with the mic moved.
+fn Gig.push_mic(
+  self,
+  console: TestClient,
+  mic: Level,
+  sequence: Int?,
+  last_recall: Int? = none,
+) -> Reply {
+  var body = state_body(trio(mic, -600, -500))
+  if sequence is some(number) { body = in_sequence(body, "{number}") }
+  if last_recall is some(number) { body = having_loaded(body, "{number}") }
+  console.put("{@path}/state", body)
+}
+
+fn Gig.mic(self) -> Level { channels_in(@state())["mic"].fader }
+
+fn expect_stale(reply: Reply, highest: Int) {
+  expect refusal_in(reply) == "409 stale_push" and reply.json_at("sequence") == "{highest}"
+}
+
+test "a push that arrives late doesn't move a safe mic" {
+  with_server(() => {
+    gig = matinee()
+    expect gig.push_mic(gig.foh, -20, sequence: 8, last_recall: 0).status() == 204
+    for sequence in [7, 8] { expect_stale(gig.push_mic(gig.foh, -900, sequence), 8) }
+    expect_fired(gig.go(gig.admin, "1"), 1, trio(-20, 0, -100), "2")
+
+    expect_stale(gig.push_mic(gig.foh, -35, sequence: 7, last_recall: 0), 8)
+    expect_conflict(gig.push_mic(gig.foh, -35, sequence: 9, last_recall: 0), "recall_not_loaded", 1)
+    for _ in 0..2 {
+      expect gig.push_mic(under(gig.foh, "p9"), -35, sequence: 9, last_recall: 1).status() == 204
+    }
+  })
+}
+
+test "a push is only late beside those since its console became live, and the newest of a race wins" {
+  with_server(() => {
+    gig = matinee()
+    expect gig.push_mic(gig.foh, -35, sequence: 8).status() == 204
+    expect gig.push_mic(gig.foh, -35, sequence: none).status() == 204
+    expect_stale(gig.push_mic(gig.foh, -35, sequence: 8), 8)
+
+    expect gig.push_mic(gig.spare, -35, sequence: 1).status() == 204
+    expect refusal_in(gig.push_mic(gig.foh, -35, sequence: 2, last_recall: 0))
+      == "409 not_live_console"
+    expect gig.push_mic(gig.foh, -35, sequence: 2).status() == 204
+
+    // Each stride sends all twenty, in another order.
+    stride = each(1, 7, 19)
+    set_peer("sql", :slow(20ms))
+    replies = tasks.map_index(20, i => {
+      sequence = 11 + i * stride % 20
+      gig.push_mic(gig.foh, -sequence, sequence)
+    })
+
+    expect replies.all(reply => reply.status() == 204 or refusal_in(reply) == "409 stale_push")
+    expect gig.mic() == -30
+
+    body = state_body(trio(-35, -600, -500))
+    for bad in ["-1", "null", `"31"`, "31.5", "9223372036854775808"] {
+      expect gig.foh.put("{gig.path}/state", in_sequence(body, bad)).status() == 400
+    }
+
+    expect gig.foh.put("{gig.path}/snapshots/A", in_sequence(body, "31")).status() == 400
+  })
+}
+
 // ## A show that's held up
 
 // Locks a show's row, as a copy of the server that has frozen might. A transaction
