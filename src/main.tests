@@ -2477,6 +2477,38 @@ test "a push is only late beside those since its console became live, and the ne
   })
 }
 
+// A console's nth push has the mic at -nth. The network may drop, repeat or reorder them.
+type Nth = Int where 0 <= it <= 7
+type Arrival = push(nth: Nth, says_loaded: Bool) | cue | undo | new_safes | new_cues | new_key
+type Arrivals = List<Arrival> where it.size <= 10
+
+test "however pushes are reordered, and whatever comes between, a safe mic is as in the newest" (
+  arrivals: Arrivals,
+) {
+  set_time_limit(5m)
+  with_server(() => {
+    gig = matinee()
+    var console = copy gig.foh, mic = -35, newest = -1
+    for arrival in arrivals + [Arrival.cue] {
+      last_recall = gig.state().int_at("last_recall")
+      match arrival {
+        :push(nth, says_loaded) => {
+          _ = gig.push_mic(console, -nth, nth, if says_loaded { last_recall } else { none })
+          newest = max(newest, nth)
+          mic = -newest
+        }
+        :cue => expect channels_in(gig.recall(console, "A"))["mic"].fader == mic
+        :undo => _ = gig.undo(gig.admin, last_recall)
+        :new_safes => _ = gig.set_safes(["bass"])
+        :new_cues => gig.set_cues_sparing_mic([("1", "B")])
+        :new_key => console = with_key("FOH", ask_for_key(gig.admin, gig.console_path(console)))
+      }
+
+      expect gig.mic() == mic
+    }
+  })
+}
+
 // ## A show that's held up
 
 // Locks a show's row, as a copy of the server that has frozen might. A transaction
