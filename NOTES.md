@@ -30,6 +30,8 @@ An undo is a recall, whose snapshot is the live state from just before the one t
 16. An undo restores the mix and the standby together, or is refused and changes nothing.
 17. A channel stays a standing safe until someone releases it by name, even when edits race.
 18. A push with `last_recall` never takes the show from another console, even when they race.
+19. A push with `sequence` never overwrites a higher one while its console stays live, even when they
+    race.
 
 ## Other rules
 - A recall that would load a value outside the live console's range is refused, and nothing is
@@ -82,8 +84,9 @@ An undo is a recall, whose snapshot is the live state from just before the one t
   of those as a part between slashes.
 - Everyone on a crew has the same rights, and can add any engineer, but the last can't leave. An
   admin has no special access to a session.
-- A push that has the wrong `last_recall` and is also out of range gets `recall_not_loaded`. A
-  `last_recall` that doesn't fit a signed 64-bit integer gets 400.
+- A `last_recall` or a `sequence` gets 400 if it's null or negative, or doesn't fit a signed 64-bit
+  integer.
+- A console's highest `sequence` outlasts its key. Only another console's takeover clears it.
 - An engineer's retry of a recall is superseded just as a console's is. The order of the channels or
   the sends doesn't count as a change, and nor does a change that has been pushed back since.
 - Rule 10 can't cover a key that an older build revoked, since that deleted the record of it. For a

@@ -20,7 +20,8 @@ are held up at once can delay the rest, since each holds two of a copy's 16 data
 SQL_POOL sets how many it has.
 
 Upgrade every copy before a show sets standing safes. An older build doesn't know them, so the
-database refuses its recalls that leave one out, and they get 500.
+database refuses its recalls that leave one out, and they get 500. Do so before a console sends
+`sequence` too, since an older build refuses that, and doesn't clear the highest at a takeover.
 
 ## A first recall
 ```sh
@@ -37,7 +38,7 @@ api $key PUT $show/snapshots/Opening '{"channels": {
   "mic": {"fader": -1440, "mute": true, "gain": 300, "eq": [], "sends": {}},
   "keys": {"fader": 0, "mute": false, "gain": 200, "sends": {"wedge": {"level": -60, "on": true}},
     "eq": [{"shape": "bell", "hz": 400, "gain": -30, "q": 140, "on": true}]}}}'
-api $key PUT $show/state '{"last_recall": 0, "channels": {
+api $key PUT $show/state '{"last_recall": 0, "sequence": 1, "channels": {
   "mic": {"fader": -35, "mute": false, "gain": 320, "eq": [], "sends": {}},
   "keys": {"fader": -1440, "mute": true, "gain": 180, "eq": [], "sends": {}}}}'
 
@@ -48,7 +49,7 @@ api $me GET $show/recalls
 ```
 Levels are in tenths of a decibel, and `q` is in hundredths. The groups are `fader`, `mute`, `gain`,
 `eq` and `sends`. A band's shape is `bell`, `low_shelf`, `high_shelf`, `high_pass`, `low_pass` or
-`notch`. Every field but `last_recall` is required, and an unknown one is refused.
+`notch`. Every field but `last_recall` and `sequence` is required, and an unknown one is refused.
 
 ## A short show
 This goes on from the first recall.
@@ -117,7 +118,18 @@ console has loaded, or 0, and `GET …/state` gives it beside the channels. If i
 last, the push gets 409 `recall_not_loaded` with the `number` that is, and changes nothing. While
 another console is live, it gets 409 `not_live_console`, so leaving `last_recall` out is the only way
 to take over, as a spare does. Leave it out only for that, since such a push can undo a cue without a
-word. A snapshot doesn't take it.
+word.
+
+**Send `sequence` with every push of the state too.** It's an integer from 0 that the console raises
+each time. If it isn't above the highest that has been accepted from that console since it became
+live, the push gets 409 `stale_push` with that highest `sequence`, and changes nothing. Drop such a
+push, since a newer one got there first. A console that has lost count, as after a restart, goes on
+from that number. A takeover starts afresh, from its own `sequence` if it has one. A push's refusals
+come in this order: `not_live_console`, `stale_push`, `recall_not_loaded`, `out_of_range`.
+
+**A request without these numbers isn't protected from being late.** A push without `sequence` is
+never stale, so it can replace a newer one, and it leaves the highest as it is. One without
+`last_recall` takes over however late it comes. A snapshot takes neither.
 
 **To catch up** after `superseded` or `recall_not_loaded`, don't load the whole live state. That has a
 safe channel as it was last pushed, without the console's moves since.
@@ -152,7 +164,7 @@ An engineer sends the token from a login, and a console sends its key. `…` is 
 | `POST`, `GET …/consoles` | Crew | Declares a console and its range, or lists them with who made each `key` |
 | `POST`, `DELETE …/consoles/:id/key` | Crew | Replaces or revokes its key, which is shown once |
 | `GET …/console` | Console | Its own id, name and range |
-| `PUT …/state` | Console | Pushes its full state, with `last_recall`, and makes it the live console |
+| `PUT …/state` | Console | Pushes its full state, with `last_recall` and `sequence`, and makes it the live console |
 | `GET …/state` | Both | The live state, and the `last_recall` that belongs with it |
 | `PUT …/snapshots/:scene` | Console | Saves or replaces a scene's snapshot |
 | `POST …/snapshots/:scene/capture` | Both | Does that with the live state |
@@ -169,7 +181,7 @@ An engineer sends the token from a login, and a console sends its key. `…` is 
 A list has up to 100 `items`, and a `next` to pass as `?after=`. A malformed request gets 400. A
 refused push or recall has a `code`, and the `channel` at fault if there is one: `unknown_scene`,
 `unknown_channel`, `not_in_snapshot` and `out_of_range` are 422, and `no_live_state`,
-`not_live_console`, `superseded` and `recall_not_loaded` are 409. NOTES.md has the reasons.
+`not_live_console`, `superseded`, `stale_push` and `recall_not_loaded` are 409. NOTES.md has the reasons.
 The running order adds 422 `unknown_scene` and 409 `scene_in_use`, which name the first such `cue`,
 422 `unknown_cue`, and 409 `not_on_standby`, which has the `standby` and comes before GO's other
 refusals. An undo's first two are 409 `not_last_recall`, which has the last one's `number` or 0, and
@@ -222,9 +234,13 @@ first, and that each refusal reaches the caller.
 - If it's accepted, it's kept as it was sent.
 - A state that's pushed with `last_recall` never overwrites a later recall, and never takes the show
   from another console. One without it can do both.
-- Its check passes exactly when each fader and gain is in range, and any `last_recall` is the
-  session's last and is sent while no other console is live. Otherwise nothing changes, and the reason
-  that it gives is true, as is the channel or the number that it names.
+- A state that's pushed with `sequence` never overwrites a higher one from the same console, while
+  that stays live, and its own becomes the highest. One without it leaves the highest as it is, unless
+  it takes over.
+- Its check passes exactly when each fader and gain is in range, any `sequence` isn't stale, and any
+  `last_recall` is the session's last and is sent while no other console is live. Otherwise nothing
+  changes. It gives the first reason in the order above, and the channel or the number that it names
+  is right.
 
 **Proved of new standing safes:** their check passes exactly when the live state has each name, and
 each standing safe is kept or released. It then gives just those names, and otherwise changes nothing.
@@ -238,6 +254,7 @@ GO and an undo use the same code for their answers, but that they do is only tes
 **Proved of every change** to the live state, the standing safes or a snapshot:
 - The live state's faders and gains stay in range.
 - A standing safe stays one, unless the change releases it by name.
+- While a console stays live, its highest `sequence` never goes down and isn't forgotten.
 - The live state only changes in two ways. Either the console that called becomes the live one, with
   its own range, or the count of recalls goes up by one. In the second case the live console, its
   range and every channel that's a standing safe stay the same.
@@ -265,6 +282,7 @@ it's the check that's proved. The database refuses any commit that would break o
   isn't applied again, even after a failure or under a later key, however the first one ended.
 - That a push with `last_recall` doesn't undo a cue or a takeover that it races, and that the live
   state's `last_recall` belongs with its channels.
+- That the newest of a console's pushes wins, however they race or are reordered.
 - That a recall keeps the standing safes that it races, that one of many GOs fires, and that GO both
   recalls and moves the standby or does neither, whatever fails. Eight people run a show of 300 cues
   on two real servers.

@@ -162,5 +162,8 @@ pub Migrations is db.Schema {
           add constraint undo_follows_its_recall check (undoes = number - 1) not valid
         """,
     ).ignorable(),
+    // The live console's highest, or null if it has sent none. An older build wouldn't clear it at
+    // a takeover.
+    db.step("add_push_sequence", "alter table live_state add column sequence bigint"),
   ]
 }

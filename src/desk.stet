@@ -6,8 +6,14 @@ import ./mix { Channels, Label, Range }
 import ./recall { Labels, Refusal, Scope, Wanted }
 import ./sessions { Name }
 
-// What the console that pushed last should have loaded now. `range` is that console's.
-pub data Live is Row { console_id: Int, range: AsText<Range>, channels: AsText<Channels> }
+// What the console that pushed last should have loaded now. `range` is that console's, and
+// `sequence` is the highest that has been accepted from it since it became live.
+pub data Live is Row {
+  console_id: Int,
+  range: AsText<Range>,
+  channels: AsText<Channels>,
+  sequence: Int?,
+}
 
 pub data Snapshot is Json, Row { saved_at: Moment, channels: AsText<Channels> }
 
@@ -32,28 +38,52 @@ pub fn Desk.is_in_range(self) -> Bool {
 // A push named another recall than the session's last, which has this number.
 pub data RecallNotLoaded { number: Int }
 
+// A push's sequence wasn't above this one, the highest from its console.
+pub data StalePush { highest: Int }
+
 // Takes a console's full state in place of the live one. `last_recall` is the last one that the
 // console has loaded, which it leaves out to take over from another.
 pub fn Desk.push(edit self, pushed: Live, last_recall: Int?) {
-  spec is_displaced =
-    last_recall is not none and old @live is some(was) and was.console_id != pushed.console_id
+  spec is_takeover = old @live is some(was) and was.console_id != pushed.console_id
+  spec is_displaced = is_takeover and last_recall is not none
+  spec to_beat = if is_takeover { none } else { (old @live)?.sequence }
+  spec is_stale = pushed.sequence is some(sent) and to_beat is some(beaten) and sent <= beaten
+  spec is_behind = last_recall is not none and last_recall != old @session.recalls
   claim succeeds
     == (not is_displaced
-      and mix.is_within(pushed.channels.value, pushed.range.value)
-      and (last_recall is none or last_recall == old @session.recalls))
-  claim identical(self, if succeeds { Desk { ..old self, live: pushed } } else { old self })
+      and not is_stale
+      and not is_behind
+      and mix.is_within(pushed.channels.value, pushed.range.value))
+  claim identical(
+    self,
+    if succeeds {
+      Desk { ..old self, live: Live { ..pushed, sequence: pushed.sequence else to_beat } }
+    } else {
+      old self
+    },
+  )
+
+  // It's refused for the first of its faults.
   claim is_displaced == (fails error.Error(failure) and failure.code == "not_live_console")
+  claim is_stale == (fails StalePush(late) and late.highest == to_beat)
+  claim (is_behind and not is_displaced and not is_stale)
+    == (fails RecallNotLoaded(missed) and missed.number == @session.recalls)
   claim if fails Refusal(refusal) {
     refusal.reason is :out_of_range
       and mix.is_outside(pushed.channels.value, refusal.channel, pushed.range.value)
   }
 
-  claim if fails RecallNotLoaded(missed) {
-    missed.number == @session.recalls and last_recall is some(loaded) and loaded != missed.number
+  var highest: Int? = none
+  if @live is some(live) {
+    if live.console_id == pushed.console_id {
+      highest = live.sequence
+    } else if last_recall is not none {
+      fail error.conflict("Another console has taken over.", code: "not_live_console")
+    }
   }
 
-  if last_recall is not none and @live is some(live) and live.console_id != pushed.console_id {
-    fail error.conflict("Another console has taken over.", code: "not_live_console")
+  if pushed.sequence is some(sent) and highest is some(accepted) and sent <= accepted {
+    fail StalePush { highest: accepted }
   }
 
   if last_recall is some(loaded) and loaded != @session.recalls {
@@ -61,7 +91,7 @@ pub fn Desk.push(edit self, pushed: Live, last_recall: Int?) {
   }
 
   check_range(pushed.channels.value, pushed.range.value)
-  @live = pushed
+  @live = Live { ..pushed, sequence: pushed.sequence else highest }
 }
 
 // A new list of standing safes left this one out, and didn't release it.

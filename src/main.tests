@@ -2477,6 +2477,39 @@ test "a push is only late beside those since its console became live, and the ne
   })
 }
 
+test "a push's refusals come in order, and none of them raises the highest sequence" {
+  with_server(() => {
+    gig = early_cue()
+    _ = gig.push_mic(gig.foh, -20, sequence: 8)
+    expect refusal_in(gig.push_mic(gig.spare, 101, sequence: 7, last_recall: 0))
+      == "409 not_live_console"
+    expect_stale(gig.push_mic(gig.foh, 101, sequence: 7, last_recall: 0), 8)
+    expect_conflict(
+      gig.push_mic(gig.foh, 101, sequence: 99, last_recall: 0),
+      "recall_not_loaded",
+      1,
+    )
+    for console in [gig.foh, gig.spare] {
+      expect refusal_in(gig.push_mic(console, 101, sequence: 99)) == "422 out_of_range mic"
+    }
+
+    expect_stale(gig.push_mic(gig.foh, -900, sequence: 8), 8)
+    expect gig.mic() == -20 and not gig.state().contains(`"sequence"`)
+    expect gig.push_mic(gig.foh, -21, sequence: 9).status() == 204
+  })
+}
+
+test "a takeover without a sequence forgets the highest, even the largest that there can be" {
+  with_server(() => {
+    (gig, largest) = (matinee(), Int.max_value())
+    expect gig.push_mic(gig.foh, -20, largest).status() == 204
+    expect_stale(gig.push_mic(gig.foh, -900, largest), largest)
+    expect gig.push_mic(gig.spare, -1, sequence: none).status() == 204
+    expect gig.push_mic(gig.spare, -2, sequence: 0).status() == 204
+    expect_stale(gig.push_mic(gig.spare, -3, sequence: 0), 0)
+  })
+}
+
 // A console's nth push has the mic at -nth. The network may drop, repeat or reorder them.
 type Nth = Int where 0 <= it <= 7
 type Arrival = push(nth: Nth, says_loaded: Bool) | cue | undo | new_safes | new_cues | new_key
@@ -2671,7 +2704,7 @@ type Loudness = quiet | loud | too_loud
 type Loaded = unsaid | behind | up_to_date | ahead
 
 type Action =
-  | push(is_spare: Bool, loudness: Loudness, loaded: Loaded)
+  | push(is_spare: Bool, loudness: Loudness, loaded: Loaded, sequence: Nth?)
   | save(is_spare: Bool, scene: SceneName, loudness: Loudness)
   | capture(SceneName)
   | delete(SceneName)
@@ -2696,6 +2729,7 @@ data Reach { has_faders: Bool, safe: List<Text>, undoes: Int? = none }
 data Model {
   live: Channels,
   is_spare_live: Bool = false,
+  sequences: List<Int> = [],  // All that have been accepted since that console became live.
   snapshots: Map<SceneName, Channels> = Map(),
   history: List<(Channels, Channels)> = [],
   fired: List<Mark?> = [],
@@ -2754,12 +2788,19 @@ fn Model.to_undo(self, named: Loaded) -> Int { named.number(@history.size) else 
 // Returns the status that the server should answer with.
 fn Model.apply(edit self, step: Int, action: Action) -> Int {
   match action {
-    :push(is_spare, loudness, loaded) => {
+    :push(is_spare, loudness, loaded, sequence) => {
       if loaded != :unsaid and is_spare != @is_spare_live { return 409 }
+      var seen: List<Int> = if is_spare == @is_spare_live { copy @sequences } else { [] }
+      if sequence is some(sent) {
+        if seen.any(earlier => earlier >= sent) { return 409 }
+        seen.push(sent)
+      }
+
       if loaded.number(@history.size) is some(number) and number != @history.size { return 409 }
       if not fits(sent_at(step, loudness), is_spare) { return 422 }
       @live = sent_at(step, loudness)
       @is_spare_live = is_spare
+      @sequences = seen
     }
     :save(is_spare, scene, loudness) => {
       if not fits(sent_at(step, loudness), is_spare) { return 422 }
@@ -2842,8 +2883,9 @@ fn Model.apply(edit self, step: Int, action: Action) -> Int {
 fn send(show: Show, spare: TestClient, step: Int, model: Model, action: Action) -> Reply {
   clients = [copy show.desk, copy spare, copy show.ann]
   match action {
-    :push(is_spare, loudness, loaded) => {
+    :push(is_spare, loudness, loaded, sequence) => {
       var body = state_body(sent_at(step, loudness))
+      if sequence is some(sent) { body = in_sequence(body, "{sent}") }
       if loaded.number(model.history.size) is some(number) {
         body = having_loaded(body, "{number}")
       }
@@ -2879,7 +2921,7 @@ test "a main and a spare console agree with a plain model, refusals included" (
     show = Show()
     spare = add_console(show.ann, show.path, "spare", max_fader: 50)
     var model = Model { live: Map() }
-    var opening: List<Action> = [:push(false, :quiet, :unsaid), :save(false, :opening, :loud)]
+    var opening: List<Action> = [:push(false, :quiet, :unsaid, none), :save(false, :opening, :loud)]
     if has_cues {
       cues = Mark.all.map(mark => Plan { mark, scene: :opening, is_band_safe: mark == :two })
       opening += [:set_cues(cues), :set_standby(:one)]

@@ -41,19 +41,26 @@ pub fn not_last_recall(last: Int) -> error.Error {
   error.with_sentence(refused, "Only the last recall can be undone.", [("number", "{last}")])
 }
 
+pub fn stale_push(highest: Int) -> error.Error {
+  refused = error.new(409, code: "stale_push")
+  error.with_sentence(refused, "A push that's as new has been accepted.", [
+    ("sequence", "{highest}"),
+  ])
+}
+
 // A 409 that names a recall.
 pub fn conflict(why: Literal, code: Literal, number: Int) -> http.Response {
   http.json(409, json.object().put("error", why).put("code", code).put("number", number).finish())
 }
 
-// Like `http.json_errors`, but also names the channel, the cue or the recall in question.
+// Like `http.json_errors`, but also names the channel, the cue, the recall or the push in question.
 pub fn respond(request: http.Request, failure: error.Error) -> http.Response {
   (sentence, values) = failure.sentence() else return http.json_errors(request, failure)
   var body = json.object().put("error", sentence).put("code", failure.client_code())
 
   // An error's values are all text, so they can't be numbers or null.
   for (name, value) in values {
-    body = if name == "number" and value.to_int() is some(number) {
+    body = if name is "number" | "sequence" and value.to_int() is some(number) {
       body.put(name, number)
     } else {
       body.put(name, value)

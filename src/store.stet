@@ -56,6 +56,12 @@ fn keep_rules<T: Owned, E>(
       or is_numbered(old scene.desk, scene.desk, caller)
   }
 
+  // While a console stays live, its highest sequence is never lowered or forgotten.
+  claim if succeeds and old scene.desk.live is some(was) and was.sequence is some(highest) {
+    scene.desk.live is some(live)
+      and (live.console_id != was.console_id or (live.sequence is some(now) and now >= highest))
+  }
+
   // A new snapshot is a copy of the live state, or is in the range of the console that pushed it.
   claim if succeeds and scene.snapshot is some(saved) {
     identical(scene.snapshot, old scene.snapshot)
@@ -138,7 +144,13 @@ fn lock_session(edit tx: Tx, operator: Operator) -> Session {
   session
 }
 
-pub fn push_state(edit tx: Tx, device: Device, channels: Channels, last_recall: Int?) {
+pub fn push_state(
+  edit tx: Tx,
+  device: Device,
+  channels: Channels,
+  last_recall: Int?,
+  sequence: Int?,
+) {
   claim if succeeds {
     any keep_rules<()>(saved, _, _) returned _ {
       saved.desk.live is some(live) and identical(live.channels.value, channels)
@@ -156,8 +168,26 @@ pub fn push_state(edit tx: Tx, device: Device, channels: Channels, last_recall: 
       scene.desk.live is some(live) and live.console_id == was.console_id
     }
 
+    // One that has a sequence becomes the highest, and never overwrites a later push of its
+    // console.
+    claim if succeeds and sequence is some(sent) {
+      scene.desk.live is some(live)
+        and live.sequence == sent
+        and if old scene.desk.live is some(was) and was.sequence is some(highest) {
+          was.console_id != live.console_id or sent > highest
+        } else {
+          true
+        }
+    }
+
     console = caller else fail error.forbidden()
-    pushed = Live { console_id: console.id, range: console.range, channels: AsText(channels) }
+    pushed = Live {
+      console_id: console.id,
+      range: console.range,
+      channels: AsText(channels),
+      sequence,
+    }
+
     scene.desk.push(pushed, last_recall)
   })
 }
