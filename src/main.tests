@@ -2542,6 +2542,43 @@ test "however pushes are reordered, and whatever comes between, a safe mic is as
   })
 }
 
+// ## GOs that arrive late
+
+fn Gig.go_after(self, client: TestClient, last_recall: Str, cue: Str) -> Reply {
+  client.post("{@path}/go", having_loaded(naming(cue), last_recall))
+}
+
+test "a delayed second press of GO doesn't fire a cue that was just undone" {
+  with_server(() => {
+    gig = matinee()
+    expect gig.go_after(gig.admin, "0", "1").status() == 201
+    expect_not_on_standby(gig.go_after(gig.admin, "0", "1"), "2")
+    expect gig.undo(gig.admin, 1).status() == 201
+    expect_conflict(gig.go_after(gig.admin, "0", "1"), "recall_not_loaded", 2)
+    expect channels_in(gig.state()) == trio(-35, -600, -500) and gig.standby() == "1"
+
+    for _ in 0..2 {
+      expect_fired(gig.go_after(under(gig.foh, "g3"), "2", "1"), 3, trio(-35, 0, -100), "2")
+    }
+  })
+}
+
+test "a GO that was refused as early doesn't fire when its retry is delayed" {
+  with_server(() => {
+    gig = matinee()
+    expect_not_on_standby(gig.go_after(under(gig.foh, "g2"), "0", "2"), "1")
+    expect gig.go(gig.admin, "1").status() == 201
+    expect_conflict(gig.go_after(under(gig.foh, "g2"), "0", "2"), "recall_not_loaded", 1)
+    expect_conflict(gig.go_after(gig.spare, "0", "2"), "recall_not_loaded", 1)
+    expect refusal_in(gig.go_after(gig.spare, "1", "2")) == "409 not_live_console"
+    for bad in ["-1", "null", `"1"`, "1.5", "9223372036854775808"] {
+      expect gig.go_after(gig.admin, bad, "2").status() == 400
+    }
+
+    expect gig.history_size() == 1
+  })
+}
+
 // ## A show that's held up
 
 // Locks a show's row, as a copy of the server that has frozen might. A transaction
