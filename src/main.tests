@@ -2579,6 +2579,37 @@ test "a GO that was refused as early doesn't fire when its retry is delayed" {
   })
 }
 
+// Each is a recall of some kind, and can leave either cue on standby.
+type Interruption = cue | plain_recall | undo
+type Interruptions = List<(Interruption, Bool)> where it.size <= 5
+
+test "whatever has been recalled since, no earlier press of GO fires, and a new one does" (
+  interruptions: Interruptions,
+) {
+  set_time_limit(5m)
+  with_server(() => {
+    gig = early_cue()
+    for (interruption, is_first_cue) in interruptions {
+      _ = match interruption {
+        :cue => gig.go(gig.admin, gig.standby() else "1")
+        :plain_recall => gig.recall(gig.admin, "B")
+        :undo => gig.undo(gig.admin, gig.history_size())
+      }
+
+      (label, state) = (if is_first_cue { "1" } else { "2" }, gig.state())
+      _ = gig.set_standby(label)
+      last = state.int_at("last_recall")
+      for earlier in 0..last {
+        expect_conflict(gig.go_after(gig.foh, "{earlier}", label), "recall_not_loaded", last)
+      }
+
+      expect gig.state().body == state.body and gig.standby() == label
+    }
+
+    expect gig.go_after(gig.foh, "{gig.history_size()}", gig.standby() else "1").status() == 201
+  })
+}
+
 // ## A show that's held up
 
 // Locks a show's row, as a copy of the server that has frozen might. A transaction
@@ -2736,8 +2767,8 @@ type Sender = main_desk | spare_desk | engineer
 type SceneName = opening | encore
 type Loudness = quiet | loud | too_loud
 
-// A push's `last_recall` or an undo's `number`, beside the session's last. An undo has to say, so
-// it takes `unsaid` for the last.
+// The `last_recall` of a push or a GO, or an undo's `number`, beside the session's last. An undo
+// has to say, so it takes `unsaid` for the last.
 type Loaded = unsaid | behind | up_to_date | ahead
 
 type Action =
@@ -2749,7 +2780,7 @@ type Action =
   | set_safes(is_mic: Bool, is_band: Bool, releases_mic: Bool, releases_band: Bool)
   | set_cues(Planned)
   | set_standby(Mark?)
-  | go(sender: Sender, other_than_standby: Mark?)
+  | go(sender: Sender, other_than_standby: Mark?, loaded: Loaded)
   | undo(sender: Sender, named: Loaded)
 
 // A cue's label, and the rest of it. Its scope is every group of all channels.
@@ -2879,8 +2910,9 @@ fn Model.apply(edit self, step: Int, action: Action) -> Int {
       if mark is not none and @cues.all(cue => cue.mark != mark) { return 422 }
       @standby = mark
     }
-    :go(sender, other) => {
+    :go(sender, other, loaded) => {
       if @pressed(other) != @standby { return 409 }
+      if loaded.number(@history.size) is some(number) and number != @history.size { return 409 }
       at = @cues.find_where(cue => cue.mark == @standby) else panic("the standby is a cue")
       cue = @cues[at]
       status = @apply(step, :recall(sender, cue.scene, true, cue.is_band_safe))
@@ -2942,8 +2974,14 @@ fn send(show: Show, spare: TestClient, step: Int, model: Model, action: Action) 
       show.set_safes(safes_named(is_mic, is_band), safes_named(releases_mic, releases_band))
     :set_cues(cues) => spare.put("{show.path}/cues", object_of(1, "cues", plans_json(cues)))
     :set_standby(mark) => show.ann.put("{show.path}/standby", naming(label_of(mark)))
-    :go(sender, other) =>
-      clients[Int(sender)].post("{show.path}/go", naming(label_of(model.pressed(other))))
+    :go(sender, other, loaded) => {
+      var body = naming(label_of(model.pressed(other)))
+      if loaded.number(model.history.size) is some(number) {
+        body = having_loaded(body, "{number}")
+      }
+
+      clients[Int(sender)].post("{show.path}/go", body)
+    }
     :undo(sender, named) =>
       clients[Int(sender)].post("{show.path}/undo", numbered(model.to_undo(named)))
   }
@@ -2977,7 +3015,7 @@ test "a main and a spare console agree with a plain model, refusals included" (
       listed = show.ann.get("{show.path}/cues")
       expect listed.json_at("cues") == plans_json(model.cues)
       expect standby_in(listed) == label_of(model.standby)
-      if action is :go(_, _) | :undo(_, _) and reply.status() == 201 {
+      if action is :go(_, _, _) | :undo(_, _) and reply.status() == 201 {
         expect standby_in(reply) == label_of(model.standby)
       }
     }
