@@ -32,6 +32,7 @@ An undo is a recall, whose snapshot is the live state from just before the one t
 18. A push with `last_recall` never takes the show from another console, even when they race.
 19. A push with `sequence` never overwrites a higher one while its console stays live, even when they
     race.
+20. A GO with `last_recall` never fires after a later recall.
 
 ## Other rules
 - A recall that would load a value outside the live console's range is refused, and nothing is

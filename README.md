@@ -66,12 +66,13 @@ api $me PUT $show/cues '{"cues": [
 api $me PUT $show/standby '{"cue": "1"}'
 
 # Run it. The mic stays at -35 throughout.
-api $key POST $show/go '{"cue": "1"}'     # keys 0, and the standby is "2"
-api $key POST $show/go '{"cue": "1"}'     # A double press: 409 not_on_standby
-api $key POST $show/go '{"cue": "2"}'     # Too early! It's recall 3: keys -600
-api $key POST $show/undo '{"number": 3}'  # keys 0 again, and the standby is back on "2"
-api $key POST $show/go '{"cue": "2"}'     # keys -600, and the standby is "2.5"
-api $key POST $show/go '{"cue": "2.5"}'   # keys 0, and the standby is null
+api $key POST $show/go '{"cue": "1", "last_recall": 1}'    # keys 0, and the standby is "2"
+api $key POST $show/go '{"cue": "1", "last_recall": 1}'    # A double press: 409 not_on_standby
+api $key POST $show/go '{"cue": "2", "last_recall": 2}'    # Too early! It's recall 3: keys -600
+api $key POST $show/undo '{"number": 3}'                   # keys 0 again, and "2" is back on standby
+api $key POST $show/go '{"cue": "2", "last_recall": 2}'    # A late press: 409 recall_not_loaded
+api $key POST $show/go '{"cue": "2", "last_recall": 4}'    # keys -600, and the standby is "2.5"
+api $key POST $show/go '{"cue": "2.5", "last_recall": 5}'  # keys 0, and the standby is null
 ```
 **Standing safes** count as listed in every recall's `safe`, GO included. Each has to be a live
 channel when it's set, and at each recall. They don't affect a push. `channels` is the whole new
@@ -127,9 +128,15 @@ push, since a newer one got there first. A console that has lost count, as after
 from that number. A takeover starts afresh, from its own `sequence` if it has one. A push's refusals
 come in this order: `not_live_console`, `stale_push`, `recall_not_loaded`, `out_of_range`.
 
+**Send `last_recall` with every GO,** as it was when the button was pressed. If it isn't the session's
+last, the GO gets 409 `recall_not_loaded` with the `number` that is, and fires nothing. So a press
+that's delayed or retried can't fire after an undo or another cue. Catch up, and leave it to the
+operator to press again. Moving the standby isn't a recall, so that doesn't stop a late press.
+
 **A request without these numbers isn't protected from being late.** A push without `sequence` is
 never stale, so it can replace a newer one, and it leaves the highest as it is. One without
-`last_recall` takes over however late it comes. A snapshot takes neither.
+`last_recall` takes over however late it comes. A GO without `last_recall` fires whenever its cue is
+on standby. A snapshot and a plain recall take neither number.
 
 **To catch up** after `superseded` or `recall_not_loaded`, don't load the whole live state. That has a
 safe channel as it was last pushed, without the console's moves since.
@@ -172,7 +179,7 @@ An engineer sends the token from a login, and a console sends its key. `…` is 
 | `PUT`, `GET …/safes` | Both | Replaces or reads the standing safes, as `channels`. A `PUT` may `release` some |
 | `PUT`, `GET …/cues` | Both | Replaces the running order's `cues`, or reads them with the `standby` |
 | `PUT …/standby` | Both | Sets the `cue` that GO fires next, or null |
-| `POST …/go` | Both | Fires the `cue` on standby, and returns its `number`, the `channels` and the new `standby` |
+| `POST …/go` | Both | Fires the `cue` on standby, with `last_recall`, and returns its `number`, the `channels` and the new `standby` |
 | `POST …/undo` | Both | Takes back the last recall, by its `number`, and replies as GO does |
 | `POST …/recalls` | Both | Applies a recall, and returns its `number` and the `channels` to load |
 | `GET …/recalls` | Both | The history, oldest first |
@@ -184,7 +191,7 @@ refused push or recall has a `code`, and the `channel` at fault if there is one:
 `not_live_console`, `superseded`, `stale_push` and `recall_not_loaded` are 409. NOTES.md has the reasons.
 The running order adds 422 `unknown_scene` and 409 `scene_in_use`, which name the first such `cue`,
 422 `unknown_cue`, and 409 `not_on_standby`, which has the `standby` and comes before GO's other
-refusals. An undo's first two are 409 `not_last_recall`, which has the last one's `number` or 0, and
+refusals. `recall_not_loaded` is next. An undo's first two are 409 `not_last_recall`, which has the last one's `number` or 0, and
 409 `is_undo`.
 
 ## What's proved, and what's tested
@@ -203,9 +210,9 @@ there too. So whatever depends on two requests at once, or on a retry being reco
   channels named, all the safe channels, and the live state before and after.
 - A plain recall leaves the standby alone, and its entry has no `cue`.
 
-**Proved of GO:** it fires nothing unless it names the cue on standby. It then makes one recall, of
-that cue, and the same change moves the standby to the next. The entry has the cue's label. Finding
-that cue and the next in the running order is only tested.
+**Proved of GO:** it fires nothing unless it names the cue on standby, and any `last_recall` is the
+session's last. It then makes one recall, of that cue, and the same change moves the standby to the
+next. The entry has the cue's label. Finding that cue and the next in the running order is only tested.
 
 **Proved of an undo:**
 - It changes nothing unless it names the last recall, and that isn't itself an undo.
@@ -227,8 +234,8 @@ refused. From a live state that's in range, it's refused only for one of these r
 - It would load a fader or a gain that's out of range.
 
 For a plain recall or a GO, the reason that it gives is true, and so is the channel that it blames.
-For an undo, that's only tested. So are `not_on_standby`, `not_last_recall` and `is_undo`, which come
-first, and that each refusal reaches the caller.
+For an undo, that's only tested. So are `not_on_standby`, GO's `recall_not_loaded`, `not_last_recall`
+and `is_undo`, which come first, and that each refusal reaches the caller.
 
 **Proved of a push,** of a state or a snapshot:
 - If it's accepted, it's kept as it was sent.
@@ -287,6 +294,7 @@ it's the check that's proved. The database refuses any commit that would break o
   recalls and moves the standby or does neither, whatever fails. Eight people run a show of 300 cues
   on two real servers.
 - That two lists of standing safes that race don't remove each other's channels.
+- That a GO with `last_recall` doesn't fire after a recall that it races.
 - That one of many undos is applied, also on two real servers, and that it restores both the mix and
   the standby or neither, whatever fails. Its races with GO, a push, the safes and the running order.
 - Saving and reading the running order and the standby, their refusals, and their races with GO and

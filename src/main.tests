@@ -2579,6 +2579,22 @@ test "a GO that was refused as early doesn't fire when its retry is delayed" {
   })
 }
 
+test "a GO that says what it has loaded fires before a recall that it races, or not at all" {
+  with_server(() => {
+    gig = matinee()
+    (fired, recalled) =
+      race(() => gig.go_after(gig.foh, "0", "1"), () => gig.recall(gig.admin, "B"))
+    if recalled.int_at("number") == 2 {
+      expect_fired(fired, 1, trio(-35, 0, -100), "2")
+    } else {
+      expect_conflict(fired, "recall_not_loaded", 1)
+      expect gig.standby() == "1"
+    }
+
+    expect channels_in(gig.state()) == channels_in(recalled)
+  })
+}
+
 // Each is a recall of some kind, and can leave either cue on standby.
 type Interruption = cue | plain_recall | undo
 type Interruptions = List<(Interruption, Bool)> where it.size <= 5

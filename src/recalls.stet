@@ -11,7 +11,7 @@ import ./mix { Channels }
 import ./recall { Scope }
 import ./refusals
 import ./sessions { Paging }
-import ./state
+import ./state { RecallNumber }
 import ./store { Fired }
 
 pub fn add_routes(edit router: http.Router<Text>) {
@@ -82,11 +82,13 @@ fn answer(attempt: Attempt, edit tx: Tx, number: Int) -> Answer? {
   if is_still_live { :load(to_load) } else { :superseded(number) }
 }
 
-// It names the cue, so that a double press can't fire the following one.
-data Press is Json { cue: CueLabel }
+// It names the cue, so that a double press can't fire the following one. `last_recall` stops a late
+// press from firing a cue that has come onto standby since.
+data Press { cue: CueLabel, last_recall: RecallNumber? }
+Press is Json { null_is_none = false }
 
 fn go(attempt: Attempt, edit tx: Tx, press: Press) -> Noted<db.NoNote, Fired> {
-  fired = store.go(edit tx, attempt, press.cue) catch recall.Refusal(refusal) {
+  fired = store.go(edit tx, attempt, press.cue, press.last_recall) catch recall.Refusal(refusal) {
     fail refusals.to_error(refusal)
   }
 

@@ -41,6 +41,11 @@ pub fn not_last_recall(last: Int) -> error.Error {
   error.with_sentence(refused, "Only the last recall can be undone.", [("number", "{last}")])
 }
 
+pub fn recall_not_loaded(last: Int) -> error.Error {
+  refused = error.new(409, code: "recall_not_loaded")
+  error.with_sentence(refused, "Load the last recall first.", [("number", "{last}")])
+}
+
 pub fn stale_push(highest: Int) -> error.Error {
   refused = error.new(409, code: "stale_push")
   error.with_sentence(refused, "A push that's as new has been accepted.", [

@@ -18,24 +18,21 @@ pub fn add_routes(edit router: http.Router<Text>) {
 }
 
 pub type FullState = Channels where 1 <= it.size <= mix.max_channels, "must have 1 to 512 channels"
-type RecallNumber = Int where it >= 0
+pub type RecallNumber = Int where it >= 0
 type Sequence = Int where it >= 0
 
 data Push { channels: FullState, last_recall: RecallNumber?, sequence: Sequence? }
 Push is Json { null_is_none = false }
 
-fn push(device: Device, edit tx: Tx, sent: Push) -> http.Response {
+fn push(device: Device, edit tx: Tx, sent: Push) {
   store.push_state(edit tx, device, sent.channels, sent.last_recall, sent.sequence) catch failure {
     match failure {
       recall.Refusal(refusal) => fail refusals.to_error(refusal)
       desk.StalePush(late) => fail refusals.stale_push(late.highest)
-      desk.RecallNotLoaded(missed) =>
-        return refusals.conflict("Load the last recall first.", "recall_not_loaded", missed.number)
+      desk.RecallNotLoaded(missed) => fail refusals.recall_not_loaded(missed.number)
       error.Error(other) => fail other
     }
   }
-
-  http.empty(204)
 }
 
 pub data Current is Json, Row {

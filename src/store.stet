@@ -283,8 +283,8 @@ fn find_cue(edit tx: Tx, operator: Operator, label: CueLabel) -> Placed {
 // The number of a GO or an undo in the history, and the standby that it left.
 pub data Fired is Json { number: Int, standby: CueLabel? }
 
-// Recalls the cue on standby, if it has this label.
-pub fn go(edit tx: Tx, attempt: Attempt, label: CueLabel) -> Fired {
+// Recalls the cue on standby, if it has this label and any `last_recall` is the session's last.
+pub fn go(edit tx: Tx, attempt: Attempt, label: CueLabel, last_recall: Int?) -> Fired {
   // Only the cue on standby is fired, just as it's listed, and only once.
   claim before find_cue(_, _, sought) {
     sought == label and last lock_session returned session and session.standby == label
@@ -294,6 +294,11 @@ pub fn go(edit tx: Tx, attempt: Attempt, label: CueLabel) -> Fired {
     last find_cue returned placed
       and request == placed.cue.request()
       and step == Step { label, next: placed.next }
+  }
+
+  // It never fires after a later recall than the one that it was pressed after.
+  claim before apply_recall(_, _, _, _) {
+    last lock_session returned session and (last_recall is none or last_recall == session.recalls)
   }
 
   claim apply_recall.calls.size <= 1
@@ -306,6 +311,10 @@ pub fn go(edit tx: Tx, attempt: Attempt, label: CueLabel) -> Fired {
   session = lock_session(edit tx, attempt.operator)
   if session.standby != label {
     fail refusals.not_on_standby(session.standby.map(on => Text(on)))
+  }
+
+  if last_recall is some(loaded) and loaded != session.recalls {
+    fail refusals.recall_not_loaded(session.recalls)
   }
 
   Placed { cue, next } = find_cue(edit tx, attempt.operator, label)
