@@ -2626,6 +2626,41 @@ test "whatever has been recalled since, no earlier press of GO fires, and a new 
   })
 }
 
+// ## A cue's channels
+
+// A cue that recalls the faders of these channels, or of all if there's no list.
+fn fader_cue(label: desk.CueLabel, scene: Str, scope: Labels?, safe: Labels) -> desk.Cue {
+  selection: recall.Selection = if scope is some(labels) { :named(labels) } else { :shared(:all) }
+  wanted = Wanted { channels: selection, groups: [:fader] }
+  desk.Cue { label, scene, scope: json.AsText(wanted), safe: json.AsText(safe) }
+}
+
+fn order_body(cues: [desk.Cue]) -> Text { json.object().put("cues", copy cues).finish() }
+fn Gig.set_order(self, cues: [desk.Cue]) -> Reply { @admin.put("{@path}/cues", order_body(cues)) }
+
+test "a cue with a mistyped channel is refused when it's saved, unless its snapshot has that one" {
+  with_server(() => {
+    gig = matinee()
+    order = gig.cues()
+    (first, second) = (fader_cue("1", "A", none, ["mic"]), fader_cue("2", "B", none, ["mci"]))
+    refused = gig.set_order([first, second])
+    expect refused.status() == 422 and cue_refusal_in(refused) == "422 unknown_channel mci 2"
+
+    mistyped = fader_cue("1", "A", ["keys", "Bass"], ["mic"])
+    expect cue_refusal_in(gig.set_order([mistyped, second])) == "422 unknown_channel Bass 1"
+    expect cue_refusal_in(gig.set_order([mistyped, fader_cue("2", "Z", none, ["mci"])]))
+      == "422 unknown_scene 2"
+    expect cue_refusal_in(gig.set_order([second])) == "422 unknown_channel mci 2"
+    expect gig.cues() == order and gig.standby() == "1"
+
+    gig.save("C", only("guest", 0))
+    expect cue_refusal_in(gig.set_order([fader_cue("1", "A", ["guest"], ["mic"])]))
+      == "422 unknown_channel guest 1"
+    expect gig.set_order([fader_cue("1", "C", ["guest"], ["mic"])]).status() == 204
+    expect refusal_in(gig.go(gig.admin, "1")) == "422 unknown_channel guest"
+  })
+}
+
 // ## A show that's held up
 
 // Locks a show's row, as a copy of the server that has frozen might. A transaction
