@@ -2661,6 +2661,47 @@ test "a cue with a mistyped channel is refused when it's saved, unless its snaps
   })
 }
 
+// Each channel is named for the places that have it.
+const places: List<Label> = ["live", "A", "B", "A once", "another show", "nowhere"]
+
+test "wherever a cue names a channel, it's saved only if that's live or in the cue's own snapshot" {
+  with_server(() => {
+    (show, other, is_pushed) = (Show(), Show("bo"), each(false, true))
+    if is_pushed { _ = show.push(lineup(["mic", "live"], 1)) }
+    _ = other.push(lineup(["mic", "another show"], 1))
+    _ = show.save("A", lineup(["mic", "A once"], 2))
+    for scene in ["A", "B"] {
+      _ = other.save(scene, lineup(["mic", "another show"], 2))
+      _ = show.save(scene, lineup(["mic", scene], 2))
+    }
+
+    var saved = "[]"
+    for scene in ["A", "B"] {
+      for name in places {
+        for (scope, safe) in ways_to_name(name) {
+          // The cue comes second, and has the lower label.
+          cues = [fader_cue("9", "B", ["B"], ["mic"]), fader_cue("1", scene, scope, safe)]
+          reply = show.ann.put("{show.path}/cues", order_body(cues))
+          if name == scene or (name == "live" and is_pushed) {
+            expect reply.status() == 204
+            saved = json.encode(cues)
+          } else {
+            expect reply.status() == 422 and cue_refusal_in(reply) == "422 unknown_channel {name} 1"
+          }
+
+          expect show.ann.get("{show.path}/cues").json_at("cues") == saved
+        }
+      }
+    }
+  })
+}
+
+// Returns scopes and safe lists that have this channel.
+fn ways_to_name(name: Label) -> List<(Labels?, Labels)> {
+  listed: Labels = ["mic", copy name]
+  [(copy listed, []), (none, copy listed), (["mic"], copy listed), (copy listed, copy listed)]
+}
+
 // ## A show that's held up
 
 // Locks a show's row, as a copy of the server that has frozen might. A transaction
