@@ -58,6 +58,8 @@ An undo is a recall, whose snapshot is the live state from just before the one t
   `not_last_recall`.
 - A label that's empty or too long gets 400 from every route, and so does leaving `cue` out. A
   running order with a repeated label gets 400 before any scene is looked up.
+- A cue's channels are checked even if its scope has no groups. Every cue in a new running order is
+  checked, including one that hasn't changed.
 - A safe channel's "before" is the live state: the last push, with the recalls since.
 - A session has one live state, which belongs to the console whose push was last accepted. Its
   consoles share its snapshots. Desks that mix at the same time, such as front of house and monitors,

@@ -86,8 +86,15 @@ mic that was added later is left alone. Any scope may use it.
 
 **The running order** has up to 1,000 cues, in 16 MiB. Each has its own label, of 1 to 32 bytes, and
 a scene that has a snapshot. That snapshot can be replaced but not deleted, and GO uses it as it is
-then. A cue's channels are only checked at GO. When the list is replaced, the standby keeps its label
-if that's still there, and otherwise becomes null. Set the standby to start, to skip or to go back.
+then. When the list is replaced, the standby keeps its label if that's still there, and otherwise
+becomes null. Set the standby to start, to skip or to go back.
+
+**A cue's channels** are checked when the running order is saved. Each one in its scope or its `safe`
+has to be in the live state, if there is one, or in that cue's snapshot. Otherwise the reply is 422
+`unknown_channel`, with the first such `cue` and one such `channel`. `unknown_scene`, for any cue,
+comes first. **A cue that was accepted can still be refused at GO,** which needs each channel to be
+live, and to be in the snapshot too unless it's safe. Either may also have changed since, and a value
+may be out of range.
 
 **GO** names the cue on standby, recalls it and moves the standby on by one. It's a recall in every
 way, so all of the next section applies to it. A refusal or a retry doesn't move the standby, and a
@@ -253,6 +260,10 @@ and `is_undo`, which come first, and that each refusal reaches the caller.
 each standing safe is kept or released. It then gives just those names, and otherwise changes nothing.
 A `safe_not_released` names a standing safe that was neither kept nor released. That it's the first,
 and that `PUT …/safes` saves the list, is only tested.
+
+**Proved of a cue's channels:** their check passes exactly when each is live or in the snapshot, and
+otherwise names one that's neither. Reading the snapshot's names, and checking each cue of a running
+order in turn, is only tested.
 
 **Proved of a plain recall's answer:** the request that applied it is given its result. A retry is
 only given channels that equal the live ones, while that recall is the last and its console is live.

@@ -160,6 +160,34 @@ pub fn Cue.request(self) -> Request {
   Request { scene: @scene, scope: @scope.value, safe: @safe.value }
 }
 
+// Returns a channel that the cue names, and that's neither live nor among those of its snapshot.
+pub fn Desk.unknown_channel(self, cue: Cue, saved: Set<Label>) -> Label? {
+  claim if result is some(label) {
+    is_named_in(cue, label) and not saved.has(label) and not is_live_in(self, label)
+  } else {
+    every label: Label {
+      not is_named_in(cue, label) or saved.has(label) or is_live_in(self, label)
+    }
+  }
+
+  var named: List<Label> = copy cue.safe.value
+  if cue.scope.value.channels is :named(labels) { named.extend(labels) }
+  for label in named {
+    is_live = @live is some(live) and live.channels.value.has(label)
+    if not is_live and not saved.has(label) { return label }
+  }
+
+  none
+}
+
+spec fn is_named_in(cue: Cue, label: Label) -> Bool {
+  cue.safe.value.has(label) or (cue.scope.value.channels is :named(labels) and labels.has(label))
+}
+
+spec fn is_live_in(desk: Desk, label: Label) -> Bool {
+  desk.live is some(live) and live.channels.value.has(label)
+}
+
 // For a new running order. The standby keeps its label if that's among these cues.
 pub fn Session.follow(edit self, cues: [Cue]) {
   claim self == Session { ..old self, standby: @standby }

@@ -1480,7 +1480,7 @@ test "the running order starts empty, and is returned as it was sent" {
     gig = Gig()
     expect gig.admin.get("{gig.path}/cues").body == `{"cues":[],"standby":null}`
 
-    // Its channels aren't checked until GO.
+    gig.save("A", lineup(["a", "y", "z"], 0))
     sent = cues_json([("b", "B"), ("NULL", "A"), ("B", "B"), ("a\n\"🎤", "A")]).replace(
       `"all","groups":["fader"]},"safe":[]}]`,
       `["z","a","z"],"groups":[]},"safe":["y","y"]}]`,
@@ -2661,6 +2661,25 @@ test "a cue with a mistyped channel is refused when it's saved, unless its snaps
   })
 }
 
+test "a cue's channel may have an odd name, and a saved cue stays when that channel goes" {
+  with_server(() => {
+    gig = matinee()
+    odd: Labels = ["NULL", `a,"b"\{c}`, " ", "🎤", "a\nb", "\u{10}"]
+    gig.save("C", lineup(odd, 0))
+    cues = [fader_cue("1", "C", odd, ["bass"])]
+    expect gig.set_order(cues).status() == 204
+    expect cue_refusal_in(gig.set_order([fader_cue("1", "C", ["wedge"], [])]))
+      == "422 unknown_channel wedge 1"
+
+    expect gig.push(gig.foh, only("mic", 0)).status() == 204
+    expect gig.foh.post("{gig.path}/snapshots/C/capture", "").status() == 204
+    expect gig.cues() == json.encode(cues) and gig.standby() == "1"
+    expect refusal_in(gig.go(gig.foh, "1")) == "422 unknown_channel bass"
+    expect cue_refusal_in(gig.set_order([fader_cue("1", "C", [" "], [])]))
+      == "422 unknown_channel   1"
+  })
+}
+
 // Each channel is named for the places that have it.
 const places: List<Label> = ["live", "A", "B", "A once", "another show", "nowhere"]
 
@@ -3252,6 +3271,8 @@ fn set_up_show(name: Str) -> Customer {
 
   _ = show.ann.post("{show.scene_path("Opening")}/capture", "")
   _ = show.set_safes(["mic"])
+  order = order_body([fader_cue("{name}'s cue", "Opening", ["mic", "band"], ["mic", "band"])])
+  _ = show.desk.put("{show.path}/cues", order.replace(`"fader"`, `"fader","mute"`))
   _ = show.desk.put("{show.path}/cues", cues_body([("{name}'s cue", "Opening")]))
   _ = show.desk.put("{show.path}/standby", naming("{name}'s cue"))
   _ = show.desk.post("{show.path}/go", naming("{name}'s cue"))

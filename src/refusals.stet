@@ -25,6 +25,12 @@ pub fn unknown_scene(cue: Str) -> error.Error {
   error.with_sentence(refused, "A cue's scene has no snapshot.", [("cue", cue)])
 }
 
+pub fn unknown_channel(cue: Str, channel: Str) -> error.Error {
+  refused = error.new(422, code: "unknown_channel")
+  why: Literal = "Neither the live state nor the cue's snapshot has that channel."
+  error.with_sentence(refused, why, [("cue", cue), ("channel", channel)])
+}
+
 pub fn scene_in_use(cue: Str) -> error.Error {
   refused = error.new(409, code: "scene_in_use")
   error.with_sentence(refused, "A cue in the running order uses that scene.", [("cue", cue)])

@@ -237,16 +237,36 @@ pub fn set_safes(edit tx: Tx, operator: Operator, labels: [Label], released: [La
   )
 }
 
+data Lineup is Row { scene: Text, labels: List<Label> }
+
+// Returns the names of the channels in each of these cues' snapshots, by scene.
+fn saved_channels(edit tx: Tx, operator: Operator, cues: [Cue]) -> Map<Text, Set<Label>> {
+  named = cues.map(cue => Text(cue.scene))
+  lineups = tx.all<Lineup>("""
+    select scene, array(select json_object_keys(snapshot.channels::json)) as labels
+    from {access.snapshots(operator)} where scene = any({named})
+    """)
+  Map.of(lineups, lineup => (copy lineup.scene, Set.of(lineup.labels)))
+}
+
 // Replaces the running order.
 pub fn set_cues(edit tx: Tx, operator: Operator, cues: [Cue]) {
   _ = lock_session(edit tx, operator)
-  named = cues.map(cue => Text(cue.scene))
-  saved = tx.all<Text>("select scene from {access.snapshots(operator)} where scene = any({named})")
+  saved = saved_channels(edit tx, operator, cues)
   if cues.first_where(cue => not saved.has(cue.scene)) is some(cue) {
     fail refusals.unknown_scene(cue.label)
   }
 
-  update_scene(edit tx, operator, none, (scene, _, _) => scene.desk.session.follow(cues))
+  update_scene(edit tx, operator, none, (scene, _, _) => {
+    for cue in cues {
+      if scene.desk.unknown_channel(cue, saved[cue.scene]) is some(channel) {
+        fail refusals.unknown_channel(cue.label, channel)
+      }
+    }
+
+    scene.desk.session.follow(cues)
+  })
+
   replace_cues(edit tx, operator, cues)
 }
 
