@@ -23,6 +23,9 @@ Upgrade every copy before a show sets standing safes. An older build doesn't kno
 database refuses its recalls that leave one out, and they get 500. Do so before a console sends
 `sequence` too, since an older build refuses that, and doesn't clear the highest at a takeover.
 
+The first start after an upgrade reads every snapshot once, to note the names of its channels. That
+takes about five minutes for 1,000 of the largest, and an older copy can serve meanwhile.
+
 ## A first recall
 ```sh
 api() { curl -s -X "$2" "127.0.0.1:8080$3" -H "Authorization: Bearer $1" ${4:+--json "$4"}; echo; }

@@ -165,5 +165,28 @@ pub Migrations is db.Schema {
     // The live console's highest, or null if it has sent none. An older build wouldn't clear it at
     // a takeover.
     db.step("add_push_sequence", "alter table live_state add column sequence bigint"),
+    // The names of a snapshot's channels, so that a running order is checked without parsing up to
+    // 1,000 snapshots. A trigger sets them, so they're right whichever build saved it.
+    db.step(
+      "add_snapshot_labels",
+      """
+        alter table snapshot add column labels text[];
+        create function set_snapshot_labels() returns trigger language plpgsql
+          as 'begin new.labels = array(select json_object_keys(new.channels::json)); return new; end';
+        create trigger set_snapshot_labels before insert or update of channels on snapshot
+          for each row execute function set_snapshot_labels()
+        """,
+    ).ignorable(),
+    db.step(
+      "fill_snapshot_labels",
+      """
+        update snapshot set labels = array(select json_object_keys(snapshot.channels::json))
+        where (session_id, scene) in (select session_id, scene from snapshot where labels is null limit 20)
+        """,
+    )
+      .repeat_until_done()
+      .ignorable(),
+    db.step("require_snapshot_labels", "alter table snapshot alter column labels set not null")
+      .ignorable(),
   ]
 }

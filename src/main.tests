@@ -2680,6 +2680,39 @@ test "a cue's channel may have an odd name, and a saved cue stays when that chan
   })
 }
 
+test "an older session keeps its mistyped cue, and a new order is checked against its snapshots" {
+  test_db.run(
+    main,
+    database.Migrations.steps[..26],
+    settings: ["ADMIN_NAME=admin", "ADMIN_PASSWORD={password_of("admin")}"],
+    inserts: [
+      "insert into mix_session (id, name) values ('tenant:old', 'Last tour')",
+      """
+        insert into snapshot
+        select 'tenant:old', n, now(), format('\{"mic %s": \{}}', n) from generate_series(1, 50) n
+        """,
+      """
+        insert into cue
+        values ('tenant:old', '1', 0, '1', '\{"channels": "all", "groups": ["fader"]}', '["mci"]')
+        """,
+    ],
+    () => {
+      (admin, path) = (log_in("admin"), "/sessions/tenant:old/cues")
+      _ = add_session(admin)
+      with db.Pool = db.new_pool(), db.Db = test_db.of_scene() {
+        _ = db.execute("update st_seat set tenant = 'tenant:old'")
+      }
+
+      mistyped = [fader_cue("1", "1", none, ["mci"])]
+      expect admin.get(path).json_at("cues") == json.encode(mistyped)
+      expect cue_refusal_in(admin.put(path, order_body(mistyped))) == "422 unknown_channel mci 1"
+
+      cues = List.filled_by(50, at => fader_cue("{at}", "{at + 1}", none, ["mic {at + 1}"]))
+      expect admin.put(path, order_body(cues)).status() == 204
+    },
+  )
+}
+
 // Each channel is named for the places that have it.
 const places: List<Label> = ["live", "A", "B", "A once", "another show", "nowhere"]
 

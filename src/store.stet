@@ -242,10 +242,9 @@ data Lineup is Row { scene: Text, labels: List<Label> }
 // Returns the names of the channels in each of these cues' snapshots, by scene.
 fn saved_channels(edit tx: Tx, operator: Operator, cues: [Cue]) -> Map<Text, Set<Label>> {
   named = cues.map(cue => Text(cue.scene))
-  lineups = tx.all<Lineup>("""
-    select scene, array(select json_object_keys(snapshot.channels::json)) as labels
-    from {access.snapshots(operator)} where scene = any({named})
-    """)
+  lineups = tx.all<Lineup>(
+    "select scene, labels from {access.snapshots(operator)} where scene = any({named})"
+  )
   Map.of(lineups, lineup => (copy lineup.scene, Set.of(lineup.labels)))
 }
 
