@@ -303,7 +303,8 @@ it's the check that's proved. The database refuses any commit that would break o
   isn't applied again, even after a failure or under a later key, however the first one ended.
 - That a push with `last_recall` doesn't undo a cue or a takeover that it races, and that the live
   state's `last_recall` belongs with its channels.
-- That the newest of a console's pushes wins, however they race or are reordered.
+- That the newest of a console's pushes wins, however they race or are reordered, also on two real
+  servers.
 - That a recall keeps the standing safes that it races, that one of many GOs fires, and that GO both
   recalls and moves the standby or does neither, whatever fails. Eight people run a show of 300 cues
   on two real servers.

@@ -58,9 +58,13 @@ def call(token, method, path, body=None, status=200, port=PORTS[0], retry_key=No
 def new_show(engineer):
     """Returns a new session's path, and the key of its console."""
     path = "/sessions/" + call(engineer, "POST", "/sessions", {"name": "Tour"}, 201)["id"]
-    console = call(engineer, "POST", f"{path}/consoles", {"name": "FOH", "range": RANGE}, 201)
+    return path, new_console(engineer, path, "FOH")
+
+
+def new_console(engineer, path, name):
+    console = call(engineer, "POST", f"{path}/consoles", {"name": name, "range": RANGE}, 201)
     proof = {"password": ADMIN["password"]}
-    return path, call(engineer, "POST", f"{path}/consoles/{console['id']}/key", proof, 201)["key"]
+    return call(engineer, "POST", f"{path}/consoles/{console['id']}/key", proof, 201)["key"]
 
 
 def random_state(labels, bands, buses):
@@ -256,6 +260,38 @@ def undone_show(engineer):
         assert call(key, "GET", f"{path}/cues")["standby"] == cue["label"]
 
 
+def reordered_show(engineer):
+    """Has pushes and lists of safes race on both servers, while the main and a spare take turns."""
+    path, main = new_show(engineer)
+    spare = new_console(engineer, path, "Spare")
+    labels = [str(n) for n in range(1, 9)]
+
+    def push(key, sequence, or_code, **said):
+        body = {"channels": states[sequence], "sequence": sequence, **said}
+        return call(key, "PUT", f"{path}/state", body, 204, rng.choice(PORTS), None, or_code)
+
+    def make_safe(label):
+        body = {"channels": [label]}
+        return call(engineer, "PUT", f"{path}/safes", body, 204, rng.choice(PORTS), None, "safe_not_released")
+
+    for live, displaced in [(main, spare), (spare, main)] * 10:
+        states = [random_state(labels, 1, []) for _ in range(21)]
+        assert push(live, 0, None) is None
+        with ThreadPoolExecutor(24) as pool:
+            late = {n: pool.submit(push, live, n, "stale_push", last_recall=0) for n in rng.sample(range(1, 21), 20)}
+            usual = [pool.submit(push, displaced, 20, "not_live_console", last_recall=0) for _ in range(4)]
+            safes = dict(zip(labels, pool.map(make_safe, labels)))
+
+        assert all(reply.result() is None or reply.result()["sequence"] > n for n, reply in late.items())
+        assert all(reply.result() is not None for reply in usual)
+        assert call(engineer, "GET", f"{path}/state")["channels"] == states[20]
+
+        [winner] = [label for label, refused in safes.items() if refused is None]
+        assert all(refused["channel"] == winner for refused in safes.values() if refused), safes
+        assert call(engineer, "GET", f"{path}/safes") == {"channels": [winner]}
+        call(engineer, "PUT", f"{path}/safes", {"channels": [], "release": [winner]}, 204)
+
+
 def escaped_label(n):
     """Returns a name of 32 bytes, each of which takes six in JSON."""
     return "".join(chr(0x10 + int(digit)) for digit in f"{n:032}")
@@ -286,7 +322,8 @@ def largest_show(engineer):
     assert call(key, "GET", f"{path}/snapshots/big")["channels"] == after
     call(engineer, "DELETE", f"{path}/snapshots/big", None, 204)
     call(key, "PUT", f"{path}/state", {"channels": snapshot, "last_recall": 0}, 409)
-    call(key, "PUT", f"{path}/state", {"channels": snapshot, "last_recall": 1}, 204)
+    call(key, "PUT", f"{path}/state", {"channels": snapshot, "last_recall": 1, "sequence": 2**63 - 1}, 204)
+    assert call(key, "PUT", f"{path}/state", {"channels": live, "sequence": 0}, 409)["sequence"] == 2**63 - 1
     assert call(key, "POST", f"{path}/recalls", cue, 409, retry_key="cue")["code"] == "superseded"
     call(key, "PUT", f"{path}/state", {"channels": random_state(labels + ["513"], 0, [])}, 400)
 
@@ -318,7 +355,7 @@ def longest_show(engineer):
     call(key, "PUT", f"{path}/standby", {"cue": cues[-2]["label"]}, 204)
     after = {**live, labels[-1]: snapshot[labels[-1]]}
     for _ in range(2):
-        fired = call(key, "POST", f"{path}/go", {"cue": cues[-2]["label"]}, 201, retry_key="go")
+        fired = call(key, "POST", f"{path}/go", {"cue": cues[-2]["label"], "last_recall": 0}, 201, retry_key="go")
         assert fired == {"number": 1, "channels": after, "standby": cues[-1]["label"]}
     entry = call(key, "GET", f"{path}/recalls")["items"][0]
     assert entry["safe"] == labels[:1] * 512 + labels[1:-1]
@@ -326,6 +363,26 @@ def longest_show(engineer):
     undone = call(key, "POST", f"{path}/undo", {"number": 1}, 201)
     assert undone == {"number": 2, "channels": live, "standby": cues[-2]["label"]}
     assert call(key, "GET", f"{path}/recalls")["items"][1]["safe"] == entry["safe"]
+
+    others = [f"{n:x}" for n in range(1_700_000)]
+    assert call(key, "PUT", f"{path}/safes", {"channels": [], "release": others}, 409)["channel"] == labels[0]
+    call(key, "PUT", f"{path}/safes", {"channels": [], "release": others + labels}, 204)
+
+
+def widest_show(engineer):
+    """Checks 1,000 cues in 16 MiB, each against its own snapshot of 512 channels."""
+    path, key = new_show(engineer)
+    strip = random_state(["1"], 0, [])["1"]
+    cues = []
+    for n in range(1000):
+        labels = [f"{n:06}{channel:06}" for channel in range(512)]
+        call(key, "PUT", f"{path}/snapshots/{n}", {"channels": dict.fromkeys(labels, strip)}, 204)
+        cues.append({"label": str(n), "scene": str(n), "scope": {"channels": labels, "groups": []}, "safe": labels})
+
+    call(key, "PUT", f"{path}/cues", {"cues": cues}, 204)
+    cues[-1]["safe"] = cues[0]["safe"][:1]
+    refused = call(key, "PUT", f"{path}/cues", {"cues": cues}, 422)
+    assert (refused["cue"], refused["channel"]) == ("999", cues[0]["safe"][0]), refused
 
 
 def merged_show(engineer):
@@ -349,9 +406,11 @@ try:
     shared_show(engineer)
     cued_show(engineer)
     undone_show(engineer)
+    reordered_show(engineer)
     busy_show(engineer)
     largest_show(engineer)
     longest_show(engineer)
+    widest_show(engineer)
     merged_show(engineer)
 finally:
     stop_all()
