@@ -1,99 +1,10 @@
 #!/usr/bin/env python3
 # Runs two copies of the built server on one database, and compares their answers with a plain model
-# of the spec. PROGRAM is the server, PORT and the next port are free, and DATABASE_URL is empty.
-import copy
-import http.client
-import json
-import os
-import random
-import socket
-import subprocess
+# of the spec.
 import time
 from concurrent.futures import ThreadPoolExecutor
 
-PORTS = [int(os.environ["PORT"]), int(os.environ["PORT"]) + 1]
-ADMIN = {"name": "admin", "password": "admin mixes loud"}
-GROUPS = ["fader", "mute", "gain", "eq", "sends"]
-RANGE = {"fader": {"min": -1440, "max": 100}, "gain": {"min": -200, "max": 600}}
-rng = random.Random(1)
-servers = []
-
-
-def start(port):
-    settings = {"PORT": str(port), "ADMIN_NAME": ADMIN["name"], "ADMIN_PASSWORD": ADMIN["password"]}
-    server = subprocess.Popen([os.environ["PROGRAM"]], env={**os.environ, **settings})
-    servers.append(server)
-    while server.poll() is None:
-        try:
-            return socket.create_connection(("127.0.0.1", port)).close()
-        except ConnectionRefusedError:
-            time.sleep(0.05)
-    raise AssertionError("the server didn't start")
-
-
-def stop_all():
-    while servers:
-        server = servers.pop()
-        server.kill()
-        server.wait()
-
-
-def call(token, method, path, body=None, status=200, port=PORTS[0], retry_key=None, or_code=None):
-    headers = {"Content-Type": "application/json"}
-    if retry_key:
-        headers["Idempotency-Key"] = retry_key
-    if token:
-        headers["Authorization"] = f"Bearer {token}"
-    connection = http.client.HTTPConnection("127.0.0.1", port, timeout=60)
-    connection.request(method, path, None if body is None else json.dumps(body), headers)
-    response = connection.getresponse()
-    text = response.read()
-    connection.close()
-    if response.status == 409 and json.loads(text)["code"] == or_code:
-        return json.loads(text)
-    assert response.status == status, (method, path, response.status, text[:300])
-    return json.loads(text) if text else None
-
-
-def new_show(engineer):
-    """Returns a new session's path, and the key of its console."""
-    path = "/sessions/" + call(engineer, "POST", "/sessions", {"name": "Tour"}, 201)["id"]
-    return path, new_console(engineer, path, "FOH")
-
-
-def new_console(engineer, path, name):
-    console = call(engineer, "POST", f"{path}/consoles", {"name": name, "range": RANGE}, 201)
-    proof = {"password": ADMIN["password"]}
-    return call(engineer, "POST", f"{path}/consoles/{console['id']}/key", proof, 201)["key"]
-
-
-def random_state(labels, bands, buses):
-    def level():
-        return rng.randint(-10_000, 10_000)
-
-    def flag():
-        return rng.random() < 0.5
-
-    def band():
-        return {"shape": "high_shelf", "hz": 200_000, "gain": level(), "q": 100_000, "on": flag()}
-
-    return {
-        label: {
-            "fader": rng.randint(RANGE["fader"]["min"], RANGE["fader"]["max"]),
-            "mute": flag(),
-            "gain": rng.randint(RANGE["gain"]["min"], RANGE["gain"]["max"]),
-            "eq": [band() for _ in range(bands)],
-            "sends": {bus: {"level": level(), "on": flag()} for bus in buses},
-        }
-        for label in labels
-    }
-
-
-def recalled(live, snapshot, cue):
-    after = copy.copy(live)
-    for label in set(cue["scope"]["channels"]) - set(cue["safe"]):
-        after[label] = {**live[label], **{g: snapshot[label][g] for g in cue["scope"]["groups"]}}
-    return after
+from stage import ADMIN, GROUPS, PORTS, call, new_console, new_show, random_state, recalled, rng, start, stop_all
 
 
 def some(items):
@@ -292,113 +203,6 @@ def reordered_show(engineer):
         call(engineer, "PUT", f"{path}/safes", {"channels": [], "release": [winner]}, 204)
 
 
-def escaped_label(n):
-    """Returns a name of 32 bytes, each of which takes six in JSON."""
-    return "".join(chr(0x10 + int(digit)) for digit in f"{n:032}")
-
-
-def largest_show(engineer):
-    """Sends the largest state that's allowed through each route that carries one."""
-    path, key = new_show(engineer)
-    labels = [escaped_label(n) for n in range(512)]
-    live, snapshot = (random_state(labels, 16, labels[:128]) for _ in range(2))
-    call(key, "PUT", f"{path}/state", {"channels": live}, 204, retry_key="push")
-    for channels in live, snapshot:
-        call(key, "PUT", f"{path}/snapshots/big", {"channels": channels}, 204)
-
-    cue = {"scene": "big", "scope": {"channels": labels, "groups": GROUPS}, "safe": labels[:1] * 512}
-    after = recalled(live, snapshot, cue)
-    recall = call(key, "POST", f"{path}/recalls", cue, 201, retry_key="cue")
-    assert recall == {"number": 1, "channels": after}
-
-    # Neither is applied again, though both are larger than a reply that's kept for a retry.
-    assert call(key, "POST", f"{path}/recalls", cue, 201, retry_key="cue") == recall
-    call(key, "PUT", f"{path}/state", {"channels": live}, 204, retry_key="push")
-    assert call(key, "GET", f"{path}/state")["channels"] == after
-    traced = call(key, "GET", f"{path}/recalls/1")
-    assert traced["before"] == live and traced["after"] == after
-
-    call(engineer, "POST", f"{path}/snapshots/big/capture", None, 204)
-    assert call(key, "GET", f"{path}/snapshots/big")["channels"] == after
-    call(engineer, "DELETE", f"{path}/snapshots/big", None, 204)
-    call(key, "PUT", f"{path}/state", {"channels": snapshot, "last_recall": 0}, 409)
-    call(key, "PUT", f"{path}/state", {"channels": snapshot, "last_recall": 1, "sequence": 2**63 - 1}, 204)
-    assert call(key, "PUT", f"{path}/state", {"channels": live, "sequence": 0}, 409)["sequence"] == 2**63 - 1
-    assert call(key, "POST", f"{path}/recalls", cue, 409, retry_key="cue")["code"] == "superseded"
-    call(key, "PUT", f"{path}/state", {"channels": random_state(labels + ["513"], 0, [])}, 400)
-
-    undone = {"number": 2, "channels": recalled(snapshot, live, cue), "standby": None}
-    for _ in range(2):
-        assert call(key, "POST", f"{path}/undo", {"number": 1}, 201, retry_key="undo") == undone
-
-
-def longest_show(engineer):
-    """Sends 1,000 cues in 16 MiB, and as many safes as fit, and fires and undoes a cue on the largest state."""
-    path, key = new_show(engineer)
-    labels = [f"{n:012}" for n in range(512)]
-    buses = [escaped_label(n) for n in range(128)]
-    live, snapshot = (random_state(labels, 16, buses) for _ in range(2))
-    call(key, "PUT", f"{path}/state", {"channels": live}, 204)
-    call(key, "PUT", f"{path}/snapshots/big", {"channels": snapshot}, 204)
-
-    scope = {"channels": labels, "groups": GROUPS}
-    cues = [
-        {"label": escaped_label(n), "scene": "big", "scope": scope, "safe": labels[:1] * 512}
-        for n in range(1000)
-    ]
-    assert 15 << 20 < len(json.dumps({"cues": cues})) <= 16 << 20
-    for retry_key in "cues", "cues", None:
-        call(key, "PUT", f"{path}/cues", {"cues": cues}, 204, retry_key=retry_key)
-    assert call(key, "GET", f"{path}/cues") == {"cues": cues, "standby": None}
-
-    call(key, "PUT", f"{path}/safes", {"channels": labels[:-1] * 2000}, 204)
-    call(key, "PUT", f"{path}/standby", {"cue": cues[-2]["label"]}, 204)
-    after = {**live, labels[-1]: snapshot[labels[-1]]}
-    for _ in range(2):
-        fired = call(key, "POST", f"{path}/go", {"cue": cues[-2]["label"], "last_recall": 0}, 201, retry_key="go")
-        assert fired == {"number": 1, "channels": after, "standby": cues[-1]["label"]}
-    entry = call(key, "GET", f"{path}/recalls")["items"][0]
-    assert entry["safe"] == labels[:1] * 512 + labels[1:-1]
-
-    undone = call(key, "POST", f"{path}/undo", {"number": 1}, 201)
-    assert undone == {"number": 2, "channels": live, "standby": cues[-2]["label"]}
-    assert call(key, "GET", f"{path}/recalls")["items"][1]["safe"] == entry["safe"]
-
-    others = [f"{n:x}" for n in range(1_700_000)]
-    assert call(key, "PUT", f"{path}/safes", {"channels": [], "release": others}, 409)["channel"] == labels[0]
-    call(key, "PUT", f"{path}/safes", {"channels": [], "release": others + labels}, 204)
-
-
-def widest_show(engineer):
-    """Checks 1,000 cues in 16 MiB, each against its own snapshot of 512 channels."""
-    path, key = new_show(engineer)
-    strip = random_state(["1"], 0, [])["1"]
-    cues = []
-    for n in range(1000):
-        labels = [f"{n:06}{channel:06}" for channel in range(512)]
-        call(key, "PUT", f"{path}/snapshots/{n}", {"channels": dict.fromkeys(labels, strip)}, 204)
-        cues.append({"label": str(n), "scene": str(n), "scope": {"channels": labels, "groups": []}, "safe": labels})
-
-    call(key, "PUT", f"{path}/cues", {"cues": cues}, 204)
-    cues[-1]["safe"] = cues[0]["safe"][:1]
-    refused = call(key, "PUT", f"{path}/cues", {"cues": cues}, 422)
-    assert (refused["cue"], refused["channel"]) == ("999", cues[0]["safe"][0]), refused
-
-
-def merged_show(engineer):
-    """Recalls two halves into a live state that's twice the size of any push, and captures it."""
-    path, key = new_show(engineer)
-    labels, buses = [str(n) for n in range(512)], [escaped_label(n) for n in range(128)]
-    call(key, "PUT", f"{path}/state", {"channels": random_state(labels, 16, [])}, 204)
-    for half in labels[:256], labels[256:]:
-        call(key, "PUT", f"{path}/snapshots/half", {"channels": random_state(half, 16, buses)}, 204)
-        cue = {"scene": "half", "scope": {"channels": half, "groups": GROUPS}, "safe": []}
-        live = call(key, "POST", f"{path}/recalls", cue, 201)["channels"]
-
-    call(engineer, "POST", f"{path}/snapshots/half/capture", None, 204)
-    call(key, "PUT", f"{path}/state", {"channels": live}, 204)
-
-
 try:
     for port in PORTS:
         start(port)
@@ -408,9 +212,5 @@ try:
     undone_show(engineer)
     reordered_show(engineer)
     busy_show(engineer)
-    largest_show(engineer)
-    longest_show(engineer)
-    widest_show(engineer)
-    merged_show(engineer)
 finally:
     stop_all()
