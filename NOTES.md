@@ -1,10 +1,7 @@
 # Notes
 
 ## Open questions
-- Should an undo restore a channel that has become a standing safe since the recall? The ticket for
-  undo only names the channels that were safe in the recall, but an undo is a recall, so rule 11
-  holds. That channel keeps its live values and is in the undo's `safe`, and the rest is restored. To
-  restore it too, take it out of the standing safes before the undo.
+None.
 
 ## Rules that must always hold
 An undo is a recall, whose snapshot is the live state from just before the one that it takes back.
@@ -51,6 +48,8 @@ An undo is a recall, whose snapshot is the live state from just before the one t
   retry.
 - An undo is for whichever console is live, even if the recall was for another. So after a spare has
   taken over, it gets `out_of_range` if a value that it would restore doesn't fit the spare.
+- A channel that an undo leaves alone, because it has become a standing safe since the recall, is in
+  the undo's `safe`. To restore it too, release it before the undo.
 - An undo gets `unknown_channel` for a missing channel that was only safe in the recall, too.
 - Undoing a GO puts its label back on standby even if the standby has been moved since, or the cue
   with that label has been edited.
