@@ -23,7 +23,7 @@ Upgrade every copy before a show sets standing safes. An older build doesn't kno
 database refuses its recalls that leave one out, and they get 500. Do so before a console sends
 `sequence` too, since an older build refuses that, and doesn't clear the highest at a takeover.
 
-The first start after an upgrade reads every snapshot once, to note the names of its channels. That
+The first start on an older build's database reads every snapshot, to note its channels' names. That
 takes about five minutes for 1,000 of the largest, and an older copy can serve meanwhile.
 
 ## A first recall
@@ -138,10 +138,10 @@ push, since a newer one got there first. A console that has lost count, as after
 from that number. A takeover starts afresh, from its own `sequence` if it has one. A push's refusals
 come in this order: `not_live_console`, `stale_push`, `recall_not_loaded`, `out_of_range`.
 
-**Send `last_recall` with every GO,** as it was when the button was pressed. If it isn't the session's
-last, the GO gets 409 `recall_not_loaded` with the `number` that is, and fires nothing. So a press
-that's delayed or retried can't fire after an undo or another cue. Catch up, and leave it to the
-operator to press again. Moving the standby isn't a recall, so that doesn't stop a late press.
+**Send `last_recall` with every GO,** as it was when the button was pressed. If it isn't the
+session's last, the GO gets 409 `recall_not_loaded` with the `number` that is, and fires nothing. So
+a press that's delayed or retried can't fire after an undo or another cue. Catch up, and leave it to
+the operator to press again. Moving the standby isn't a recall, so that doesn't stop a late press.
 
 **A request without these numbers isn't protected from being late.** A push without `sequence` is
 never stale, so it can replace a newer one, and it leaves the highest as it is. One without
@@ -155,8 +155,8 @@ safe channel as it was last pushed, without the console's moves since.
 2. For each recall after the last that you loaded, up to that state's `last_recall`, read
    `GET …/recalls/:number`. In order, load from its `after` only the groups in its scope, on the
    channels that are in its scope and not in its `safe`. Keep your own values for all the rest.
-3. Push the result with the new `last_recall`. If that's refused, another cue has run or another
-   console has taken over, so go round again.
+3. Push the result with the new `last_recall` and the next `sequence`. If that's refused because
+   another cue has run or another console has taken over, go round again.
 
 ## When someone leaves
 A console's key outlasts the engineer who made it, so that a desk doesn't stop in mid-show. They saw
@@ -198,11 +198,11 @@ An engineer sends the token from a login, and a console sends its key. `…` is 
 A list has up to 100 `items`, and a `next` to pass as `?after=`. A malformed request gets 400. A
 refused push or recall has a `code`, and the `channel` at fault if there is one: `unknown_scene`,
 `unknown_channel`, `not_in_snapshot` and `out_of_range` are 422, and `no_live_state`,
-`not_live_console`, `superseded`, `stale_push` and `recall_not_loaded` are 409. NOTES.md has the reasons.
-The running order adds 422 `unknown_scene` and 409 `scene_in_use`, which name the first such `cue`,
-422 `unknown_cue`, and 409 `not_on_standby`, which has the `standby` and comes before GO's other
-refusals. `recall_not_loaded` is next. An undo's first two are 409 `not_last_recall`, which has the last one's `number` or 0, and
-409 `is_undo`.
+`not_live_console`, `superseded`, `stale_push` and `recall_not_loaded` are 409. NOTES.md has the
+reasons. The running order adds 422 `unknown_scene` and 409 `scene_in_use`, which name the first
+such `cue`, 422 `unknown_cue`, and 409 `not_on_standby`, which has the `standby` and comes before
+GO's other refusals. `recall_not_loaded` is next. An undo's first two are 409 `not_last_recall`,
+which has the last one's `number` or 0, and 409 `is_undo`.
 
 ## What's proved, and what's tested
 **The proofs are about the rules, and not the whole request.** They take what was read from the
@@ -222,7 +222,8 @@ there too. So whatever depends on two requests at once, or on a retry being reco
 
 **Proved of GO:** it fires nothing unless it names the cue on standby, and any `last_recall` is the
 session's last. It then makes one recall, of that cue, and the same change moves the standby to the
-next. The entry has the cue's label. Finding that cue and the next in the running order is only tested.
+next. The entry has the cue's label. Finding that cue and the next in the running order is only
+tested.
 
 **Proved of an undo:**
 - It changes nothing unless it names the last recall, and that isn't itself an undo.
@@ -280,7 +281,8 @@ GO and an undo use the same code for their answers, but that they do is only tes
   its own range, or the count of recalls goes up by one. In the second case the live console, its
   range and every channel that's a standing safe stay the same.
 - A new snapshot is in the range of the console that sent it, or is a copy of the live state.
-- No change touches both, so a recall leaves its snapshot alone, and saving one moves no fader.
+- No change touches both a snapshot and the rest, so a recall leaves its snapshot alone, and saving
+  one moves no fader.
 
 Those also hold for a route that's added later, if it saves through `update_scene` in src/store.stet.
 The compiler refuses a write from a function that isn't listed in src/main.stet, but doesn't check
