@@ -1,7 +1,6 @@
-// These tests run the real server beside an empty database, on a simulated network and clock.
+// These tests run the real server. They're being moved to tests/, a feature at a time.
 import error
 import json
-import keys { FakeKeys }
 import tasks
 import server/access_test { Customer }
 import server/db { Schema }
@@ -13,108 +12,9 @@ import server/two_worlds
 import ./mix { Band, Channel, Channels, Label, Level, Send }
 import ./desk { Request }
 import ./recall { Group, Labels, Wanted }
+import ./tests/show { add_engineer, add_session, log_in, named }
 
-with scenarios
-
-// The test database accepts any client, so its password is empty.
-with Keys, KeyChecks = FakeKeys.with_keys([("DATABASE_URL", "".bytes)])
-
-fn with_server(scene: fn()) { with_migrations(database.Migrations.steps, scene) }
-
-fn with_migrations(steps: [db.Step], scene: fn()) {
-  test_db.run(
-    main,
-    steps,
-    settings: ["ADMIN_NAME=admin", "ADMIN_PASSWORD={password_of("admin")}"],
-    scene,
-  )
-}
-
-// ## Engineers
-
-fn password_of(name: Str) -> Text { "{name} mixes loud" }
-
-fn login_body(name: Str, password: Str) -> Text {
-  json.object().put("name", name).put("password", password).finish()
-}
-
-fn log_in(name: Str) -> TestClient {
-  as_user(name).with_login(anonymous().post("/login", login_body(name, password_of(name))))
-}
-
-fn add_engineer(name: Str) -> TestClient {
-  expect log_in("admin").post("/engineers", login_body(name, password_of(name))).status() == 201
-  log_in(name)
-}
-
-test "the admin logs in with the password from the settings" {
-  with_server(() => {
-    expect anonymous().post("/login", login_body("admin", password_of("admin"))).status() == 200
-    expect anonymous().post("/login", login_body("admin", "a wrong guess")).status() == 401
-  })
-}
-
-test "only an admin adds engineers" {
-  with_server(() => {
-    (ann, bo) = (add_engineer("ann"), login_body("bo", password_of("bo")))
-    expect ann.post("/engineers", bo).status() == 403
-    expect anonymous().post("/engineers", bo).status() == 401
-    expect log_in("admin").post("/engineers", login_body("ann", password_of("bo"))).status() == 409
-  })
-}
-
-test "a new password ends the old one and its logins, and logging out ends a login" {
-  with_server(() => {
-    ann = add_engineer("ann")
-    body = json.object().put("password", password_of("ann")).put("new_password", "ann's own secret")
-    renewed = as_user("ann").with_login(ann.post("/password", body.finish()))
-    expect anonymous().post("/login", login_body("ann", password_of("ann"))).status() == 401
-    expect ann.post("/logout", "").status() == 401
-    expect renewed.post("/logout", "").status() == 204
-    expect renewed.post("/logout", "").status() == 401
-  })
-}
-
-// ## Sessions
-
-fn named(name: Str) -> Text { json.object().put("name", name).finish() }
-
-// Returns the session's path.
-fn add_session(engineer: TestClient, name: Str = "Spring tour") -> Text {
-  "/sessions/{engineer.post("/sessions", named(name)).text_at("id")}"
-}
-
-test "a session is shared with its crew, and nobody else" {
-  with_server(() => {
-    (ann, bo) = (add_engineer("ann"), add_engineer("bo"))
-    path = add_session(ann)
-    expect bo.get("/sessions").int_at("items.size") == 0
-    expect bo.post("{path}/crew", named("bo")).status() == 404
-    expect ann.post("{path}/crew", named("nobody")).text_at("code") == "unknown_engineer"
-
-    for _ in 0..2 { expect ann.post("{path}/crew", named("bo")).status() == 204 }
-    expect bo.get("/sessions").text_at("items.0.name") == "Spring tour"
-
-    crew = bo.get("{path}/crew")
-    expect crew.int_at("items.size") == 2 and crew.text_at("items.0.name") == "ann"
-    expect bo.delete("{path}/crew/{crew.text_at("items.0.id")}").status() == 204
-    expect ann.get("{path}/crew").status() == 404
-  })
-}
-
-test "when the last two engineers leave at once, one stays" {
-  with_server(() => {
-    crew = [add_engineer("ann"), add_engineer("bo")]
-    path = add_session(crew[0])
-    _ = crew[0].post("{path}/crew", named("bo"))
-    listed = crew[0].get("{path}/crew")
-    statuses = tasks.map_index(
-      2,
-      i => crew[i].delete("{path}/crew/{listed.text_at("items.{i}.id")}").status(),
-    )
-    expect statuses.sorted() == [204, 409]
-  })
-}
+with main
 
 // ## Consoles
 

@@ -1,0 +1,23 @@
+// Runs the real server beside an empty database, on a simulated network and clock. The files in
+// tests/ get these providers by `with main`.
+import keys { FakeKeys }
+import server/scenarios
+import server/test_db
+
+with scenarios
+
+// The test database accepts any client, so its password is empty.
+with Keys, KeyChecks = FakeKeys.with_keys([("DATABASE_URL", "".bytes)])
+
+pub fn password_of(name: Str) -> Text { "{name} mixes loud" }
+
+pub fn with_server(scene: fn()) { with_migrations(database.Migrations.steps, scene) }
+
+pub fn with_migrations(steps: [db.Step], scene: fn()) {
+  test_db.run(
+    main,
+    steps,
+    settings: ["ADMIN_NAME=admin", "ADMIN_PASSWORD={password_of("admin")}"],
+    scene,
+  )
+}
