@@ -190,38 +190,6 @@ fn Show.save(self, scene: Str, saved: Channels) -> Reply {
   @desk.put(@scene_path(scene), state_body(saved))
 }
 
-test "a snapshot is saved, replaced and deleted without touching the live state" {
-  with_server(() => {
-    (show, scene) = (Show(), "Act 1/2: Café")
-    _ = show.push(channels(1, 3))
-    expect show.save(scene, channels(2, 4)).status() == 204
-    expect show.save("Encore", channels(7, 7)).status() == 204
-    expect show.save(scene, channels(6, 8)).status() == 204
-    expect show.save(scene, channels(101, 8)).text_at("code") == "out_of_range"
-    expect show.save("x".repeat(201), channels(6, 8)).status() == 400
-    expect channels_in(show.ann.get(show.scene_path(scene))) == channels(6, 8)
-    expect show.desk.get("{show.path}/snapshots").text_at("items.0.scene") == scene
-
-    expect show.ann.delete(show.scene_path(scene)).status() == 204
-    expect show.ann.delete(show.scene_path(scene)).status() == 404
-    expect show.ann.get(show.scene_path(scene)).status() == 404
-    expect show.ann.get("{show.path}/snapshots").int_at("items.size") == 1
-    expect show.live() == channels(1, 3)
-  })
-}
-
-test "an engineer captures the live state as a snapshot" {
-  with_server(() => {
-    show = Show()
-    capture = "{show.scene_path("Opening")}/capture"
-    expect show.ann.post(capture, "").text_at("code") == "no_live_state"
-    _ = show.push(channels(1, 3))
-    expect show.ann.post(capture, "").status() == 204
-    _ = show.push(channels(2, 4))
-    expect channels_in(show.ann.get(show.scene_path("Opening"))) == channels(1, 3)
-  })
-}
-
 // ## Recalls
 
 // Recalls every group of both channels.
@@ -245,122 +213,13 @@ fn ready_show(name: Str = "ann") -> Show {
   show
 }
 
-test "a recall returns the state to load, and a safe channel keeps what was last pushed" {
-  with_server(() => {
-    show = ready_show()
-    first = show.recall(show.desk, "Opening", safe: ["mic"])
-    expect first.status() == 201 and first.int_at("number") == 1
-    expect channels_in(first) == channels(1, 4) and show.live() == channels(1, 4)
-
-    _ = show.push(channels(9, 5))
-    body =
-      `{"scene":"Opening","scope":{"channels":["mic","band"],"groups":["mute"]},"safe":["mic"]}`
-    second = show.ann.post("{show.path}/recalls", body)
-    expect second.int_at("number") == 2 and channels_in(second) == show.live()
-    expect show.live()["mic"] == channel(9)
-    expect show.live()["band"] == Channel { ..channel(5), mute: false }
-    expect channels_in(show.ann.get(show.scene_path("Opening"))) == channels(2, 4)
-  })
-}
-
-test "a refused recall changes nothing, and takes no number" {
-  with_server(() => {
-    show = Show()
-    _ = show.save("Opening", channels(2, 4))
-    expect show.recall(show.desk, "Opening").text_at("code") == "no_live_state"
-
-    _ = show.push(channels(1, 3))
-    _ = show.save("Solo", Map.of_pairs([("mic", channel(2))]))
-    expect show.recall(show.desk, "opening").text_at("code") == "unknown_scene"
-    expect show.recall(show.desk, "Solo").text_at("code") == "not_in_snapshot"
-
-    mistyped = show.recall(show.desk, "Opening", safe: ["mci"])
-    expect mistyped.text_at("code") == "unknown_channel" and mistyped.text_at("channel") == "mci"
-
-    without_safe = cue_body("Opening").replace(`,"safe":[]`, "")
-    expect show.desk.post("{show.path}/recalls", without_safe).status() == 400
-    expect show.live() == channels(1, 3)
-    expect show.recall(show.desk, "Opening").int_at("number") == 1
-  })
-}
-
-test "a spare console has to push before it recalls, and is held to its own range" {
-  with_server(() => {
-    show = ready_show()
-    spare = add_console(show.ann, show.path, "spare", max_fader: 3)
-    expect show.recall(spare, "Opening").text_at("code") == "not_live_console"
-    expect spare.put("{show.path}/state", state_body(channels(0, 0))).status() == 204
-    expect show.recall(show.desk, "Opening").text_at("code") == "not_live_console"
-
-    for client in [spare, show.ann] {
-      refused = show.recall(client, "Opening")
-      expect refused.text_at("code") == "out_of_range" and refused.text_at("channel") == "band"
-    }
-
-    expect channels_in(show.recall(spare, "Opening", safe: ["band"])) == channels(2, 0)
-  })
-}
-
 // Returns a refusal's status and code, and the channel that it names, if any.
 fn refusal_in(reply: Reply) -> Text {
   refusal = "{reply.status()} {reply.text_at("code")}"
   if reply.contains(`"channel":`) { "{refusal} {reply.text_at("channel")}" } else { refusal }
 }
 
-test "a refusal has its status and its code, and names the channel at fault if there's one" {
-  with_server(() => {
-    show = Show()
-    spare = add_console(show.ann, show.path, "spare", max_fader: 200)
-    _ = spare.put(show.scene_path("Loud"), state_body(channels(2, 200)))
-    _ = show.save("Solo", only("mic", 2))
-    expect refusal_in(show.save("Loud", channels(2, 200))) == "422 out_of_range band"
-    expect refusal_in(show.push(channels(2, 200))) == "422 out_of_range band"
-    expect refusal_in(show.recall(show.desk, "Loud")) == "409 no_live_state"
-
-    _ = show.push(only("mic", 1))
-    expect refusal_in(show.recall(show.desk, "Loud")) == "422 unknown_channel band"
-
-    _ = show.push(channels(1, 3))
-    expect refusal_in(show.recall(show.desk, "Missing")) == "422 unknown_scene"
-    expect refusal_in(show.recall(spare, "Loud")) == "409 not_live_console"
-    expect refusal_in(show.recall(show.desk, "Solo")) == "422 not_in_snapshot band"
-    expect refusal_in(show.recall(show.desk, "Loud")) == "422 out_of_range band"
-    expect show.live() == channels(1, 3)
-    expect show.ann.get("{show.path}/recalls").int_at("items.size") == 0
-  })
-}
-
 // ## The history
-
-test "the history traces each recall, even after its snapshot has gone" {
-  with_server(() => {
-    show = ready_show()
-    _ = show.recall(show.desk, "Opening", safe: ["mic"])
-    _ = show.recall(show.desk, "Missing")
-    wait(1m)
-    _ = show.recall(show.ann, "Opening")
-    _ = show.ann.delete(show.scene_path("Opening"))
-
-    page = show.ann.get("{show.path}/recalls?limit=1")
-    expect page.int_at("items.0.number") == 1 and page.text_at("items.0.scene") == "Opening"
-    expect page.text_at("items.0.by_kind") == "console"
-    expect page.text_at("items.0.by_name") == "ann's desk"
-    expect page.json_at("items.0.safe") == `["mic"]`
-    expect page.json_at("items.0.scope.channels") == `["mic","band"]`
-
-    rest = show.desk.get("{show.path}/recalls?after={page.text_at("next")}")
-    expect rest.int_at("items.size") == 1 and rest.int_at("items.0.number") == 2
-    expect rest.text_at("items.0.by_kind") == "engineer"
-      and rest.text_at("items.0.by_name") == "ann"
-    expect rest.text_at("items.0.applied_at").starts_with("2027-03-01T09:01")
-
-    traced = show.ann.get("{show.path}/recalls/2")
-    expect traced.json_at("recall") == rest.json_at("items.0")
-    expect channels_in(traced, "before") == channels(1, 4)
-    expect channels_in(traced, "after") == channels(2, 4)
-    expect show.ann.get("{show.path}/recalls/3").status() == 404
-  })
-}
 
 test "the database refuses to rewrite the history" {
   with_server(() => {
@@ -571,92 +430,6 @@ test "a push that only reorders the channels is kept" {
 
 // ## Races and failures
 
-test "recalls that arrive at once are listed in the order that they were applied" {
-  with_server(() => {
-    (show, count) = (ready_show(), 6)
-    for i in 0..count { _ = show.save("Cue {i}", channels(10 + i, 20 + i)) }
-
-    replies = tasks.map_index(count, i => {
-      show.recall(if i % 3 == 0 { show.ann } else { show.desk }, "Cue {i}", safe: ["mic"])
-    })
-
-    // Each recall starts from the state that the one listed before it left.
-    listed = show.ann.get("{show.path}/recalls")
-    expect listed.int_at("items.size") == count
-    var previous = channels(1, 3)
-    for at in 0..count {
-      i = replies.find_where(reply => reply.int_at("number") == at + 1) else panic("no gaps")
-      expect listed.text_at("items.{at}.scene") == "Cue {i}"
-      expect channels_in(show.ann.get("{show.path}/recalls/{at + 1}"), "before") == previous
-      previous = channels_in(replies[i])
-      expect previous == channels(1, 20 + i)
-    }
-
-    expect show.live() == previous
-  })
-}
-
-test "a recall that races a push and a new snapshot loses neither" {
-  with_server(() => {
-    (show, first) = (ready_show(), each(0..3))
-    replies = tasks.map_index(3, i => match (first + i) % 3 {
-      0 => show.recall(show.ann, "Opening", safe: ["mic"])
-      1 => show.push(channels(9, 5))
-      else => show.save("Opening", channels(6, 8))
-    })
-
-    expect replies.map(reply => reply.status()).sorted() == [201, 204, 204]
-    expect channels_in(show.ann.get(show.scene_path("Opening"))) == channels(6, 8)
-
-    traced = show.ann.get("{show.path}/recalls/1")
-    (before, after) = (channels_in(traced, "before"), channels_in(traced, "after"))
-    expect after["mic"] == before["mic"] and [channel(4), channel(8)].has(after["band"])
-    expect show.live() == if before == channels(9, 5) { after } else { channels(9, 5) }
-  })
-}
-
-test "a recall that races a spare's push is never sent past the spare's range" {
-  with_server(() => {
-    (show, first) = (ready_show(), each(0..2))
-    spare = add_console(show.ann, show.path, "spare", max_fader: 3)
-    asker = each(copy show.desk, copy show.ann)
-    replies = tasks.map_index(2, i => if i == first {
-      show.recall(asker, "Opening")
-    } else {
-      spare.put("{show.path}/state", state_body(channels(0, 0)))
-    })
-
-    // Either the recall came first, and was for the main console, or it was refused.
-    expect replies[1 - first].status() == 204 and show.live() == channels(0, 0)
-    traced = show.ann.get("{show.path}/recalls/1")
-    if replies[first].status() == 201 {
-      expect channels_in(traced, "before") == channels(1, 3)
-      expect traced.int_at("recall.console_id") == show.desk.get("{show.path}/console").int_at("id")
-    } else {
-      expect traced.status() == 404
-      expect refusal_in(replies[first])
-        == if asker.name == "ann" { "422 out_of_range band" } else { "409 not_live_console" }
-    }
-  })
-}
-
-test "whatever fails, a recall that's retried under its key is applied once" {
-  set_time_limit(5m)
-  with_server(() => {
-    show = ready_show()
-    retrying = show.desk.with_header("idempotency-key", "cue-1")
-    _ = simulate(() => show.recall(retrying, "Opening", safe: ["mic"]))
-    expect channels_in(show.recall(retrying, "Opening", safe: ["mic"])) == channels(1, 4)
-    expect show.live() == channels(1, 4)
-
-    // A late retry doesn't undo what has happened since.
-    _ = show.push(channels(9, 5))
-    expect_conflict(show.recall(retrying, "Opening", safe: ["mic"]), "superseded", 1)
-    expect show.live() == channels(9, 5)
-    expect show.ann.get("{show.path}/recalls").int_at("items.size") == 1
-  })
-}
-
 test "whatever fails, a push that's retried under its key doesn't undo the cue after it" {
   set_time_limit(5m)
   with_server(() => {
@@ -725,18 +498,6 @@ test "whoever replaces a key, and however often, a retried push doesn't undo the
   })
 }
 
-test "a recall that races its own retries is applied once" {
-  with_server(() => {
-    show = ready_show()
-    retrying = show.desk.with_header("idempotency-key", "cue-1")
-    replies = tasks.map_index(3, _ => show.recall(retrying, "Opening", safe: ["mic"]))
-    expect replies.all(
-      reply => reply.int_at("number") == 1 and channels_in(reply) == channels(1, 4)
-    )
-    expect show.ann.get("{show.path}/recalls").int_at("items.size") == 1
-  })
-}
-
 // ## Late retries
 
 // A session whose two consoles have keys that the admin made. FOH has pushed `faders(-35, -600)`.
@@ -787,147 +548,6 @@ fn under(client: TestClient, key: Str) -> TestClient { client.with_header("idemp
 fn expect_conflict(reply: Reply, code: Str, number: Int) {
   expect reply.status() == 409 and reply.text_at("code") == code
   expect reply.json_at("number") == "{number}" and not reply.contains(`"channels"`)
-}
-
-test "a recall's retry is superseded once a safe channel has moved" {
-  with_server(() => {
-    gig = Gig()
-    first = gig.recall(under(gig.foh, "k1"), "A")
-    expect first.status() == 201 and first.int_at("number") == 1
-    expect channels_in(first) == faders(-35, 0)
-
-    _ = gig.push(gig.foh, faders(-35, 0))
-    again = gig.recall(under(gig.foh, "k1"), "A")
-    expect again.status() == 201 and again.body == first.body
-
-    _ = gig.push(gig.foh, faders(-100, 0))
-    expect_conflict(gig.recall(under(gig.foh, "k1"), "A"), "superseded", 1)
-    expect channels_in(gig.state()) == faders(-100, 0) and gig.history_size() == 1
-  })
-}
-
-test "a recall's retry is superseded by a later recall" {
-  with_server(() => {
-    gig = Gig()
-    _ = gig.recall(under(gig.foh, "k1"), "A")
-    expect gig.recall(gig.admin, "B").int_at("number") == 2
-    expect_conflict(gig.recall(under(gig.foh, "k1"), "A"), "superseded", 1)
-    expect channels_in(gig.state()) == faders(-35, -200) and gig.history_size() == 2
-  })
-}
-
-test "a recall's retry is superseded once a spare is live, even with the same channels" {
-  with_server(() => {
-    gig = Gig()
-    _ = gig.recall(under(gig.foh, "k1"), "A")
-    _ = gig.push(gig.spare, faders(-35, 0))
-    expect_conflict(gig.recall(under(gig.foh, "k1"), "A"), "superseded", 1)
-    expect gig.is_live(gig.spare)
-  })
-}
-
-// How a push differs from what the last recall left.
-type Edit = nothing | reordered | group(Group) | new_channel
-
-type Move =
-  | cue(by_engineer: Bool, has_scope: Bool)
-  | push(is_spare: Bool, edit_made: Edit)
-  | delete_and_save_snapshot
-
-type Moves = List<Move> where it.size <= 10
-
-fn edited(left: Channels, edit_made: Edit) -> Channels {
-  var next = copy left
-  match edit_made {
-    :nothing => {}
-    :reordered => next = Map.of(left.keys().reversed(), label => (copy label, copy left[label]))
-    :group(:fader) => next["mic"].fader += 1
-    :group(:mute) => next["mic"].mute = not left["mic"].mute
-    :group(:gain) => next["mic"].gain += 1
-    :group(:eq) => next["mic"].eq[0].hz += 1
-    :group(:sends) => next["mic"].sends["wedge"].level += 1
-    :new_channel => next["{left.size}"] = channel(0)
-  }
-
-  next
-}
-
-data SentCue { client: TestClient, body: Text, first: Reply, console_id: Int }
-
-test "whatever came since, a retry gets its first reply only if that's what is live" (
-  moves: Moves,
-) {
-  set_time_limit(5m)
-  with_server(() => {
-    gig = Gig()
-    var sent = List<SentCue>(), left = faders(-35, -600)
-    opening: List<Move> = [:cue(false, true)]
-    for step, move in opening + moves {
-      match move {
-        :cue(by_engineer, has_scope) => {
-          console = if gig.is_live(gig.foh) { gig.foh } else { gig.spare }
-          client = under(if by_engineer { gig.admin } else { console }, "{step}")
-          scope = Wanted {
-            channels: :named(["mic", "keys"]),
-            groups: if has_scope { [:fader] } else { [] },
-          }
-
-          body = json.encode(Request { scene: "A", scope, safe: ["mic"] })
-          first = client.post("{gig.path}/recalls", body)
-          left = channels_in(first)
-          sent.push(SentCue { client, body, first, console_id: gig.state().int_at("console_id") })
-        }
-        :push(is_spare, edit_made) => {
-          console = if is_spare { gig.spare } else { gig.foh }
-          expect gig.push(console, edited(left, edit_made)).status() == 204
-        }
-        :delete_and_save_snapshot => {
-          scene = "{gig.path}/snapshots/A"
-          expect gig.foh.delete(scene).status() == 204
-          expect gig.foh.put(scene, state_body(faders(-900, step))).status() == 204
-        }
-      }
-
-      state = gig.state()
-      for at, cue in sent {
-        retried = cue.client.post("{gig.path}/recalls", cue.body)
-        if at == sent.size - 1
-            and state.int_at("console_id") == cue.console_id
-            and channels_in(state) == channels_in(cue.first) {
-          expect retried.status() == 201 and retried.body == cue.first.body
-        } else {
-          expect_conflict(retried, "superseded", at + 1)
-        }
-      }
-
-      expect gig.state().body == state.body and gig.history_size() == sent.size
-    }
-  })
-}
-
-// Undoes each recall as it commits, like a push that gets in before the reply is made. A scene's
-// own requests are never that quick, so test/show.py has the real race.
-const overtake = db.step(
-  "overtake",
-  """
-    create function overtake() returns trigger language plpgsql
-      as 'begin update live_state set channels = new.before; return null; end';
-    create constraint trigger overtake after insert on recall deferrable initially deferred
-      for each row execute function overtake()
-    """,
-)
-
-test "a recall's first attempt gets its result, even if that's overtaken before the reply" {
-  with_migrations(database.Migrations.steps + [overtake], () => {
-    gig = Gig()
-    for client in [gig.foh, gig.admin, under(gig.foh, "k1"), under(gig.admin, "k1")] {
-      first = gig.recall(client, "A")
-      expect first.status() == 201 and channels_in(first) == faders(-35, 0)
-      expect channels_in(gig.state()) == faders(-35, -600)
-    }
-
-    expect_conflict(gig.recall(under(gig.admin, "k1"), "A"), "superseded", 4)
-  })
 }
 
 // ## Pushes that say which recall they have loaded
@@ -1296,43 +916,6 @@ fn all_body(scene: Str, safe: Labels = []) -> Text {
 
 fn lineup(labels: [Label], level: Level) -> Channels {
   Map.of(labels, label => (copy label, channel(level)))
-}
-
-test "all is each live channel that the snapshot has too, listed in the live state's order" {
-  with_server(() => {
-    show = Show()
-    _ = show.save("Opening", lineup(["band", "gone", "all", "mic"], 2))
-    _ = show.push(lineup(["mic", "guest", "band", "all"], 1))
-    recalled = show.desk.post("{show.path}/recalls", all_body("Opening", safe: ["mic", "guest"]))
-    expect channels_in(recalled).map((_, strip) => Int(strip.fader)) == [1, 1, 2, 2]
-    expect show.ann.get("{show.path}/recalls").json_at("items.0.scope.channels")
-      == `["mic","band","all"]`
-
-    _ = show.push(lineup(["all", "band", "guest", "mic"], 1))
-    _ = show.desk.post("{show.path}/recalls", all_body("Opening"))
-    expect show.live().map((_, strip) => Int(strip.fader)) == [2, 2, 1, 2]
-    expect show.ann.get("{show.path}/recalls").json_at("items.1.scope.channels")
-      == `["all","band","mic"]`
-  })
-}
-
-test "all may be no channels, and is the only word that a scope takes" {
-  with_server(() => {
-    show = ready_show()
-    _ = show.save("Horns", only("horn", 2))
-    expect channels_in(show.desk.post("{show.path}/recalls", all_body("Horns"))) == channels(1, 3)
-    expect show.ann.get("{show.path}/recalls").json_at("items.0.scope.channels") == "[]"
-
-    for bad in [`"All"`, `"mic"`, `""`, "null", "true", `{"all":[]}`, `[""]`, safes_body(["mic"])] {
-      body = all_body("Opening").replace(`"all"`, bad)
-      expect show.desk.post("{show.path}/recalls", body).status() == 400
-    }
-
-    for (count, status) in [(512, 201), (513, 400)] {
-      body = all_body("Opening").replace(`"all"`, json.encode(List.filled(count, Text("mic"))))
-      expect show.desk.post("{show.path}/recalls", body).status() == status
-    }
-  })
 }
 
 // ## The running order

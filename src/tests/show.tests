@@ -4,6 +4,7 @@
 import json
 import server/scenarios { Reply, TestClient, anonymous, as_user }
 import /src/main { password_of }
+import /src/mix { Band, Channel, Channels, Label, Level, Send }
 
 // ## Engineers and sessions
 
@@ -25,4 +26,216 @@ pub fn named(name: Str) -> Text { json.object().put("name", name).finish() }
 // Returns the session's path.
 pub fn add_session(engineer: TestClient, name: Str = "Spring tour") -> Text {
   "/sessions/{engineer.post("/sessions", named(name)).text_at("id")}"
+}
+
+// ## Consoles and their keys
+
+pub fn console_body(name: Str, min_fader: Int = -900, max_fader: Int = 100) -> Text {
+  range = json
+    .object()
+    .object("fader", json.object().put("min", min_fader).put("max", max_fader))
+    .object("gain", json.object().put("min", 0).put("max", 600))
+  json.object().put("name", name).object("range", range).finish()
+}
+
+// Declares a console in the session at `path`, and returns the console's path.
+pub fn register(
+  engineer: TestClient,
+  path: Str,
+  name: Str,
+  min_fader: Int = -900,
+  max_fader: Int = 100,
+) -> Text {
+  added = engineer.post("{path}/consoles", console_body(name, min_fader, max_fader))
+  "{path}/consoles/{added.int_at("id")}"
+}
+
+pub fn ask_for_key(engineer: TestClient, console_path: Str) -> Reply {
+  engineer.post(
+    "{console_path}/key",
+    json.object().put("password", password_of(engineer.name)).finish(),
+  )
+}
+
+pub fn with_key(name: Str, reply: Reply) -> TestClient {
+  as_user(name).with_header("authorization", "Bearer {reply.text_at("key")}")
+}
+
+// ## Mixes
+
+// Two of these differ in every group if one level is odd and the other even.
+pub fn channel(level: Level) -> Channel {
+  Channel {
+    fader: level,
+    mute: level % 2 == 1,
+    gain: level,
+    eq: [Band { shape: :bell, hz: 1_000, gain: level, q: 71, on: true }],
+    sends: Map.of_pairs([("wedge", Send { level, on: true })]),
+  }
+}
+
+pub fn channels(mic: Level, band: Level) -> Channels {
+  Map.of_pairs([("mic", channel(mic)), ("band", channel(band))])
+}
+
+pub fn only(label: Label, level: Level) -> Channels { Map.of_pairs([(copy label, channel(level))]) }
+
+pub fn lineup(labels: [Label], level: Level) -> Channels {
+  Map.of(labels, label => (copy label, channel(level)))
+}
+
+// Two of these differ only in their faders.
+pub fn faders(mic: Level, keyboard: Level) -> Channels {
+  Map.of_pairs([
+    ("mic", Channel { ..channel(0), fader: mic }),
+    ("keys", Channel { ..channel(0), fader: keyboard }),
+  ])
+}
+
+// ## A show
+
+// A session with one engineer and two consoles. A method that writes takes its sender first, and
+// returns the reply. A method that reads does so as the engineer.
+pub data Show { engineer: TestClient, foh: TestClient, spare: TestClient, path: Text }
+
+// Starts a show for a new engineer. Nothing has been pushed or saved. FOH's faders go from -1440 to
+// 100, and the spare's from -900 to `spare_max`.
+pub fn Show.new(name: Str = "ann", spare_max: Int = 100) -> Show {
+  Show.run_by(add_engineer(name), spare_max)
+}
+
+pub fn Show.run_by(engineer: TestClient, spare_max: Int = 100) -> Show {
+  path = add_session(engineer, "{engineer.name}'s tour")
+  (foh, spare) = ("{engineer.name}'s FOH", "{engineer.name}'s spare")
+  Show {
+    engineer,
+    foh: with_key(foh, ask_for_key(engineer, register(engineer, path, foh, -1440, 100))),
+    spare: with_key(spare, ask_for_key(engineer, register(engineer, path, spare, -900, spare_max))),
+    path,
+  }
+}
+
+pub fn Show.console_id(self, console: TestClient) -> Int {
+  console.get("{@path}/console").int_at("id")
+}
+
+// Returns a client that sends this idempotency key.
+pub fn under(client: TestClient, key: Str) -> TestClient {
+  client.with_header("idempotency-key", key)
+}
+
+// ## The live state and the snapshots
+
+pub fn state_body(pushed: Channels) -> Text { json.object().put("channels", pushed).finish() }
+
+pub fn Show.push(self, by: TestClient, pushed: Channels) -> Reply {
+  by.put("{@path}/state", state_body(pushed))
+}
+
+pub fn Show.state(self) -> Reply { @engineer.get("{@path}/state") }
+pub fn Show.live(self) -> Channels { channels_in(@state()) }
+
+pub fn Show.is_live(self, console: TestClient) -> Bool {
+  @state().int_at("console_id") == @console_id(console)
+}
+
+pub fn Show.scene_path(self, scene: Str) -> Text { "{@path}/snapshots/{scene.percent_encode()}" }
+
+pub fn Show.save(self, by: TestClient, scene: Str, saved: Channels) -> Reply {
+  by.put(@scene_path(scene), state_body(saved))
+}
+
+pub fn Show.capture(self, by: TestClient, scene: Str) -> Reply {
+  by.post("{@scene_path(scene)}/capture", "")
+}
+
+pub fn Show.snapshot(self, scene: Str) -> Channels {
+  channels_in(@engineer.get(@scene_path(scene)))
+}
+
+// ## Recalls and the history
+
+// With no `channels`, it's sent as "all".
+pub data Scope { channels: List<Text>?, groups: List<Text> }
+
+pub const every_group: List<Text> = ["fader", "mute", "gain", "eq", "sends"]
+pub const mic_and_band = Scope { channels: ["mic", "band"], groups: every_group }
+pub const all_channels = Scope { channels: none, groups: every_group }
+
+pub fn faders_of(labels: [Text]) -> Scope { Scope { channels: copy labels, groups: ["fader"] } }
+
+fn Scope.writer(self) -> json.Writer {
+  written = if @channels is some(labels) {
+    json.object().put("channels", labels)
+  } else {
+    json.object().put("channels", "all")
+  }
+
+  written.put("groups", @groups)
+}
+
+// Adds the fields that a plain recall and a cue both have.
+fn with_recall(take body: json.Writer, scene: Str, safe: [Text], scope: Scope) -> json.Writer {
+  body.put("scene", scene).object("scope", scope.writer()).texts("safe", safe)
+}
+
+pub fn recall_body(scene: Str, safe: [Text] = [], scope: Scope = mic_and_band) -> Text {
+  with_recall(json.object(), scene, safe, scope).finish()
+}
+
+pub fn Show.recall(
+  self,
+  by: TestClient,
+  scene: Str,
+  safe: [Text] = [],
+  scope: Scope = mic_and_band,
+) -> Reply {
+  by.post("{@path}/recalls", recall_body(scene, safe, scope))
+}
+
+// Recalls the faders of the mic and the keys, with the mic safe.
+pub fn Show.recall_faders(self, by: TestClient, scene: Str) -> Reply {
+  @recall(by, scene, safe: ["mic"], scope: faders_of(["mic", "keys"]))
+}
+
+pub fn Show.history(self) -> Reply { @engineer.get("{@path}/recalls") }
+pub fn Show.history_size(self) -> Int { @history().int_at("items.size") }
+pub fn Show.entry(self, number: Int) -> Reply { @engineer.get("{@path}/recalls/{number}") }
+
+// ## Shows that are under way
+
+// The live state is `channels(1, 3)`, and the scene "Opening" is `channels(2, 4)`. So a recall
+// changes every group that it reaches.
+pub fn show_with_every_group(name: Str = "ann", spare_max: Int = 100) -> Show {
+  show = Show(name, spare_max)
+  expect show.push(show.foh, channels(1, 3)).status() == 204
+  expect show.save(show.foh, "Opening", channels(2, 4)).status() == 204
+  show
+}
+
+// The live state is `faders(-35, -600)`, and the scenes "A" and "B" have other faders.
+pub fn show_with_faders() -> Show {
+  show = Show()
+  expect show.save(show.foh, "A", faders(-900, 0)).status() == 204
+  expect show.save(show.foh, "B", faders(-900, -200)).status() == 204
+  expect show.push(show.foh, faders(-35, -600)).status() == 204
+  show
+}
+
+// ## Replies
+
+pub fn channels_in(reply: Reply, field: Str = "channels") -> Channels {
+  json.decode<Channels>(reply.json_at(field))
+}
+
+// Returns a refusal's status and code, and the channel that it names, if any.
+pub fn refusal_in(reply: Reply) -> Text {
+  refusal = "{reply.status()} {reply.text_at("code")}"
+  if reply.contains(`"channel":`) { "{refusal} {reply.text_at("channel")}" } else { refusal }
+}
+
+// The reply names that recall, and has nothing to load.
+pub fn expect_conflict(reply: Reply, code: Str, number: Int) {
+  expect reply.status() == 409 and reply.text_at("code") == code
+  expect reply.json_at("number") == "{number}" and not reply.contains(`"channels"`)
 }
