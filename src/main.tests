@@ -958,72 +958,6 @@ fn tonight() -> Gig {
 
 fn cue_refusal_in(reply: Reply) -> Text { "{refusal_in(reply)} {reply.text_at("cue")}" }
 
-test "the running order starts empty, and is returned as it was sent" {
-  with_server(() => {
-    gig = Gig()
-    expect gig.admin.get("{gig.path}/cues").body == `{"cues":[],"standby":null}`
-
-    gig.save("A", lineup(["a", "y", "z"], 0))
-    sent = cues_json([("b", "B"), ("NULL", "A"), ("B", "B"), ("a\n\"🎤", "A")]).replace(
-      `"all","groups":["fader"]},"safe":[]}]`,
-      `["z","a","z"],"groups":[]},"safe":["y","y"]}]`,
-    )
-    expect gig.spare.put("{gig.path}/cues", object_of(1, "cues", sent)).status() == 204
-    expect gig.cues() == sent
-    expect gig.set_cues([]).status() == 204 and gig.cues() == "[]"
-  })
-}
-
-test "a running order that's malformed, or has a scene with no snapshot, changes nothing" {
-  with_server(() => {
-    (gig, good) = (tonight(), cues_body([("1", "A")]))
-    for bad in [
-      cues_body([("1", "A"), ("2", "D"), ("1", "B")]),
-      cues_body([("", "A")]),
-      cues_body([("é".repeat(16) + "x", "A")]),
-      cues_body([("a\u{0}b", "A")]),
-      cues_body([("1", "")]),
-      good.replace(`,"safe":[]`, ""),
-      good.replace(`"safe"`, `"note":"","safe"`),
-      good.replace(`"groups"`, `"note":"","groups"`),
-      good.replace(`"all"`, `"none"`),
-      "\{}",
-    ] {
-      expect gig.foh.put("{gig.path}/cues", bad).status() == 400
-    }
-
-    expect cue_refusal_in(gig.set_cues([("1", "A"), ("4", "D"), ("5", "E")]))
-      == "422 unknown_scene 4"
-    expect cue_refusal_in(gig.set_cues([("5", "E"), ("4", "D")])) == "422 unknown_scene 5"
-    expect gig.cues() == cues_json(tonights_cues) and gig.standby() == "1"
-  })
-}
-
-test "a running order has up to 1,000 cues" {
-  with_server(() => {
-    gig = Gig()
-    cues = List.filled_by(1_001, i => (i.zero_pad(32), Text("A")))
-    expect gig.set_cues(cues[1..]).status() == 204 and gig.set_cues(cues).status() == 400
-    expect gig.cues() == cues_json(cues[1..])
-  })
-}
-
-test "a snapshot can't be deleted until no cue uses it" {
-  with_server(() => {
-    gig = Gig()
-    scene = "{gig.path}/snapshots/B"
-    _ = gig.set_cues([("1", "A"), ("9", "B"), ("10", "B")])
-    expect cue_refusal_in(gig.foh.delete(scene)) == "409 scene_in_use 9"
-    expect gig.foh.post("{scene}/capture", "").status() == 204
-    with db.Pool = db.new_pool(), db.Db = test_db.of_scene() {
-      expect db.execute("delete from snapshot") fails error.Error { status: 409, .. }
-    }
-
-    _ = gig.set_cues([("1", "A")])
-    expect gig.foh.delete(scene).status() == 204
-  })
-}
-
 // Runs both on a slow database, once for each of several head starts.
 fn race(first: fn() -> Reply, second: fn() -> Reply) -> (Reply, Reply) {
   lead = each(-4..=4) * 60ms
@@ -1040,21 +974,6 @@ fn race(first: fn() -> Reply, second: fn() -> Reply) -> (Reply, Reply) {
   )
 }
 
-test "when a new cue races the deletion of its snapshot, one of them is refused" {
-  with_server(() => {
-    gig = Gig()
-    (scene, body) = ("{gig.path}/snapshots/B", cues_body([("1", "B")]))
-    (listed, deleted) =
-      race(() => gig.foh.put("{gig.path}/cues", body), () => gig.spare.delete(scene))
-    if listed.status() == 204 {
-      expect cue_refusal_in(deleted) == "409 scene_in_use 1" and gig.foh.get(scene).status() == 200
-    } else {
-      expect cue_refusal_in(listed) == "422 unknown_scene 1"
-      expect deleted.status() == 204 and gig.cues() == "[]"
-    }
-  })
-}
-
 // ## The standby
 
 fn naming(cue: Text?) -> Text { json.object().opt_text("cue", cue).finish() }
@@ -1062,32 +981,6 @@ fn standby_in(reply: Reply) -> Text? { json.decode<Text?>(reply.json_at("standby
 
 fn Gig.set_standby(self, cue: Text?) -> Reply { @admin.put("{@path}/standby", naming(cue)) }
 fn Gig.standby(self) -> Text? { standby_in(@foh.get("{@path}/cues")) }
-
-test "the standby is set to a cue or to null, and that moves no fader" {
-  with_server(() => {
-    gig = tonight()
-    (path, state) = ("{gig.path}/standby", gig.state().body)
-    expect gig.spare.put(path, naming("2.5")).status() == 204
-    expect refusal_in(gig.set_standby("2.50")) == "422 unknown_cue"
-    for bad in ["\{}", `{"cue":1}`, naming(""), naming("x".repeat(33)), naming("a\u{0}b")] {
-      expect gig.foh.put(path, bad).status() == 400
-    }
-
-    expect gig.standby() == "2.5"
-    expect gig.set_standby(none).status() == 204 and gig.standby() is none
-    expect gig.state().body == state
-  })
-}
-
-test "the standby keeps its label in a new running order, or becomes null for good" {
-  with_server(() => {
-    gig = tonight()
-    expect gig.set_cues([("0.5", "C"), ("10", "A"), ("1", "B")]).status() == 204
-    expect gig.standby() == "1"
-    expect gig.set_cues([("10", "A")]).status() == 204 and gig.standby() is none
-    expect gig.set_cues(tonights_cues).status() == 204 and gig.standby() is none
-  })
-}
 
 test "the database refuses a standby that isn't a cue" {
   with_server(() => {
@@ -1102,19 +995,6 @@ test "the database refuses a standby that isn't a cue" {
     }
 
     expect gig.standby() == "1"
-  })
-}
-
-test "a standby that races the removal of its cue ends up null" {
-  with_server(() => {
-    (gig, body) = (tonight(), cues_body([("2.5", "C")]))
-    (set, listed) = race(
-      () => gig.foh.put("{gig.path}/standby", naming("10")),
-      () => gig.spare.put("{gig.path}/cues", body),
-    )
-
-    expect set.status() == 204 or refusal_in(set) == "422 unknown_cue"
-    expect listed.status() == 204 and gig.standby() is none
   })
 }
 
@@ -2119,49 +1999,6 @@ fn fader_cue(label: desk.CueLabel, scene: Str, scope: Labels?, safe: Labels) -> 
 }
 
 fn order_body(cues: [desk.Cue]) -> Text { json.object().put("cues", copy cues).finish() }
-fn Gig.set_order(self, cues: [desk.Cue]) -> Reply { @admin.put("{@path}/cues", order_body(cues)) }
-
-test "a cue with a mistyped channel is refused when it's saved, unless its snapshot has that one" {
-  with_server(() => {
-    gig = matinee()
-    order = gig.cues()
-    (first, second) = (fader_cue("1", "A", none, ["mic"]), fader_cue("2", "B", none, ["mci"]))
-    refused = gig.set_order([first, second])
-    expect refused.status() == 422 and cue_refusal_in(refused) == "422 unknown_channel mci 2"
-
-    mistyped = fader_cue("1", "A", ["keys", "Bass"], ["mic"])
-    expect cue_refusal_in(gig.set_order([mistyped, second])) == "422 unknown_channel Bass 1"
-    expect cue_refusal_in(gig.set_order([mistyped, fader_cue("2", "Z", none, ["mci"])]))
-      == "422 unknown_scene 2"
-    expect cue_refusal_in(gig.set_order([second])) == "422 unknown_channel mci 2"
-    expect gig.cues() == order and gig.standby() == "1"
-
-    gig.save("C", only("guest", 0))
-    expect cue_refusal_in(gig.set_order([fader_cue("1", "A", ["guest"], ["mic"])]))
-      == "422 unknown_channel guest 1"
-    expect gig.set_order([fader_cue("1", "C", ["guest"], ["mic"])]).status() == 204
-    expect refusal_in(gig.go(gig.admin, "1")) == "422 unknown_channel guest"
-  })
-}
-
-test "a cue's channel may have an odd name, and a saved cue stays when that channel goes" {
-  with_server(() => {
-    gig = matinee()
-    odd: Labels = ["NULL", `a,"b"\{c}`, " ", "🎤", "a\nb", "\u{10}"]
-    gig.save("C", lineup(odd, 0))
-    cues = [fader_cue("1", "C", odd, ["bass"])]
-    expect gig.set_order(cues).status() == 204
-    expect cue_refusal_in(gig.set_order([fader_cue("1", "C", ["wedge"], [])]))
-      == "422 unknown_channel wedge 1"
-
-    expect gig.push(gig.foh, only("mic", 0)).status() == 204
-    expect gig.foh.post("{gig.path}/snapshots/C/capture", "").status() == 204
-    expect gig.cues() == json.encode(cues) and gig.standby() == "1"
-    expect refusal_in(gig.go(gig.foh, "1")) == "422 unknown_channel bass"
-    expect cue_refusal_in(gig.set_order([fader_cue("1", "C", [" "], [])]))
-      == "422 unknown_channel   1"
-  })
-}
 
 test "an older session keeps its mistyped cue, and a new order is checked against its snapshots" {
   test_db.run(
@@ -2194,47 +2031,6 @@ test "an older session keeps its mistyped cue, and a new order is checked agains
       expect admin.put(path, order_body(cues)).status() == 204
     },
   )
-}
-
-// Each channel is named for the places that have it.
-const places: List<Label> = ["live", "A", "B", "A once", "another show", "nowhere"]
-
-test "wherever a cue names a channel, it's saved only if that's live or in the cue's own snapshot" {
-  with_server(() => {
-    (show, other, is_pushed) = (Show(), Show("bo"), each(false, true))
-    if is_pushed { _ = show.push(lineup(["mic", "live"], 1)) }
-    _ = other.push(lineup(["mic", "another show"], 1))
-    _ = show.save("A", lineup(["mic", "A once"], 2))
-    for scene in ["A", "B"] {
-      _ = other.save(scene, lineup(["mic", "another show"], 2))
-      _ = show.save(scene, lineup(["mic", scene], 2))
-    }
-
-    var saved = "[]"
-    for scene in ["A", "B"] {
-      for name in places {
-        for (scope, safe) in ways_to_name(name) {
-          // The cue comes second, and has the lower label.
-          cues = [fader_cue("9", "B", ["B"], ["mic"]), fader_cue("1", scene, scope, safe)]
-          reply = show.ann.put("{show.path}/cues", order_body(cues))
-          if name == scene or (name == "live" and is_pushed) {
-            expect reply.status() == 204
-            saved = json.encode(cues)
-          } else {
-            expect reply.status() == 422 and cue_refusal_in(reply) == "422 unknown_channel {name} 1"
-          }
-
-          expect show.ann.get("{show.path}/cues").json_at("cues") == saved
-        }
-      }
-    }
-  })
-}
-
-// Returns scopes and safe lists that have this channel.
-fn ways_to_name(name: Label) -> List<(Labels?, Labels)> {
-  listed: Labels = ["mic", copy name]
-  [(copy listed, []), (none, copy listed), (["mic"], copy listed), (copy listed, copy listed)]
 }
 
 // ## A show that's held up

@@ -2,7 +2,11 @@
 // the replies. Bodies are written out here, and not by the server's types, so that a slip in those
 // fails a test.
 import json
-import server/scenarios { Reply, TestClient, anonymous, as_user }
+import sql { Statement }
+import tasks
+import server/db
+import server/scenarios { Reply, TestClient, anonymous, as_user, set_peer, wait }
+import server/test_db
 import /src/main { password_of }
 import /src/mix { Band, Channel, Channels, Label, Level, Send }
 
@@ -92,6 +96,12 @@ pub fn faders(mic: Level, keyboard: Level) -> Channels {
   ])
 }
 
+pub fn trio(mic: Level, keyboard: Level, bass: Level) -> Channels {
+  var mixed = faders(mic, keyboard)
+  mixed["bass"] = Channel { ..channel(0), fader: bass }
+  mixed
+}
+
 // ## A show
 
 // A session with one engineer and two consoles. A method that writes takes its sender first, and
@@ -161,6 +171,7 @@ pub data Scope { channels: List<Text>?, groups: List<Text> }
 pub const every_group: List<Text> = ["fader", "mute", "gain", "eq", "sends"]
 pub const mic_and_band = Scope { channels: ["mic", "band"], groups: every_group }
 pub const all_channels = Scope { channels: none, groups: every_group }
+pub const all_faders = Scope { channels: none, groups: ["fader"] }
 
 pub fn faders_of(labels: [Text]) -> Scope { Scope { channels: copy labels, groups: ["fader"] } }
 
@@ -202,6 +213,48 @@ pub fn Show.history(self) -> Reply { @engineer.get("{@path}/recalls") }
 pub fn Show.history_size(self) -> Int { @history().int_at("items.size") }
 pub fn Show.entry(self, number: Int) -> Reply { @engineer.get("{@path}/recalls/{number}") }
 
+// ## The standing safes
+
+pub fn safes_body(labels: [Text], release: [Text] = []) -> Text {
+  body = json.object().put("channels", copy labels)
+  if release.is_empty() { body.finish() } else { body.put("release", copy release).finish() }
+}
+
+pub fn Show.set_safes(self, by: TestClient, labels: [Text], release: [Text] = []) -> Reply {
+  by.put("{@path}/safes", safes_body(labels, release))
+}
+
+// ## The running order and GO
+
+// Returns a cue as JSON. By default it recalls every channel's fader.
+pub fn cue(label: Str, scene: Str, safe: [Text] = [], scope: Scope = all_faders) -> Text {
+  with_recall(json.object().put("label", label), scene, safe, scope).finish()
+}
+
+pub fn order_body(cues: [Text]) -> Text { json.object().raw_list("cues", cues).finish() }
+
+pub fn Show.set_cues(self, by: TestClient, cues: [Text]) -> Reply {
+  by.put("{@path}/cues", order_body(cues))
+}
+
+// Returns each cue of the running order as JSON.
+pub fn Show.cues(self) -> List<Text> {
+  listed = @engineer.get("{@path}/cues").json_at("cues")
+  json.decode<List<json.RawJson>>(listed).map(sent => Text(sent.text()))
+}
+
+pub fn cue_named(label: Text?) -> Text { json.object().opt_text("cue", label).finish() }
+
+pub fn Show.set_standby(self, by: TestClient, label: Text?) -> Reply {
+  by.put("{@path}/standby", cue_named(label))
+}
+
+pub fn Show.standby(self) -> Text? { standby_in(@engineer.get("{@path}/cues")) }
+
+pub fn Show.go(self, by: TestClient, label: Str) -> Reply {
+  by.post("{@path}/go", cue_named(label))
+}
+
 // ## Shows that are under way
 
 // The live state is `channels(1, 3)`, and the scene "Opening" is `channels(2, 4)`. So a recall
@@ -222,11 +275,42 @@ pub fn show_with_faders() -> Show {
   show
 }
 
+// Their labels are in neither the order of text nor that of numbers.
+pub fn three_cues() -> List<Text> { [cue("1", "A"), cue("10", "B"), cue("2.5", "C")] }
+
+// The mic is a standing safe, and no cue has a safe channel of its own. The live state is
+// `faders(-35, -600)`, the running order is `three_cues()`, and the standby is "1". The last cue is
+// too low for the spare.
+pub fn show_with_standing_safe() -> Show {
+  show = show_with_faders()
+  expect show.save(show.foh, "B", faders(-800, -200)).status() == 204
+  expect show.save(show.foh, "C", faders(-700, -1200)).status() == 204
+  expect show.set_safes(show.engineer, ["mic"]).status() == 204
+  expect show.set_cues(show.engineer, three_cues()).status() == 204
+  expect show.set_standby(show.engineer, "1").status() == 204
+  show
+}
+
+// There are no standing safes, and each cue has the mic as its own safe channel. The live state is
+// `trio(-35, -600, -500)`, the running order is "1" (A) and "2" (B), and the standby is "1".
+pub fn show_with_cue_safes() -> Show {
+  show = Show()
+  expect show.save(show.foh, "A", trio(-900, 0, -100)).status() == 204
+  expect show.save(show.foh, "B", trio(-800, -200, -300)).status() == 204
+  expect show.push(show.foh, trio(-35, -600, -500)).status() == 204
+  cues = [cue("1", "A", safe: ["mic"]), cue("2", "B", safe: ["mic"])]
+  expect show.set_cues(show.engineer, cues).status() == 204
+  expect show.set_standby(show.engineer, "1").status() == 204
+  show
+}
+
 // ## Replies
 
 pub fn channels_in(reply: Reply, field: Str = "channels") -> Channels {
   json.decode<Channels>(reply.json_at(field))
 }
+
+pub fn standby_in(reply: Reply) -> Text? { json.decode<Text?>(reply.json_at("standby")) }
 
 // Returns a refusal's status and code, and the channel that it names, if any.
 pub fn refusal_in(reply: Reply) -> Text {
@@ -234,8 +318,38 @@ pub fn refusal_in(reply: Reply) -> Text {
   if reply.contains(`"channel":`) { "{refusal} {reply.text_at("channel")}" } else { refusal }
 }
 
+// The same, and then the cue that it names.
+pub fn cue_refusal_in(reply: Reply) -> Text { "{refusal_in(reply)} {reply.text_at("cue")}" }
+
 // The reply names that recall, and has nothing to load.
 pub fn expect_conflict(reply: Reply, code: Str, number: Int) {
   expect reply.status() == 409 and reply.text_at("code") == code
   expect reply.json_at("number") == "{number}" and not reply.contains(`"channels"`)
+}
+
+// ## Races, and the database
+
+// Runs both on a slow database, once for each of several head starts.
+pub fn race<A: Owned, B: Owned>(first: fn() -> A, second: fn() -> B) -> (A, B) {
+  lead = each(-4..=4) * 60ms
+  set_peer("sql", :slow(20ms))
+  tasks.all(
+    () => {
+      wait(max(lead, 0s))
+      first()
+    },
+    () => {
+      wait(max(0s - lead, 0s))
+      second()
+    },
+  )
+}
+
+// Sends statements straight to the server's database, in one transaction.
+pub fn run_sql(statements: [Statement]) {
+  with db.Pool = db.new_pool(), db.Db = test_db.of_scene() {
+    db.transaction(tx => {
+      for statement in statements { _ = tx.execute(statement) }
+    })
+  }
 }
