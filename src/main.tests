@@ -847,55 +847,6 @@ fn Show.set_safes(self, labels: [Text], release: [Text] = []) -> Reply {
 
 fn Show.safes(self) -> Text { @ann.get("{@path}/safes").json_at("channels") }
 
-test "the standing safes start empty, have no repeats, and only name live channels" {
-  with_server(() => {
-    show = Show()
-    expect show.desk.get("{show.path}/safes").body == `{"channels":[]}`
-    expect refusal_in(show.set_safes(["mic"])) == "409 no_live_state"
-    expect show.set_safes([]).status() == 204
-
-    _ = show.push(channels(1, 3))
-    expect show.ann.put("{show.path}/safes", safes_body(["band", "mic", "band"])).status() == 204
-    expect refusal_in(show.set_safes(["mic", "Band", "horn"])) == "422 unknown_channel Band"
-    for bad in ["\{}", `{"channels":null}`, `{"channels":"all"}`, safes_body([""])] {
-      expect show.desk.put("{show.path}/safes", bad).status() == 400
-    }
-
-    expect show.safes() == `["band","mic"]`
-    expect show.set_safes(List.filled(600, "mic"), release: ["band"]).status() == 204
-    expect show.safes() == `["mic"]` and show.live() == channels(1, 3)
-  })
-}
-
-test "a recall's entry has its own safe channels, and then the other standing safes" {
-  with_server(() => {
-    show = ready_show()
-    _ = show.set_safes(["mic", "band"])
-    own: List<Labels> = [[], ["band", "band"], List.filled(512, "band")]
-    for at, safe in own {
-      expect channels_in(show.recall(show.desk, "Opening", safe)) == channels(1, 3)
-      expect show.ann.get("{show.path}/recalls/{at + 1}").json_at("recall.safe")
-        == if at == 0 { `["mic","band"]` } else { json.encode(safe).replace("]", `,"mic"]`) }
-    }
-  })
-}
-
-test "a standing safe is refused as a recall's own is, and doesn't affect a push" {
-  with_server(() => {
-    show = ready_show()
-    _ = show.save("Solo", only("band", 8))
-    _ = show.set_safes(["mic"])
-    expect show.push(channels(9, 5)).status() == 204
-    expect channels_in(show.recall(show.desk, "Solo")) == channels(9, 8)
-
-    expect show.push(only("band", 5)).status() == 204 and show.safes() == `["mic"]`
-    body = `{"scene":"Solo","scope":{"channels":["band"],"groups":["fader"]},"safe":[]}`
-    expect refusal_in(show.desk.post("{show.path}/recalls", body)) == "422 unknown_channel mic"
-    expect show.set_safes([], release: ["mic"]).status() == 204
-    expect show.desk.post("{show.path}/recalls", body).status() == 201
-  })
-}
-
 test "the database refuses an entry that leaves out a standing safe" {
   with_server(() => {
     show = ready_show()
@@ -1213,23 +1164,6 @@ test "whatever fails, GO both recalls and moves the standby, or does neither" {
     expect at_one_moment() is some("0 -600 1" | "1 0 10")
     expect_fired(gig.go(under(gig.foh, "g1"), "1"), 1, faders(-35, 0), "10")
     expect gig.history_size() == 1 and gig.standby() == "10"
-  })
-}
-
-test "a recall that races new standing safes either keeps them, or comes before them" {
-  with_server(() => {
-    (gig, is_go) = (tonight(), each(false, true))
-    (recalled, once_safe) = race(
-      () => if is_go { gig.go(gig.foh, "1") } else { gig.recall(gig.foh, "A") },
-      () => {
-        expect gig.spare.put("{gig.path}/safes", safes_body(["mic", "keys"])).status() == 204
-        gig.state()
-      },
-    )
-
-    was_safe = gig.entry(1).json_at("recall.safe") == `["mic","keys"]`
-    expect channels_in(recalled) == faders(-35, if was_safe { -600 } else { 0 })
-    expect channels_in(gig.state()) == channels_in(once_safe)
   })
 }
 
@@ -1664,77 +1598,6 @@ test "a push that says what it has loaded never overwrites an undo that it races
     if pushed.status() != 204 { expect_conflict(pushed, "recall_not_loaded", 2) }
     expect channels_in(undone) == trio(if pushed.status() == 204 { -20 } else { -35 }, -600, -500)
     expect channels_in(gig.state()) == channels_in(undone)
-  })
-}
-
-// ## Releasing a standing safe
-
-fn Gig.safes(self) -> Text { @admin.get("{@path}/safes").body }
-
-test "a list of safes can only leave out a standing safe that it releases" {
-  with_server(() => {
-    gig = matinee()
-    expect gig.set_safes(["keys"]).status() == 204
-    refused = gig.set_safes(["bass"])
-    expect_fired(gig.go(gig.admin, "1"), 1, trio(-35, -600, -100), "2")
-    expect refusal_in(refused) == "409 safe_not_released keys"
-
-    expect gig.set_safes(["keys", "bass"]).status() == 204
-    expect refusal_in(gig.set_safes([])) == "409 safe_not_released keys"
-    expect refusal_in(gig.set_safes(["bas"])) == "422 unknown_channel bas"
-    expect gig.set_safes(["bass"], release: ["keys", "bass", "nobody"]).status() == 204
-    expect gig.safes() == `{"channels":["bass"]}`
-    expect_fired(gig.go(gig.admin, "2"), 2, trio(-35, -200, -100), none)
-  })
-}
-
-test "of two lists of safes at once, one stands until it's released, even once its channel has gone" {
-  with_server(() => {
-    gig = matinee()
-    other = each(copy gig.admin, copy gig.spare)
-    (first, second) =
-      race(() => gig.set_safes(["keys"]), () => other.put("{gig.path}/safes", safes_body(["bass"])))
-
-    (winner, won, lost) = if first.status() == 204 {
-      ("keys", first, second)
-    } else {
-      ("bass", second, first)
-    }
-
-    expect won.status() == 204 and gig.safes() == safes_body([winner])
-    expect refusal_in(lost) == "409 safe_not_released {winner}"
-
-    expect gig.push(gig.foh, only("mic", 1)).status() == 204
-    expect refusal_in(gig.set_safes([])) == "409 safe_not_released {winner}"
-    expect gig.set_safes([], release: ["keys", "bass"]).status() == 204
-    expect gig.safes() == safes_body([])
-  })
-}
-
-test "a refusal names the first standing safe that wasn't released, and releases none" {
-  with_server(() => {
-    gig = matinee()
-    _ = gig.set_safes(["keys", "mic", "bass"])
-    expect refusal_in(gig.set_safes([], release: ["keys", "Mic"])) == "409 safe_not_released mic"
-    expect refusal_in(gig.set_safes(["mci"], release: ["keys"])) == "422 unknown_channel mci"
-    for bad in ["null", `"all"`, `[""]`] {
-      body = safes_body([], release: ["x"]).replace(`["x"]`, bad)
-      expect gig.admin.put("{gig.path}/safes", body).status() == 400
-    }
-
-    expect gig.safes() == safes_body(["keys", "mic", "bass"])
-  })
-}
-
-test "a release that's retried doesn't end a standing safe that has been set again" {
-  with_server(() => {
-    gig = matinee()
-    for _ in 0..2 {
-      expect gig.set_safes(["keys"]).status() == 204
-      expect under(gig.foh, "s1").put("{gig.path}/safes", safes_body([], ["keys"])).status() == 204
-    }
-
-    expect gig.safes() == safes_body(["keys"])
   })
 }
 

@@ -224,6 +224,10 @@ pub fn Show.set_safes(self, by: TestClient, labels: [Text], release: [Text] = []
   by.put("{@path}/safes", safes_body(labels, release))
 }
 
+pub fn Show.safes(self) -> List<Text> {
+  json.decode<List<Text>>(@engineer.get("{@path}/safes").json_at("channels"))
+}
+
 // ## The running order and GO
 
 // Returns a cue as JSON. By default it recalls every channel's fader.
@@ -325,6 +329,11 @@ pub fn cue_refusal_in(reply: Reply) -> Text { "{refusal_in(reply)} {reply.text_a
 pub fn expect_conflict(reply: Reply, code: Str, number: Int) {
   expect reply.status() == 409 and reply.text_at("code") == code
   expect reply.json_at("number") == "{number}" and not reply.contains(`"channels"`)
+}
+
+pub fn expect_fired(reply: Reply, number: Int, loaded: Channels, standby: Text?) {
+  expect reply.status() == 201 and reply.int_at("number") == number
+  expect channels_in(reply) == loaded and standby_in(reply) == standby
 }
 
 // ## Races, and the database
