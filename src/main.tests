@@ -885,8 +885,6 @@ fn cues_body(cues: [(Text, Text)]) -> Text { object_of(1, "cues", cues_json(cues
 
 fn Gig.set_cues(self, cues: [(Text, Text)]) -> Reply { @admin.put("{@path}/cues", cues_body(cues)) }
 
-fn Gig.cues(self) -> Text { @foh.get("{@path}/cues").json_at("cues") }
-
 fn Gig.set_safes(self, labels: [Text], release: [Text] = []) -> Reply {
   @admin.put("{@path}/safes", safes_body(labels, release))
 }
@@ -963,134 +961,6 @@ fn expect_not_on_standby(reply: Reply, standby: Text?) {
   expect refusal_in(reply) == "409 not_on_standby" and standby_in(reply) == standby
 }
 
-test "GO runs the show from its first cue to its last" {
-  with_server(() => {
-    gig = tonight()
-    expect gig.cues() == cues_json(tonights_cues) and gig.standby() == "1"
-    expect_fired(gig.go(gig.foh, "1"), 1, faders(-35, 0), "10")
-    expect_fired(gig.go(gig.admin, "10"), 2, faders(-35, -200), "2.5")
-    expect_fired(gig.go(gig.admin, "2.5"), 3, faders(-35, -1200), none)
-    expect_not_on_standby(gig.go(gig.admin, "2.5"), none)
-    expect channels_in(gig.state()) == faders(-35, -1200) and gig.state().int_at("last_recall") == 3
-
-    first = gig.admin.get("{gig.path}/recalls")
-    expect first.text_at("items.0.cue") == "1" and first.text_at("items.0.scene") == "A"
-    expect first.json_at("items.0.scope.channels") == `["mic","keys"]`
-    expect first.json_at("items.0.safe") == `["mic"]`
-  })
-}
-
-test "a plain recall keeps the standing safes, has no cue, and leaves the standby" {
-  with_server(() => {
-    gig = tonight()
-    body = `{"scene":"B","scope":{"channels":["mic","keys"],"groups":["fader"]},"safe":[]}`
-    plain = gig.admin.post("{gig.path}/recalls", body)
-    expect plain.status() == 201 and channels_in(plain) == faders(-35, -200)
-    expect not plain.contains(`"standby"`) and gig.standby() == "1"
-    expect gig.entry(1).json_at("recall.cue") == "null"
-
-    _ = gig.set_safes([], release: ["mic"])
-    expect_fired(gig.go(gig.foh, "1"), 2, faders(-900, 0), "10")
-    expect [1, 2].map(number => gig.entry(number).json_at("recall.safe")) == [`["mic"]`, "[]"]
-  })
-}
-
-test "of ten GOs at once, one fires" {
-  with_server(() => {
-    gig = tonight()
-    clients = each([copy gig.foh, copy gig.foh], [copy gig.foh, copy gig.admin])
-    set_peer("sql", :slow(20ms))
-    replies = tasks.map_index(10, i => gig.go(clients[i % 2], "1"))
-    expect replies.count(reply => reply.status() == 201) == 1
-    for reply in replies {
-      if reply.status() != 201 { expect_not_on_standby(reply, "10") }
-    }
-
-    expect gig.history_size() == 1 and gig.standby() == "10"
-  })
-}
-
-test "GO is retried and superseded as a recall is" {
-  with_server(() => {
-    gig = tonight()
-    first = gig.go(under(gig.foh, "g1"), "1")
-    expect_fired(first, 1, faders(-35, 0), "10")
-    again = gig.go(under(gig.foh, "g1"), "1")
-    expect again.status() == 201 and again.body == first.body and gig.standby() == "10"
-    expect_conflict(gig.push_after(gig.foh, "0", faders(-35, -600)), "recall_not_loaded", 1)
-
-    expect gig.go(gig.admin, "10").status() == 201
-    expect_conflict(gig.go(under(gig.foh, "g1"), "1"), "superseded", 1)
-    expect gig.standby() == "2.5" and gig.history_size() == 2
-  })
-}
-
-test "a refused GO leaves the standby, and the wrong cue is its first refusal" {
-  with_server(() => {
-    gig = tonight()
-    expect refusal_in(gig.set_standby("7")) == "422 unknown_cue"
-    expect gig.set_standby("2.5").status() == 204
-    for cue in ["1", "7", "2.5\u{0}"] { expect_not_on_standby(gig.go(gig.spare, cue), "2.5") }
-    expect refusal_in(gig.go(gig.spare, "2.5")) == "409 not_live_console"
-
-    _ = gig.push(gig.spare, faders(-35, -600))
-    expect refusal_in(gig.go(gig.spare, "2.5")) == "422 out_of_range keys"
-    for bad in ["\{}", naming(none), naming(""), naming("x".repeat(33))] {
-      expect gig.spare.post("{gig.path}/go", bad).status() == 400
-    }
-
-    expect gig.standby() == "2.5" and gig.history_size() == 0
-  })
-}
-
-test "GO leaves a guest's mic alone, and is refused once a standing safe has gone" {
-  with_server(() => {
-    gig = tonight()
-    var pushed = faders(-35, -600), loaded = faders(-35, 0)
-    pushed["guest"] = Channel { ..channel(0), fader: -50 }
-    loaded["guest"] = pushed["guest"]
-    _ = gig.push(gig.foh, pushed)
-    expect_fired(gig.go(gig.foh, "1"), 1, loaded, "10")
-    expect gig.entry(1).json_at("recall.scope.channels") == `["mic","keys"]`
-
-    expect refusal_in(gig.set_safes(["mic", "Guest"])) == "422 unknown_channel Guest"
-    expect gig.foh.get("{gig.path}/safes").json_at("channels") == `["mic"]`
-    pushed.retain((label, _) => label != "mic")
-    expect gig.push(gig.foh, pushed).status() == 204
-    expect refusal_in(gig.go(gig.foh, "10")) == "422 unknown_channel mic"
-  })
-}
-
-test "the running order is edited in mid-show" {
-  with_server(() => {
-    gig = tonight()
-    _ = gig.go(gig.foh, "1")
-    edited: List<(Text, Text)> = [("0.5", "C"), ("1", "A"), ("10", "B")]
-    expect gig.set_cues(edited).status() == 204 and gig.standby() == "10"
-    expect gig.set_cues([("1", "A"), ("1", "B")]).status() == 400
-    expect cue_refusal_in(gig.set_cues([("1", "A"), ("4", "D"), ("5", "E")]))
-      == "422 unknown_scene 4"
-    expect gig.cues() == cues_json(edited) and gig.standby() == "10"
-    expect gig.set_cues(edited[..2]).status() == 204 and gig.standby() is none
-  })
-}
-
-test "GO uses the snapshot as it is then, and its entry outlasts the cue and the scene" {
-  with_server(() => {
-    gig = tonight()
-    scene = "{gig.path}/snapshots/B"
-    expect cue_refusal_in(gig.admin.delete(scene)) == "409 scene_in_use 10"
-    gig.save("B", faders(-800, -300))
-    _ = gig.set_standby("10")
-    expect_fired(gig.go(gig.foh, "10"), 1, faders(-35, -300), "2.5")
-
-    entry = gig.entry(1)
-    expect entry.text_at("recall.cue") == "10" and entry.text_at("recall.scene") == "B"
-    expect gig.set_cues([("1", "A"), ("2.5", "C")]).status() == 204
-    expect gig.admin.delete(scene).status() == 204 and gig.entry(1).body == entry.body
-  })
-}
-
 test "another session's console gets 404 from the safes, the running order and GO" {
   with_server(() => {
     (gig, other) = (tonight(), Gig().foh)
@@ -1106,17 +976,6 @@ test "another session's console gets 404 from the safes, the running order and G
     }
 
     expect_fired(gig.go(gig.foh, "1"), 1, faders(-35, 0), "10")
-  })
-}
-
-test "a GO's retry has its first reply, and leaves a standby that has been moved since" {
-  with_server(() => {
-    (gig, moved_to) = (tonight(), each(some(Text("1")), none))
-    first = gig.go(under(gig.foh, "g1"), "1")
-    _ = gig.set_standby(moved_to)
-    if moved_to is none { _ = gig.set_cues([]) }
-    expect gig.go(under(gig.foh, "g1"), "1").body == first.body
-    expect gig.standby() == moved_to and gig.history_size() == 1
   })
 }
 
@@ -1154,41 +1013,6 @@ fn at_one_moment() -> Text? {
       from mix_session cross join live_state
       """)
   }
-}
-
-test "whatever fails, GO both recalls and moves the standby, or does neither" {
-  set_time_limit(5m)
-  with_server(() => {
-    gig = tonight()
-    _ = simulate(() => gig.go(under(gig.foh, "g1"), "1"))
-    expect at_one_moment() is some("0 -600 1" | "1 0 10")
-    expect_fired(gig.go(under(gig.foh, "g1"), "1"), 1, faders(-35, 0), "10")
-    expect gig.history_size() == 1 and gig.standby() == "10"
-  })
-}
-
-test "a GO that races a new running order takes its cue and the next from the same one" {
-  with_server(() => {
-    (gig, body) = (tonight(), cues_body([("1", "C"), ("2", "B"), ("10", "A")]))
-    (fired, listed) = race(() => gig.go(gig.foh, "1"), () => gig.spare.put("{gig.path}/cues", body))
-    expect listed.status() == 204 and gig.standby() == standby_in(fired)
-    if gig.entry(1).text_at("recall.scene") == "A" {
-      expect_fired(fired, 1, faders(-35, 0), "10")
-    } else {
-      expect_fired(fired, 1, faders(-35, -1200), "2")
-    }
-  })
-}
-
-test "a GO that races a skip doesn't undo it" {
-  with_server(() => {
-    gig = tonight()
-    (fired, skipped) =
-      race(() => gig.go(gig.foh, "1"), () => gig.spare.put("{gig.path}/standby", naming("2.5")))
-    if fired.status() != 201 { expect_not_on_standby(fired, "2.5") }
-    expect skipped.status() == 204 and gig.standby() == "2.5"
-    expect gig.history_size() == Int(fired.status() == 201)
-  })
 }
 
 test "a session from before the running order has none, and its entries have no cue or undoes" {
@@ -1765,90 +1589,6 @@ test "however pushes are reordered, and whatever comes between, a safe mic is as
 
       expect gig.mic() == mic
     }
-  })
-}
-
-// ## GOs that arrive late
-
-fn Gig.go_after(self, client: TestClient, last_recall: Str, cue: Str) -> Reply {
-  client.post("{@path}/go", having_loaded(naming(cue), last_recall))
-}
-
-test "a delayed second press of GO doesn't fire a cue that was just undone" {
-  with_server(() => {
-    gig = matinee()
-    expect gig.go_after(gig.admin, "0", "1").status() == 201
-    expect_not_on_standby(gig.go_after(gig.admin, "0", "1"), "2")
-    expect gig.undo(gig.admin, 1).status() == 201
-    expect_conflict(gig.go_after(gig.admin, "0", "1"), "recall_not_loaded", 2)
-    expect channels_in(gig.state()) == trio(-35, -600, -500) and gig.standby() == "1"
-
-    for _ in 0..2 {
-      expect_fired(gig.go_after(under(gig.foh, "g3"), "2", "1"), 3, trio(-35, 0, -100), "2")
-    }
-  })
-}
-
-test "a GO that was refused as early doesn't fire when its retry is delayed" {
-  with_server(() => {
-    gig = matinee()
-    expect_not_on_standby(gig.go_after(under(gig.foh, "g2"), "0", "2"), "1")
-    expect gig.go(gig.admin, "1").status() == 201
-    expect_conflict(gig.go_after(under(gig.foh, "g2"), "0", "2"), "recall_not_loaded", 1)
-    expect_conflict(gig.go_after(gig.spare, "0", "2"), "recall_not_loaded", 1)
-    expect refusal_in(gig.go_after(gig.spare, "1", "2")) == "409 not_live_console"
-    for bad in ["-1", "null", `"1"`, "1.5", "9223372036854775808"] {
-      expect gig.go_after(gig.admin, bad, "2").status() == 400
-    }
-
-    expect gig.history_size() == 1
-  })
-}
-
-test "a GO that says what it has loaded fires before a recall that it races, or not at all" {
-  with_server(() => {
-    gig = matinee()
-    (fired, recalled) =
-      race(() => gig.go_after(gig.foh, "0", "1"), () => gig.recall(gig.admin, "B"))
-    if recalled.int_at("number") == 2 {
-      expect_fired(fired, 1, trio(-35, 0, -100), "2")
-    } else {
-      expect_conflict(fired, "recall_not_loaded", 1)
-      expect gig.standby() == "1"
-    }
-
-    expect channels_in(gig.state()) == channels_in(recalled)
-  })
-}
-
-// Each is a recall of some kind, and can leave either cue on standby.
-type Interruption = cue | plain_recall | undo
-type Interruptions = List<(Interruption, Bool)> where it.size <= 5
-
-test "whatever has been recalled since, no earlier press of GO fires, and a new one does" (
-  interruptions: Interruptions,
-) {
-  set_time_limit(5m)
-  with_server(() => {
-    gig = early_cue()
-    for (interruption, is_first_cue) in interruptions {
-      _ = match interruption {
-        :cue => gig.go(gig.admin, gig.standby() else "1")
-        :plain_recall => gig.recall(gig.admin, "B")
-        :undo => gig.undo(gig.admin, gig.history_size())
-      }
-
-      (label, state) = (if is_first_cue { "1" } else { "2" }, gig.state())
-      _ = gig.set_standby(label)
-      last = state.int_at("last_recall")
-      for earlier in 0..last {
-        expect_conflict(gig.go_after(gig.foh, "{earlier}", label), "recall_not_loaded", last)
-      }
-
-      expect gig.state().body == state.body and gig.standby() == label
-    }
-
-    expect gig.go_after(gig.foh, "{gig.history_size()}", gig.standby() else "1").status() == 201
   })
 }
 

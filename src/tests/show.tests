@@ -134,12 +134,28 @@ pub fn under(client: TestClient, key: Str) -> TestClient {
   client.with_header("idempotency-key", key)
 }
 
+// Adds a field to a request's body. The value is JSON, so that it can be malformed.
+pub fn with_field(body: Str, name: Str, value: Str) -> Text {
+  "\{{json.quote(name)}:{value},{body.trim_prefix("\{")}"
+}
+
+fn with_number(body: Str, name: Str, number: Int?) -> Text {
+  if number is some(sent) { with_field(body, name, "{sent}") } else { body }
+}
+
 // ## The live state and the snapshots
 
 pub fn state_body(pushed: Channels) -> Text { json.object().put("channels", pushed).finish() }
 
-pub fn Show.push(self, by: TestClient, pushed: Channels) -> Reply {
-  by.put("{@path}/state", state_body(pushed))
+pub fn Show.push(
+  self,
+  by: TestClient,
+  pushed: Channels,
+  last_recall: Int? = none,
+  sequence: Int? = none,
+) -> Reply {
+  body = with_number(state_body(pushed), "last_recall", last_recall)
+  by.put("{@path}/state", with_number(body, "sequence", sequence))
 }
 
 pub fn Show.state(self) -> Reply { @engineer.get("{@path}/state") }
@@ -228,7 +244,7 @@ pub fn Show.safes(self) -> List<Text> {
   json.decode<List<Text>>(@engineer.get("{@path}/safes").json_at("channels"))
 }
 
-// ## The running order and GO
+// ## The running order, GO and undo
 
 // Returns a cue as JSON. By default it recalls every channel's fader.
 pub fn cue(label: Str, scene: Str, safe: [Text] = [], scope: Scope = all_faders) -> Text {
@@ -255,8 +271,14 @@ pub fn Show.set_standby(self, by: TestClient, label: Text?) -> Reply {
 
 pub fn Show.standby(self) -> Text? { standby_in(@engineer.get("{@path}/cues")) }
 
-pub fn Show.go(self, by: TestClient, label: Str) -> Reply {
-  by.post("{@path}/go", cue_named(label))
+pub fn Show.go(self, by: TestClient, label: Str, last_recall: Int? = none) -> Reply {
+  by.post("{@path}/go", with_number(cue_named(label), "last_recall", last_recall))
+}
+
+pub fn numbered(number: Int) -> Text { json.object().put("number", number).finish() }
+
+pub fn Show.undo(self, by: TestClient, number: Int) -> Reply {
+  by.post("{@path}/undo", numbered(number))
 }
 
 // ## Shows that are under way
@@ -308,6 +330,13 @@ pub fn show_with_cue_safes() -> Show {
   show
 }
 
+// The same, after GO on "1".
+pub fn show_after_go() -> Show {
+  show = show_with_cue_safes()
+  expect_fired(show.go(show.engineer, "1"), 1, trio(-35, 0, -100), "2")
+  show
+}
+
 // ## Replies
 
 pub fn channels_in(reply: Reply, field: Str = "channels") -> Channels {
@@ -336,6 +365,10 @@ pub fn expect_fired(reply: Reply, number: Int, loaded: Channels, standby: Text?)
   expect channels_in(reply) == loaded and standby_in(reply) == standby
 }
 
+pub fn expect_not_on_standby(reply: Reply, standby: Text?) {
+  expect refusal_in(reply) == "409 not_on_standby" and standby_in(reply) == standby
+}
+
 // ## Races, and the database
 
 // Runs both on a slow database, once for each of several head starts.
@@ -360,5 +393,16 @@ pub fn run_sql(statements: [Statement]) {
     db.transaction(tx => {
       for statement in statements { _ = tx.execute(statement) }
     })
+  }
+}
+
+// Returns the history's size, the fader of the keys and the standby. One statement reads them,
+// since a request whose connection was cut may still commit between two calls.
+pub fn at_one_moment() -> Text? {
+  with db.Pool = db.new_pool(), db.Db = test_db.of_scene() {
+    db.one<Text>("""
+      select concat_ws(' ', (select count(*) from recall), channels::json -> 'keys' ->> 'fader', standby)
+      from mix_session cross join live_state
+      """)
   }
 }
