@@ -865,10 +865,6 @@ fn all_body(scene: Str, safe: Labels = []) -> Text {
   cue_body(scene, safe).replace(`"channels":["mic","band"]`, `"channels":"all"`)
 }
 
-fn lineup(labels: [Label], level: Level) -> Channels {
-  Map.of(labels, label => (copy label, channel(level)))
-}
-
 // ## The running order
 
 // Each cue is a label and a scene, and recalls every channel's fader.
@@ -950,15 +946,10 @@ test "the database refuses a standby that isn't a cue" {
 // ## GO
 
 fn Gig.go(self, client: TestClient, cue: Str) -> Reply { client.post("{@path}/go", naming(cue)) }
-fn Gig.entry(self, number: Int) -> Reply { @admin.get("{@path}/recalls/{number}") }
 
 fn expect_fired(reply: Reply, number: Int, loaded: Channels, standby: Text?) {
   expect reply.status() == 201 and reply.int_at("number") == number
   expect channels_in(reply) == loaded and standby_in(reply) == standby
-}
-
-fn expect_not_on_standby(reply: Reply, standby: Text?) {
-  expect refusal_in(reply) == "409 not_on_standby" and standby_in(reply) == standby
 }
 
 test "another session's console gets 404 from the safes, the running order and GO" {
@@ -1004,17 +995,6 @@ test "setting up a show and GO aren't applied again, when they're retried under 
   })
 }
 
-// Returns the history's size, the fader of the keys and the standby. One statement reads them,
-// since a request whose connection was cut may still commit between two calls.
-fn at_one_moment() -> Text? {
-  with db.Pool = db.new_pool(), db.Db = test_db.of_scene() {
-    db.one<Text>("""
-      select concat_ws(' ', (select count(*) from recall), channels::json -> 'keys' ->> 'fader', standby)
-      from mix_session cross join live_state
-      """)
-  }
-}
-
 test "a session from before the running order has none, and its entries have no cue or undoes" {
   old_steps = database.Migrations.steps[..20]
   test_db.run(
@@ -1049,19 +1029,6 @@ test "a session from before the running order has none, and its entries have no 
 }
 
 // ## Undo
-
-test "the entry of a GO or a plain recall has a null undoes" {
-  with_server(() => {
-    gig = tonight()
-    _ = gig.go(gig.foh, "1")
-    _ = gig.recall(gig.foh, "B")
-    listed = gig.admin.get("{gig.path}/recalls")
-    for at in 0..2 {
-      expect listed.json_at("items.{at}.undoes") == "null"
-      expect gig.entry(at + 1).json_at("recall.undoes") == "null"
-    }
-  })
-}
 
 test "the database refuses a second undo of a recall" {
   with_server(() => {
@@ -1112,317 +1079,6 @@ fn numbered(number: Int) -> Text { json.object().put("number", number).finish() 
 
 fn Gig.undo(self, client: TestClient, number: Int) -> Reply {
   client.post("{@path}/undo", numbered(number))
-}
-
-test "an undo restores the mix and the standby, and is listed in the history" {
-  with_server(() => {
-    gig = early_cue()
-    expect_fired(gig.undo(gig.admin, 1), 2, trio(-35, -600, -500), "1")
-    expect channels_in(gig.state()) == trio(-35, -600, -500)
-    expect gig.state().int_at("last_recall") == 2 and gig.standby() == "1"
-
-    (first, second) = (gig.entry(1), gig.entry(2))
-    expect first.text_at("recall.cue") == "1" and first.json_at("recall.undoes") == "null"
-    expect second.json_at("recall.undoes") == "1" and second.json_at("recall.cue") == "null"
-    expect second.text_at("recall.scene") == "A" and second.json_at("recall.safe") == `["mic"]`
-    expect second.json_at("recall.scope") == `{"channels":["mic","keys","bass"],"groups":["fader"]}`
-    expect channels_in(second, "before") == trio(-35, 0, -100)
-    expect channels_in(second, "after") == trio(-35, -600, -500)
-    expect gig.admin.get("{gig.path}/recalls").json_at("items.1") == second.json_at("recall")
-
-    expect_fired(gig.go(gig.admin, "1"), 3, trio(-35, 0, -100), "2")
-  })
-}
-
-test "an undo takes back what was pushed in its scope, and keeps the rest" {
-  with_server(() => {
-    gig = early_cue()
-    var mixed = trio(-20, -50, -100)
-    mixed["keys"].mute = true
-    mixed["guest"] = Channel { ..channel(0), fader: -70 }
-    expect gig.push(gig.foh, mixed).status() == 204
-
-    mixed["keys"].fader = -600
-    mixed["bass"].fader = -500
-    expect_fired(gig.undo(gig.foh, 1), 2, mixed, "1")
-    expect gig.entry(2).text_at("recall.by_name") == "FOH"
-  })
-}
-
-test "only the last recall can be undone, and not if it's an undo" {
-  with_server(() => {
-    gig = matinee()
-    for number in [0, 1] {
-      expect_conflict(gig.undo(gig.admin, number), "not_last_recall", 0)
-    }
-
-    _ = gig.go(gig.admin, "1")
-    expect_fired(gig.go(gig.admin, "2"), 2, trio(-35, -200, -300), none)
-    for number in [1, 0, -1, 3, Int.max_value()] {
-      expect_conflict(gig.undo(gig.admin, number), "not_last_recall", 2)
-    }
-
-    expect_fired(gig.undo(gig.admin, 2), 3, trio(-35, 0, -100), "2")
-    for client in [gig.admin, gig.spare] {
-      expect_conflict(gig.undo(client, 2), "not_last_recall", 3)
-      expect refusal_in(gig.undo(client, 3)) == "409 is_undo"
-    }
-
-    expect gig.history_size() == 3
-
-    // That comes before `no_live_state` too.
-    show = Show()
-    expect_conflict(show.desk.post("{show.path}/undo", numbered(0)), "not_last_recall", 0)
-  })
-}
-
-test "of ten undos at once, one is applied" {
-  with_server(() => {
-    gig = early_cue()
-    clients = each([copy gig.admin, copy gig.admin], [copy gig.foh, copy gig.admin])
-    set_peer("sql", :slow(20ms))
-    replies = tasks.map_index(10, i => gig.undo(clients[i % 2], 1))
-    expect replies.count(reply => reply.status() == 201) == 1
-    for reply in replies {
-      if reply.status() != 201 { expect_conflict(reply, "not_last_recall", 2) }
-    }
-
-    expect gig.history_size() == 2 and gig.standby() == "1"
-  })
-}
-
-test "undoing a plain recall leaves the standby, and the channels that were out of scope" {
-  with_server(() => {
-    gig = matinee()
-    _ = gig.set_standby("2")
-    body = `{"scene":"A","scope":{"channels":["keys"],"groups":["fader"]},"safe":[]}`
-    expect channels_in(gig.admin.post("{gig.path}/recalls", body)) == trio(-35, 0, -500)
-    _ = gig.push(gig.foh, trio(-35, 0, -450))
-    expect_fired(gig.undo(gig.admin, 1), 2, trio(-35, -600, -450), "2")
-    expect gig.standby() == "2"
-  })
-}
-
-test "an undo works after its cue and its snapshot have gone" {
-  with_server(() => {
-    gig = early_cue()
-    gig.set_cues_sparing_mic([("2", "B")])
-    expect gig.admin.delete("{gig.path}/snapshots/A").status() == 204
-    expect_fired(gig.undo(gig.admin, 1), 2, trio(-35, -600, -500), "2")
-    expect gig.entry(2).text_at("recall.scene") == "A" and gig.standby() == "2"
-  })
-}
-
-test "an undo is sent, retried and superseded as GO is" {
-  with_server(() => {
-    gig = early_cue()
-    expect_conflict(gig.undo(gig.spare, 5), "not_last_recall", 1)
-    expect refusal_in(gig.undo(gig.spare, 1)) == "409 not_live_console"
-
-    first = gig.undo(under(gig.foh, "u1"), 1)
-    expect_fired(first, 2, trio(-35, -600, -500), "1")
-    again = gig.undo(under(gig.foh, "u1"), 1)
-    expect again.status() == 201 and again.body == first.body
-    expect_conflict(gig.push_after(gig.foh, "1", trio(-35, 0, -100)), "recall_not_loaded", 2)
-
-    expect gig.go(gig.admin, "1").status() == 201
-    expect_conflict(gig.undo(under(gig.foh, "u1"), 1), "superseded", 2)
-    expect gig.standby() == "2" and gig.history_size() == 3
-  })
-}
-
-test "a refused undo changes nothing" {
-  with_server(() => {
-    gig = early_cue()
-    expect gig.push(gig.foh, faders(-35, 0)).status() == 204
-    expect refusal_in(gig.undo(gig.admin, 1)) == "422 unknown_channel bass"
-    for bad in [
-      "\{}",
-      `{"number":null}`,
-      `{"number":"1"}`,
-      `{"number":1.5}`,
-      `{"number":9223372036854775808}`,
-    ] {
-      expect gig.admin.post("{gig.path}/undo", bad).status() == 400
-    }
-
-    expect gig.undo(Gig().foh, 1).status() == 404
-    expect channels_in(gig.state()) == faders(-35, 0)
-    expect gig.standby() == "2" and gig.history_size() == 1
-  })
-}
-
-test "a channel is safe in an undo if it was in the recall, or is a standing safe now" {
-  with_server(() => {
-    gig = matinee()
-    _ = gig.set_safes(["bass"])
-    expect_fired(gig.go(gig.foh, "1"), 1, trio(-35, 0, -500), "2")
-    _ = gig.push(gig.foh, trio(-20, -50, -450))
-    is_keys_safe = each(false, true)
-    _ = gig.set_safes(if is_keys_safe { ["keys", "mic"] } else { [] }, release: ["bass"])
-    expect_fired(
-      gig.undo(gig.foh, 1),
-      2,
-      trio(-20, if is_keys_safe { -50 } else { -600 }, -450),
-      "1",
-    )
-    expect gig.entry(2).json_at("recall.safe")
-      == if is_keys_safe { `["mic","bass","keys"]` } else { `["mic","bass"]` }
-  })
-}
-
-test "an undo is held to the range of a spare that has taken over" {
-  with_server(() => {
-    gig = matinee()
-    _ = gig.push(gig.foh, trio(-35, -1200, -500))
-    _ = gig.go(gig.foh, "1")
-    _ = gig.push(gig.spare, trio(-20, 0, -100))
-    for client in [gig.spare, gig.admin] {
-      expect refusal_in(gig.undo(client, 1)) == "422 out_of_range keys"
-    }
-
-    expect gig.standby() == "2" and gig.history_size() == 1
-    _ = gig.set_safes(["keys"])
-    expect_fired(gig.undo(gig.spare, 1), 2, trio(-20, 0, -500), "1")
-    expect gig.is_live(gig.spare)
-  })
-}
-
-test "an undo restores every group, after a replaced snapshot and with a full safe list" {
-  with_server(() => {
-    show = ready_show()
-    _ = show.push(lineup(["mic", "band", "horn"], 1))
-    _ = show.set_safes(["horn"])
-    _ = show.recall(show.desk, "Opening", safe: List.filled(512, "mic"))
-    _ = show.save("Opening", channels(6, 8))
-    _ = show.push(lineup(["horn", "band", "mic"], 10))
-
-    undone = show.desk.post("{show.path}/undo", numbered(1))
-    var expected = lineup(["horn", "band", "mic"], 10)
-    expected["band"] = channel(1)
-    expect_fired(undone, 2, expected, none)
-    expect channels_in(undone).keys() == ["horn", "band", "mic"]
-
-    listed = show.ann.get("{show.path}/recalls")
-    expect listed.int_at("items.1.safe.size") == 513
-    expect listed.json_at("items.1.safe") == listed.json_at("items.0.safe")
-  })
-}
-
-test "an undo is refused once a channel that was only safe in the recall has gone" {
-  with_server(() => {
-    show = ready_show()
-    _ = show.push(lineup(["mic", "band", "horn"], 1))
-    _ = show.recall(show.desk, "Opening", safe: ["horn"])
-    _ = show.push(channels(2, 4))
-    expect refusal_in(show.desk.post("{show.path}/undo", numbered(1))) == "422 unknown_channel horn"
-  })
-}
-
-test "undoing a GO puts its label on standby, wherever the standby and the cue have moved" {
-  with_server(() => {
-    gig = early_cue()
-    expect gig.set_cues([("0.5", "A"), ("2", "A"), ("1", "B")]).status() == 204
-    _ = gig.set_standby(each(some(Text("0.5")), none))
-    first = gig.undo(under(gig.foh, "u1"), 1)
-    expect_fired(first, 2, trio(-35, -600, -500), "1")
-    expect gig.standby() == "1" and gig.entry(2).text_at("recall.scene") == "A"
-
-    _ = gig.set_standby("2")
-    expect gig.undo(under(gig.foh, "u1"), 1).body == first.body and gig.standby() == "2"
-  })
-}
-
-test "a GO's retry isn't fired again after an undo, nor is the undo's under a later key" {
-  with_server(() => {
-    gig = matinee()
-    console_path = gig.console_path(gig.foh)
-    _ = gig.go(under(gig.foh, "g1"), "1")
-    first = gig.undo(under(gig.foh, "u1"), 1)
-    if each(false, true) { _ = gig.admin.delete("{console_path}/key") }
-    renewed = with_key("renewed", ask_for_key(gig.admin, console_path))
-    expect_conflict(gig.go(under(renewed, "g1"), "1"), "superseded", 1)
-    expect gig.undo(under(renewed, "u1"), 1).body == first.body
-    expect standby_in(renewed.get("{gig.path}/cues")) == "1" and gig.history_size() == 2
-  })
-}
-
-test "whatever fails, an undo restores both the mix and the standby, or neither" {
-  set_time_limit(5m)
-  with_server(() => {
-    gig = early_cue()
-    _ = simulate(() => gig.undo(under(gig.foh, "u1"), 1))
-    expect at_one_moment() is some("1 0 2" | "2 -600 1")
-    expect_fired(gig.undo(under(gig.foh, "u1"), 1), 2, trio(-35, -600, -500), "1")
-    expect gig.history_size() == 2 and gig.standby() == "1"
-  })
-}
-
-test "an undo that outlives its connection is applied whole, and once" {
-  with_server(() => {
-    gig = early_cue()
-    reset = "random_fault(step, 1), random_fault(step, 3), order(3751433472), dice(132552)"
-    _ = simulate(replay: reset, () => gig.undo(under(gig.foh, "u1"), 1))
-    var seen = List<Text?>()
-    for _ in 0..20 { seen.push(at_one_moment()) }
-    expect seen.all(moment => moment is some("1 0 2" | "2 -600 1"))
-    expect_fired(gig.undo(under(gig.foh, "u1"), 1), 2, trio(-35, -600, -500), "1")
-    expect gig.history_size() == 2
-  })
-}
-
-test "when an undo races the next GO, one of them is refused" {
-  with_server(() => {
-    gig = early_cue()
-    (undone, fired) = race(() => gig.undo(gig.foh, 1), () => gig.go(gig.foh, "2"))
-    if undone.status() == 201 {
-      expect_not_on_standby(fired, "1")
-      expect channels_in(gig.state()) == trio(-35, -600, -500) and gig.standby() == "1"
-    } else {
-      expect_conflict(undone, "not_last_recall", 2)
-      expect channels_in(gig.state()) == trio(-35, -200, -300) and gig.standby() is none
-    }
-
-    expect gig.history_size() == 2
-  })
-}
-
-test "an undo that races the removal of its cue doesn't leave that on standby" {
-  with_server(() => {
-    (gig, body) = (early_cue(), cues_body([("2", "B")]))
-    (undone, listed) =
-      race(() => gig.undo(gig.foh, 1), () => gig.spare.put("{gig.path}/cues", body))
-    expect listed.status() == 204 and channels_in(undone) == trio(-35, -600, -500)
-    expect (standby_in(undone) else "", gig.standby() else "") is ("1", "") | ("2", "2")
-  })
-}
-
-test "an undo that races new standing safes either keeps them, or comes before them" {
-  with_server(() => {
-    gig = early_cue()
-    (undone, once_safe) = race(
-      () => gig.undo(gig.foh, 1),
-      () => {
-        expect gig.spare.put("{gig.path}/safes", safes_body(["keys"])).status() == 204
-        gig.state()
-      },
-    )
-
-    was_safe = gig.entry(2).json_at("recall.safe") == `["mic","keys"]`
-    expect channels_in(undone) == trio(-35, if was_safe { 0 } else { -600 }, -500)
-    expect channels_in(gig.state())["keys"] == channels_in(once_safe)["keys"]
-  })
-}
-
-test "a push that says what it has loaded never overwrites an undo that it races" {
-  with_server(() => {
-    gig = early_cue()
-    (undone, pushed) =
-      race(() => gig.undo(gig.admin, 1), () => gig.push_after(gig.foh, "1", trio(-20, 0, -100)))
-    if pushed.status() != 204 { expect_conflict(pushed, "recall_not_loaded", 2) }
-    expect channels_in(undone) == trio(if pushed.status() == 204 { -20 } else { -35 }, -600, -500)
-    expect channels_in(gig.state()) == channels_in(undone)
-  })
 }
 
 // ## Taking over

@@ -1,7 +1,7 @@
 import tasks
 import server/scenarios { wait }
 import /src/main { with_server }
-import ./show { channels, channels_in, show_with_every_group }
+import ./show { channels, channels_in, show_with_every_group, show_with_standing_safe }
 
 with main
 
@@ -57,5 +57,18 @@ test "recalls that arrive at once are listed in the order that they were applied
     }
 
     expect show.live() == previous
+  })
+}
+
+test "the entry of a GO or a plain recall has a null undoes" {
+  with_server(() => {
+    show = show_with_standing_safe()
+    _ = show.go(show.foh, "1")
+    _ = show.recall_faders(show.foh, "B")
+    listed = show.history()
+    for at in 0..2 {
+      expect listed.json_at("items.{at}.undoes") == "null"
+      expect show.entry(at + 1).json_at("recall.undoes") == "null"
+    }
   })
 }

@@ -129,6 +129,10 @@ pub fn Show.console_id(self, console: TestClient) -> Int {
   console.get("{@path}/console").int_at("id")
 }
 
+pub fn Show.console_path(self, console: TestClient) -> Text {
+  "{@path}/consoles/{@console_id(console)}"
+}
+
 // Returns a client that sends this idempotency key.
 pub fn under(client: TestClient, key: Str) -> TestClient {
   client.with_header("idempotency-key", key)
