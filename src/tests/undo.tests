@@ -244,11 +244,26 @@ test "whatever fails, an undo restores both the mix and the standby, or neither"
 test "an undo that outlives its connection is applied whole, and once" {
   with_server(() => {
     show = show_after_go()
-    reset = "random_fault(step, 1), random_fault(step, 3), order(3751433472), dice(132552)"
+    reset = "random_fault(step, 1), random_fault(step, 3), order(3279641472), dice(14604)"
     _ = simulate(replay: reset, () => show.undo(under(show.foh, "u1"), 1))
     var seen = List<Text?>()
     for _ in 0..20 { seen.push(at_one_moment()) }
     expect seen.all(moment => moment is some("1 0 2" | "2 -600 1"))
+    expect_fired(show.undo(under(show.foh, "u1"), 1), 2, trio(-35, -600, -500), "1")
+    expect show.history_size() == 2
+  })
+}
+
+// Any edit can make that replay miss the undo, so this one hangs up by the clock.
+test "an undo whose sender hangs up is applied whole, and once" {
+  with_server(() => {
+    show = show_after_go()
+    set_peer("sql", :slow(20ms))
+    expect show.undo(under(show.foh, "u1").with_timeout(50ms), 1).end is not :status(_)
+    var seen = List<Text?>()
+    for _ in 0..20 { seen.push(at_one_moment()) }
+    seen.dedup()
+    expect seen == [some("1 0 2"), some("2 -600 1")]
     expect_fired(show.undo(under(show.foh, "u1"), 1), 2, trio(-35, -600, -500), "1")
     expect show.history_size() == 2
   })
