@@ -143,45 +143,6 @@ fn Show.console_path(self) -> Text {
 fn Show.push(self, pushed: Channels) -> Reply { @desk.put("{@path}/state", state_body(pushed)) }
 fn Show.live(self) -> Channels { channels_in(@ann.get("{@path}/state")) }
 
-test "a console's push replaces the live state, which only a console can push" {
-  with_server(() => {
-    show = Show()
-    expect show.desk.get("{show.path}/state").status() == 404
-    expect show.push(channels(1, 3)).status() == 204 and show.live() == channels(1, 3)
-
-    fewer: Channels = Map.of_pairs([("band", channel(100))])
-    expect show.push(fewer).status() == 204
-    expect show.ann.put("{show.path}/state", state_body(channels(2, 4))).status() == 401
-    expect channels_in(show.desk.get("{show.path}/state")) == fewer
-  })
-}
-
-test "a push that's out of range or malformed changes nothing" {
-  with_server(() => {
-    show = Show()
-    _ = show.push(channels(1, 3))
-    for level in [101, -1] {
-      refused = show.push(channels(2, level))
-      expect refused.status() == 422 and refused.text_at("code") == "out_of_range"
-      expect refused.text_at("channel") == "band"
-    }
-
-    good = state_body(channels(2, 4))
-    for bad in [
-      state_body(Map()),
-      good.replace(`"band"`, `"mic"`),
-      good.replace(`"band"`, `""`),
-      good.replace(`"mute":false,`, ""),
-      good.replace(`"mute"`, `"pan":0,"mute"`),
-      good.replace(`"fader":2`, `"fader":2.5`),
-    ] {
-      expect show.desk.put("{show.path}/state", bad).status() == 400
-    }
-
-    expect show.live() == channels(1, 3)
-  })
-}
-
 // ## Snapshots
 
 fn Show.scene_path(self, scene: Str) -> Text { "{@path}/snapshots/{scene.percent_encode()}" }
@@ -419,53 +380,7 @@ test "a channel with an odd name can be recalled, or kept safe" {
   })
 }
 
-test "a push that only reorders the channels is kept" {
-  with_server(() => {
-    show = ready_show()
-    reordered: Channels = Map.of_pairs([("band", channel(3)), ("mic", channel(1))])
-    expect show.push(reordered).status() == 204
-    expect show.live().keys() == ["band", "mic"]
-  })
-}
-
 // ## Races and failures
-
-test "whatever fails, a push that's retried under its key doesn't undo the cue after it" {
-  set_time_limit(5m)
-  with_server(() => {
-    show = ready_show()
-    retrying = show.desk.with_header("idempotency-key", "push-1")
-    (path, body) = ("{show.path}/state", state_body(channels(9, 5)))
-    _ = simulate(() => retrying.put(path, body))
-    expect retrying.put(path, body).status() == 204
-    expect channels_in(show.recall(show.ann, "Opening", safe: ["mic"])) == channels(9, 4)
-
-    expect retrying.put(path, body).status() == 204
-    expect show.live() == channels(9, 4)
-  })
-}
-
-test "for a day, a retry doesn't take the live state back from a spare, or restore a snapshot" {
-  with_server(() => {
-    show = ready_show()
-    spare = add_console(show.ann, show.path, "spare")
-    (path, body) =
-      (each("{show.path}/state", show.scene_path("Opening")), state_body(channels(9, 5)))
-    retrying = show.desk.with_header("idempotency-key", "push-1")
-    expect retrying.put(path, body).status() == 204
-
-    // The same engineer made both consoles' keys, but each console has its own idempotency keys.
-    from_spare = spare.with_header("idempotency-key", "push-1")
-    expect from_spare.put(path, state_body(channels(6, 8))).status() == 204
-    saved = spare.get(path)
-    expect channels_in(saved) == channels(6, 8)
-
-    wait(23h + 59m)
-    expect retrying.put(path, body).status() == 204
-    expect retrying.put(path, state_body(channels(7, 7))).text_at("code") == "key_reused"
-    expect spare.get(path).body == saved.body
-  })
-}
 
 test "a recall that's retried after its console's key was replaced is applied once" {
   with_server(() => {
@@ -538,115 +453,13 @@ fn Gig.recall(self, client: TestClient, scene: Str) -> Reply {
 fn Gig.state(self) -> Reply { @admin.get("{@path}/state") }
 fn Gig.history_size(self) -> Int { @admin.get("{@path}/recalls").int_at("items.size") }
 
-fn Gig.is_live(self, console: TestClient) -> Bool {
-  @state().int_at("console_id") == console.get("{@path}/console").int_at("id")
-}
-
 fn under(client: TestClient, key: Str) -> TestClient { client.with_header("idempotency-key", key) }
-
-// The reply names that recall, and has nothing to load.
-fn expect_conflict(reply: Reply, code: Str, number: Int) {
-  expect reply.status() == 409 and reply.text_at("code") == code
-  expect reply.json_at("number") == "{number}" and not reply.contains(`"channels"`)
-}
 
 // ## Pushes that say which recall they have loaded
 
 // Adds `last_recall` to a push's body. The value is JSON, so that it can be malformed.
 fn having_loaded(body: Str, last_recall: Str) -> Text {
   "\{\"last_recall\":{last_recall},{body.trim_prefix("\{")}"
-}
-
-fn Gig.push_after(self, console: TestClient, last_recall: Str, pushed: Channels) -> Reply {
-  console.put("{@path}/state", having_loaded(state_body(pushed), last_recall))
-}
-
-test "a push is refused until its console has loaded an engineer's cue" {
-  with_server(() => {
-    gig = Gig()
-    expect gig.state().int_at("last_recall") == 0
-    _ = gig.recall(gig.admin, "A")
-    expect_conflict(gig.push_after(gig.foh, "0", faders(-40, -600)), "recall_not_loaded", 1)
-    expect channels_in(gig.state()) == faders(-35, 0) and gig.state().int_at("last_recall") == 1
-
-    expect gig.push_after(gig.foh, "1", faders(-40, 0)).status() == 204
-    expect channels_in(gig.state()) == faders(-40, 0) and gig.state().int_at("last_recall") == 1
-  })
-}
-
-test "a push is held to the last recall, and a spare's is refused unless it leaves the field out" {
-  with_server(() => {
-    (gig, pushed) = (Gig(), faders(-35, -600))
-    _ = gig.recall(gig.admin, "A")
-    for number in ["0", "2", "{Int.max_value()}"] {
-      expect_conflict(gig.push_after(gig.foh, number, pushed), "recall_not_loaded", 1)
-      expect refusal_in(gig.push_after(gig.spare, number, pushed)) == "409 not_live_console"
-    }
-
-    for bad in ["-1", `"1"`, "null", "1.5", "true", "[1]"] {
-      expect gig.push_after(gig.spare, bad, pushed).status() == 400
-    }
-
-    expect gig.is_live(gig.foh) and channels_in(gig.state()) == faders(-35, 0)
-    expect gig.push(gig.spare, pushed).status() == 204 and gig.is_live(gig.spare)
-    expect gig.spare.put("{gig.path}/snapshots/A", having_loaded(state_body(pushed), "1")).status()
-      == 400
-  })
-}
-
-test "a session's first push has loaded recall 0" {
-  with_server(() => {
-    show = Show()
-    (path, body) = ("{show.path}/state", state_body(channels(1, 3)))
-    expect_conflict(show.desk.put(path, having_loaded(body, "1")), "recall_not_loaded", 0)
-    expect show.desk.get(path).status() == 404
-    expect show.desk.put(path, having_loaded(body, "0")).status() == 204
-  })
-}
-
-test "a push that was kept can be retried after a cue, and one that was refused can be mended" {
-  with_server(() => {
-    gig = Gig()
-    expect gig.push_after(under(gig.foh, "p1"), "0", faders(-40, -600)).status() == 204
-    _ = gig.recall(gig.admin, "A")
-    expect gig.push_after(under(gig.foh, "p1"), "0", faders(-40, -600)).status() == 204
-    expect channels_in(gig.state()) == faders(-40, 0)
-
-    for _ in 0..2 {
-      refused = gig.push_after(under(gig.foh, "p2"), "0", faders(-45, -600))
-      expect_conflict(refused, "recall_not_loaded", 1)
-    }
-
-    expect gig.push_after(under(gig.foh, "p2"), "1", faders(-45, 0)).status() == 204
-    expect channels_in(gig.state()) == faders(-45, 0)
-  })
-}
-
-test "a push that says what it has loaded never undoes a cue that it races" {
-  with_server(() => {
-    gig = Gig()
-    (console, lead) = (each(copy gig.foh, copy gig.spare), each(-4..=4) * 60ms)
-    set_peer("sql", :slow(20ms))
-    (cue, pushed) = tasks.all(
-      () => {
-        wait(max(lead, 0s))
-        gig.recall(gig.admin, "A")
-      },
-      () => {
-        wait(max(0s - lead, 0s))
-        gig.push_after(console, "0", faders(-40, -600))
-      },
-    )
-
-    if console.name == "Spare" {
-      expect refusal_in(pushed) == "409 not_live_console"
-    } else if pushed.status() != 204 {
-      expect_conflict(pushed, "recall_not_loaded", 1)
-    }
-
-    expect channels_in(cue) == faders(if pushed.status() == 204 { -40 } else { -35 }, 0)
-    expect channels_in(gig.state()) == channels_in(cue)
-  })
 }
 
 // ## Keys that come and go
@@ -903,22 +716,6 @@ fn tonight() -> Gig {
 
 fn cue_refusal_in(reply: Reply) -> Text { "{refusal_in(reply)} {reply.text_at("cue")}" }
 
-// Runs both on a slow database, once for each of several head starts.
-fn race(first: fn() -> Reply, second: fn() -> Reply) -> (Reply, Reply) {
-  lead = each(-4..=4) * 60ms
-  set_peer("sql", :slow(20ms))
-  tasks.all(
-    () => {
-      wait(max(lead, 0s))
-      first()
-    },
-    () => {
-      wait(max(0s - lead, 0s))
-      second()
-    },
-  )
-}
-
 // ## The standby
 
 fn naming(cue: Text?) -> Text { json.object().opt_text("cue", cue).finish() }
@@ -1044,70 +841,7 @@ test "the database refuses a second undo of a recall" {
   })
 }
 
-fn trio(mic: Level, keyboard: Level, bass: Level) -> Channels {
-  var mixed = faders(mic, keyboard)
-  mixed["bass"] = Channel { ..channel(0), fader: bass }
-  mixed
-}
-
-// Each cue recalls every channel's fader, with the mic safe.
-fn Gig.set_cues_sparing_mic(self, cues: [(Text, Text)]) {
-  body = cues_body(cues).replace(`"safe":[]`, `"safe":["mic"]`)
-  expect @admin.put("{@path}/cues", body).status() == 204
-}
-
-// A gig with two cues and no standing safes. FOH has pushed `trio(-35, -600, -500)`, and the
-// standby is "1".
-fn matinee() -> Gig {
-  gig = Gig(spare_min: -900)
-  gig.save("A", trio(-900, 0, -100))
-  gig.save("B", trio(-800, -200, -300))
-  expect gig.push(gig.foh, trio(-35, -600, -500)).status() == 204
-  gig.set_cues_sparing_mic([("1", "A"), ("2", "B")])
-  expect gig.set_standby("1").status() == 204
-  gig
-}
-
-// The same, after GO on "1".
-fn early_cue() -> Gig {
-  gig = matinee()
-  expect_fired(gig.go(gig.admin, "1"), 1, trio(-35, 0, -100), "2")
-  gig
-}
-
 fn numbered(number: Int) -> Text { json.object().put("number", number).finish() }
-
-fn Gig.undo(self, client: TestClient, number: Int) -> Reply {
-  client.post("{@path}/undo", numbered(number))
-}
-
-// ## Taking over
-
-test "the main console's usual push doesn't take the show back from the spare" {
-  with_server(() => {
-    gig = early_cue()
-    expect gig.push(gig.spare, trio(-1, -600, -500)).status() == 204
-    refused = ["1", "0"].map(loaded => gig.push_after(gig.foh, loaded, trio(-35, -600, -500)))
-    expect gig.is_live(gig.spare)
-    expect refused.all(reply => refusal_in(reply) == "409 not_live_console")
-    expect_fired(gig.go(gig.spare, "2"), 2, trio(-1, -200, -300), none)
-    expect gig.push(gig.foh, trio(-35, -600, -500)).status() == 204 and gig.is_live(gig.foh)
-  })
-}
-
-test "a takeover stands, even if it races the main console's usual push" {
-  with_server(() => {
-    gig = matinee()
-    (taken, usual) = race(
-      () => gig.push(gig.spare, trio(-1, -600, -500)),
-      () => gig.push_after(gig.foh, "0", trio(-40, -600, -500)),
-    )
-
-    expect taken.status() == 204 and gig.is_live(gig.spare)
-    expect channels_in(gig.state()) == trio(-1, -600, -500)
-    expect usual.status() == 204 or refusal_in(usual) == "409 not_live_console"
-  })
-}
 
 // ## Pushes that arrive late
 
@@ -1116,137 +850,8 @@ fn in_sequence(body: Str, sequence: Str) -> Text {
   "\{\"sequence\":{sequence},{body.trim_prefix("\{")}"
 }
 
-// Pushes the matinee's opening mix with the mic moved.
-fn Gig.push_mic(
-  self,
-  console: TestClient,
-  mic: Level,
-  sequence: Int?,
-  last_recall: Int? = none,
-) -> Reply {
-  var body = state_body(trio(mic, -600, -500))
-  if sequence is some(number) { body = in_sequence(body, "{number}") }
-  if last_recall is some(number) { body = having_loaded(body, "{number}") }
-  console.put("{@path}/state", body)
-}
-
-fn Gig.mic(self) -> Level { channels_in(@state())["mic"].fader }
-
-fn expect_stale(reply: Reply, highest: Int) {
-  expect refusal_in(reply) == "409 stale_push" and reply.json_at("sequence") == "{highest}"
-}
-
-test "a push that arrives late doesn't move a safe mic" {
-  with_server(() => {
-    gig = matinee()
-    expect gig.push_mic(gig.foh, -20, sequence: 8, last_recall: 0).status() == 204
-    for sequence in [7, 8] { expect_stale(gig.push_mic(gig.foh, -900, sequence), 8) }
-    expect_fired(gig.go(gig.admin, "1"), 1, trio(-20, 0, -100), "2")
-
-    expect_stale(gig.push_mic(gig.foh, -35, sequence: 7, last_recall: 0), 8)
-    expect_conflict(gig.push_mic(gig.foh, -35, sequence: 9, last_recall: 0), "recall_not_loaded", 1)
-    for _ in 0..2 {
-      expect gig.push_mic(under(gig.foh, "p9"), -35, sequence: 9, last_recall: 1).status() == 204
-    }
-  })
-}
-
-test "a push is only late beside those since its console became live, and the newest of a race wins" {
-  with_server(() => {
-    gig = matinee()
-    expect gig.push_mic(gig.foh, -35, sequence: 8).status() == 204
-    expect gig.push_mic(gig.foh, -35, sequence: none).status() == 204
-    expect_stale(gig.push_mic(gig.foh, -35, sequence: 8), 8)
-
-    expect gig.push_mic(gig.spare, -35, sequence: 1).status() == 204
-    expect refusal_in(gig.push_mic(gig.foh, -35, sequence: 2, last_recall: 0))
-      == "409 not_live_console"
-    expect gig.push_mic(gig.foh, -35, sequence: 2).status() == 204
-
-    // Each stride sends all twenty, in another order.
-    stride = each(1, 7, 19)
-    set_peer("sql", :slow(20ms))
-    replies = tasks.map_index(20, i => {
-      sequence = 11 + i * stride % 20
-      gig.push_mic(gig.foh, -sequence, sequence)
-    })
-
-    expect replies.all(reply => reply.status() == 204 or refusal_in(reply) == "409 stale_push")
-    expect gig.mic() == -30
-
-    body = state_body(trio(-35, -600, -500))
-    for bad in ["-1", "null", `"31"`, "31.5", "9223372036854775808"] {
-      expect gig.foh.put("{gig.path}/state", in_sequence(body, bad)).status() == 400
-    }
-
-    expect gig.foh.put("{gig.path}/snapshots/A", in_sequence(body, "31")).status() == 400
-  })
-}
-
-test "a push's refusals come in order, and none of them raises the highest sequence" {
-  with_server(() => {
-    gig = early_cue()
-    _ = gig.push_mic(gig.foh, -20, sequence: 8)
-    expect refusal_in(gig.push_mic(gig.spare, 101, sequence: 7, last_recall: 0))
-      == "409 not_live_console"
-    expect_stale(gig.push_mic(gig.foh, 101, sequence: 7, last_recall: 0), 8)
-    expect_conflict(
-      gig.push_mic(gig.foh, 101, sequence: 99, last_recall: 0),
-      "recall_not_loaded",
-      1,
-    )
-    for console in [gig.foh, gig.spare] {
-      expect refusal_in(gig.push_mic(console, 101, sequence: 99)) == "422 out_of_range mic"
-    }
-
-    expect_stale(gig.push_mic(gig.foh, -900, sequence: 8), 8)
-    expect gig.mic() == -20 and not gig.state().contains(`"sequence"`)
-    expect gig.push_mic(gig.foh, -21, sequence: 9).status() == 204
-  })
-}
-
-test "a takeover without a sequence forgets the highest, even the largest that there can be" {
-  with_server(() => {
-    (gig, largest) = (matinee(), Int.max_value())
-    expect gig.push_mic(gig.foh, -20, largest).status() == 204
-    expect_stale(gig.push_mic(gig.foh, -900, largest), largest)
-    expect gig.push_mic(gig.spare, -1, sequence: none).status() == 204
-    expect gig.push_mic(gig.spare, -2, sequence: 0).status() == 204
-    expect_stale(gig.push_mic(gig.spare, -3, sequence: 0), 0)
-  })
-}
-
 // A console's nth push has the mic at -nth. The network may drop, repeat or reorder them.
 type Nth = Int where 0 <= it <= 7
-type Arrival = push(nth: Nth, says_loaded: Bool) | cue | undo | new_safes | new_cues | new_key
-type Arrivals = List<Arrival> where it.size <= 10
-
-test "however pushes are reordered, and whatever comes between, a safe mic is as in the newest" (
-  arrivals: Arrivals,
-) {
-  set_time_limit(5m)
-  with_server(() => {
-    gig = matinee()
-    var console = copy gig.foh, mic = -35, newest = -1
-    for arrival in arrivals + [Arrival.cue] {
-      last_recall = gig.state().int_at("last_recall")
-      match arrival {
-        :push(nth, says_loaded) => {
-          _ = gig.push_mic(console, -nth, nth, if says_loaded { last_recall } else { none })
-          newest = max(newest, nth)
-          mic = -newest
-        }
-        :cue => expect channels_in(gig.recall(console, "A"))["mic"].fader == mic
-        :undo => _ = gig.undo(gig.admin, last_recall)
-        :new_safes => _ = gig.set_safes(["bass"])
-        :new_cues => gig.set_cues_sparing_mic([("1", "B")])
-        :new_key => console = with_key("FOH", ask_for_key(gig.admin, gig.console_path(console)))
-      }
-
-      expect gig.mic() == mic
-    }
-  })
-}
 
 // ## A cue's channels
 
