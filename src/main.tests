@@ -47,61 +47,6 @@ fn add_console(engineer: TestClient, path: Str, name: Str, max_fader: Int = 100)
   with_key(name, ask_for_key(engineer, register(engineer, path, name, max_fader)))
 }
 
-test "a console's key works in its own session, and gives it no engineer's rights" {
-  with_server(() => {
-    ann = add_engineer("ann")
-    (path, other) = (add_session(ann), add_session(ann))
-    desk = add_console(ann, path, "main")
-    expect desk.get("{path}/console").int_at("range.fader.max") == 100
-    expect ann.get("{path}/consoles")
-        .json_at("items.0")
-        .replace(",\"key\":{made_by("ann", true)}", "")
-      == desk.get("{path}/console").body
-    expect desk.get("{other}/console").status() == 404
-    expect desk.get("{path}/consoles").status() == 401
-    expect desk.post("/sessions", named("Its own")).status() == 401
-  })
-}
-
-test "a session's consoles are listed by name, and no two have the same one" {
-  with_server(() => {
-    ann = add_engineer("ann")
-    path = add_session(ann)
-    for name in ["spare", "main", "truck"] { _ = register(ann, path, name) }
-    expect ann.post("{path}/consoles", console_body("main", max_fader: 0)).text_at("code")
-      == "taken"
-
-    listed = ann.get("{path}/consoles")
-    expect [0, 1, 2].map(i => listed.text_at("items.{i}.name")) == ["main", "spare", "truck"]
-    expect listed.int_at("items.0.range.fader.max") == 100
-
-    next = ann.get("{path}/consoles?limit=2").text_at("next")
-    expect ann.get("{path}/consoles?after={next}").text_at("items.0.name") == "truck"
-  })
-}
-
-test "a key takes the engineer's password, and ends when it's replaced or revoked" {
-  with_server(() => {
-    ann = add_engineer("ann")
-    path = add_session(ann)
-    console_path = register(ann, path, "main")
-    first = with_key("first", ask_for_key(ann, console_path))
-    expect ann.post("{console_path}/key", `{"password":"a wrong guess"}`).status() == 403
-    expect ask_for_key(ann, console_path.replace(path, add_session(ann))).status() == 404
-    expect first.get("{path}/console").status() == 200
-
-    newer = tasks.map_index(2, _ => with_key("newer", ask_for_key(ann, console_path)))
-    expect first.get("{path}/console").status() == 401
-    expect newer.map(desk => desk.get("{path}/console").status()).sorted() == [200, 401]
-
-    expect ann.delete("{console_path}/key").status() == 204
-    expect newer.all(desk => desk.get("{path}/console").status() == 401)
-
-    expect with_key("last", ask_for_key(ann, console_path)).get("{path}/console").status() == 200
-    expect newer.all(desk => desk.get("{path}/console").status() == 401)
-  })
-}
-
 // ## The live state
 
 // Two of these differ in every group if one level is odd and the other even.
@@ -134,10 +79,6 @@ fn Show.new(name: Str = "ann") -> Show {
   ann = add_engineer(name)
   path = add_session(ann, "{name}'s tour")
   Show { desk: add_console(ann, path, "{name}'s desk"), ann, path }
-}
-
-fn Show.console_path(self) -> Text {
-  "{@path}/consoles/{@desk.get("{@path}/console").int_at("id")}"
 }
 
 fn Show.push(self, pushed: Channels) -> Reply { @desk.put("{@path}/state", state_body(pushed)) }
@@ -380,39 +321,6 @@ test "a channel with an odd name can be recalled, or kept safe" {
   })
 }
 
-// ## Races and failures
-
-test "a recall that's retried after its console's key was replaced is applied once" {
-  with_server(() => {
-    show = ready_show()
-    first = show.recall(show.desk.with_header("idempotency-key", "cue-1"), "Opening")
-    renewed = with_key("renewed", ask_for_key(show.ann, show.console_path()))
-    expect show.recall(renewed.with_header("idempotency-key", "cue-1"), "Opening").body
-      == first.body
-    expect show.ann.get("{show.path}/recalls").int_at("items.size") == 1
-  })
-}
-
-test "whoever replaces a key, and however often, a retried push doesn't undo the cue after it" {
-  with_server(() => {
-    (show, bo) = (ready_show(), add_engineer("bo"))
-    _ = show.ann.post("{show.path}/crew", named("bo"))
-    (path, console_path) = ("{show.path}/state", show.console_path())
-    body = state_body(channels(9, 5))
-    expect show.desk.with_header("idempotency-key", "push-1").put(path, body).status() == 204
-    _ = show.recall(show.ann, "Opening")
-
-    var desk = copy show.desk
-    for engineer in [bo, show.ann, show.ann] {
-      renewed = with_key("renewed", ask_for_key(engineer, console_path))
-      expect desk.get(path).status() == 401
-      expect renewed.with_header("idempotency-key", "push-1").put(path, body).status() == 204
-      expect show.live() == channels(2, 4)
-      desk = renewed
-    }
-  })
-}
-
 // ## Late retries
 
 // A session whose two consoles have keys that the admin made. FOH has pushed `faders(-35, -600)`.
@@ -444,207 +352,11 @@ fn Gig.push(self, console: TestClient, pushed: Channels) -> Reply {
   console.put("{@path}/state", state_body(pushed))
 }
 
-// Recalls both faders, with the mic safe.
-fn Gig.recall(self, client: TestClient, scene: Str) -> Reply {
-  scope = Wanted { channels: :named(["mic", "keys"]), groups: [:fader] }
-  client.post("{@path}/recalls", json.encode(Request { scene, scope, safe: ["mic"] }))
-}
-
-fn Gig.state(self) -> Reply { @admin.get("{@path}/state") }
-fn Gig.history_size(self) -> Int { @admin.get("{@path}/recalls").int_at("items.size") }
-
-fn under(client: TestClient, key: Str) -> TestClient { client.with_header("idempotency-key", key) }
-
 // ## Pushes that say which recall they have loaded
 
 // Adds `last_recall` to a push's body. The value is JSON, so that it can be malformed.
 fn having_loaded(body: Str, last_recall: Str) -> Text {
   "\{\"last_recall\":{last_recall},{body.trim_prefix("\{")}"
-}
-
-// ## Keys that come and go
-
-fn Gig.console_path(self, console: TestClient) -> Text {
-  "{@path}/consoles/{console.get("{@path}/console").int_at("id")}"
-}
-
-test "a recall that's retried after its console's key was revoked is applied once" {
-  with_server(() => {
-    gig = Gig()
-    (console_path, first) = (gig.console_path(gig.foh), gig.recall(under(gig.foh, "k1"), "A"))
-    expect gig.admin.delete("{console_path}/key").status() == 204
-    expect gig.recall(under(gig.foh, "k1"), "A").status() == 401
-
-    renewed = with_key("renewed", ask_for_key(gig.admin, console_path))
-    again = gig.recall(under(renewed, "k1"), "A")
-    expect again.status() == 201 and again.int_at("number") == 1 and again.body == first.body
-    expect gig.history_size() == 1
-
-    _ = gig.push(gig.spare, faders(-35, 0))
-    own = gig.recall(under(gig.spare, "k1"), "A")
-    expect own.status() == 201 and own.int_at("number") == 2
-  })
-}
-
-// Returns each console's `key`, as JSON.
-fn Gig.listed_keys(self) -> List<Text> {
-  listed = @admin.get("{@path}/consoles")
-  List.filled_by(listed.int_at("items.size"), i => listed.json_at("items.{i}.key"))
-}
-
-fn made_by(name: Str, is_on_crew: Bool) -> Text {
-  json.object().put("made_by", name).put("maker_on_crew", is_on_crew).finish()
-}
-
-test "the list of consoles shows which keys a leaver made" {
-  with_server(() => {
-    (gig, bo, admins) = (Gig(), add_engineer("bo"), made_by("admin", true))
-    console_path = gig.console_path(gig.spare)
-    _ = add_session(bo, "A crew that bo stays on")
-    _ = gig.admin.post("{gig.path}/crew", named("bo"))
-    spare = with_key("Spare", ask_for_key(bo, console_path))
-    expect gig.listed_keys() == [admins, made_by("bo", true)]
-
-    _ = gig.admin.delete("{gig.path}/crew/{gig.admin.get("{gig.path}/crew").text_at("items.1.id")}")
-    expect gig.listed_keys() == [admins, made_by("bo", false)]
-    expect gig.push(spare, faders(-35, 0)).status() == 204
-
-    _ = gig.admin.delete("{console_path}/key")
-    expect gig.listed_keys() == [admins, "null"]
-
-    _ = ask_for_key(gig.admin, console_path)
-    expect gig.listed_keys() == [admins, admins]
-
-    added = gig.admin.post("{gig.path}/consoles", console_body("Truck"))
-    expect gig.listed_keys() == [admins, admins, "null"] and not added.contains(`"key"`)
-  })
-}
-
-type KeyEvent = make(by_bo: Bool) | revoke(by_bo: Bool) | bo_leaves_or_joins | hour_passes
-type KeyEvents = List<KeyEvent> where it.size <= 10
-
-// Each kind of write that a console can make, under idempotency keys of this round's. Returns the
-// statuses.
-fn Gig.write_each(self, console: TestClient, round: Int) -> List<Int> {
-  scene = "{@path}/snapshots/{round}"
-  [
-    @push(under(console, "push-{round}"), faders(round, -600)),
-    under(console, "save-{round}").put(scene, state_body(faders(-900, round))),
-    @recall(under(console, "recall-{round}"), "{round}"),
-    under(console, "capture-{round}").post("{scene}/capture", ""),
-    under(console, "delete-{round}").delete(scene),
-  ].map(reply => reply.status())
-}
-
-test "whatever happens to a key, the list shows it, and no retry is applied again" (
-  events: KeyEvents,
-) {
-  set_time_limit(5m)
-  with_server(() => {
-    (gig, bo) = (Gig(), add_engineer("bo"))
-    _ = gig.admin.post("{gig.path}/crew", named("bo"))
-    bo_id = gig.admin.get("{gig.path}/crew").text_at("items.1.id")
-    console_path = gig.console_path(gig.foh)
-
-    // Each key that the console has had makes one round of writes.
-    var keys: List<TestClient> = [copy gig.foh]
-    var maker: Text? = "admin"
-    var is_bo_on_crew = true
-    expect gig.write_each(gig.foh, 0) == [204, 204, 201, 204, 204]
-    for event in events + [KeyEvent.make(false)] {
-      match event {
-        :make(by_bo) => {
-          engineer = if by_bo and is_bo_on_crew { bo } else { gig.admin }
-          keys.push(with_key("FOH", ask_for_key(engineer, console_path)))
-          maker = engineer.name
-
-          (newest, rounds, state) = (keys[keys.size - 1], keys.size - 1, gig.state().body)
-          for round in 0..rounds {
-            expect gig.write_each(newest, round)
-              == [204, 204, if round == rounds - 1 { 201 } else { 409 }, 204, 204]
-          }
-
-          expect gig.state().body == state and gig.history_size() == rounds
-          expect gig.write_each(newest, rounds) == [204, 204, 201, 204, 204]
-        }
-        :revoke(by_bo) => {
-          engineer = if by_bo and is_bo_on_crew { bo } else { gig.admin }
-          expect engineer.delete("{console_path}/key").status() == 204
-          maker = none
-        }
-        :bo_leaves_or_joins => {
-          changed = if is_bo_on_crew {
-            gig.admin.delete("{gig.path}/crew/{bo_id}")
-          } else {
-            gig.admin.post("{gig.path}/crew", named("bo"))
-          }
-
-          expect changed.status() == 204
-          is_bo_on_crew = not is_bo_on_crew
-        }
-        :hour_passes => move_clock(1h)
-      }
-
-      listed = maker.map(name => made_by(name, name == "admin" or is_bo_on_crew)) else "null"
-      expect gig.listed_keys() == [listed, made_by("admin", true)]
-      for at, key in keys {
-        expect key.get("{gig.path}/console").status()
-          == if maker is not none and at == keys.size - 1 { 200 } else { 401 }
-      }
-    }
-  })
-}
-
-test "a recall that races the end of its key is applied once, when it's retried under the next" {
-  with_server(() => {
-    gig = Gig()
-    (console_path, lead) = (gig.console_path(gig.foh), each(-4..=4) * 60ms)
-    set_peer("sql", :slow(20ms))
-    _ = tasks.all(
-      () => {
-        wait(max(lead, 0s))
-        gig.recall(under(gig.foh, "k1"), "A")
-      },
-      () => {
-        wait(max(0s - lead, 0s))
-        expect gig.admin.delete("{console_path}/key").status() == 204
-        expect gig.foh.get("{gig.path}/state").status() == 401
-      },
-    )
-
-    renewed = with_key("renewed", ask_for_key(gig.admin, console_path))
-    expect channels_in(gig.recall(under(renewed, "k1"), "A")) == faders(-35, 0)
-    expect gig.history_size() == 1
-  })
-}
-
-test "a console whose key an older build revoked can be revoked again, and given a new one" {
-  with_server(() => {
-    gig = Gig()
-    console_path = gig.console_path(gig.foh)
-    with db.Pool = db.new_pool(), db.Db = test_db.of_scene() {
-      _ = db.execute("delete from st_key")
-    }
-
-    if each(false, true) {
-      expect gig.admin.delete("{console_path}/key").status() == 204
-    }
-
-    expect gig.recall(gig.foh, "A").status() == 401
-    expect gig.recall(with_key("renewed", ask_for_key(gig.admin, console_path)), "A").status()
-      == 201
-  })
-}
-
-test "a retried revocation doesn't end the key that was made after it" {
-  with_server(() => {
-    gig = Gig()
-    (console_path, retrying) = (gig.console_path(gig.foh), under(gig.admin, "r1"))
-    expect retrying.delete("{console_path}/key").status() == 204
-    renewed = with_key("renewed", ask_for_key(gig.admin, console_path))
-    expect retrying.delete("{console_path}/key").status() == 204
-    expect gig.recall(renewed, "A").status() == 201
-  })
 }
 
 // ## Standing safes
@@ -764,31 +476,6 @@ test "another session's console gets 404 from the safes, the running order and G
     }
 
     expect_fired(gig.go(gig.foh, "1"), 1, faders(-35, 0), "10")
-  })
-}
-
-test "setting up a show and GO aren't applied again, when they're retried under a later key" {
-  with_server(() => {
-    gig = Gig()
-    (console_path, is_revoked) = (gig.console_path(gig.foh), each(false, true))
-    writes = [
-      ("PUT", "safes", safes_body(["mic"])),
-      ("PUT", "cues", cues_body([("1", "A")])),
-      ("PUT", "standby", naming("1")),
-      ("POST", "go", naming("1")),
-    ]
-
-    var console = copy gig.foh
-    for _ in 0..2 {
-      statuses = writes.map(((method, route, body)) => {
-        under(console, route).new_request(method, "{gig.path}/{route}", body).send().status()
-      })
-
-      expect statuses == [204, 204, 204, 201] and gig.history_size() == 1
-      expect standby_in(console.get("{gig.path}/cues")) is none
-      if is_revoked { _ = gig.admin.delete("{console_path}/key") }
-      console = with_key("renewed", ask_for_key(gig.admin, console_path))
-    }
   })
 }
 
@@ -1326,30 +1013,6 @@ test "a main and a spare console agree with a plain model, refusals included" (
 }
 
 // ## Who may do what
-
-test "a console's key outlasts its maker's login, password and place on the crew" {
-  with_server(() => {
-    (show, bo) = (ready_show(), add_engineer("bo"))
-    _ = show.ann.post("{show.path}/crew", named("bo"))
-    ann_id = bo.get("{show.path}/crew").text_at("items.0.id")
-    retrying = show.desk.with_header("idempotency-key", "cue-1")
-    expect show.recall(retrying, "Opening").int_at("number") == 1
-
-    renewal =
-      json.object().put("password", password_of("ann")).put("new_password", "a newer secret")
-    match each(0..3) {
-      0 => expect show.ann.post("/logout", "").status() == 204
-      1 => expect show.ann.post("/password", renewal.finish()).status() == 200
-      else => expect bo.delete("{show.path}/crew/{ann_id}").status() == 204
-    }
-
-    expect show.recall(retrying, "Opening").int_at("number") == 1
-    wait(24h * 400)
-    expect show.push(channels(9, 5)).status() == 204
-    expect show.save("Encore", channels(6, 8)).status() == 204
-    expect channels_in(show.recall(show.desk, "Encore", safe: ["mic"])) == channels(9, 8)
-  })
-}
 
 test "an admin is kept out of a session unless its crew lets them in" {
   with_server(() => {

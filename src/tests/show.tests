@@ -125,6 +125,13 @@ pub fn Show.run_by(engineer: TestClient, spare_max: Int = 100) -> Show {
   }
 }
 
+pub fn Show.add_to_crew(self, name: Str) -> Reply { @engineer.post("{@path}/crew", named(name)) }
+
+// Returns the path of the crew's member who is at this position, in the order of their names.
+pub fn Show.crew_path(self, at: Int) -> Text {
+  "{@path}/crew/{@engineer.get("{@path}/crew").text_at("items.{at}.id")}"
+}
+
 pub fn Show.console_id(self, console: TestClient) -> Int {
   console.get("{@path}/console").int_at("id")
 }
