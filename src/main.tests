@@ -1,5 +1,4 @@
 // These tests run the real server. They're being moved to tests/, a feature at a time.
-import error
 import json
 import tasks
 import server/access_test { Customer }
@@ -119,100 +118,6 @@ fn ready_show(name: Str = "ann") -> Show {
 fn refusal_in(reply: Reply) -> Text {
   refusal = "{reply.status()} {reply.text_at("code")}"
   if reply.contains(`"channel":`) { "{refusal} {reply.text_at("channel")}" } else { refusal }
-}
-
-// ## The history
-
-test "the database refuses to rewrite the history" {
-  with_server(() => {
-    show = ready_show()
-    _ = show.recall(show.desk, "Opening")
-    with db.Pool = db.new_pool(), db.Db = test_db.of_scene() {
-      expect db.execute("update recall set scene = 'Encore'") fails error.Error { status: 500, .. }
-      expect db.execute("delete from recall") fails error.Error { status: 500, .. }
-    }
-
-    expect show.ann.get("{show.path}/recalls/1").text_at("recall.scene") == "Opening"
-  })
-}
-
-// Commits a count of recalls, and an entry that has this number if there's one, as a faulty route
-// might.
-fn write_history(count: Int, number: Int?, undoes: Int? = none) {
-  with db.Pool = db.new_pool(), db.Db = test_db.of_scene() {
-    db.transaction(tx => {
-      _ = tx.execute("update mix_session set recalls = {count}")
-      if number is some(n) {
-        _ = tx.execute("""
-          insert into recall
-          select session_id, {n}, scene, scope, safe, by_kind, by_name, applied_at, console_id,
-            before, after, null, null, {undoes}
-          from recall where number = 1
-          """)
-      }
-    })
-  }
-}
-
-test "the database keeps one history entry for each number up to the count, and no others" {
-  with_server(() => {
-    show = ready_show()
-    _ = show.recall(show.desk, "Opening")
-    for n in [0, 2] {
-      expect write_history(count: n, number: none) fails error.Error { status: 500, .. }
-      expect write_history(count: 1, number: n) fails error.Error { status: 500, .. }
-    }
-
-    expect write_history(count: 3, number: 3) fails error.Error { status: 500, .. }
-    expect write_history(count: 1, number: 1) fails error.Error { status: 409, .. }
-
-    write_history(count: 2, number: 2)
-    expect show.recall(show.desk, "Opening").int_at("number") == 3
-  })
-}
-
-test "the database holds the live state to the range that was declared for its console" {
-  with_server(() => {
-    show = ready_show()
-    _ = register(show.ann, show.path, "spare", max_fader: 3)
-    with db.Pool = db.new_pool(), db.Db = test_db.of_scene() {
-      expect db.execute("""
-        update live_state set range = (select range from console where name = 'spare')
-        """) fails error.Error { status: 409, .. }
-
-      expect db.execute("""
-        update live_state set console_id = (select id from console where name = 'spare')
-        """) fails error.Error { status: 409, .. }
-
-      expect db.execute("""
-        update console set range = (select range from live_state) where name = 'spare'
-        """) fails error.Error { status: 500, .. }
-    }
-
-    expect show.ann.get("{show.path}/state").int_at("range.fader.max") == 100
-  })
-}
-
-test "a database that was in use before those rules takes them" {
-  old_steps = database.Migrations.steps[..14]
-  test_db.run(
-    main,
-    old_steps,
-    inserts: [
-      "insert into mix_session (id, name, recalls) values ('old', 'Last tour', 1)",
-      "insert into console (session_id, name, range) values ('old', 'main', '1')",
-      "insert into live_state select session_id, id, range, '' from console",
-      """
-        insert into recall
-        select session_id, 1, 'Opening', '1', array['mic'], 'console', name, now(), id, '', ''
-        from console
-        """,
-    ],
-    () => {
-      expect anonymous().get("/healthz").status() == 200
-      expect write_history(count: 2, number: none) fails error.Error { status: 500, .. }
-    },
-  )
 }
 
 // ## Limits
@@ -372,18 +277,6 @@ fn Show.set_safes(self, labels: [Text], release: [Text] = []) -> Reply {
 
 fn Show.safes(self) -> Text { @ann.get("{@path}/safes").json_at("channels") }
 
-test "the database refuses an entry that leaves out a standing safe" {
-  with_server(() => {
-    show = ready_show()
-    _ = show.recall(show.desk, "Opening", safe: ["band"])
-    _ = show.set_safes(["mic"])
-    expect write_history(count: 2, number: 2) fails error.Error { status: 500, .. }
-
-    _ = show.set_safes(["band"], release: ["mic"])
-    write_history(count: 2, number: 2)
-  })
-}
-
 // ## All channels
 
 fn all_body(scene: Str, safe: Labels = []) -> Text {
@@ -426,31 +319,12 @@ fn tonight() -> Gig {
   gig
 }
 
-fn cue_refusal_in(reply: Reply) -> Text { "{refusal_in(reply)} {reply.text_at("cue")}" }
-
 // ## The standby
 
 fn naming(cue: Text?) -> Text { json.object().opt_text("cue", cue).finish() }
 fn standby_in(reply: Reply) -> Text? { json.decode<Text?>(reply.json_at("standby")) }
 
 fn Gig.set_standby(self, cue: Text?) -> Reply { @admin.put("{@path}/standby", naming(cue)) }
-fn Gig.standby(self) -> Text? { standby_in(@foh.get("{@path}/cues")) }
-
-test "the database refuses a standby that isn't a cue" {
-  with_server(() => {
-    gig = tonight()
-    with db.Pool = db.new_pool(), db.Db = test_db.of_scene() {
-      expect db.execute("update mix_session set standby = '7'") fails error.Error {
-        status: 409,
-        ..,
-      }
-
-      expect db.execute("delete from cue") fails error.Error { status: 409, .. }
-    }
-
-    expect gig.standby() == "1"
-  })
-}
 
 // ## GO
 
@@ -479,54 +353,7 @@ test "another session's console gets 404 from the safes, the running order and G
   })
 }
 
-test "a session from before the running order has none, and its entries have no cue or undoes" {
-  old_steps = database.Migrations.steps[..20]
-  test_db.run(
-    main,
-    old_steps,
-    settings: ["ADMIN_NAME=admin", "ADMIN_PASSWORD={password_of("admin")}"],
-    inserts: [
-      "insert into mix_session (id, name) values ('tenant:old', 'Last tour')",
-      "insert into console (session_id, name, range) values ('tenant:old', 'main', '1')",
-      """
-        with counted as (update mix_session set recalls = 1)
-        insert into recall
-        select session_id, 1, 'Opening', '\{"channels": [], "groups": []}', array['mic'], 'console',
-          name, now(), id, '', ''
-        from console
-        """,
-    ],
-    () => {
-      admin = log_in("admin")
-      _ = add_session(admin)
-      with db.Pool = db.new_pool(), db.Db = test_db.of_scene() {
-        _ = db.execute("update st_seat set tenant = 'tenant:old'")
-      }
-
-      expect admin.get("/sessions/tenant:old/safes").body == `{"channels":[]}`
-      expect admin.get("/sessions/tenant:old/cues").body == `{"cues":[],"standby":null}`
-      listed = admin.get("/sessions/tenant:old/recalls")
-      expect listed.json_at("items.0.cue") == "null" and listed.json_at("items.0.safe") == `["mic"]`
-      expect listed.json_at("items.0.undoes") == "null"
-    },
-  )
-}
-
 // ## Undo
-
-test "the database refuses a second undo of a recall" {
-  with_server(() => {
-    show = ready_show()
-    _ = show.recall(show.desk, "Opening")
-    write_history(count: 2, number: 2, undoes: 1)
-    expect write_history(count: 3, number: 3, undoes: 1) fails error.Error {
-      cause: :constraint("undo_follows_its_recall"),
-      ..,
-    }
-
-    expect show.ann.get("{show.path}/recalls/2").int_at("recall.undoes") == 1
-  })
-}
 
 fn numbered(number: Int) -> Text { json.object().put("number", number).finish() }
 
@@ -550,39 +377,6 @@ fn fader_cue(label: desk.CueLabel, scene: Str, scope: Labels?, safe: Labels) -> 
 }
 
 fn order_body(cues: [desk.Cue]) -> Text { json.object().put("cues", copy cues).finish() }
-
-test "an older session keeps its mistyped cue, and a new order is checked against its snapshots" {
-  test_db.run(
-    main,
-    database.Migrations.steps[..26],
-    settings: ["ADMIN_NAME=admin", "ADMIN_PASSWORD={password_of("admin")}"],
-    inserts: [
-      "insert into mix_session (id, name) values ('tenant:old', 'Last tour')",
-      """
-        insert into snapshot
-        select 'tenant:old', n, now(), format('\{"mic %s": \{}}', n) from generate_series(1, 50) n
-        """,
-      """
-        insert into cue
-        values ('tenant:old', '1', 0, '1', '\{"channels": "all", "groups": ["fader"]}', '["mci"]')
-        """,
-    ],
-    () => {
-      (admin, path) = (log_in("admin"), "/sessions/tenant:old/cues")
-      _ = add_session(admin)
-      with db.Pool = db.new_pool(), db.Db = test_db.of_scene() {
-        _ = db.execute("update st_seat set tenant = 'tenant:old'")
-      }
-
-      mistyped = [fader_cue("1", "1", none, ["mci"])]
-      expect admin.get(path).json_at("cues") == json.encode(mistyped)
-      expect cue_refusal_in(admin.put(path, order_body(mistyped))) == "422 unknown_channel mci 1"
-
-      cues = List.filled_by(50, at => fader_cue("{at}", "{at + 1}", none, ["mic {at + 1}"]))
-      expect admin.put(path, order_body(cues)).status() == 204
-    },
-  )
-}
 
 // ## A show that's held up
 
