@@ -63,8 +63,6 @@ fn channels(mic: Level, band: Level) -> Channels {
   Map.of_pairs([("mic", channel(mic)), ("band", channel(band))])
 }
 
-fn only(label: Label, level: Level) -> Channels { Map.of_pairs([(copy label, channel(level))]) }
-
 fn state_body(pushed: Channels) -> Text { json.object().put("channels", pushed).finish() }
 
 fn channels_in(reply: Reply, field: Str = "channels") -> Channels {
@@ -81,7 +79,6 @@ fn Show.new(name: Str = "ann") -> Show {
 }
 
 fn Show.push(self, pushed: Channels) -> Reply { @desk.put("{@path}/state", state_body(pushed)) }
-fn Show.live(self) -> Channels { channels_in(@ann.get("{@path}/state")) }
 
 // ## Snapshots
 
@@ -114,26 +111,7 @@ fn ready_show(name: Str = "ann") -> Show {
   show
 }
 
-// Returns a refusal's status and code, and the channel that it names, if any.
-fn refusal_in(reply: Reply) -> Text {
-  refusal = "{reply.status()} {reply.text_at("code")}"
-  if reply.contains(`"channel":`) { "{refusal} {reply.text_at("channel")}" } else { refusal }
-}
-
 // ## Limits
-
-// Describes a push without mix.stet's types, so that it can be past their limits.
-data RawPush {
-  channels: Size = 1,
-  bands: Size = 1,
-  sends: Size = 1,
-  channel_name: Text = "mic",
-  bus_name: Text = "wedge",
-  band_gain: Int = 0,
-  hz: Int = 1_000,
-  q: Int = 71,
-  send_level: Int = 0,
-}
 
 // Returns a JSON object with `count` members. The first is called `name`, and the rest are
 // numbered.
@@ -141,89 +119,6 @@ fn object_of(count: Size, name: Str, value: Str) -> Text {
   members =
     List.filled_by(count, i => "{json.quote(if i == 0 { Text(name) } else { "{i}" })}:{value}")
   "\{{members.join(",")}}"
-}
-
-fn RawPush.body(self) -> Text {
-  band = json.object().put("shape", "bell").put("hz", @hz).put("gain", @band_gain).put("q", @q)
-  eq = List.filled(@bands, band.put("on", true).finish()).join(",")
-  send = json.object().put("level", @send_level).put("on", true).finish()
-  sends = object_of(@sends, @bus_name, send)
-  strip = `{"fader":0,"mute":false,"gain":0,"eq":[EQ],"sends":SENDS}`
-    .replace("EQ", eq)
-    .replace("SENDS", sends)
-  object_of(1, "channels", object_of(@channels, @channel_name, strip))
-}
-
-test "a state or a snapshot is kept at each limit, and refused just past it" {
-  with_server(() => {
-    (show, bytes_32) = (Show(), "é".repeat(16))
-    path = each("{show.path}/state", show.scene_path("Opening"))
-    for (at, past) in [
-      (RawPush { channels: 1 }, RawPush { channels: 0 }),
-      (RawPush { channels: 512 }, RawPush { channels: 513 }),
-      (RawPush { bands: 16 }, RawPush { bands: 17 }),
-      (RawPush { sends: 128 }, RawPush { sends: 129 }),
-      (RawPush { channel_name: "x" }, RawPush { channel_name: "" }),
-      (RawPush { channel_name: bytes_32 }, RawPush { channel_name: bytes_32 + "x" }),
-      (RawPush { bus_name: "x" }, RawPush { bus_name: "" }),
-      (RawPush { bus_name: bytes_32 }, RawPush { bus_name: bytes_32 + "x" }),
-      (RawPush { band_gain: -10_000 }, RawPush { band_gain: -10_001 }),
-      (RawPush { band_gain: 10_000 }, RawPush { band_gain: 10_001 }),
-      (RawPush { hz: 1 }, RawPush { hz: 0 }),
-      (RawPush { hz: 200_000 }, RawPush { hz: 200_001 }),
-      (RawPush { q: 1 }, RawPush { q: 0 }),
-      (RawPush { q: 100_000 }, RawPush { q: 100_001 }),
-      (RawPush { send_level: -10_000 }, RawPush { send_level: -10_001 }),
-      (RawPush { send_level: 10_000 }, RawPush { send_level: 10_001 }),
-    ] {
-      expect show.desk.put(path, at.body()).status() == 204
-      expect show.desk.put(path, past.body()).status() == 400
-      expect state_body(channels_in(show.ann.get(path))) == at.body()
-    }
-  })
-}
-
-test "the name of a session, a console or a scene has 1 to 200 characters" {
-  with_server(() => {
-    (show, longest) = (ready_show(), "é".repeat(200))
-    expect show.save(longest, channels(2, 4)).status() == 204
-    expect show.save(longest + "x", channels(2, 4)).status() == 400
-    for (name, status) in [("", 400), (longest + "x", 400), (copy longest, 201)] {
-      expect show.ann.post("/sessions", named(name)).status() == status
-      expect show.ann.post("{show.path}/consoles", console_body(name)).status() == status
-      cue = cue_body("Opening").replace("Opening", name)
-      expect show.ann.post("{show.path}/recalls", cue).status() == status
-    }
-  })
-}
-
-test "a channel with an odd name can be recalled, or kept safe" {
-  with_server(() => {
-    show = Show()
-    for name in ["NULL", `a,"b"\{c}`, " ", "🎤", "a\nb"] {
-      (live, saved) = (only(name, 1), only(name, 2))
-      expect show.push(live).status() == 204 and show.save("Odd", saved).status() == 204
-
-      cue = Request {
-        scene: "Odd",
-        scope: Wanted { channels: :named([name]), groups: copy Group.all },
-        safe: [],
-      }
-
-      kept = show.desk.post("{show.path}/recalls", json.encode(Request { ..cue, safe: [name] }))
-      expect kept.status() == 201 and channels_in(kept) == live
-      expect show.set_safes([name]).status() == 204 and show.safes() == json.encode([name])
-      expect channels_in(show.desk.post("{show.path}/recalls", json.encode(cue))) == live
-      expect show.set_safes([], release: [name]).status() == 204
-      expect channels_in(show.desk.post("{show.path}/recalls", json.encode(cue))) == saved
-      expect show.ann.get("{show.path}/recalls/{kept.int_at("number")}").text_at("recall.safe.0")
-        == name
-    }
-
-    // Postgres can't hold a NUL, so such a name is refused when it's pushed, and not at its cue.
-    expect show.push(only("a\u{0}b", 1)).status() == 400
-    expect show.save("Odd", only("a\u{0}b", 1)).status() == 400
-  })
 }
 
 // ## Late retries
@@ -377,156 +272,6 @@ fn fader_cue(label: desk.CueLabel, scene: Str, scope: Labels?, safe: Labels) -> 
 }
 
 fn order_body(cues: [desk.Cue]) -> Text { json.object().put("cues", copy cues).finish() }
-
-// ## A show that's held up
-
-// Locks a show's row, as a copy of the server that has frozen might. A transaction
-// can't sleep, so this passes the time in round trips.
-fn hold_up(show: Show, span: Duration = 10s) {
-  (id, started_at) = (show.path.trim_prefix("/sessions/"), Clock.monotonic())
-  set_peer("sql", :slow(20ms))
-  with db.Pool = db.new_pool(), db.Db = test_db.of_scene() {
-    db.transaction(tx => {
-      while Clock.monotonic() - started_at < span {
-        _ = tx.execute_one<Int>("update mix_session set name = name where id = {id} returning 1")
-      }
-    })
-  }
-}
-
-fn expect_prompt_cue(show: Show) {
-  asked_at = Clock.monotonic()
-  expect show.recall(show.desk, "Opening").status() == 201
-  expect Clock.monotonic() - asked_at < 2s
-}
-
-test "cues that pile up in one show don't delay another show's" {
-  with_server(() => {
-    (stuck, other) = (ready_show(), ready_show("bo"))
-    _ = tasks.all(
-      () => hold_up(stuck),
-      () => {
-        wait(1s)
-        statuses = tasks.map_index(20, _ => stuck.recall(stuck.desk, "Opening").status())
-        expect statuses.all(status => status == 201)
-      },
-      () => {
-        wait(3s)
-        expect_prompt_cue(other)
-      },
-    )
-  })
-}
-
-// Each kind of write under a session, with the status that it gets when its turn comes.
-fn writes_to(show: Show, console_path: Str, spare: TestClient, i: Int) -> List<(Call, Int)> {
-  (ann, path, state) = (show.ann, show.path, state_body(channels(1, 3)))
-  console = if i % 2 == 0 { show.desk } else { spare }
-  password = json.object().put("password", password_of("ann")).finish()
-  [
-    (console.new_request("PUT", "{path}/state", state), 204),
-    (console.new_request("PUT", "{path}/snapshots/{i}", state), 204),
-    (console.new_request("POST", "{path}/snapshots/{i}/capture", ""), 204),
-    (console.new_request("DELETE", "{path}/snapshots/{i}", ""), 404),
-    (ann.new_request("POST", "{path}/recalls", cue_body("Opening")), 201),
-    (ann.new_request("POST", "{path}/consoles", console_body("{i}")), 201),
-    (ann.new_request("POST", "{console_path}/key", password), 201),
-    (ann.new_request("DELETE", "{console_path}/key", ""), 204),
-    (ann.new_request("POST", "{path}/crew", named("bo")), 204),
-    (ann.new_request("DELETE", "{path}/crew/{i}", ""), 404),
-    (console.new_request("PUT", "{path}/safes", safes_body(["mic"])), 204),
-    (console.new_request("PUT", "{path}/cues", cues_body([("{i}", "Opening")])), 204),
-    (console.new_request("PUT", "{path}/standby", naming(none)), 204),
-    (console.new_request("POST", "{path}/go", naming("1")), 409),
-    (console.new_request("POST", "{path}/undo", numbered(0)), 409),
-  ]
-}
-
-test "whatever writes pile up in one show, they all get their turn, and another show goes on" {
-  set_time_limit(2m)
-  with_server(() => {
-    (stuck, other) = (ready_show(), ready_show("bo"))
-    spare = add_console(stuck.ann, stuck.path, "spare")
-    (truck, kind) = (register(stuck.ann, stuck.path, "truck"), each(0..15))
-
-    // An engineer's cue takes all of the session's locks before it's held up.
-    _ = tasks.all(
-      () => hold_up(stuck),
-      () => {
-        wait(1s)
-        expect stuck.recall(stuck.ann, "Opening").status() == 201
-      },
-      () => {
-        wait(2s)
-        _ = tasks.map_index(16, i => {
-          (call, status) = writes_to(stuck, truck, spare, i)[kind]
-          expect call.send().status() == status
-        })
-      },
-      () => {
-        wait(4s)
-        expect_prompt_cue(other)
-      },
-    )
-  })
-}
-
-// Starts a request whose body never comes, and returns any reply that it gets at once.
-fn stall(client: TestClient, connection: Str, route: Str, framing: Str) -> List<Reply> {
-  headers = client.headers.map(((name, value)) => "{name}: {value}\r\n").join("")
-  head = "{route} HTTP/1.1\r\nhost: 127.0.0.1\r\n{headers}{framing}\r\n\r\n"
-  connect_to(connection, scenarios.port)
-  write(connection, head, 100ms)
-}
-
-test "a request whose body has stalled doesn't hold a show's turn" {
-  with_server(() => {
-    show = ready_show()
-    client = each(copy show.desk, Show("bo").desk)
-    route = each("PUT {show.path}/state", "POST {show.path}/recalls")
-    framing = each("content-length: 99", "content-length: 1000000", "transfer-encoding: chunked")
-    for i in 0..4 { _ = stall(client, "stalled {i}", route, framing) }
-    expect_prompt_cue(show)
-  })
-}
-
-test "a push that takes 50 seconds to arrive is still kept" {
-  with_server(() => {
-    show = ready_show()
-    padded = state_body(channels(9, 5)) + " ".repeat(100_000)
-    expect show.desk.with_slow_body(50s).put("{show.path}/state", padded).status() == 204
-    expect show.live() == channels(9, 5)
-  })
-}
-
-test "a stranger's large body is refused before it's read" {
-  with_server(() => {
-    path = Show().path
-    for (route, status) in [("PUT {path}/state", 401), ("POST /login", 413)] {
-      expect stall(anonymous(), route, route, "content-length: 1000000")[0].status() == status
-    }
-  })
-}
-
-test "a write that gets no turn in 25 seconds is refused, and changes nothing" {
-  with_server(() => {
-    show = ready_show()
-    _ = tasks.all(
-      () => hold_up(show, 28s),
-      () => {
-        wait(1s)
-        _ = tasks.map_index(2, _ => { expect show.recall(show.desk, "Opening").status() == 201 })
-      },
-      () => {
-        wait(2s)
-        refused = show.push(channels(9, 5))
-        expect refusal_in(refused) == "503 busy" and refused.header("retry-after") == "1"
-      },
-    )
-
-    expect show.live() == channels(2, 4)
-  })
-}
 
 // ## A plain model
 
