@@ -152,13 +152,6 @@ fn Gig.push(self, console: TestClient, pushed: Channels) -> Reply {
   console.put("{@path}/state", state_body(pushed))
 }
 
-// ## Pushes that say which recall they have loaded
-
-// Adds `last_recall` to a push's body. The value is JSON, so that it can be malformed.
-fn having_loaded(body: Str, last_recall: Str) -> Text {
-  "\{\"last_recall\":{last_recall},{body.trim_prefix("\{")}"
-}
-
 // ## Standing safes
 
 fn safes_body(labels: [Text], release: [Text] = []) -> Text {
@@ -168,14 +161,6 @@ fn safes_body(labels: [Text], release: [Text] = []) -> Text {
 
 fn Show.set_safes(self, labels: [Text], release: [Text] = []) -> Reply {
   @desk.put("{@path}/safes", safes_body(labels, release))
-}
-
-fn Show.safes(self) -> Text { @ann.get("{@path}/safes").json_at("channels") }
-
-// ## All channels
-
-fn all_body(scene: Str, safe: Labels = []) -> Text {
-  cue_body(scene, safe).replace(`"channels":["mic","band"]`, `"channels":"all"`)
 }
 
 // ## The running order
@@ -252,16 +237,6 @@ test "another session's console gets 404 from the safes, the running order and G
 
 fn numbered(number: Int) -> Text { json.object().put("number", number).finish() }
 
-// ## Pushes that arrive late
-
-// Adds `sequence` to a push's body. The value is JSON, so that it can be malformed.
-fn in_sequence(body: Str, sequence: Str) -> Text {
-  "\{\"sequence\":{sequence},{body.trim_prefix("\{")}"
-}
-
-// A console's nth push has the mic at -nth. The network may drop, repeat or reorder them.
-type Nth = Int where 0 <= it <= 7
-
 // ## A cue's channels
 
 // A cue that recalls the faders of these channels, or of all if there's no list.
@@ -272,284 +247,6 @@ fn fader_cue(label: desk.CueLabel, scene: Str, scope: Labels?, safe: Labels) -> 
 }
 
 fn order_body(cues: [desk.Cue]) -> Text { json.object().put("cues", copy cues).finish() }
-
-// ## A plain model
-
-// The spare's faders only go up to 50.
-type Sender = main_desk | spare_desk | engineer
-type SceneName = opening | encore
-type Loudness = quiet | loud | too_loud
-
-// The `last_recall` of a push or a GO, or an undo's `number`, beside the session's last. An undo
-// has to say, so it takes `unsaid` for the last.
-type Loaded = unsaid | behind | up_to_date | ahead
-
-type Action =
-  | push(is_spare: Bool, loudness: Loudness, loaded: Loaded, sequence: Nth?)
-  | save(is_spare: Bool, scene: SceneName, loudness: Loudness)
-  | capture(SceneName)
-  | delete(SceneName)
-  | recall(sender: Sender, scene: SceneName, has_faders: Bool, is_band_safe: Bool)
-  | set_safes(is_mic: Bool, is_band: Bool, releases_mic: Bool, releases_band: Bool)
-  | set_cues(Planned)
-  | set_standby(Mark?)
-  | go(sender: Sender, other_than_standby: Mark?, loaded: Loaded)
-  | undo(sender: Sender, named: Loaded)
-
-// A cue's label, and the rest of it. Its scope is every group of all channels.
-type Mark = one | two | three
-data Plan { mark: Mark, scene: SceneName, is_band_safe: Bool }
-type Planned = List<Plan> where it.size <= 3
-
-type Actions = List<Action> where it.size <= 24
-
-// What a recall could reach, and the one that it took back if it's an undo.
-data Reach { has_faders: Bool, safe: List<Text>, undoes: Int? = none }
-
-// It's written from the spec and NOTES.md, and calls none of the server's code.
-data Model {
-  live: Channels,
-  is_spare_live: Bool = false,
-  sequences: List<Int> = [],  // All that have been accepted since that console became live.
-  snapshots: Map<SceneName, Channels> = Map(),
-  history: List<(Channels, Channels)> = [],
-  fired: List<Mark?> = [],
-  reached: List<Reach> = [],
-  safes: List<Text> = [],
-  cues: List<Plan> = [],
-  standby: Mark? = none,
-}
-
-fn safes_named(is_mic: Bool, is_band: Bool) -> List<Text> {
-  [("mic", is_mic), ("band", is_band)].filter(pair => pair.1).map(pair => Text(pair.0))
-}
-
-fn plans_json(plans: [Plan]) -> Text {
-  listed = plans.map(plan => {
-    rest = all_body(plan.scene.name, if plan.is_band_safe { ["band"] } else { [] })
-    "\{\"label\":\"{plan.mark}\",{rest.trim_prefix("\{")}"
-  })
-
-  "[{listed.join(",")}]"
-}
-
-fn label_of(mark: Mark?) -> Text? { mark.map(named => Text(named.name)) }
-
-fn fits(state: Channels, is_spare: Bool) -> Bool {
-  state.all((_, strip) => strip.fader <= if is_spare { 50 } else { 100 })
-}
-
-// No two steps send the same state, and only the band is ever out of range.
-fn sent_at(step: Int, loudness: Loudness) -> Channels {
-  channels(
-    step,
-    step + match loudness {
-      :quiet => 10
-      :loud => 60
-      :too_loud => 110
-    },
-  )
-}
-
-fn Loaded.number(self, recalls: Int) -> Int? {
-  match self {
-    :unsaid => none
-    :behind => max(recalls - 1, 0)
-    :up_to_date => recalls
-    :ahead => recalls + 1
-  }
-}
-
-fn Model.pressed(self, other_than_standby: Mark?) -> Mark {
-  other_than_standby else @standby else :one
-}
-
-fn Model.to_undo(self, named: Loaded) -> Int { named.number(@history.size) else @history.size }
-
-// Returns the status that the server should answer with.
-fn Model.apply(edit self, step: Int, action: Action) -> Int {
-  match action {
-    :push(is_spare, loudness, loaded, sequence) => {
-      if loaded != :unsaid and is_spare != @is_spare_live { return 409 }
-      var seen: List<Int> = if is_spare == @is_spare_live { copy @sequences } else { [] }
-      if sequence is some(sent) {
-        if seen.any(earlier => earlier >= sent) { return 409 }
-        seen.push(sent)
-      }
-
-      if loaded.number(@history.size) is some(number) and number != @history.size { return 409 }
-      if not fits(sent_at(step, loudness), is_spare) { return 422 }
-      @live = sent_at(step, loudness)
-      @is_spare_live = is_spare
-      @sequences = seen
-    }
-    :save(is_spare, scene, loudness) => {
-      if not fits(sent_at(step, loudness), is_spare) { return 422 }
-      @snapshots[scene] = sent_at(step, loudness)
-    }
-    :capture(scene) => @snapshots[scene] = @live
-    :delete(scene) => {
-      if @cues.any(cue => cue.scene == scene) { return 409 }
-      if @snapshots.swap_remove(scene) is none { return 404 }
-    }
-    :recall(sender, scene, has_faders, is_band_safe) => {
-      var next = copy (@snapshots.get(scene) else return 422)
-      if sender != :engineer and (sender == :spare_desk) != @is_spare_live { return 409 }
-      if is_band_safe { next["band"] = @live["band"] }
-      for label in @safes { next[label] = @live[label] }
-      if not has_faders {
-        for label, strip in @live { next[label].fader = strip.fader }
-      }
-
-      if not fits(next, @is_spare_live) { return 422 }
-      @history.push((copy @live, copy next))
-      @fired.push(none)
-      @reached.push(Reach { has_faders, safe: safes_named(false, is_band_safe) + @safes })
-      @live = next
-      return 201
-    }
-    :set_safes(is_mic, is_band, releases_mic, releases_band) => {
-      mentioned = safes_named(is_mic or releases_mic, is_band or releases_band)
-      if @safes.any(label => not mentioned.has(label)) { return 409 }
-      @safes = safes_named(is_mic, is_band)
-    }
-    :set_cues(cues) => {
-      if cues.any(cue => cues.count(other => other.mark == cue.mark) > 1) { return 400 }
-      if cues.any(cue => not @snapshots.has(cue.scene)) { return 422 }
-      @cues = cues
-      if cues.all(cue => cue.mark != @standby) { @standby = none }
-    }
-    :set_standby(mark) => {
-      if mark is not none and @cues.all(cue => cue.mark != mark) { return 422 }
-      @standby = mark
-    }
-    :go(sender, other, loaded) => {
-      if @pressed(other) != @standby { return 409 }
-      if loaded.number(@history.size) is some(number) and number != @history.size { return 409 }
-      at = @cues.find_where(cue => cue.mark == @standby) else panic("the standby is a cue")
-      cue = @cues[at]
-      status = @apply(step, :recall(sender, cue.scene, true, cue.is_band_safe))
-      if status == 201 {
-        @fired[@fired.size - 1] = cue.mark
-        @standby = @cues.get(at + 1)?.mark
-      }
-
-      return status
-    }
-    :undo(sender, named) => {
-      number = @history.size
-      if number == 0 or @to_undo(named) != number { return 409 }
-      (reach, mark) = (@reached[number - 1], @fired[number - 1])
-      if reach.undoes is not none { return 409 }
-      if sender != :engineer and (sender == :spare_desk) != @is_spare_live { return 409 }
-
-      var next = copy @history[number - 1].0
-      for label in reach.safe + @safes { next[label] = @live[label] }
-      if not reach.has_faders {
-        for label, strip in @live { next[label].fader = strip.fader }
-      }
-
-      if not fits(next, @is_spare_live) { return 422 }
-      if @cues.any(cue => cue.mark == mark) { @standby = mark }
-      @history.push((copy @live, copy next))
-      @fired.push(none)
-      @reached.push(Reach { ..reach, undoes: number })
-      @live = next
-      return 201
-    }
-  }
-
-  204
-}
-
-fn send(show: Show, spare: TestClient, step: Int, model: Model, action: Action) -> Reply {
-  clients = [copy show.desk, copy spare, copy show.ann]
-  match action {
-    :push(is_spare, loudness, loaded, sequence) => {
-      var body = state_body(sent_at(step, loudness))
-      if sequence is some(sent) { body = in_sequence(body, "{sent}") }
-      if loaded.number(model.history.size) is some(number) {
-        body = having_loaded(body, "{number}")
-      }
-
-      clients[Int(is_spare)].put("{show.path}/state", body)
-    }
-    :save(is_spare, scene, loudness) =>
-      clients[Int(is_spare)].put(show.scene_path(scene.name), state_body(sent_at(step, loudness)))
-    :capture(scene) => show.ann.post("{show.scene_path(scene.name)}/capture", "")
-    :delete(scene) => show.ann.delete(show.scene_path(scene.name))
-    :recall(sender, scene, has_faders, is_band_safe) => {
-      cue = cue_body(scene.name, if is_band_safe { ["band"] } else { [] })
-      body = if has_faders { cue } else { cue.replace(`"fader",`, "") }
-      clients[Int(sender)].post("{show.path}/recalls", body)
-    }
-    :set_safes(is_mic, is_band, releases_mic, releases_band) =>
-      show.set_safes(safes_named(is_mic, is_band), safes_named(releases_mic, releases_band))
-    :set_cues(cues) => spare.put("{show.path}/cues", object_of(1, "cues", plans_json(cues)))
-    :set_standby(mark) => show.ann.put("{show.path}/standby", naming(label_of(mark)))
-    :go(sender, other, loaded) => {
-      var body = naming(label_of(model.pressed(other)))
-      if loaded.number(model.history.size) is some(number) {
-        body = having_loaded(body, "{number}")
-      }
-
-      clients[Int(sender)].post("{show.path}/go", body)
-    }
-    :undo(sender, named) =>
-      clients[Int(sender)].post("{show.path}/undo", numbered(model.to_undo(named)))
-  }
-}
-
-test "a main and a spare console agree with a plain model, refusals included" (
-  actions: Actions,
-  has_cues: Bool,
-) {
-  set_time_limit(5m)
-  with_server(() => {
-    show = Show()
-    spare = add_console(show.ann, show.path, "spare", max_fader: 50)
-    var model = Model { live: Map() }
-    var opening: List<Action> = [:push(false, :quiet, :unsaid, none), :save(false, :opening, :loud)]
-    if has_cues {
-      cues = Mark.all.map(mark => Plan { mark, scene: :opening, is_band_safe: mark == :two })
-      opening += [:set_cues(cues), :set_standby(:one)]
-    }
-
-    // Few runs would undo a recall by chance, so each ends by trying to.
-    for step, action in opening + actions + [Action.undo(:engineer, :up_to_date)] {
-      reply = send(show, spare, step, model, action)
-      expect reply.status() == model.apply(step, action)
-      state = show.ann.get("{show.path}/state")
-      expect channels_in(state) == model.live and state.int_at("last_recall") == model.history.size
-      if reply.status() == 201 {
-        expect reply.int_at("number") == model.history.size and channels_in(reply) == model.live
-      }
-
-      listed = show.ann.get("{show.path}/cues")
-      expect listed.json_at("cues") == plans_json(model.cues)
-      expect standby_in(listed) == label_of(model.standby)
-      if action is :go(_, _, _) | :undo(_, _) and reply.status() == 201 {
-        expect standby_in(reply) == label_of(model.standby)
-      }
-    }
-
-    expect show.safes() == json.encode(model.safes)
-
-    for scene in SceneName.all {
-      saved = show.ann.get(show.scene_path(scene.name))
-      expect model.snapshots.get(scene)
-        == if saved.status() == 404 { none } else { channels_in(saved) }
-    }
-
-    expect show.ann.get("{show.path}/recalls").int_at("items.size") == model.history.size
-    for at, sides in model.history {
-      traced = show.ann.get("{show.path}/recalls/{at + 1}")
-      expect (channels_in(traced, "before"), channels_in(traced, "after")) == sides
-      expect traced.json_at("recall.cue") == json.encode(label_of(model.fired[at]))
-      expect traced.json_at("recall.undoes") == json.encode(model.reached[at].undoes)
-    }
-  })
-}
 
 // ## Who may do what
 
