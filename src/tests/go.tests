@@ -1,5 +1,5 @@
 import tasks
-import server/scenarios { set_peer }
+import server/scenarios { set_peer, wait }
 import /src/mix { Channel }
 import /src/main { with_server }
 import ./show {
@@ -92,6 +92,16 @@ test "the running order is edited in mid-show" {
   })
 }
 
+test "the standby follows its label, so renumbering the cues can repeat a scene" {
+  with_server(() => {
+    show = show_after_go()
+    renumbered = [cue("1", "B", ["mic"]), cue("2", "A", ["mic"]), cue("3", "B", ["mic"])]
+    expect show.set_cues(show.engineer, renumbered).status() == 204
+    expect_fired(show.go(show.engineer, "2"), 2, trio(-35, 0, -100), "3")
+    expect [1, 2].all(number => show.entry(number).text_at("recall.scene") == "A")
+  })
+}
+
 test "GO uses the snapshot as it is then, and its entry outlasts the cue and the scene" {
   with_server(() => {
     show = show_with_standing_safe()
@@ -133,6 +143,25 @@ test "a GO's retry has its first reply, and leaves a standby that has been moved
     if moved_to is none { _ = show.set_cues(show.engineer, []) }
     expect show.go(under(show.foh, "g1"), "1").body == first.body
     expect show.standby() == moved_to and show.history_size() == 1
+  })
+}
+
+test "a GO under the key of another GO fires nothing" {
+  with_server(() => {
+    show = show_with_cue_safes()
+    expect show.go(under(show.foh, "k"), "1").status() == 201
+    expect refusal_in(show.go(under(show.foh, "k"), "2")) == "409 key_reused"
+    expect show.standby() == "2" and show.history_size() == 1
+  })
+}
+
+test "a GO that its sender gave up on still fires" {
+  with_server(() => {
+    show = show_with_cue_safes()
+    set_peer("sql", :slow(20ms))
+    expect show.go(show.foh.with_timeout(50ms), "1").end is not :status(_)
+    wait(5s)
+    expect show.live() == trio(-35, 0, -100) and show.standby() == "2"
   })
 }
 
@@ -218,6 +247,15 @@ test "a GO that was refused as early doesn't fire when its retry is delayed" {
     }
 
     expect show.history_size() == 1
+  })
+}
+
+test "a GO that was refused as early fires if it's sent again after a skip to its cue" {
+  with_server(() => {
+    show = show_with_cue_safes()
+    expect_not_on_standby(show.go(show.engineer, "2", last_recall: 0), "1")
+    _ = show.set_standby(show.engineer, "2")
+    expect_fired(show.go(show.engineer, "2", last_recall: 0), 1, trio(-35, -200, -300), none)
   })
 }
 

@@ -2,8 +2,8 @@
 import json
 import /src/main { with_server }
 import ./show {
-  Scope, Show, channels, channels_in, console_body, every_group, named, only, show_with_every_group,
-  state_body,
+  Scope, Show, channels, channels_in, console_body, every_group, named, only, show_with_cue_safes,
+  show_with_every_group, state_body,
 }
 
 with main
@@ -78,6 +78,15 @@ test "the name of a session, a console or a scene has 1 to 200 characters" {
       expect show.engineer.post("/sessions", named(name)).status() == status
       expect show.engineer.post("{show.path}/consoles", console_body(name)).status() == status
       expect show.recall(show.engineer, name).status() == status
+    }
+  })
+}
+
+test "a scene's name can't have two dots as a part, even beside a backslash or a semicolon" {
+  with_server(() => {
+    show = show_with_cue_safes()
+    for (name, status) in [(`..\a`, 400), ("..;x", 400), (`a\b`, 204), ("a..b", 204)] {
+      expect show.save(show.foh, name, channels(2, 4)).status() == status
     }
   })
 }

@@ -2,13 +2,13 @@ import tasks
 import server/db
 import server/scenarios { Reply, TestClient }
 import /src/database
-import /src/mix { Channel, Channels }
+import /src/mix { Channel, Channels, Label, Level, Send }
 import /src/recall { Group }
 import /src/main { with_migrations, with_server }
 import ./show {
   Scope, Show, all_channels, channel, channels, channels_in, every_group, expect_conflict, faders,
-  lineup, mic_and_band, only, recall_body, refusal_in, show_with_every_group, show_with_faders,
-  under,
+  lineup, mic_and_band, only, recall_body, refusal_in, show_with_cue_safes, show_with_every_group,
+  show_with_faders, trio, under,
 }
 
 with main
@@ -86,6 +86,41 @@ test "a refusal has its status and its code, and names the channel at fault if t
     expect refusal_in(show.recall(show.foh, "Loud")) == "422 out_of_range band"
     expect show.live() == channels(1, 3)
     expect show.history_size() == 0
+  })
+}
+
+test "a channel that the snapshot lacks is refused even in a scope with no groups, unless it's safe" {
+  with_server(() => {
+    (show, scope) = (show_with_cue_safes(), Scope { channels: ["bass"], groups: [] })
+    _ = show.save(show.foh, "C", only("keys", 0))
+    expect refusal_in(show.recall(show.engineer, "C", scope: scope)) == "422 not_in_snapshot bass"
+
+    kept = show.recall(show.engineer, "C", safe: ["bass"], scope: scope)
+    expect kept.status() == 201 and kept.int_at("number") == 1
+    expect channels_in(kept) == trio(-35, -600, -500)
+  })
+}
+
+fn with_sends(take mixed: Channels, levels: [(Label, Level)]) -> Channels {
+  sends = Map.of(levels, ((bus, level)) => (copy bus, Send { level, on: true }))
+  for label in mixed.keys() { mixed[label].sends = sends }
+  mixed
+}
+
+test "recalling sends drops a bus that was added after the snapshot, and an undo brings it back" {
+  with_server(() => {
+    show = show_with_cue_safes()
+    saved = with_sends(faders(-35, -600), [("wedge", -60)])
+    pushed = with_sends(trio(-35, -600, -500), [("wedge", -200), ("iem", -30)])
+    _ = show.save(show.foh, "C", saved)
+    _ = show.push(show.foh, pushed)
+
+    var expected = copy pushed
+    expected["keys"] = saved["keys"]
+    sends = Scope { channels: none, groups: ["sends"] }
+    recalled = show.recall(show.engineer, "C", safe: ["mic"], scope: sends)
+    expect recalled.status() == 201 and channels_in(recalled) == expected
+    expect channels_in(show.undo(show.engineer, 1)) == pushed
   })
 }
 
