@@ -152,6 +152,7 @@ test "a write that gets no turn in 25 seconds is refused, and changes nothing" {
         wait(2s)
         refused = show.push(show.foh, channels(9, 5))
         expect refusal_in(refused) == "503 busy" and refused.header("retry-after") == "1"
+        expect refused.body == `{"error":"it can't be done now","code":"busy"}`
       },
     )
 
