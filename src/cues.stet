@@ -6,7 +6,8 @@ import server/db { Tx }
 import server/http
 import server/verbs { Verbs }
 import ./access { Operator }
-import ./desk { Cue, CueLabel }
+import ./desk { CueLabel }
+import ./running_order { Cue }
 import ./store
 
 pub fn add_routes(edit router: http.Router<Text>) {

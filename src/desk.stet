@@ -1,10 +1,10 @@
-// A session's live state, and the ways that it changes. store.stet loads and saves it.
+// A session's live state, with its standing safes and its standby, and the ways that they change.
+// store.stet loads and saves them.
 import error
-import json { AsText, Json }
+import json { AsText }
 import sql { Row }
 import ./mix { Channels, Label, Range }
-import ./recall { Labels, Refusal, Scope, Wanted }
-import ./sessions { Name }
+import ./recall { Refusal, Scope, Wanted }
 
 // What the console that pushed last should have loaded now. `range` is that console's, and
 // `sequence` is the highest that has been accepted from it since it became live.
@@ -15,7 +15,11 @@ pub data Live is Row {
   sequence: Int?,
 }
 
-pub data Snapshot is Json, Row { saved_at: Moment, channels: AsText<Channels> }
+// The label that people know a cue by, such as "2.5". No two cues in a running order have the same.
+pub type CueLabel = Text where 1 <= it.size <= 32
+
+// A recall's place in the history, counting from 1. It's 0 for none yet.
+pub type RecallNumber = Int where it >= 0
 
 // `recalls` counts those that have been applied, `safes` are the standing safes, and `standby` is
 // the cue that GO fires next.
@@ -138,66 +142,6 @@ pub fn Desk.set_safes(edit self, labels: [Label], released: [Label]) {
   }
 
   @session.safes = AsText(kept.keys())
-}
-
-// A request for a recall. `safe` has no default, so that leaving it out can't unprotect a channel.
-pub data Request is Json { scene: Name, scope: Wanted, safe: Labels }
-
-// It follows the rules for a channel's name, but it's the key of a cue's row, and that isn't.
-pub type CueLabel = Text where 1 <= it.size <= 32
-
-// A recall in the running order.
-pub data Cue is Json, Row {
-  label: CueLabel,
-  scene: Name,
-  scope: AsText<Wanted>,
-  safe: AsText<Labels>,
-}
-
-pub fn Cue.request(self) -> Request {
-  claim result.scene == @scene and result.scope == @scope.value and result.safe == @safe.value
-
-  Request { scene: @scene, scope: @scope.value, safe: @safe.value }
-}
-
-// Returns a channel that the cue names, and that's neither live nor among those of its snapshot.
-pub fn Desk.unknown_channel(self, cue: Cue, saved: Set<Label>) -> Label? {
-  claim if result is some(label) {
-    is_named_in(cue, label) and not saved.has(label) and not is_live_in(self, label)
-  } else {
-    every label: Label {
-      not is_named_in(cue, label) or saved.has(label) or is_live_in(self, label)
-    }
-  }
-
-  var named: List<Label> = copy cue.safe.value
-  if cue.scope.value.channels is :named(labels) { named.extend(labels) }
-  for label in named {
-    is_live = @live is some(live) and live.channels.value.has(label)
-    if not is_live and not saved.has(label) { return label }
-  }
-
-  none
-}
-
-spec fn is_named_in(cue: Cue, label: Label) -> Bool {
-  cue.safe.value.has(label) or (cue.scope.value.channels is :named(labels) and labels.has(label))
-}
-
-spec fn is_live_in(desk: Desk, label: Label) -> Bool {
-  desk.live is some(live) and live.channels.value.has(label)
-}
-
-// For a new running order. The standby keeps its label if that's among these cues.
-pub fn Session.follow(edit self, cues: [Cue]) {
-  claim self == Session { ..old self, standby: @standby }
-  claim if cues.any(cue => cue.label == old @standby) {
-    @standby == old @standby
-  } else {
-    @standby is none
-  }
-
-  if not cues.any(cue => cue.label == @standby) { @standby = none }
 }
 
 // What the history keeps of a recall's effect. `scope` names each channel, and `safe` includes the

@@ -26,6 +26,9 @@ pub Channel is Json { is_saved = true }
 
 pub type Channels = Map<Label, Channel>
 
+// What a console may push, as its live state or as a snapshot.
+pub type FullState = Channels where 1 <= it.size <= max_channels, "must have 1 to 512 channels"
+
 // Both ends are included.
 pub data Bounds { min: Level, max: Level } where min <= max, "min can't be above max"
 pub data Range { fader: Bounds, gain: Bounds }

@@ -10,10 +10,15 @@ pub type Groups = List<Group> where it.size <= 64
 pub data Scope { channels: Labels, groups: Groups }
 pub Scope is Json { is_saved = true }
 
-// In JSON, this is "all" or a list of names.
-pub type Selection = shared(All) | named(Labels)
-pub Selection is Json { tag = :untagged }
+// In JSON, this is the word "all" or a list of names.
+pub type Selection = all(All) | named(Labels)
 pub type All = all
+
+// The `as` is only for the record in saved/, since no case's name is ever written.
+pub Selection is Json {
+  tag = :untagged
+  all as "shared"
+}
 
 // A scope as it's asked for.
 pub data Wanted { channels: Selection, groups: Groups }
@@ -24,14 +29,14 @@ pub fn Wanted.resolve(self, live: Channels, snapshot: Channels) -> Scope {
   claim result.groups == @groups
   claim match @channels {
     :named(labels) => result.channels == labels
-    :shared(_) => every label: Label {
+    :all(_) => every label: Label {
       result.channels.has(label) == (live.has(label) and snapshot.has(label))
     }
   }
 
   channels: Labels = match @channels {
     :named(labels) => labels
-    :shared(_) => live.keys().filter(label => snapshot.has(label))
+    :all(_) => live.keys().filter(label => snapshot.has(label))
   }
 
   Scope { channels, groups: @groups }

@@ -6,12 +6,13 @@ import server/db { Page, Tx }
 import server/http { Noted }
 import server/verbs { Verbs }
 import ./access { Attempt, Operator }
-import ./desk { CueLabel, Request }
+import ./desk { CueLabel, RecallNumber }
 import ./mix { Channels }
 import ./recall { Scope }
 import ./refusals
+import ./scenes { Request }
 import ./sessions { Paging }
-import ./state { RecallNumber }
+import ./state
 import ./store { Fired }
 
 pub fn add_routes(edit router: http.Router<Text>) {

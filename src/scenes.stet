@@ -1,8 +1,13 @@
 // The ways that a scene's snapshot is saved and recalled. store.stet loads and saves it.
 import error
-import ./desk { Applied, Request, Desk, Snapshot }
+import json { AsText, Json }
+import sql { Row }
+import ./desk { Applied, Desk }
 import ./mix { Channels, Range }
-import ./recall { Refusal }
+import ./recall { Labels, Refusal, Wanted }
+import ./sessions { Name }
+
+pub data Snapshot is Json, Row { saved_at: Moment, channels: AsText<Channels> }
 
 // The live state and one scene's snapshot. A show has too many snapshots to load them all for a
 // recall.
@@ -35,6 +40,9 @@ pub fn Scene.capture(edit self, saved_at: Moment) {
   live = @desk.live else fail desk.no_live_state()
   @snapshot = Snapshot { saved_at, channels: live.channels }
 }
+
+// A request for a recall. `safe` has no default, so that leaving it out can't unprotect a channel.
+pub data Request is Json { scene: Name, scope: Wanted, safe: Labels }
 
 // Recalls the snapshot, as `Desk.recall` describes.
 pub fn Scene.recall(edit self, request: Request, asker: Int?) -> Applied {

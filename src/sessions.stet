@@ -25,19 +25,19 @@ pub type Name = Text where 1 <= it.char_count() <= 200
 pub type Paging = owned.Wanted<100>
 
 data Named is Json { name: Name }
-data Session is Json, Row { id: Id<Sessions>, name: Text }
+data Listed is Json, Row { id: Id<Sessions>, name: Text }
 
-fn add_session(caller: SignedIn<Text>, edit tx: Tx, new: Named) -> Created<Session> {
+fn add_session(caller: SignedIn<Text>, edit tx: Tx, new: Named) -> Created<Listed> {
   sessions = access.new_session(edit tx, caller)
   Created(
     row.required(
-      tx.execute_one<Session>("insert into {sessions} (name) values ({new.name}) returning *")
+      tx.execute_one<Listed>("insert into {sessions} (name) values ({new.name}) returning *")
     )
   )
 }
 
-fn list_sessions(caller: SignedIn<Text>, edit tx: Tx, paging: Paging) -> Page<Session> {
-  tx.page<Session>(access.sessions_of(caller), "name, id", paging.page())
+fn list_sessions(caller: SignedIn<Text>, edit tx: Tx, paging: Paging) -> Page<Listed> {
+  tx.page<Listed>(access.sessions_of(caller), "name, id", paging.page())
 }
 
 data CrewMember is Json, Row { id: Text, name: Text }

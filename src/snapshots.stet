@@ -6,11 +6,11 @@ import server/db { Page, Tx }
 import server/http { WithSlashes }
 import server/verbs { Verbs }
 import ./access { Device, Operator }
-import ./desk { Snapshot }
+import ./mix { FullState }
 import ./recall
 import ./refusals
+import ./scenes { Snapshot }
 import ./sessions { Name, Paging }
-import ./state { FullState }
 import ./store
 
 pub fn add_routes(edit router: http.Router<Text>) {

@@ -6,8 +6,8 @@ import server/db { Tx }
 import server/http
 import server/verbs { Verbs }
 import ./access { Device, Operator }
-import ./desk
-import ./mix { Channels, Range }
+import ./desk { RecallNumber }
+import ./mix { Channels, FullState, Range }
 import ./recall
 import ./refusals
 import ./store
@@ -17,8 +17,6 @@ pub fn add_routes(edit router: http.Router<Text>) {
   router.with(access.for_operators, group => group.query("GET /sessions/:session/state", show))
 }
 
-pub type FullState = Channels where 1 <= it.size <= mix.max_channels, "must have 1 to 512 channels"
-pub type RecallNumber = Int where it >= 0
 type Sequence = Int where it >= 0
 
 data Push { channels: FullState, last_recall: RecallNumber?, sequence: Sequence? }

@@ -8,11 +8,12 @@ import server/db { Tx }
 import server/db_group
 import server/row
 import ./access { Attempt, ConsoleRow, Device, Operator }
-import ./desk { Applied, Cue, CueLabel, Desk, Live, Past, Request, Session, Snapshot }
+import ./desk { Applied, CueLabel, Desk, Live, Past, Session }
 import ./mix { Channels, Label }
 import ./recall
 import ./refusals
-import ./scenes { Scene }
+import ./running_order { Cue }
+import ./scenes { Request, Scene, Snapshot }
 
 fn session_tables(edit session: Session, edit tables: db_group.Tables) {
   tables.required_row("mix_session (id)", edit session)
@@ -258,12 +259,12 @@ pub fn set_cues(edit tx: Tx, operator: Operator, cues: [Cue]) {
 
   update_scene(edit tx, operator, none, (scene, _, _) => {
     for cue in cues {
-      if scene.desk.unknown_channel(cue, saved[cue.scene]) is some(channel) {
+      if cue.unknown_channel(scene.desk.live, saved[cue.scene]) is some(channel) {
         fail refusals.unknown_channel(cue.label, channel)
       }
     }
 
-    scene.desk.session.follow(cues)
+    running_order.keep_standby_within(edit scene.desk.session, cues)
   })
 
   replace_cues(edit tx, operator, cues)
