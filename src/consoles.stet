@@ -13,6 +13,7 @@ import server/verbs { Verbs }
 import ./access { Consoles, Device, Engineer }
 import ./engineers
 import ./mix { Range }
+import ./refusals
 import ./sessions { Name, Paging }
 
 pub fn add_routes(edit router: http.Router<Text>) {
@@ -40,7 +41,7 @@ fn add_console(engineer: Engineer, edit tx: Tx, new: NewConsole) -> Created<List
     values ({id}, {new.name}, {AsText(new.range)})
     on conflict (session_id, name) do nothing returning *
     """)
-  Created(added else fail error.conflict("The session has a console of that name.", code: "taken"))
+  Created(added else fail refusals.to_error(:console_name_taken))
 }
 
 data WithKey { id: Int, name: Text, range: Range, key: access.KeyMaker? }

@@ -1,10 +1,10 @@
 // A session's live state, with its standing safes and its standby, and the ways that they change.
 // store.stet loads and saves them.
-import error
 import json { AsText }
 import sql { Row }
 import ./mix { Channels, Label, Range }
-import ./recall { Refusal, Scope, Wanted }
+import ./recall { Scope, Wanted }
+import ./refusals { Refusal }
 
 // What the console that pushed last should have loaded now. `range` is that console's, and
 // `sequence` is the highest that has been accepted from it since it became live.
@@ -39,12 +39,6 @@ pub fn Desk.is_in_range(self) -> Bool {
   live.range.value.first_outside(live.channels.value) is none
 }
 
-// A push named another recall than the session's last, which has this number.
-pub data RecallNotLoaded { number: Int }
-
-// A push's sequence wasn't above this one, the highest from its console.
-pub data StalePush { highest: Int }
-
 // Takes a console's full state in place of the live one. `last_recall` is the last one that the
 // console has loaded, which it leaves out to take over from another.
 pub fn Desk.push(edit self, pushed: Live, last_recall: Int?) {
@@ -68,38 +62,34 @@ pub fn Desk.push(edit self, pushed: Live, last_recall: Int?) {
   )
 
   // It's refused for the first of its faults.
-  claim is_displaced == (fails error.Error(failure) and failure.code == "not_live_console")
-  claim is_stale == (fails StalePush(late) and late.highest == to_beat)
+  claim is_displaced == (fails Refusal.taken_over)
+  claim is_stale == (fails Refusal.stale_push(named) and named == to_beat)
   claim (is_behind and not is_displaced and not is_stale)
-    == (fails RecallNotLoaded(missed) and missed.number == @session.recalls)
-  claim if fails Refusal(refusal) {
-    refusal.reason is :out_of_range
-      and mix.is_outside(pushed.channels.value, refusal.channel, pushed.range.value)
-  }
+    == (fails Refusal.recall_not_loaded(last) and last == @session.recalls)
+  claim (fails and not is_displaced and not is_stale and not is_behind)
+    == (fails Refusal.out_of_range(channel)
+      and mix.is_outside(pushed.channels.value, channel, pushed.range.value))
 
   var highest: Int? = none
   if @live is some(live) {
     if live.console_id == pushed.console_id {
       highest = live.sequence
     } else if last_recall is not none {
-      fail error.conflict("Another console has taken over.", code: "not_live_console")
+      fail Refusal.taken_over
     }
   }
 
   if pushed.sequence is some(sent) and highest is some(accepted) and sent <= accepted {
-    fail StalePush { highest: accepted }
+    fail Refusal.stale_push(accepted)
   }
 
   if last_recall is some(loaded) and loaded != @session.recalls {
-    fail RecallNotLoaded { number: @session.recalls }
+    fail Refusal.recall_not_loaded(@session.recalls)
   }
 
   check_range(pushed.channels.value, pushed.range.value)
   @live = Live { ..pushed, sequence: pushed.sequence else highest }
 }
-
-// A new list of standing safes left this one out, and didn't release it.
-pub data SafeNotReleased { channel: Label }
 
 // Replaces the standing safes. The sender may not have seen them all, so it has to name each one
 // that it drops in `released`.
@@ -112,11 +102,11 @@ pub fn Desk.set_safes(edit self, labels: [Label], released: [Label]) {
     == (are_live
       and every label in (old @session).safes.value { labels.has(label) or released.has(label) })
 
-  claim if fails SafeNotReleased(left_out) {
+  claim if fails Refusal.safe_not_released(left_out) {
     are_live
-      and @session.safes.value.has(left_out.channel)
-      and not labels.has(left_out.channel)
-      and not released.has(left_out.channel)
+      and @session.safes.value.has(left_out)
+      and not labels.has(left_out)
+      and not released.has(left_out)
   }
 
   claim if fails { identical(self, old self) }
@@ -130,15 +120,13 @@ pub fn Desk.set_safes(edit self, labels: [Label], released: [Label]) {
   }
 
   for label in labels {
-    live = @live else fail no_live_state()
-    if not live.channels.value.has(label) {
-      fail Refusal { reason: :unknown_channel, channel: label }
-    }
+    live = @live else fail Refusal.no_live_state
+    if not live.channels.value.has(label) { fail Refusal.unknown_channel(label) }
   }
 
   (kept, let_go) = (Set.of(labels), Set.of(released))
   for channel in @session.safes.value {
-    if not kept.has(channel) and not let_go.has(channel) { fail SafeNotReleased { channel } }
+    if not kept.has(channel) and not let_go.has(channel) { fail Refusal.safe_not_released(channel) }
   }
 
   @session.safes = AsText(kept.keys())
@@ -179,8 +167,11 @@ pub fn Desk.recall(
   }
 
   // A refusal says what's really wrong.
-  claim if (old self).is_in_range() and fails Refusal(refusal) {
-    old @live is some(was)
+  spec is_displaced = old @live is some(was) and asker is some(id) and id != was.console_id
+  claim (old @live is none) == (fails Refusal.no_live_state)
+  claim is_displaced == (fails Refusal.not_live_console)
+  claim if (old self).is_in_range() and not is_displaced and old @live is some(was) and fails {
+    fails Refusal(refusal)
       and recall.is_at_fault(
         refusal,
         was.channels.value,
@@ -189,15 +180,6 @@ pub fn Desk.recall(
         wanted.resolve(was.channels.value, snapshot),
         treated_as_safe,
       )
-  }
-
-  claim if fails error.Error(failure) {
-    failure.status == 409
-      and if old @live is some(was) {
-        failure.code == "not_live_console" and asker is some(id) and id != was.console_id
-      } else {
-        failure.code == "no_live_state"
-      }
   }
 
   // The history's entry has the next number, and the live state on each side of the recall.
@@ -231,13 +213,11 @@ pub fn Desk.recall(
 
   claim if succeeds { @is_in_range() }
 
-  edit live = @live else fail no_live_state()
+  edit live = @live else fail Refusal.no_live_state
 
   // Another console would be sent this one's settings for its safe channels, and in this one's
   // range.
-  if asker is some(id) and id != live.console_id {
-    fail error.conflict("Another console is live. Push your state first.", code: "not_live_console")
-  }
+  if asker is some(id) and id != live.console_id { fail Refusal.not_live_console }
 
   scope = wanted.resolve(live.channels.value, snapshot)
   safe = recall.all_safes(own_safe, @session.safes.value)
@@ -311,11 +291,5 @@ pub fn Desk.undo(edit self, past: Past, asker: Int?) -> Applied {
 }
 
 pub fn check_range(channels: Channels, range: Range) {
-  if range.first_outside(channels) is some(channel) {
-    fail Refusal { reason: :out_of_range, channel }
-  }
-}
-
-pub fn no_live_state() -> error.Error {
-  error.conflict("No console has pushed its state yet.", code: "no_live_state")
+  if range.first_outside(channels) is some(channel) { fail Refusal.out_of_range(channel) }
 }

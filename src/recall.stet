@@ -1,6 +1,7 @@
 // What a recall does to a console's channels.
 import json { Json }
 import ./mix { Channel, Channels, Label, Range }
+import ./refusals { Refusal }
 
 pub type Group = fader | mute | gain | eq | sends
 
@@ -42,9 +43,6 @@ pub fn Wanted.resolve(self, live: Channels, snapshot: Channels) -> Scope {
   Scope { channels, groups: @groups }
 }
 
-pub type Reason = unknown_channel | not_in_snapshot | out_of_range
-pub data Refusal { reason: Reason, channel: Label }
-
 // Returns a recall's own safe channels, and then the standing safes that aren't among them.
 pub fn all_safes(own: [Label], standing: [Label]) -> List<Label> {
   claim every label: Label { result.has(label) == (own.has(label) or standing.has(label)) }
@@ -76,7 +74,7 @@ pub fn apply(
 
   // A mistyped safe channel would leave the one that was meant unprotected.
   for label in safe {
-    if not live.has(label) { fail Refusal { reason: :unknown_channel, channel: label } }
+    if not live.has(label) { fail Refusal.unknown_channel(label) }
   }
 
   var next = copy live
@@ -86,13 +84,13 @@ pub fn apply(
     }
 
     if safe.has(label) { continue }
-    current = live.get(label) else fail Refusal { reason: :unknown_channel, channel: label }
-    saved = snapshot.get(label) else fail Refusal { reason: :not_in_snapshot, channel: label }
+    current = live.get(label) else fail Refusal.unknown_channel(label)
+    saved = snapshot.get(label) else fail Refusal.not_in_snapshot(label)
     next[label] = merge(current, saved, scope.groups)
   }
 
   // The snapshot may come from a console that has a wider range.
-  if range.first_outside(next) is some(channel) { fail Refusal { reason: :out_of_range, channel } }
+  if range.first_outside(next) is some(channel) { fail Refusal.out_of_range(channel) }
 
   next
 }
@@ -190,14 +188,18 @@ pub spec fn is_at_fault(
   scope: Scope,
   safe: [Label],
 ) -> Bool {
-  label = refusal.channel
-  is_to_load = live.has(label) and scope.channels.has(label) and not safe.has(label)
-  match refusal.reason {
-    :unknown_channel => not live.has(label) and (scope.channels.has(label) or safe.has(label))
-    :not_in_snapshot => is_to_load and not snapshot.has(label)
-    :out_of_range => is_to_load
+  match refusal {
+    :unknown_channel(label) =>
+      not live.has(label) and (scope.channels.has(label) or safe.has(label))
+    :not_in_snapshot(label) => is_to_load(label, live, scope, safe) and not snapshot.has(label)
+    :out_of_range(label) => is_to_load(label, live, scope, safe)
       and snapshot.get(label) is some(saved)
       and ((scope.groups.has(:fader) and mix.is_past(saved.fader, range.fader))
         or (scope.groups.has(:gain) and mix.is_past(saved.gain, range.gain)))
+    else => false
   }
+}
+
+spec fn is_to_load(label: Label, live: Channels, scope: Scope, safe: [Label]) -> Bool {
+  live.has(label) and scope.channels.has(label) and not safe.has(label)
 }

@@ -47,10 +47,9 @@ test "an empty scope changes nothing, and a repeated name counts once" {
 }
 
 test "a mistyped channel is refused" {
-  expect apply(channels(1, 3), range, channels(2, 4), everything(), ["Mic"]) fails Refusal {
-    reason: :unknown_channel,
-    channel: "Mic",
-  }
+  expect apply(channels(1, 3), range, channels(2, 4), everything(), [
+    "Mic",
+  ]) fails Refusal.unknown_channel("Mic")
 
   expect apply(
     channels(1, 3),
@@ -58,25 +57,21 @@ test "a mistyped channel is refused" {
     channels(2, 4),
     Scope { channels: ["bnad"], groups: [:eq] },
     [],
-  ) fails Refusal { reason: :unknown_channel, channel: "bnad" }
+  ) fails Refusal.unknown_channel("bnad")
 }
 
 test "a channel that the snapshot lacks has to be safe or out of scope" {
   snapshot: Channels = Map.of_pairs([("band", channel(4)), ("gone", channel(6))])
-  expect apply(channels(1, 3), range, snapshot, everything(), []) fails Refusal {
-    reason: :not_in_snapshot,
-    channel: "mic",
-  }
+  expect apply(channels(1, 3), range, snapshot, everything(), []) fails Refusal.not_in_snapshot(
+    "mic"
+  )
 
   expect apply(channels(1, 3), range, snapshot, everything(), ["mic"]) == channels(1, 4)
 }
 
 test "a value that's out of range is refused only if it would be loaded" {
   (live, too_loud) = (channels(1, 3), channels(101, 4))
-  expect apply(live, range, too_loud, everything(), []) fails Refusal {
-    reason: :out_of_range,
-    channel: "mic",
-  }
+  expect apply(live, range, too_loud, everything(), []) fails Refusal.out_of_range("mic")
 
   expect apply(live, range, too_loud, everything(), ["mic"]) == channels(1, 4)
   expect apply(live, range, too_loud, Scope { ..everything(), groups: [:gain] }, [])["mic"].gain

@@ -27,10 +27,7 @@ pub fn add_routes(edit router: http.Router<Text>) {
 }
 
 fn apply(attempt: Attempt, edit tx: Tx, request: Request) -> Noted<db.NoNote, Int> {
-  number = store.apply_recall(edit tx, attempt, request, none) catch recall.Refusal(refusal) {
-    fail refusals.to_error(refusal)
-  }
-
+  number = store.apply_recall(edit tx, attempt, request, none)
   Noted { note: (), reply: number }
 }
 
@@ -41,8 +38,7 @@ Answer is http.Reply {
   fn respond(take self) -> http.Response {
     match self {
       :load(to_load) => http.json(201, json.encode(to_load))
-      :superseded(number) =>
-        refusals.conflict("The live state has changed since that recall.", "superseded", number)
+      :superseded(number) => refusals.to_response(:superseded(number))
     }
   }
 }
@@ -89,10 +85,7 @@ data Press { cue: CueLabel, last_recall: RecallNumber? }
 Press is Json { null_is_none = false }
 
 fn go(attempt: Attempt, edit tx: Tx, press: Press) -> Noted<db.NoNote, Fired> {
-  fired = store.go(edit tx, attempt, press.cue, press.last_recall) catch recall.Refusal(refusal) {
-    fail refusals.to_error(refusal)
-  }
-
+  fired = store.go(edit tx, attempt, press.cue, press.last_recall)
   Noted { note: (), reply: fired }
 }
 
@@ -100,10 +93,7 @@ fn go(attempt: Attempt, edit tx: Tx, press: Press) -> Noted<db.NoNote, Fired> {
 data Undo is Json { number: Int }
 
 fn undo(attempt: Attempt, edit tx: Tx, asked: Undo) -> Noted<db.NoNote, Fired> {
-  fired = store.undo(edit tx, attempt, asked.number) catch recall.Refusal(refusal) {
-    fail refusals.to_error(refusal)
-  }
-
+  fired = store.undo(edit tx, attempt, asked.number)
   Noted { note: (), reply: fired }
 }
 

@@ -6,10 +6,7 @@ import server/db { Tx }
 import server/http
 import server/verbs { Verbs }
 import ./access { Operator }
-import ./desk
 import ./mix { Label }
-import ./recall
-import ./refusals
 import ./store
 
 pub fn add_routes(edit router: http.Router<Text>) {
@@ -22,13 +19,7 @@ pub fn add_routes(edit router: http.Router<Text>) {
 data NewSafes is Json { channels: List<Label>, release: List<Label> = [] }
 
 fn replace_all(operator: Operator, edit tx: Tx, sent: NewSafes) {
-  store.set_safes(edit tx, operator, sent.channels, sent.release) catch failure {
-    match failure {
-      recall.Refusal(refusal) => fail refusals.to_error(refusal)
-      desk.SafeNotReleased(left_out) => fail refusals.safe_not_released(left_out.channel)
-      error.Error(other) => fail other
-    }
-  }
+  store.set_safes(edit tx, operator, sent.channels, sent.release)
 }
 
 data Safes is Json, Row { channels: AsText<List<Label>> }

@@ -1,10 +1,10 @@
 // The ways that a scene's snapshot is saved and recalled. store.stet loads and saves it.
-import error
 import json { AsText, Json }
 import sql { Row }
 import ./desk { Applied, Desk }
 import ./mix { Channels, Range }
-import ./recall { Labels, Refusal, Wanted }
+import ./recall { Labels, Wanted }
+import ./refusals { Refusal }
 import ./sessions { Name }
 
 pub data Snapshot is Json, Row { saved_at: Moment, channels: AsText<Channels> }
@@ -17,10 +17,9 @@ pub data Scene { desk: Desk = Desk {}, snapshot: Snapshot? = none }
 pub fn Scene.push_snapshot(edit self, pushed: Snapshot, range: Range) {
   claim succeeds == mix.is_within(pushed.channels.value, range)
   claim identical(self, if succeeds { Scene { ..old self, snapshot: pushed } } else { old self })
-  claim if fails Refusal(refusal) {
-    refusal.reason is :out_of_range
-      and mix.is_outside(pushed.channels.value, refusal.channel, range)
-  }
+  claim fails
+    == (fails Refusal.out_of_range(channel)
+      and mix.is_outside(pushed.channels.value, channel, range))
 
   desk.check_range(pushed.channels.value, range)
   @snapshot = pushed
@@ -34,10 +33,10 @@ pub fn Scene.capture(edit self, saved_at: Moment) {
       snapshot: Snapshot { saved_at, channels: live.channels },
     })
   } else {
-    fails error.Error(failure) and failure.code == "no_live_state" and identical(self, old self)
+    fails Refusal.no_live_state and identical(self, old self)
   }
 
-  live = @desk.live else fail desk.no_live_state()
+  live = @desk.live else fail Refusal.no_live_state
   @snapshot = Snapshot { saved_at, channels: live.channels }
 }
 
@@ -47,7 +46,7 @@ pub data Request is Json { scene: Name, scope: Wanted, safe: Labels }
 // Recalls the snapshot, as `Desk.recall` describes.
 pub fn Scene.recall(edit self, request: Request, asker: Int?) -> Applied {
   claim identical(@snapshot, old @snapshot)
-  claim (fails error.Error(failure) and failure.code == "unknown_scene") == (old @snapshot is none)
+  claim (fails Refusal.unknown_scene) == (old @snapshot is none)
   claim fails == (old @snapshot is none or Desk.recall failed)
   claim if fails { identical(self, old self) }
   claim before Desk.recall(_, channels, wanted, safe, by) {
@@ -70,7 +69,6 @@ pub fn Scene.recall(edit self, request: Request, asker: Int?) -> Applied {
       )
   }
 
-  snapshot =
-    @snapshot else fail error.new(422, "That scene has no snapshot.", code: "unknown_scene")
+  snapshot = @snapshot else fail Refusal.unknown_scene
   @desk.recall(snapshot.channels.value, request.scope, request.safe, asker)
 }

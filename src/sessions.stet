@@ -1,5 +1,4 @@
 // A show's mixing session, and the crew of engineers who share it.
-import error
 import json { Json }
 import sql { Row }
 import server/db { Page, Tx }
@@ -9,6 +8,7 @@ import server/row
 import server/row_ids { Id }
 import server/verbs { Verbs }
 import ./access { Engineer, Sessions }
+import ./refusals
 
 pub fn add_routes(edit router: http.Router<Text>) {
   router.change("POST /sessions", add_session)
@@ -48,14 +48,14 @@ fn list_crew(engineer: Engineer, edit tx: Tx, paging: Paging) -> Page<CrewMember
 
 fn add_to_crew(engineer: Engineer, edit tx: Tx, new: Named) {
   if not access.add_to_crew(edit tx, engineer, new.name) {
-    fail error.conflict("No engineer has that name.", code: "unknown_engineer")
+    fail refusals.to_error(:unknown_engineer)
   }
 }
 
 // Admitting an Engineer locks the session, so the last two can't both leave at once.
 fn remove_from_crew(engineer: Engineer, edit tx: Tx, id: Str) {
   if tx.one<Text>("select id from {access.crew(engineer)} crew where id <> {id} limit 1") is none {
-    fail error.conflict("A session needs at least one engineer.", code: "last_engineer")
+    fail refusals.to_error(:last_engineer)
   }
 
   access.remove_from_crew(edit tx, engineer, id)

@@ -7,8 +7,6 @@ import server/http { WithSlashes }
 import server/verbs { Verbs }
 import ./access { Device, Operator }
 import ./mix { FullState }
-import ./recall
-import ./refusals
 import ./scenes { Snapshot }
 import ./sessions { Name, Paging }
 import ./store
@@ -33,14 +31,7 @@ fn name_of(scene: WithSlashes) -> Name {
 data Push is Json { channels: FullState }
 
 fn push(device: Device, edit tx: Tx, scene: WithSlashes, sent: Push) {
-  store.push_snapshot(
-    edit tx,
-    device,
-    name_of(scene),
-    sent.channels,
-  ) catch recall.Refusal(refusal) {
-    fail refusals.to_error(refusal)
-  }
+  store.push_snapshot(edit tx, device, name_of(scene), sent.channels)
 }
 
 fn capture(operator: Operator, edit tx: Tx, scene: WithSlashes) {

@@ -8,8 +8,6 @@ import server/verbs { Verbs }
 import ./access { Device, Operator }
 import ./desk { RecallNumber }
 import ./mix { Channels, FullState, Range }
-import ./recall
-import ./refusals
 import ./store
 
 pub fn add_routes(edit router: http.Router<Text>) {
@@ -23,14 +21,7 @@ data Push { channels: FullState, last_recall: RecallNumber?, sequence: Sequence?
 Push is Json { null_is_none = false }
 
 fn push(device: Device, edit tx: Tx, sent: Push) {
-  store.push_state(edit tx, device, sent.channels, sent.last_recall, sent.sequence) catch failure {
-    match failure {
-      recall.Refusal(refusal) => fail refusals.to_error(refusal)
-      desk.StalePush(late) => fail refusals.stale_push(late.highest)
-      desk.RecallNotLoaded(missed) => fail refusals.recall_not_loaded(missed.number)
-      error.Error(other) => fail other
-    }
-  }
+  store.push_state(edit tx, device, sent.channels, sent.last_recall, sent.sequence)
 }
 
 pub data Current is Json, Row {

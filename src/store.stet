@@ -11,7 +11,7 @@ import ./access { Attempt, ConsoleRow, Device, Operator }
 import ./desk { Applied, CueLabel, Desk, Live, Past, Session }
 import ./mix { Channels, Label }
 import ./recall
-import ./refusals
+import ./refusals { Refusal }
 import ./running_order { Cue }
 import ./scenes { Request, Scene, Snapshot }
 
@@ -33,10 +33,10 @@ fn snapshot_tables(edit snapshot: Snapshot?, edit tables: db_group.Tables) {
 // added later. `caller` is the console that asked for the change, or none if an engineer did, and
 // `released` has the channels that they said needn't stay safe. `change` is handed both, since
 // the prover can't tell that a value which it captures is the same one.
-fn keep_rules<T: Owned, E>(
+fn keep_rules<T: Owned>(
   edit scene: Scene,
   caller: ConsoleRow?,
-  change: pure fn(edit Scene, ConsoleRow?, [Label]) -> T fails E | error.Error,
+  change: pure fn(edit Scene, ConsoleRow?, [Label]) -> T fails Refusal | error.Error,
   released: [Label],
 ) -> T {
   claim if succeeds and (old scene).desk.is_in_range() { scene.desk.is_in_range() }
@@ -103,11 +103,11 @@ spec fn is_numbered(before: Desk, after: Desk, caller: ConsoleRow?) -> Bool {
 }
 
 // With no `name`, no snapshot is loaded, and none can be saved.
-fn update_scene<T: Owned, E>(
+fn update_scene<T: Owned>(
   edit tx: Tx,
   operator: Operator,
   name: Str?,
-  change: pure fn(edit Scene, ConsoleRow?, [Label]) -> T fails E | error.Error,
+  change: pure fn(edit Scene, ConsoleRow?, [Label]) -> T fails Refusal | error.Error,
   released: [Label] = [],
 ) -> T {
   // The rules are told who really asked, and the snapshot is the one that was named.
@@ -133,7 +133,9 @@ fn update_scene<T: Owned, E>(
       }
     },
     scene => keep_rules(edit scene, caller, change, released),
-  )
+  ) catch Refusal(refusal) {
+    fail refusals.to_error(refusal)
+  }
 
   outcome
 }
@@ -224,7 +226,7 @@ pub fn remove_snapshot(edit tx: Tx, operator: Operator, name: Str) {
     "select label from {access.cues(operator)} where scene = {name} order by position limit 1"
   )
 
-  if first_use is some(label) { fail refusals.scene_in_use(label) }
+  if first_use is some(label) { fail refusals.to_error(:scene_in_use(label)) }
   update_scene(edit tx, operator, name, (scene, _, _) => { _ = error.found(scene.snapshot.take()) })
 }
 
@@ -254,13 +256,13 @@ pub fn set_cues(edit tx: Tx, operator: Operator, cues: [Cue]) {
   _ = lock_session(edit tx, operator)
   saved = saved_channels(edit tx, operator, cues)
   if cues.first_where(cue => not saved.has(cue.scene)) is some(cue) {
-    fail refusals.unknown_scene(cue.label)
+    fail refusals.to_error(:unknown_scene_in_cue(cue.label))
   }
 
   update_scene(edit tx, operator, none, (scene, _, _) => {
     for cue in cues {
       if cue.unknown_channel(scene.desk.live, saved[cue.scene]) is some(channel) {
-        fail refusals.unknown_channel(cue.label, channel)
+        fail Refusal.unknown_channel_in_cue(cue.label, channel)
       }
     }
 
@@ -283,7 +285,7 @@ pub fn set_standby(edit tx: Tx, operator: Operator, label: CueLabel?) {
   if label is some(named)
       and tx.one<Int>("select position from {access.cues(operator)} where label = {named}")
         is none {
-    fail error.new(422, "The running order has no such cue.", code: "unknown_cue")
+    fail refusals.to_error(:unknown_cue)
   }
 
   update_scene(edit tx, operator, none, (scene, _, _) => scene.desk.session.standby = label)
@@ -330,11 +332,11 @@ pub fn go(edit tx: Tx, attempt: Attempt, label: CueLabel, last_recall: Int?) -> 
 
   session = lock_session(edit tx, attempt.operator)
   if session.standby != label {
-    fail refusals.not_on_standby(session.standby.map(on => Text(on)))
+    fail refusals.to_error(:not_on_standby(session.standby.map(on => Text(on))))
   }
 
   if last_recall is some(loaded) and loaded != session.recalls {
-    fail refusals.recall_not_loaded(session.recalls)
+    fail refusals.to_error(:recall_not_loaded(session.recalls))
   }
 
   Placed { cue, next } = find_cue(edit tx, attempt.operator, label)
@@ -467,13 +469,11 @@ pub fn undo(edit tx: Tx, attempt: Attempt, number: Int) -> Fired {
   operator = attempt.operator
   session = lock_session(edit tx, operator)
   if session.recalls == 0 or number != session.recalls {
-    fail refusals.not_last_recall(session.recalls)
+    fail refusals.to_error(:not_last_recall(session.recalls))
   }
 
   past = find_recall(edit tx, operator, number)
-  if past.undoes is not none {
-    fail error.conflict("An undo can't be undone.", code: "is_undo")
-  }
+  if past.undoes is not none { fail refusals.to_error(:is_undo) }
 
   (applied, standby) = update_scene(edit tx, operator, none, (scene, caller, _) => {
     // What it keeps is the live state and the standby as they were loaded.

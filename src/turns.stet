@@ -1,9 +1,9 @@
 // A session's writes take turns under a lock in the database, and each holds a connection while it
 // waits there. So all but a few wait here instead, or one show could hold every connection.
-import error
 import server/http { Arrived, OrderSteps, Response }
 import server/slots
 import ./access
+import ./refusals
 
 pub data BySession {}
 
@@ -19,7 +19,7 @@ pub BySession is http.Order<Text> {
 
     // One write works while the next gets ready. The wait ends before the request's 30 s do.
     slots.run_when_free(session, () => 2, 25s, () => arrived.run(steps, route))
-      else fail error.with_retry_after(error.unavailable("The session is busy.", code: "busy"), 1s)
+      else fail refusals.to_error(:busy)
   }
 }
 
