@@ -27,9 +27,11 @@ import ./state
 import ./store
 import ./turns
 
-// Only these write the app's tables. The rules of `update_scene` would be no use if another wrote
+// Only these write the app's tables. The claims in rules.stet would be no use if another wrote
 // the live state or a snapshot, so check that before you add one.
 claim never uses Db.write except [
+  store.update_desk,
+  store.update_safes,
   store.update_scene,
   store.lock_session,
   store.replace_cues,

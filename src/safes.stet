@@ -19,7 +19,7 @@ pub fn add_routes(edit router: http.Router<Text>) {
 data NewSafes is Json { channels: List<Label>, release: List<Label> = [] }
 
 fn replace_all(operator: Operator, edit tx: Tx, sent: NewSafes) {
-  store.set_safes(edit tx, operator, sent.channels, sent.release)
+  store.update_safes(edit tx, operator, sent.channels, sent.release)
 }
 
 data Safes is Json, Row { channels: AsText<List<Label>> }

@@ -12,6 +12,7 @@ import ./desk { Applied, CueLabel, Desk, Live, Past, Session }
 import ./mix { Channels, Label }
 import ./recall
 import ./refusals { Refusal }
+import ./rules
 import ./running_order { Cue }
 import ./scenes { Request, Scene, Snapshot }
 
@@ -29,110 +30,38 @@ fn snapshot_tables(edit snapshot: Snapshot?, edit tables: db_group.Tables) {
   tables.row("snapshot (session_id, scene)", edit snapshot)
 }
 
-// Every change is made through this, so its claims are proved for each one, including any that's
-// added later. `caller` is the console that asked for the change, or none if an engineer did, and
-// `released` has the channels that they said needn't stay safe. `change` is handed both, since
-// the prover can't tell that a value which it captures is the same one.
-fn keep_rules<T: Owned>(
-  edit scene: Scene,
-  caller: ConsoleRow?,
-  change: pure fn(edit Scene, ConsoleRow?, [Label]) -> T fails Refusal | error.Error,
-  released: [Label],
-) -> T {
-  claim if succeeds and (old scene).desk.is_in_range() { scene.desk.is_in_range() }
-
-  // A channel stays a standing safe until someone releases it by name.
-  claim if succeeds {
-    every label in (old scene).desk.session.safes.value {
-      scene.desk.session.safes.value.has(label) or released.has(label)
-    }
-  }
-
-  // The live state only changes by the caller's own push, or by a recall that takes the next
-  // number.
-  claim if succeeds {
-    (identical(scene.desk.live, old scene.desk.live)
-        and scene.desk.session.recalls == old scene.desk.session.recalls)
-      or is_push(old scene.desk, scene.desk, caller)
-      or is_numbered(old scene.desk, scene.desk, caller)
-  }
-
-  // While a console stays live, its highest sequence is never lowered or forgotten.
-  claim if succeeds and old scene.desk.live is some(was) and was.sequence is some(highest) {
-    scene.desk.live is some(live)
-      and (live.console_id != was.console_id or (live.sequence is some(now) and now >= highest))
-  }
-
-  // A new snapshot is a copy of the live state, or is in the range of the console that pushed it.
-  claim if succeeds and scene.snapshot is some(saved) {
-    identical(scene.snapshot, old scene.snapshot)
-      or (old scene.desk.live is some(live) and identical(saved.channels, live.channels))
-      or (caller is some(console) and mix.is_within(saved.channels.value, console.range.value))
-  }
-
-  // So a recall can't rewrite the snapshot that it's judged by, and saving one can't move a fader.
-  claim if succeeds {
-    identical(scene.desk, old scene.desk) or identical(scene.snapshot, old scene.snapshot)
-  }
-
-  // A new table won't compile until it's listed here. Decide what its rules are then.
-  Scene { desk: Desk { session: _, live: _ }, snapshot: _ } = scene
-  change(edit scene, caller, released)
-}
-
-// The caller is now the live console, with the range that was declared for it.
-spec fn is_push(before: Desk, after: Desk, caller: ConsoleRow?) -> Bool {
-  after.session == before.session
-    and caller is some(console)
-    and after.live is some(live)
-    and live.console_id == console.id
-    and live.range == console.range
-}
-
-// The count is up by one, the same console is live, and the standing safes are as they were. No
-// other console asked for it.
-spec fn is_numbered(before: Desk, after: Desk, caller: ConsoleRow?) -> Bool {
-  after.session.recalls == before.session.recalls + 1
-    and before.live is some(was)
-    and after.live is some(live)
-    and live.console_id == was.console_id
-    and live.range == was.range
-    and after.session.safes == before.session.safes
-    and recall.keeps_safe(was.channels.value, live.channels.value, before.session.safes.value)
-    and if caller is some(console) { console.id == was.console_id } else { true }
-}
-
-// With no `name`, no snapshot is loaded, and none can be saved.
-fn update_scene<T: Owned>(
+// `change` is handed the console that asked for it, or none if an engineer did.
+pub fn update_desk<T: Owned>(
   edit tx: Tx,
   operator: Operator,
-  name: Str?,
-  change: pure fn(edit Scene, ConsoleRow?, [Label]) -> T fails Refusal | error.Error,
-  released: [Label] = [],
+  change: pure fn(edit Desk, ConsoleRow?) -> T fails Refusal | error.Error,
 ) -> T {
-  // The rules are told who really asked, and the snapshot is the one that was named.
-  claim before keep_rules<T>(_, by, _) {
-    match operator.who {
-      :console(console) => by == console
-      :engineer(_) => by is none
-    }
-  }
+  claim before rules.change_desk<T>(_, caller, _) { is_caller(caller, operator) }
 
-  claim before access.snapshot_key(_, loaded) { name == loaded }
-
-  caller: ConsoleRow? = if operator.who is :console(console) { console } else { none }
-  desk_key = access.desk_key(operator)
-  snapshot_key = name.map(scene => access.snapshot_key(operator, scene))
-  (outcome, _) = db_group.update_several(
+  with_desk(
     edit tx,
-    Scene {},
-    (scene, groups) => {
-      groups.add(desk_key, edit scene.desk, desk_tables, Desk.is_in_range)
-      if snapshot_key is some(key) {
-        groups.add(key, edit scene.snapshot, snapshot_tables, _ => true)
-      }
-    },
-    scene => keep_rules(edit scene, caller, change, released),
+    operator,
+    loaded => rules.change_desk(edit loaded, console_of(operator), change),
+  )
+}
+
+pub fn update_safes(edit tx: Tx, operator: Operator, labels: [Label], released: [Label]) {
+  with_desk(edit tx, operator, loaded => rules.change_safes(edit loaded, labels, released))
+}
+
+fn with_desk<T: Owned>(
+  edit tx: Tx,
+  operator: Operator,
+  change: pure fn(edit Desk) -> T fails Refusal | error.Error,
+) -> T {
+  key = access.desk_key(operator)
+  (outcome, _) = db_group.update(
+    edit tx,
+    key,
+    Desk {},
+    desk_tables,
+    Desk.is_in_range,
+    change,
   ) catch Refusal(refusal) {
     fail refusals.to_error(refusal)
   }
@@ -140,7 +69,45 @@ fn update_scene<T: Owned>(
   outcome
 }
 
-// Takes the lock that `update_scene` does, so that what's read next stays true until the commit.
+// Like `update_desk`, with the snapshot of the scene that has this name.
+pub fn update_scene<T: Owned>(
+  edit tx: Tx,
+  operator: Operator,
+  name: Str,
+  change: pure fn(edit Scene, ConsoleRow?) -> T fails Refusal | error.Error,
+) -> T {
+  claim before rules.change_scene<T>(_, caller, _) { is_caller(caller, operator) }
+  claim before access.snapshot_key(_, loaded) { name == loaded }
+
+  (desk_key, snapshot_key) = (access.desk_key(operator), access.snapshot_key(operator, name))
+  (outcome, _) = db_group.update_several(
+    edit tx,
+    Scene {},
+    (scene, groups) => {
+      groups.add(desk_key, edit scene.desk, desk_tables, Desk.is_in_range)
+      groups.add(snapshot_key, edit scene.snapshot, snapshot_tables, _ => true)
+    },
+    scene => rules.change_scene(edit scene, console_of(operator), change),
+  ) catch Refusal(refusal) {
+    fail refusals.to_error(refusal)
+  }
+
+  outcome
+}
+
+fn console_of(operator: Operator) -> ConsoleRow? {
+  if operator.who is :console(console) { console } else { none }
+}
+
+// The rules are told who really asked.
+spec fn is_caller(caller: ConsoleRow?, operator: Operator) -> Bool {
+  match operator.who {
+    :console(console) => caller == console
+    :engineer(_) => caller is none
+  }
+}
+
+// Takes the lock that an update does, so that what's read next stays true until the commit.
 fn lock_session(edit tx: Tx, operator: Operator) -> Session {
   key = access.desk_key(operator)
   (_, session) = db_group.update(edit tx, key, Session {}, session_tables, _ => true, _ => ())
@@ -155,28 +122,28 @@ pub fn push_state(
   sequence: Int?,
 ) {
   claim if succeeds {
-    any keep_rules<()>(saved, _, _) returned _ {
-      saved.desk.live is some(live) and identical(live.channels.value, channels)
+    any rules.change_desk<()>(saved, _, _) returned _ {
+      saved.live is some(live) and identical(live.channels.value, channels)
     }
   }
 
   // It never overwrites a recall that's later than the one that the console has loaded.
-  claim if succeeds and last_recall is some(loaded) {
-    any keep_rules<()>(saved, _, _) returned _ { saved.desk.session.recalls <= loaded }
+  claim if succeeds and last_recall is some(number) {
+    any rules.change_desk<()>(saved, _, _) returned _ { saved.session.recalls <= number }
   }
 
-  update_scene(edit tx, device.operator, none, (scene, caller, _) => {
+  update_desk(edit tx, device.operator, (loaded, caller) => {
     // One that says what it has loaded never takes the show from another console.
-    claim if last_recall is not none and old scene.desk.live is some(was) {
-      scene.desk.live is some(live) and live.console_id == was.console_id
+    claim if last_recall is not none and old loaded.live is some(was) {
+      loaded.live is some(live) and live.console_id == was.console_id
     }
 
     // One that has a sequence becomes the highest, and never overwrites a later push of its
     // console.
     claim if succeeds and sequence is some(sent) {
-      scene.desk.live is some(live)
+      loaded.live is some(live)
         and live.sequence == sent
-        and if old scene.desk.live is some(was) and was.sequence is some(highest) {
+        and if old loaded.live is some(was) and was.sequence is some(highest) {
           was.console_id != live.console_id or sent > highest
         } else {
           true
@@ -191,20 +158,20 @@ pub fn push_state(
       sequence,
     }
 
-    scene.desk.push(pushed, last_recall)
+    loaded.push(pushed, last_recall)
   })
 }
 
 pub fn push_snapshot(edit tx: Tx, device: Device, name: Str, channels: Channels) {
   claim before update_scene(_, _, changed, _) { changed == name }
   claim if succeeds {
-    any keep_rules<()>(saved, _, _) returned _ {
+    any rules.change_scene<()>(saved, _, _) returned _ {
       saved.snapshot is some(snapshot) and identical(snapshot.channels.value, channels)
     }
   }
 
   pushed = Snapshot { saved_at: Clock.now(), channels: AsText(channels) }
-  update_scene(edit tx, device.operator, name, (scene, caller, _) => {
+  update_scene(edit tx, device.operator, name, (scene, caller) => {
     console = caller else fail error.forbidden()
     scene.push_snapshot(pushed, console.range.value)
   })
@@ -215,7 +182,7 @@ pub fn capture_snapshot(edit tx: Tx, operator: Operator, name: Str) {
   claim before update_scene(_, _, changed, _) { changed == name }
 
   saved_at = Clock.now()
-  update_scene(edit tx, operator, name, (scene, _, _) => scene.capture(saved_at))
+  update_scene(edit tx, operator, name, (scene, _) => scene.capture(saved_at))
 }
 
 pub fn remove_snapshot(edit tx: Tx, operator: Operator, name: Str) {
@@ -227,17 +194,7 @@ pub fn remove_snapshot(edit tx: Tx, operator: Operator, name: Str) {
   )
 
   if first_use is some(label) { fail refusals.to_error(:scene_in_use(label)) }
-  update_scene(edit tx, operator, name, (scene, _, _) => { _ = error.found(scene.snapshot.take()) })
-}
-
-pub fn set_safes(edit tx: Tx, operator: Operator, labels: [Label], released: [Label]) {
-  update_scene(
-    edit tx,
-    operator,
-    none,
-    (scene, _, named) => scene.desk.set_safes(labels, named),
-    released,
-  )
+  update_scene(edit tx, operator, name, (scene, _) => { _ = error.found(scene.snapshot.take()) })
 }
 
 data Lineup is Row { scene: Text, labels: List<Label> }
@@ -259,14 +216,14 @@ pub fn set_cues(edit tx: Tx, operator: Operator, cues: [Cue]) {
     fail refusals.to_error(:unknown_scene_in_cue(cue.label))
   }
 
-  update_scene(edit tx, operator, none, (scene, _, _) => {
+  update_desk(edit tx, operator, (loaded, _) => {
     for cue in cues {
-      if cue.unknown_channel(scene.desk.live, saved[cue.scene]) is some(channel) {
+      if cue.unknown_channel(loaded.live, saved[cue.scene]) is some(channel) {
         fail Refusal.unknown_channel_in_cue(cue.label, channel)
       }
     }
 
-    running_order.keep_standby_within(edit scene.desk.session, cues)
+    running_order.keep_standby_within(edit loaded.session, cues)
   })
 
   replace_cues(edit tx, operator, cues)
@@ -288,7 +245,7 @@ pub fn set_standby(edit tx: Tx, operator: Operator, label: CueLabel?) {
     fail refusals.to_error(:unknown_cue)
   }
 
-  update_scene(edit tx, operator, none, (scene, _, _) => scene.desk.session.standby = label)
+  update_desk(edit tx, operator, (loaded, _) => loaded.session.standby = label)
 }
 
 // A cue, and the label of the one after it.
@@ -377,12 +334,14 @@ pub fn apply_recall(edit tx: Tx, attempt: Attempt, request: Request, step: Step?
 
   // It agrees with the rows that were handed back to be saved, and it keeps a recall's rules.
   claim before add_to_history(_, _, entry) {
-    any keep_rules<Applied>(saved, _, _) returned _ { is_recall_in(saved, entry.applied, request) }
+    any rules.change_scene<Applied>(saved, _, _) returned _ {
+      is_recall_in(saved, entry.applied, request)
+    }
   }
 
   // The same change moves the standby for a GO.
   claim before add_to_history(_, _, _) {
-    any keep_rules<Applied>(saved, _, _) returned _ {
+    any rules.change_scene<Applied>(saved, _, _) returned _ {
       if step is some(taken) { saved.desk.session.standby == taken.next }
     }
   }
@@ -397,7 +356,7 @@ pub fn apply_recall(edit tx: Tx, attempt: Attempt, request: Request, step: Step?
   }
 
   operator = attempt.operator
-  applied = update_scene(edit tx, operator, request.scene, (scene, caller, _) => {
+  applied = update_scene(edit tx, operator, request.scene, (scene, caller) => {
     // A safe channel's "before" is the live state as it was loaded.
     claim if succeeds {
       old scene.desk.live is some(was) and identical(result.before, was.channels)
@@ -437,7 +396,7 @@ pub fn undo(edit tx: Tx, attempt: Attempt, number: Int) -> Fired {
     last find_recall returned past and identical(taken_back, past) and past.undoes is none
   }
 
-  claim update_scene.calls.size <= 1 and add_to_history.calls.size <= 1
+  claim update_desk.calls.size <= 1 and add_to_history.calls.size <= 1
 
   // The history's entry names that recall, and agrees with the rows that were handed back to be
   // saved.
@@ -453,16 +412,16 @@ pub fn undo(edit tx: Tx, attempt: Attempt, number: Int) -> Fired {
 
   claim before add_to_history(_, _, entry) {
     last find_recall returned past
-      and any keep_rules<(Applied, CueLabel?)>(saved, _, _) returned _ {
-        is_undo_in(saved.desk, entry.applied, past)
+      and any rules.change_desk<(Applied, CueLabel?)>(saved, _, _) returned _ {
+        is_undo_in(saved, entry.applied, past)
       }
   }
 
   // The caller is told that entry's number, and the standby that was saved with it.
   claim if succeeds {
     (any add_to_history(_, _, entry) returned _ { entry.applied.number == result.number })
-      and any keep_rules<(Applied, CueLabel?)>(saved, _, _) returned _ {
-        saved.desk.session.standby == result.standby
+      and any rules.change_desk<(Applied, CueLabel?)>(saved, _, _) returned _ {
+        saved.session.standby == result.standby
       }
   }
 
@@ -475,16 +434,16 @@ pub fn undo(edit tx: Tx, attempt: Attempt, number: Int) -> Fired {
   past = find_recall(edit tx, operator, number)
   if past.undoes is not none { fail refusals.to_error(:is_undo) }
 
-  (applied, standby) = update_scene(edit tx, operator, none, (scene, caller, _) => {
+  (applied, standby) = update_desk(edit tx, operator, (loaded, caller) => {
     // What it keeps is the live state and the standby as they were loaded.
     claim if succeeds {
-      old scene.desk.live is some(was)
+      old loaded.live is some(was)
         and identical(result.0.before, was.channels)
-        and (past.listed_cue is not none or result.1 == old scene.desk.session.standby)
+        and (past.listed_cue is not none or result.1 == old loaded.session.standby)
     }
 
-    undone = scene.desk.undo(past, caller?.id)
-    (undone, scene.desk.session.standby)
+    undone = loaded.undo(past, caller?.id)
+    (undone, loaded.session.standby)
   })
 
   fired = Fired { number: applied.number, standby }
