@@ -34,7 +34,7 @@ claim never uses Db.write except [
   store.update_safes,
   store.update_scene,
   store.lock_session,
-  store.replace_cues,
+  cues.replace_rows,
   store.add_to_history,
   sessions.add_session,
   access.add_to_crew,

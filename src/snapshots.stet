@@ -1,12 +1,15 @@
 // The routes for a session's snapshots. A scene has one, and saving it again replaces that.
 import error
-import json { Json }
+import json { AsText, Json }
 import sql { Row }
 import server/db { Page, Tx }
 import server/http { WithSlashes }
 import server/verbs { Verbs }
 import ./access { Device, Operator }
+import ./cues
 import ./mix { FullState }
+import ./refusals
+import ./rules
 import ./scenes { Snapshot }
 import ./sessions { Name, Paging }
 import ./store
@@ -31,15 +34,41 @@ fn name_of(scene: WithSlashes) -> Name {
 data Push is Json { channels: FullState }
 
 fn push(device: Device, edit tx: Tx, scene: WithSlashes, sent: Push) {
-  store.push_snapshot(edit tx, device, name_of(scene), sent.channels)
+  claim before store.update_scene(_, _, changed, _) { changed == scene.text }
+  claim if succeeds {
+    any rules.change_scene<()>(saved, _, _) returned _ {
+      saved.snapshot is some(snapshot) and identical(snapshot.channels.value, sent.channels)
+    }
+  }
+
+  name = name_of(scene)
+  pushed = Snapshot { saved_at: Clock.now(), channels: AsText(sent.channels) }
+  store.update_scene(edit tx, device.operator, name, (loaded, caller) => {
+    console = caller else fail error.forbidden()
+    loaded.push_snapshot(pushed, console.range.value)
+  })
 }
 
+// Saves the live state as a scene's snapshot.
 fn capture(operator: Operator, edit tx: Tx, scene: WithSlashes) {
-  store.capture_snapshot(edit tx, operator, name_of(scene))
+  claim before store.update_scene(_, _, changed, _) { changed == scene.text }
+
+  (name, saved_at) = (name_of(scene), Clock.now())
+  store.update_scene(edit tx, operator, name, (loaded, _) => loaded.capture(saved_at))
 }
 
 fn remove(operator: Operator, edit tx: Tx, scene: WithSlashes) {
-  store.remove_snapshot(edit tx, operator, name_of(scene))
+  claim before store.update_scene(_, _, changed, _) { changed == scene.text }
+
+  name = name_of(scene)
+  _ = store.lock_session(edit tx, operator)
+  if cues.first_to_use(edit tx, operator, name) is some(label) {
+    fail refusals.to_error(:scene_in_use(label))
+  }
+
+  store.update_scene(edit tx, operator, name, (loaded, _) => {
+    _ = error.found(loaded.snapshot.take())
+  })
 }
 
 data Listed is Json, Row { scene: Text, saved_at: Moment }

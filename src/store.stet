@@ -8,6 +8,7 @@ import server/db { Tx }
 import server/db_group
 import server/row
 import ./access { Attempt, ConsoleRow, Device, Operator }
+import ./cues
 import ./desk { Applied, CueLabel, Desk, Live, Past, Session }
 import ./mix { Channels, Label }
 import ./recall
@@ -108,155 +109,10 @@ spec fn is_caller(caller: ConsoleRow?, operator: Operator) -> Bool {
 }
 
 // Takes the lock that an update does, so that what's read next stays true until the commit.
-fn lock_session(edit tx: Tx, operator: Operator) -> Session {
+pub fn lock_session(edit tx: Tx, operator: Operator) -> Session {
   key = access.desk_key(operator)
   (_, session) = db_group.update(edit tx, key, Session {}, session_tables, _ => true, _ => ())
   session
-}
-
-pub fn push_state(
-  edit tx: Tx,
-  device: Device,
-  channels: Channels,
-  last_recall: Int?,
-  sequence: Int?,
-) {
-  claim if succeeds {
-    any rules.change_desk<()>(saved, _, _) returned _ {
-      saved.live is some(live) and identical(live.channels.value, channels)
-    }
-  }
-
-  // It never overwrites a recall that's later than the one that the console has loaded.
-  claim if succeeds and last_recall is some(number) {
-    any rules.change_desk<()>(saved, _, _) returned _ { saved.session.recalls <= number }
-  }
-
-  update_desk(edit tx, device.operator, (loaded, caller) => {
-    // One that says what it has loaded never takes the show from another console.
-    claim if last_recall is not none and old loaded.live is some(was) {
-      loaded.live is some(live) and live.console_id == was.console_id
-    }
-
-    // One that has a sequence becomes the highest, and never overwrites a later push of its
-    // console.
-    claim if succeeds and sequence is some(sent) {
-      loaded.live is some(live)
-        and live.sequence == sent
-        and if old loaded.live is some(was) and was.sequence is some(highest) {
-          was.console_id != live.console_id or sent > highest
-        } else {
-          true
-        }
-    }
-
-    console = caller else fail error.forbidden()
-    pushed = Live {
-      console_id: console.id,
-      range: console.range,
-      channels: AsText(channels),
-      sequence,
-    }
-
-    loaded.push(pushed, last_recall)
-  })
-}
-
-pub fn push_snapshot(edit tx: Tx, device: Device, name: Str, channels: Channels) {
-  claim before update_scene(_, _, changed, _) { changed == name }
-  claim if succeeds {
-    any rules.change_scene<()>(saved, _, _) returned _ {
-      saved.snapshot is some(snapshot) and identical(snapshot.channels.value, channels)
-    }
-  }
-
-  pushed = Snapshot { saved_at: Clock.now(), channels: AsText(channels) }
-  update_scene(edit tx, device.operator, name, (scene, caller) => {
-    console = caller else fail error.forbidden()
-    scene.push_snapshot(pushed, console.range.value)
-  })
-}
-
-// Saves the live state as a scene's snapshot.
-pub fn capture_snapshot(edit tx: Tx, operator: Operator, name: Str) {
-  claim before update_scene(_, _, changed, _) { changed == name }
-
-  saved_at = Clock.now()
-  update_scene(edit tx, operator, name, (scene, _) => scene.capture(saved_at))
-}
-
-pub fn remove_snapshot(edit tx: Tx, operator: Operator, name: Str) {
-  claim before update_scene(_, _, changed, _) { changed == name }
-
-  _ = lock_session(edit tx, operator)
-  first_use = tx.one<Text>(
-    "select label from {access.cues(operator)} where scene = {name} order by position limit 1"
-  )
-
-  if first_use is some(label) { fail refusals.to_error(:scene_in_use(label)) }
-  update_scene(edit tx, operator, name, (scene, _) => { _ = error.found(scene.snapshot.take()) })
-}
-
-data Lineup is Row { scene: Text, labels: List<Label> }
-
-// Returns the names of the channels in each of these cues' snapshots, by scene.
-fn saved_channels(edit tx: Tx, operator: Operator, cues: [Cue]) -> Map<Text, Set<Label>> {
-  named = cues.map(cue => Text(cue.scene))
-  lineups = tx.all<Lineup>(
-    "select scene, labels from {access.snapshots(operator)} where scene = any({named})"
-  )
-  Map.of(lineups, lineup => (copy lineup.scene, Set.of(lineup.labels)))
-}
-
-// Replaces the running order.
-pub fn set_cues(edit tx: Tx, operator: Operator, cues: [Cue]) {
-  _ = lock_session(edit tx, operator)
-  saved = saved_channels(edit tx, operator, cues)
-  if cues.first_where(cue => not saved.has(cue.scene)) is some(cue) {
-    fail refusals.to_error(:unknown_scene_in_cue(cue.label))
-  }
-
-  update_desk(edit tx, operator, (loaded, _) => {
-    for cue in cues {
-      if cue.unknown_channel(loaded.live, saved[cue.scene]) is some(channel) {
-        fail Refusal.unknown_channel_in_cue(cue.label, channel)
-      }
-    }
-
-    running_order.keep_standby_within(edit loaded.session, cues)
-  })
-
-  replace_cues(edit tx, operator, cues)
-}
-
-data CueRow is Row { position: Int, cue: Cue }
-
-fn replace_cues(edit tx: Tx, operator: Operator, cues: [Cue]) {
-  table = access.cues_to_replace(operator)
-  _ = tx.execute("delete from {table}")
-  _ = tx.insert_all(table, List.filled_by(cues.size, at => CueRow { position: at, cue: cues[at] }))
-}
-
-pub fn set_standby(edit tx: Tx, operator: Operator, label: CueLabel?) {
-  _ = lock_session(edit tx, operator)
-  if label is some(named)
-      and tx.one<Int>("select position from {access.cues(operator)} where label = {named}")
-        is none {
-    fail refusals.to_error(:unknown_cue)
-  }
-
-  update_desk(edit tx, operator, (loaded, _) => loaded.session.standby = label)
-}
-
-// A cue, and the label of the one after it.
-data Placed is Row { cue: Cue, next: CueLabel? }
-
-fn find_cue(edit tx: Tx, operator: Operator, label: CueLabel) -> Placed {
-  cues = access.cues(operator)
-  row.required(tx.one<Placed>("""
-    select found.*, (select label from {cues} later where later.position = found.position + 1) as next
-    from {cues} found where found.label = {label}
-    """))
 }
 
 // The number of a GO or an undo in the history, and the standby that it left.
@@ -265,12 +121,12 @@ pub data Fired is Json { number: Int, standby: CueLabel? }
 // Recalls the cue on standby, if it has this label and any `last_recall` is the session's last.
 pub fn go(edit tx: Tx, attempt: Attempt, label: CueLabel, last_recall: Int?) -> Fired {
   // Only the cue on standby is fired, just as it's listed, and only once.
-  claim before find_cue(_, _, sought) {
+  claim before cues.find(_, _, sought) {
     sought == label and last lock_session returned session and session.standby == label
   }
 
   claim before apply_recall(_, _, request, step) {
-    last find_cue returned placed
+    last cues.find returned placed
       and request == placed.cue.request()
       and step == Step { label, next: placed.next }
   }
@@ -283,7 +139,7 @@ pub fn go(edit tx: Tx, attempt: Attempt, label: CueLabel, last_recall: Int?) -> 
   claim apply_recall.calls.size <= 1
   claim if succeeds {
     last apply_recall returned number
-      and last find_cue returned placed
+      and last cues.find returned placed
       and result == Fired { number, standby: placed.next }
   }
 
@@ -296,7 +152,7 @@ pub fn go(edit tx: Tx, attempt: Attempt, label: CueLabel, last_recall: Int?) -> 
     fail refusals.to_error(:recall_not_loaded(session.recalls))
   }
 
-  Placed { cue, next } = find_cue(edit tx, attempt.operator, label)
+  cues.Placed { cue, next } = cues.find(edit tx, attempt.operator, label)
   number = apply_recall(edit tx, attempt, cue.request(), Step { label, next })
   Fired { number, standby: next }
 }
