@@ -7,6 +7,7 @@ limits src/main.stet
 
   // One file says which rows a statement can reach.
   only src/access may use server/tables
-  only src/store may use src/access.desk_key, src/access.snapshot_key, src/access.history_to_add
+  only src/store may use src/access.desk_key, src/access.snapshot_key
+  only src/history may use src/access.history_to_add
   only src/cues may use src/access.cues_to_replace
   nobody may use db.unchecked

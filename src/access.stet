@@ -261,7 +261,7 @@ fn add_key(
 }
 
 // ## The live state, the snapshots, the running order and the history
-// Other modules can only read these, apart from store.stet, which package.stet lets call the rest.
+// Any module can read these. package.stet says which one may write each.
 
 pub type LiveStates {}
 

@@ -18,6 +18,8 @@ import ./cues
 import ./database
 import ./desk
 import ./engineers
+import ./go
+import ./history
 import ./recalls
 import ./refusals
 import ./safes
@@ -26,6 +28,7 @@ import ./snapshots
 import ./state
 import ./store
 import ./turns
+import ./undo
 
 // Only these write the app's tables. The claims in rules.stet would be no use if another wrote
 // the live state or a snapshot, so check that before you add one.
@@ -35,7 +38,7 @@ claim never uses Db.write except [
   store.update_scene,
   store.lock_session,
   cues.replace_rows,
-  store.add_to_history,
+  history.insert,
   sessions.add_session,
   access.add_to_crew,
   access.remove_from_crew,
@@ -43,9 +46,9 @@ claim never uses Db.write except [
   access.replace_key,
 ]
 
-// So the claims of `apply_recall` and `undo` cover every recall, and every entry of the history.
-claim never uses desk.Desk.recall except [store.apply_recall, store.undo]
-claim never uses store.add_to_history except [store.apply_recall, store.undo]
+// So the claims of these three handlers cover every recall, and every entry of the history.
+claim never uses desk.Desk.recall except [recalls.apply, go.fire, undo.take_back]
+claim never uses history.insert except [recalls.apply, go.fire, undo.take_back]
 
 fn add_routes(edit router: http.Router<Text>) {
   router.with(http.Options { max_body: 65_536 }, group => {
@@ -57,6 +60,9 @@ fn add_routes(edit router: http.Router<Text>) {
     safes.add_routes(edit group)
     cues.add_routes(edit group)
     recalls.add_routes(edit group)
+    go.add_routes(edit group)
+    undo.add_routes(edit group)
+    history.add_routes(edit group)
   })
 
   router.health("/healthz", () => true)

@@ -1,35 +1,54 @@
-// The routes that recall a snapshot or undo a recall, and trace the recalls afterward.
-import error
+// The route for a plain recall, and what it shares with GO and undo: the reply, and the claims'
+// terms.
 import json { AsText, Json }
 import sql { Row }
-import server/db { Page, Tx }
+import server/db { Tx }
 import server/http { Noted }
 import server/verbs { Verbs }
 import ./access { Attempt, Operator }
-import ./desk { CueLabel, RecallNumber }
+import ./desk { Applied, CueLabel, Desk }
+import ./history { NewEntry }
 import ./mix { Channels }
-import ./recall { Scope }
+import ./recall
 import ./refusals
-import ./scenes { Request }
-import ./sessions { Paging }
+import ./rules
+import ./scenes { Request, Scene }
 import ./state
-import ./store { Fired }
+import ./store
 
 pub fn add_routes(edit router: http.Router<Text>) {
   router.with(access.for_operators, group => {
-    // The reply is read from the history, so a retry gets the same state however large it is.
     group.change_then("POST /sessions/:session/recalls", apply, answer)
-    group.change_then("POST /sessions/:session/go", go, answer_fired)
-    group.change_then("POST /sessions/:session/undo", undo, answer_fired)
-    group.query("GET /sessions/:session/recalls", list)
-    group.query("GET /sessions/:session/recalls/:number", trace_one)
   })
 }
 
+// Applies a recall, and returns its number in the history.
 fn apply(attempt: Attempt, edit tx: Tx, request: Request) -> Noted<db.NoNote, Int> {
-  number = store.apply_recall(edit tx, attempt, request, none)
+  claim before store.update_scene(_, _, name, _) { name == request.scene }
+  claim before history.add(_, by, entry) {
+    by.id == attempt.id and entry.cue is none and is_entry_for(entry, request)
+  }
+
+  // There's one entry, and the caller is told its number.
+  claim history.add.calls.size <= 1
+  claim if succeeds {
+    any history.add(_, _, entry) returned _ { entry.applied.number == result.reply }
+  }
+
+  applied = store.update_scene(edit tx, attempt.operator, request.scene, (scene, caller) => {
+    claim if succeeds { starts_from(result, old scene.desk) }
+    claim scene.desk.session.standby == old scene.desk.session.standby
+
+    scene.recall(request, caller?.id)
+  })
+
+  number = applied.number
+  history.add(edit tx, attempt, NewEntry { scene: request.scene, applied })
   Noted { note: (), reply: number }
 }
+
+// ## The reply
+// It's read from the history, so a retry gets the same state however large it is.
 
 data ToLoad is Json, Row { number: Int, channels: AsText<Channels> }
 type Answer = load(ToLoad) | superseded(number: Int)
@@ -79,27 +98,12 @@ fn answer(attempt: Attempt, edit tx: Tx, number: Int) -> Answer? {
   if is_still_live { :load(to_load) } else { :superseded(number) }
 }
 
-// It names the cue, so that a double press can't fire the following one. `last_recall` stops a late
-// press from firing a cue that has come onto standby since.
-data Press { cue: CueLabel, last_recall: RecallNumber? }
-Press is Json { null_is_none = false }
+// The number of a GO or an undo in the history, and the standby that it left.
+pub data Fired is Json { number: Int, standby: CueLabel? }
 
-fn go(attempt: Attempt, edit tx: Tx, press: Press) -> Noted<db.NoNote, Fired> {
-  fired = store.go(edit tx, attempt, press.cue, press.last_recall)
-  Noted { note: (), reply: fired }
-}
+pub data FiredAnswer { answer: Answer, standby: CueLabel? }
 
-// It names the recall, so that a late press can't take back the following one.
-data Undo is Json { number: Int }
-
-fn undo(attempt: Attempt, edit tx: Tx, asked: Undo) -> Noted<db.NoNote, Fired> {
-  fired = store.undo(edit tx, attempt, asked.number)
-  Noted { note: (), reply: fired }
-}
-
-data FiredAnswer { answer: Answer, standby: CueLabel? }
-
-FiredAnswer is http.Reply {
+pub FiredAnswer is http.Reply {
   fn respond(take self) -> http.Response {
     :load(to_load) = @answer else return @answer.respond()
     body = json.object().put("number", to_load.number).put("channels", to_load.channels)
@@ -107,31 +111,42 @@ FiredAnswer is http.Reply {
   }
 }
 
-fn answer_fired(attempt: Attempt, edit tx: Tx, fired: Fired) -> FiredAnswer? {
+pub fn answer_fired(attempt: Attempt, edit tx: Tx, fired: Fired) -> FiredAnswer? {
   FiredAnswer { answer: try answer(attempt, edit tx, fired.number), standby: fired.standby }
 }
 
-data Entry is Row {
-  number: Int,
-  cue: Text?,
-  undoes: Int?,
-  scene: Text,
-  scope: AsText<Scope>,
-  safe: List<Text>,
-  by_kind: access.Kind,
-  by_name: Text,
-  applied_at: Moment,
-  console_id: Int,
+// ## What the claims mean
+
+// A safe channel's "before" is the live state as it was loaded.
+pub spec fn starts_from(applied: Applied, loaded: Desk) -> Bool {
+  loaded.live is some(was) and identical(applied.before, was.channels)
 }
 
-Entry is Json { writes_null = true }
-
-fn list(operator: Operator, edit tx: Tx, paging: Paging) -> Page<Entry> {
-  tx.page<Entry>(access.history(operator), "number", paging.page())
+// The entry has what was asked for, and what the recall did. It agrees with the rows that were
+// handed back to be saved, and it keeps a recall's rules.
+pub spec fn is_entry_for(entry: NewEntry, request: Request) -> Bool {
+  entry.scene == request.scene
+    and entry.undoes is none
+    and last Scene.recall returned applied
+    and identical(entry.applied, applied)
+    and any rules.change_scene<Applied>(saved, _, _) returned _ {
+      is_recall_in(saved, entry.applied, request)
+    }
 }
 
-data Trace is Json, Row { recall: Entry, before: AsText<Channels>, after: AsText<Channels> }
-
-fn trace_one(operator: Operator, edit tx: Tx, number: Int) -> Trace {
-  error.found(tx.one<Trace>("select * from {access.history(operator)} where number = {number}"))
+spec fn is_recall_in(saved: Scene, applied: Applied, request: Request) -> Bool {
+  (before, after) = (applied.before.value, applied.after.value)
+  saved.desk.session.recalls == applied.number
+    and saved.desk.live is some(live)
+    and live.console_id == applied.console_id
+    and identical(live.channels.value, after)
+    and mix.is_within(after, live.range.value)
+    and applied.safe == recall.all_safes(request.safe, saved.desk.session.safes.value)
+    and recall.keeps_safe(before, after, request.safe)
+    and recall.keeps_safe(before, after, saved.desk.session.safes.value)
+    and saved.snapshot is some(snapshot)
+    and applied.scope.value == request.scope.resolve(before, snapshot.channels.value)
+    and recall.is_recalled(
+      before, after, snapshot.channels.value, applied.scope.value, applied.safe,
+    )
 }
