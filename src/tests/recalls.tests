@@ -367,7 +367,7 @@ test "whatever came since, a retry gets its first reply only if that's what is l
 }
 
 // Undoes each recall as it commits, like a push that gets in before the reply is made. A scene's
-// own requests are never that quick, so test/show.py has the real race.
+// own requests are never that quick, so test/races_on_two_servers.py has the real race.
 const overtake = db.step(
   "overtake",
   """

@@ -2,10 +2,10 @@
 # Sends the built server the longest running orders and lists of safes that are allowed.
 import json
 
-from stage import ADMIN, GROUPS, PORTS, call, escaped_label, new_show, random_state, start, stop_all
+from helpers import ADMIN, GROUPS, PORTS, call, escaped_label, new_show, random_state, start, stop_all
 
 
-def longest_show(engineer):
+def check_longest_order_and_safes(engineer):
     """Sends 1,000 cues in 16 MiB, and as many safes as fit, and fires and undoes a cue on the largest state."""
     path, key = new_show(engineer)
     labels = [f"{n:012}" for n in range(512)]
@@ -42,7 +42,7 @@ def longest_show(engineer):
     call(key, "PUT", f"{path}/safes", {"channels": [], "release": others + labels}, 204)
 
 
-def widest_show(engineer):
+def check_order_with_a_snapshot_for_each_cue(engineer):
     """Checks 1,000 cues in 16 MiB, each against its own snapshot of 512 channels."""
     path, key = new_show(engineer)
     strip = random_state(["1"], 0, [])["1"]
@@ -61,7 +61,7 @@ def widest_show(engineer):
 try:
     start(PORTS[0])
     engineer = call(None, "POST", "/login", ADMIN)["token"]
-    longest_show(engineer)
-    widest_show(engineer)
+    check_longest_order_and_safes(engineer)
+    check_order_with_a_snapshot_for_each_cue(engineer)
 finally:
     stop_all()

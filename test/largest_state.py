@@ -1,9 +1,9 @@
 #!/usr/bin/env python3
 # Sends the built server the largest states that are allowed.
-from stage import ADMIN, GROUPS, PORTS, call, escaped_label, new_show, random_state, recalled, start, stop_all
+from helpers import ADMIN, GROUPS, PORTS, call, escaped_label, new_show, random_state, recalled, start, stop_all
 
 
-def largest_show(engineer):
+def check_largest_state_on_each_route(engineer):
     """Sends the largest state that's allowed through each route that carries one."""
     path, key = new_show(engineer)
     labels = [escaped_label(n) for n in range(512)]
@@ -38,7 +38,7 @@ def largest_show(engineer):
         assert call(key, "POST", f"{path}/undo", {"number": 1}, 201, retry_key="undo") == undone
 
 
-def merged_show(engineer):
+def check_state_merged_from_two_snapshots(engineer):
     """Recalls two halves into a live state that's twice the size of any push, and captures it."""
     path, key = new_show(engineer)
     labels, buses = [str(n) for n in range(512)], [escaped_label(n) for n in range(128)]
@@ -55,7 +55,7 @@ def merged_show(engineer):
 try:
     start(PORTS[0])
     engineer = call(None, "POST", "/login", ADMIN)["token"]
-    largest_show(engineer)
-    merged_show(engineer)
+    check_largest_state_on_each_route(engineer)
+    check_state_merged_from_two_snapshots(engineer)
 finally:
     stop_all()

@@ -1,17 +1,22 @@
 #!/usr/bin/env python3
-# Runs two copies of the built server on one database, and compares their answers with a plain model
-# of the spec.
+# Races requests on two copies of the built server that share a database, and compares their answers
+# with a plain model of the spec.
 import time
 from concurrent.futures import ThreadPoolExecutor
 
-from stage import ADMIN, GROUPS, PORTS, call, new_console, new_show, random_state, recalled, rng, start, stop_all
+from helpers import ADMIN, GROUPS, PORTS, call, new_console, new_show, random_state, recalled, rng, start, stop_all
+
+
+def start_both():
+    for port in PORTS:
+        start(port)
 
 
 def some(items):
     return rng.sample(items, rng.randint(0, len(items)))
 
 
-def busy_show(engineer):
+def check_racing_recalls_outlast_a_kill(engineer):
     """Sends 240 random cues, 24 at a time, and replays the history on the model after a kill."""
     path, key = new_show(engineer)
     labels = [str(n) for n in range(1, 9)]
@@ -34,8 +39,9 @@ def busy_show(engineer):
     with ThreadPoolExecutor(24) as pool:
         answered = dict(pool.map(send, enumerate(jobs)))
 
+    # Both are started again, so the checks can run in any order.
     stop_all()
-    start(PORTS[0])
+    start_both()
     pages = [call(engineer, "GET", f"{path}/recalls")]
     while pages[-1].get("next"):
         pages.append(call(engineer, "GET", f"{path}/recalls?after={pages[-1]['next']}"))
@@ -50,7 +56,7 @@ def busy_show(engineer):
     assert call(key, "GET", f"{path}/state")["channels"] == live
 
 
-def shared_show(engineer):
+def check_pushes_never_undo_racing_cues(engineer):
     """Has a console read, move its mic and push, over and over, while an engineer sends cues."""
     path, key = new_show(engineer)
     call(key, "PUT", f"{path}/state", {"channels": random_state(["mic", "keys"], 1, [])}, 204)
@@ -84,7 +90,7 @@ def shared_show(engineer):
         cues.result()
 
 
-def cued_show(engineer):
+def check_each_cue_fires_once(engineer):
     """Has eight people press GO through 300 cues, while the standing safes keep changing."""
     path, key = new_show(engineer)
     labels = [str(n) for n in range(1, 9)]
@@ -137,7 +143,7 @@ def cued_show(engineer):
         assert answered[number] == {"number": number, "channels": live, "standby": following["label"]}
 
 
-def undone_show(engineer):
+def check_one_undo_of_many_is_applied(engineer):
     """Has eight people press undo at once after each of 40 GOs, each followed by a push."""
     path, key = new_show(engineer)
     labels = [str(n) for n in range(1, 9)]
@@ -171,7 +177,7 @@ def undone_show(engineer):
         assert call(key, "GET", f"{path}/cues")["standby"] == cue["label"]
 
 
-def reordered_show(engineer):
+def check_newest_push_and_one_list_of_safes_win(engineer):
     """Has pushes and lists of safes race on both servers, while the main and a spare take turns."""
     path, main = new_show(engineer)
     spare = new_console(engineer, path, "Spare")
@@ -204,13 +210,12 @@ def reordered_show(engineer):
 
 
 try:
-    for port in PORTS:
-        start(port)
+    start_both()
     engineer = call(None, "POST", "/login", ADMIN)["token"]
-    shared_show(engineer)
-    cued_show(engineer)
-    undone_show(engineer)
-    reordered_show(engineer)
-    busy_show(engineer)
+    check_pushes_never_undo_racing_cues(engineer)
+    check_each_cue_fires_once(engineer)
+    check_one_undo_of_many_is_applied(engineer)
+    check_newest_push_and_one_list_of_safes_win(engineer)
+    check_racing_recalls_outlast_a_kill(engineer)
 finally:
     stop_all()
