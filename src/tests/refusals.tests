@@ -1,7 +1,10 @@
 // Each refusal's status and whole body, which consoles depend on. turns.tests has `busy`.
 import server/scenarios { Reply }
 import /src/main { with_server }
-import ./show { Show, channels, console_body, cue, lineup, only, show_with_cue_safes, trio, under }
+import ./show {
+  Show, ask_for_key, channels, console_body, cue, lineup, only, refusal_in, show_with_cue_safes,
+  trio, under, with_key,
+}
 
 with main
 
@@ -94,5 +97,15 @@ test "a refusal says what's wrong with a change to the crew or the consoles" {
       == `409 {"error":"A session needs at least one engineer.","code":"last_engineer"}`
     expect whole(show.engineer.post("{show.path}/consoles", console_body(show.foh.name)))
       == `409 {"error":"The session has a console of that name.","code":"taken"}`
+  })
+}
+
+test "a retry of making a key is told that it was made, and isn't shown it" {
+  with_server(() => {
+    show = Show()
+    (retrying, console_path) = (under(show.engineer, "k1"), show.console_path(show.foh))
+    renewed = with_key("renewed", ask_for_key(retrying, console_path))
+    expect refusal_in(ask_for_key(retrying, console_path)) == "409 already_done"
+    expect renewed.get("{show.path}/console").status() == 200
   })
 }
