@@ -168,7 +168,7 @@ test "a GO that its sender gave up on still fires" {
 test "whatever fails, GO both recalls and moves the standby, or does neither" {
   set_time_limit(5m)
   with_server(() => {
-    show = show_with_standing_safe()
+    show = show_with_standing_safe(spare_max: none)
     _ = simulate(() => show.go(under(show.foh, "g1"), "1"))
     expect at_one_moment() is some("0 -600 1" | "1 0 10")
     expect_fired(show.go(under(show.foh, "g1"), "1"), 1, faders(-35, 0), "10")

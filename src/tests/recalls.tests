@@ -220,7 +220,7 @@ test "a recall that races a spare's push is never sent past the spare's range" {
 test "whatever fails, a recall that's retried under its key is applied once" {
   set_time_limit(5m)
   with_server(() => {
-    show = show_with_every_group()
+    show = show_with_every_group(spare_max: none)
     retrying = under(show.foh, "cue-1")
     _ = simulate(() => show.recall(retrying, "Opening", safe: ["mic"]))
     expect channels_in(show.recall(retrying, "Opening", safe: ["mic"])) == channels(1, 4)

@@ -109,20 +109,28 @@ pub fn trio(mic: Level, keyboard: Level, bass: Level) -> Channels {
 pub data Show { engineer: TestClient, foh: TestClient, spare: TestClient, path: Text }
 
 // Starts a show for a new engineer. Nothing has been pushed or saved. FOH's faders go from -1440 to
-// 100, and the spare's from -900 to `spare_max`.
-pub fn Show.new(name: Str = "ann", spare_max: Int = 100) -> Show {
+// 100, and the spare's from -900 to `spare_max`. If that's none, there's no spare, which leaves a
+// simulation room for more faults.
+pub fn Show.new(name: Str = "ann", spare_max: Int? = 100) -> Show {
   Show.run_by(add_engineer(name), spare_max)
 }
 
-pub fn Show.run_by(engineer: TestClient, spare_max: Int = 100) -> Show {
+pub fn Show.run_by(engineer: TestClient, spare_max: Int? = 100) -> Show {
   path = add_session(engineer, "{engineer.name}'s tour")
-  (foh, spare) = ("{engineer.name}'s FOH", "{engineer.name}'s spare")
-  Show {
-    engineer,
-    foh: with_key(foh, ask_for_key(engineer, register(engineer, path, foh, -1440, 100))),
-    spare: with_key(spare, ask_for_key(engineer, register(engineer, path, spare, -900, spare_max))),
-    path,
-  }
+  foh = add_console(engineer, path, "FOH", -1440, 100)
+  spare = spare_max.map(highest => add_console(engineer, path, "spare", -900, highest))
+  Show { engineer, foh, spare: spare else anonymous(), path }
+}
+
+fn add_console(
+  engineer: TestClient,
+  path: Str,
+  role: Str,
+  lowest: Int,
+  highest: Int,
+) -> TestClient {
+  name = "{engineer.name}'s {role}"
+  with_key(name, ask_for_key(engineer, register(engineer, path, name, lowest, highest)))
 }
 
 pub fn Show.add_to_crew(self, name: Str) -> Reply { @engineer.post("{@path}/crew", named(name)) }
@@ -296,7 +304,7 @@ pub fn Show.undo(self, by: TestClient, number: Int) -> Reply {
 
 // The live state is `channels(1, 3)`, and the scene "Opening" is `channels(2, 4)`. So a recall
 // changes every group that it reaches.
-pub fn show_with_every_group(name: Str = "ann", spare_max: Int = 100) -> Show {
+pub fn show_with_every_group(name: Str = "ann", spare_max: Int? = 100) -> Show {
   show = Show(name, spare_max)
   expect show.push(show.foh, channels(1, 3)).status() == 204
   expect show.save(show.foh, "Opening", channels(2, 4)).status() == 204
@@ -304,8 +312,8 @@ pub fn show_with_every_group(name: Str = "ann", spare_max: Int = 100) -> Show {
 }
 
 // The live state is `faders(-35, -600)`, and the scenes "A" and "B" have other faders.
-pub fn show_with_faders() -> Show {
-  show = Show()
+pub fn show_with_faders(spare_max: Int? = 100) -> Show {
+  show = Show(spare_max: spare_max)
   expect show.save(show.foh, "A", faders(-900, 0)).status() == 204
   expect show.save(show.foh, "B", faders(-900, -200)).status() == 204
   expect show.push(show.foh, faders(-35, -600)).status() == 204
@@ -318,8 +326,8 @@ pub fn three_cues() -> List<Text> { [cue("1", "A"), cue("10", "B"), cue("2.5", "
 // The mic is a standing safe, and no cue has a safe channel of its own. The live state is
 // `faders(-35, -600)`, the running order is `three_cues()`, and the standby is "1". The last cue is
 // too low for the spare.
-pub fn show_with_standing_safe() -> Show {
-  show = show_with_faders()
+pub fn show_with_standing_safe(spare_max: Int? = 100) -> Show {
+  show = show_with_faders(spare_max)
   expect show.save(show.foh, "B", faders(-800, -200)).status() == 204
   expect show.save(show.foh, "C", faders(-700, -1200)).status() == 204
   expect show.set_safes(show.engineer, ["mic"]).status() == 204

@@ -63,7 +63,7 @@ test "a push that only reorders the channels is kept" {
 test "whatever fails, a push that's retried under its key doesn't undo the cue after it" {
   set_time_limit(5m)
   with_server(() => {
-    show = show_with_every_group()
+    show = show_with_every_group(spare_max: none)
     retrying = under(show.foh, "push-1")
     _ = simulate(() => show.push(retrying, channels(9, 5)))
     expect show.push(retrying, channels(9, 5)).status() == 204
